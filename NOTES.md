@@ -1,0 +1,18 @@
+# Notes
+
+## Open questions
+- **Should a search outlive its connection?** The spec calls searches "saved", but gives readers no
+  accounts. Here a reader is one connection. Its searches end with it, nothing is kept on disk, and
+  a reader who reconnects doesn't get what was published in between.
+- **Who may publish?** The spec doesn't say. Anyone may read, but publishing takes a token, so that
+  a reader can't send made-up news to the others.
+- **What ends a paragraph?** Here any line break does, so that a phrase can't cross one however the
+  publisher separates them. The price is that a phrase is missed where a publisher wraps its lines.
+
+## Rules that must always hold
+1. I get every article that satisfies one of my searches, and no other. If the server can't keep
+   that up, it ends my connection, and never skips an article in silence.
+2. A phrase never matches across two fields or two paragraphs.
+3. Every marked span points at the exact characters that matched.
+4. I get an article once, with all of my matching searches listed.
+5. Nobody else sees or changes my searches, and a reader who stalls doesn't hold up my articles.
