@@ -1,0 +1,3 @@
+# Standing Search Newswire
+
+A TCP server that matches each published article against readers' standing searches.
