@@ -6,8 +6,20 @@ import server/scenarios { checkpoint, send_sigterm, wait, write_bytes }
 
 with scenarios
 
+const desk_token = "desk-0123456789abcdef"
+const bureau_token = "bureau-0123456789abcdef"
+
+// Starts the server, and logs a publisher in on the connection "desk".
 fn with_server(scenario: fn()) {
-  scenarios.run(main, settings: ["--listen", "127.0.0.1:8090"], scenario)
+  publishers = "PUBLISHERS=desk:{desk_token},bureau:{bureau_token}"
+  scenarios.run(main, settings: [publishers, "--listen", "127.0.0.1:8090"], () => {
+    login("desk")
+    scenario()
+  })
+}
+
+fn login(connection: Str, token: Str = desk_token) {
+  expect exchange(connection, "login {token}\n") == ["ok"]
 }
 
 // Sends text on the named connection, which stays open, and returns what arrives within a second.
@@ -28,8 +40,6 @@ fn exchange(connection: Str, text: Str) -> List<Text> {
 
 fn receive(connection: Str) -> List<Text> { exchange(connection, "") }
 
-fn is_closed(connection: Str) -> Bool { write_bytes(connection, "", 1s).is_closed() }
-
 fn publish_line(id: Str, headline: Str, body: Str = "") -> Text {
   "publish {json.object().put("id", id).put("headline", headline).put("body", body).finish()}\n"
 }
@@ -44,9 +54,26 @@ test "an article is accepted once" {
 
 test "of the copies of an article that arrive at once, one is accepted" {
   with_server(() => {
+    for i in 0..3 { login("desk-{i}") }
     line = publish_line("1", "Rates rise")
     replies = simulate(only: [], () => tasks.map_index(3, i => exchange("desk-{i}", line)))
     expect replies.flat_map(reply => reply).sorted() == ["duplicate", "duplicate", "ok"]
+  })
+}
+
+test "each publisher has ids of its own" {
+  with_server(() => {
+    login("bureau", bureau_token)
+    expect exchange("desk", publish_line("1", "Rates rise")) == ["ok"]
+    expect exchange("bureau", publish_line("1", "Storm nears")) == ["ok"]
+  })
+}
+
+test "publishing takes a token" {
+  with_server(() => {
+    expect exchange("stranger", publish_line("1", "Hoax")) == ["not_publisher"]
+    expect exchange("stranger", "login guess\n" + publish_line("1", "Hoax")) == ["bad_token"]
+    expect exchange("other", "login\n" + publish_line("1", "Hoax")) == ["bad_token"]
   })
 }
 
@@ -81,11 +108,12 @@ test "a line that's too long ends the connection" {
   })
 }
 
-test "a silent client is told why it's dropped" {
+test "a silent client is dropped, unless it's a publisher" {
   with_server(() => {
     expect receive("visitor").is_empty()
     wait(61s)
     expect receive("visitor") == ["idle"]
+    expect exchange("desk", publish_line("1", "Rates rise")) == ["ok"]
   })
 }
 

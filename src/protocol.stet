@@ -5,7 +5,7 @@ import ./article { Article }
 
 pub const max_line_size = 1 << 20
 
-pub type Command = publish(Article)
+pub type Command = login(token: Text) | publish(Article)
 
 pub type Message = ok | error(Problem)
 
@@ -14,11 +14,22 @@ pub Message is Json { tag = :member("type") }
 // Why a command was refused, or a connection was ended. Programs go by the code.
 pub data Problem { code: Code, message: Text }
 
-pub type Code = bad_command | bad_article | duplicate | too_long | full | idle | shutting_down
+pub type Code =
+  | bad_command
+  | bad_token
+  | try_later
+  | not_publisher
+  | bad_article
+  | duplicate
+  | too_long
+  | full
+  | idle
+  | shutting_down
 
 pub fn parse_command(line: [u8]) -> Command fails Problem {
   (verb, rest) = first_word(line.utf8() else fail not_a_command("a line must be UTF-8"))
   match verb {
+    "login" => :login(rest)
     "publish" => :publish(parse_article(rest))
     else => fail not_a_command("there is no such command")
   }

@@ -7,7 +7,9 @@ const remembered_articles = 100_000
 
 pub shared port Shared = SharedState<Wire>
 
-pub type Wire { recent_ids: KeyQueue<Text> = KeyQueue() }
+pub type Wire {
+  recent_ids: KeyQueue<(Text, Text)> = KeyQueue(),  // a publisher, and its id for an article
+}
 
 fn Wire.visit_tables(edit self, edit visitor: Visitor) { @recent_ids.visit(edit visitor) }
 
@@ -15,9 +17,10 @@ pub fn new() -> SharedState<Wire> { shared_state.new(Wire {}, Wire.visit_tables)
 
 // Returns false for an article that was published already, as when a publisher tries again because
 // it lost the reply.
-pub fn Wire.publish(edit self, article: Article) -> Bool {
-  if @recent_ids.has(article.id) { return false }
-  @recent_ids.push_back(article.id)
+pub fn Wire.publish(edit self, publisher: Str, article: Article) -> Bool {
+  id: (Text, Text) = (publisher, article.id)
+  if @recent_ids.has(id) { return false }
+  @recent_ids.push_back(id)
   if @recent_ids.size() > remembered_articles { _ = @recent_ids.pop_front() }
   true
 }

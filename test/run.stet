@@ -8,11 +8,14 @@ fn main() {
   program = Env.get("PROGRAM") else panic("PROGRAM isn't set")
   port = settings.port("PORT") else panic("PORT isn't set")
   command = exec.any_program(program, ["--listen", "127.0.0.1:{port}"])
-  :started(server) = exec.start(command, exec.Start { output: :pipe, error: :inherit })
-    else panic("the server didn't start")
+  publishers = exec.EnvVar { name: "PUBLISHERS", value: "desk:0123456789abcdef" }
+  start = exec.Start { output: :pipe, error: :inherit, settings: [publishers] }
+  :started(server) = exec.start(command, start) else panic("the server didn't start")
   if Exec.stream(server, :output)?.next() is none { panic("the server didn't start") }
 
   desk = net.connect("127.0.0.1", port)
+  desk.add("login 0123456789abcdef\n".bytes)
+  if desk.next() is none { panic("the login wasn't answered") }
   desk.add((`publish {"id":"1","headline":"Rates rise","body":""}` + "\n").bytes)
   if (desk.next() else []).utf8_lossy().trim() != `{"type":"ok"}` { panic("it wasn't accepted") }
 
