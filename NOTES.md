@@ -16,3 +16,8 @@
 3. Every marked span points at the exact characters that matched.
 4. I get an article once, with all of my matching searches listed.
 5. Nobody else sees or changes my searches, and a reader who stalls doesn't hold up my articles.
+
+## Other rules
+- An invisible character inside a word, such as a soft hyphen, neither splits it nor changes it. A
+  zero-width space does split it.
+- The line breaks are LF, CR, VT, FF, NEL, U+2028 and U+2029.

@@ -1,0 +1,94 @@
+// Splits text into words. Articles and searches both go through here, so they agree on what a word
+// is. Every offset counts characters (Unicode code points).
+import unicode
+
+// The characters from `start` up to, but not including, `end`.
+pub data Span { start: Size, end: Size }
+
+pub data Word {
+  key: Text,  // the same for every way of writing the word
+  span: Span,
+  paragraph_start: Size,
+}
+
+// These are Unicode's mandatory line breaks. Each one ends a paragraph.
+pub fn is_line_break(c: Char) -> Bool {
+  c is '\n' | '\r' | '\u{b}' | '\u{c}' | '\u{85}' | '\u{2028}' | '\u{2029}'
+}
+
+// The part that a character plays in a word.
+type Role =
+  | letter       // or a digit
+  | lone_letter  // a word by itself, since its script puts no spaces between words
+  | accent       // belongs to the letter before it
+  | invisible    // such as a soft hyphen, which doesn't split a word
+  | separator
+
+fn role_of(c: Char) -> Role {
+  if is_line_break(c) { return :separator }
+  match c {
+    'a'..='z' | 'A'..='Z' | '0'..='9' => :letter
+    '\0'..='\u{7f}' => :separator
+    '\u{200b}' => :separator                 // zero-width space
+    '\u{30fc}' | '\u{ff70}' => :lone_letter  // kana's long vowel, which Unicode gives no script
+    '\u{ff9e}' | '\u{ff9f}' => :accent       // half-width kana's voicing marks
+    else => role_by_properties(c)
+  }
+}
+
+fn role_by_properties(c: Char) -> Role {
+  if unicode.is_default_ignorable(c) { return :invisible }
+  if unicode.is_digit(c) { return :letter }
+  category = unicode.category(c)
+  if category is :nonspacing_mark | :spacing_mark | :enclosing_mark { return :accent }
+  if not unicode.is_letter(c) and category is not :letter_number | :other_number {
+    return :separator
+  }
+
+  is_unspaced = unicode.script(c) is :han | :hiragana | :katakana | :thai | :lao | :khmer | :myanmar
+  if is_unspaced { :lone_letter } else { :letter }
+}
+
+// Returns where the word that begins at `start` ends, which is after its last visible character.
+fn word_end(chars: [Char], start: Size) -> Size {
+  require start < chars.size
+
+  takes_letters = role_of(chars[start]) is :letter
+  var end = start + 1
+  for at in start + 1..chars.size {
+    match role_of(chars[at]) {
+      :letter if takes_letters => end = at + 1
+      :accent => end = at + 1
+      :invisible => {}
+      :letter | :lone_letter | :separator => break
+    }
+  }
+
+  end
+}
+
+// Case, ligatures, width and the way an accent is encoded make no difference to a key.
+pub fn key_of(word: [Char]) -> Text {
+  text = Text.from_chars(word)
+  if text.bytes.is_ascii() { return text.lower_ascii() }
+  visible = Text.from_chars(word.filter(c => role_of(c) is not :invisible))
+  unicode.nfkc(unicode.fold_full(unicode.nfkc(visible)))
+}
+
+pub fn split(chars: [Char]) -> List<Word> {
+  var words = List<Word>(), paragraph_start: Size = 0, at: Size = 0
+  while at < chars.size {
+    if role_of(chars[at]) is :letter | :lone_letter {
+      span = Span { start: at, end: word_end(chars, at) }
+      words.push(Word { key: key_of(chars[span.start..span.end]), span, paragraph_start })
+      at = span.end
+    } else {
+      if is_line_break(chars[at]) { paragraph_start = at + 1 }
+      at += 1
+    }
+  }
+
+  words
+}
+
+pub fn keys(text: Str) -> List<Text> { split(text.char_list()).map(word => word.key) }

@@ -1,0 +1,43 @@
+fn spelled(text: Str) -> List<Text> {
+  chars = text.char_list()
+  split(chars).map(word => Text.from_chars(chars[word.span.start..word.span.end]))
+}
+
+test "punctuation and spaces separate words" {
+  expect keys("Fed's rate: 4.5% (covid-19)") == ["fed", "s", "rate", "4", "5", "covid", "19"]
+  expect keys("“Yes”—no\u{a0}maybe\u{200b}so") == ["yes", "no", "maybe", "so"]
+  expect keys("").is_empty()
+  expect keys(" … 🎉\u{fe0f} \u{301}").is_empty()
+}
+
+test "the ways of writing a word have one key" {
+  expect keys("STRASSE") == keys("Straße")
+  expect keys("ΟΔΟΣ") == keys("οδος")
+  expect keys("Cafe\u{301}") == keys("café")
+  expect keys("ﬁnal ＧＤＰ CO₂") == ["final", "gdp", "co2"]
+  expect keys("infla\u{ad}tion") == ["inflation"]
+  expect keys("ｶﾞｽ") == keys("ガス")
+}
+
+expect keys("résumé") != keys("resume")
+
+test "in a script without spaces, each letter is a word" {
+  expect keys("東京で2027年") == ["東", "京", "で", "2027", "年"]
+  expect keys("バーAPI") == ["バ", "ー", "api"]
+  expect keys("서울 날씨") == ["서울", "날씨"]
+  expect spelled("ข่าว") == ["ข่", "า", "ว"]
+}
+
+test "a word's span has its accents, and nothing invisible at either end" {
+  expect spelled("🎉 Cafe\u{301}, \u{200e}in\u{ad}side\u{200e}!") == ["Cafe\u{301}", "in\u{ad}side"]
+  expect split("🎉 é".char_list())[0].span == Span { start: 2, end: 3 }
+}
+
+test "every kind of line break starts a paragraph" {
+  line_break = each("\n", "\r", "\u{b}", "\u{c}", "\u{85}", "\u{2028}", "\u{2029}")
+  expect split("a b{line_break} c".char_list()).map(word => word.paragraph_start) == [0, 0, 4]
+}
+
+test "a word that's cut out of its text is still that one word" (text: Text) {
+  expect spelled(text).flat_map(word => keys(word)) == keys(text)
+}
