@@ -1,0 +1,30 @@
+fn pairs(spans: [Span]) -> List<(Int, Int)> { spans.map(span => (Int(span.start), Int(span.end))) }
+
+fn phrase_in(text: Str, phrase: Str) -> List<(Int, Int)> {
+  pairs(IndexedText(text).find_phrase(words.keys(phrase)))
+}
+
+test "a phrase is its words in order, whatever is between them" {
+  expect phrase_in("The Central  Bank, a central-bank", "central bank") == [(4, 17), (21, 33)]
+  expect phrase_in("bank central", "central bank").is_empty()
+  expect phrase_in("central European bank", "central bank").is_empty()
+  expect phrase_in("central banks", "central bank").is_empty()
+  expect phrase_in("", "bank").is_empty()
+}
+
+test "a phrase doesn't cross a paragraph" {
+  line_break = each("\n", "\r\n", "\n\n", " \u{2029} ")
+  expect phrase_in("central{line_break}bank", "central bank").is_empty()
+  expect phrase_in("a central{line_break}bank", "a central") == [(0, 9)]
+}
+
+test "a phrase's rarest word may be too near either end" {
+  expect phrase_in("bank the the", "the bank").is_empty()
+  expect phrase_in("the the bank", "bank the").is_empty()
+}
+
+expect phrase_in("no no no", "no no") == [(0, 5), (3, 8)]
+
+// Folding changes the length of these words, and most of their characters take several bytes.
+expect phrase_in("🎉 İİ große ﬁrma", "GROSSE FIRMA") == [(5, 15)]
+expect phrase_in("今日の東京都", "東京") == [(3, 5)]
