@@ -55,3 +55,51 @@ fn IndexedText.span_at(self, phrase: Phrase, first: Size) -> Span {
 pub fn IndexedText.find_phrase(self, phrase: Phrase) -> List<Span> {
   @phrase_positions(phrase).map(first => @span_at(phrase, first))
 }
+
+// How many other words may stand between two phrases.
+pub type Distance = Int where 0 <= it <= 1000
+
+// Whether the word at `later` follows the one at `earlier` closely enough, in the same paragraph.
+fn IndexedText.is_near(self, earlier: Size, later: Size, distance: Distance) -> Bool {
+  earlier < later <= earlier + distance + 1 and @is_one_paragraph(earlier, later)
+}
+
+// A phrase, and the result of `phrase_positions` for it.
+data Occurrences { phrase: read Phrase, positions: List<Size> }
+
+// Whether one of `others` is near the words from `first` to `last`, and shares none of them. Only
+// the closest on each side needs a look.
+fn IndexedText.has_neighbor(
+  self,
+  first: Size,
+  last: Size,
+  others: Occurrences,
+  distance: Distance,
+) -> Bool {
+  size = others.phrase.size
+  before = others.positions.partition_point(other => other + size <= first)
+  if before > 0 and @is_near(others.positions[before - 1] + size - 1, first, distance) {
+    return true
+  }
+
+  after = others.positions.partition_point(other => other <= last)
+  after < others.positions.size and @is_near(last, others.positions[after], distance)
+}
+
+fn IndexedText.spans_near(
+  self,
+  these: Occurrences,
+  others: Occurrences,
+  distance: Distance,
+) -> List<Span> {
+  these.positions
+    .filter(first => @has_neighbor(first, first + these.phrase.size - 1, others, distance))
+    .map(first => @span_at(these.phrase, first))
+}
+
+// Returns each occurrence of `a` that's near one of `b`, and then each of `b` that's near an `a`.
+pub fn IndexedText.find_near(self, a: Phrase, b: Phrase, distance: Distance) -> List<Span> {
+  of_a = Occurrences { phrase: a, positions: @phrase_positions(a) }
+  of_b = Occurrences { phrase: b, positions: @phrase_positions(b) }
+  @spans_near(of_a, of_b, distance) + @spans_near(of_b, of_a, distance)
+}
