@@ -1,4 +1,5 @@
 import json { Json }
+import ./indexed_text { IndexedText }
 
 pub type ArticleId = Text where 1 <= it.size <= 128, "must be 1 to 128 bytes"
 
@@ -6,3 +7,25 @@ pub type ArticleId = Text where 1 <= it.size <= 128, "must be 1 to 128 bytes"
 pub data Article { id: ArticleId, headline: Text, body: Text }
 
 pub Article is Json
+
+pub type Field = headline | body
+
+pub Field is Json
+
+// An article that's ready to be searched. It's prepared once, and shared by all of its readers.
+pub type IndexedArticle { pub readonly source: Article, headline: IndexedText, body: IndexedText }
+
+pub fn IndexedArticle.new(take source: Article) -> IndexedArticle {
+  IndexedArticle { headline: IndexedText(source.headline), body: IndexedText(source.body), source }
+}
+
+pub fn IndexedArticle.text(self, field: Field) -> read IndexedText {
+  match field {
+    :headline => @headline
+    :body => @body
+  }
+}
+
+pub fn IndexedArticle.has_word(self, key: Str) -> Bool {
+  @headline.has_word(key) or @body.has_word(key)
+}

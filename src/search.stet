@@ -1,0 +1,40 @@
+// What a search asks for, and whether an article satisfies it.
+import ./article { Field, IndexedArticle }
+import ./indexed_text { Distance, Phrase }
+import ./words { Span }
+
+// A single word is a phrase of one.
+pub type Pattern = phrase(Phrase) | near(a: Phrase, b: Phrase, distance: Distance)
+
+pub data Term { pattern: Pattern, only_in: Field? = none }
+
+// An article satisfies a query if it has every required term and no excluded one.
+pub data Query { required: List<Term>, excluded: List<Term> } where not required.is_empty()
+
+// The keys of the words that any occurrence needs.
+pub fn Pattern.keys(self) -> List<Text> {
+  match self {
+    :phrase(phrase) => phrase
+    :near(a, b, _) => a + b
+  }
+}
+
+// Returns the term's occurrences in one field.
+pub fn Term.find(self, article: IndexedArticle, field: Field) -> List<Span> {
+  if @only_in is some(allowed) and allowed != field { return [] }
+  match @pattern {
+    :phrase(phrase) => article.text(field).find_phrase(phrase)
+    :near(a, b, distance) => article.text(field).find_near(a, b, distance)
+  }
+}
+
+fn Term.is_in(self, article: IndexedArticle) -> Bool {
+  not @find(article, :headline).is_empty() or not @find(article, :body).is_empty()
+}
+
+pub fn Query.matches(self, article: IndexedArticle) -> Bool {
+  @required.all(term => term.is_in(article)) and not @excluded.any(term => term.is_in(article))
+}
+
+// The keys of the words that every matching article has.
+pub fn Query.required_words(self) -> List<Text> { @required.flat_map(term => term.pattern.keys()) }
