@@ -21,3 +21,5 @@
 - An invisible character inside a word, such as a soft hyphen, neither splits it nor changes it. A
   zero-width space does split it.
 - The line breaks are LF, CR, VT, FF, NEL, U+2028 and U+2029.
+- In a query, curly double quotes count as straight ones, and `headline:`, `body:` and `near/` may
+  be in either case.

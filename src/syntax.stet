@@ -1,0 +1,115 @@
+// Reads a query as a reader types it.
+//
+//     query   = terms, separated by spaces
+//     term    = ["-"] ["headline:" | "body:"] pattern
+//     pattern = phrase | "near/" distance "(" phrase phrase ")"
+//     phrase  = a bare word, or any text in double quotes
+//
+// Other search engines' syntax, such as OR or a wildcard, is refused. If it were read as plain
+// words, the search would run all day and miss what its owner wanted.
+import scan { Scanner }
+import ./article { Field }
+import ./indexed_text { Distance, Phrase }
+import ./search { Pattern, Query, Term }
+import ./words
+
+const max_query_size = 1024
+const max_query_words = 64
+const digits = ascii_set("0123456789")
+
+pub data BadQuery { message: Text }
+
+fn bad(message: Str) -> BadQuery { BadQuery { message } }
+
+pub fn parse(text: Str) -> Query fails BadQuery {
+  if text.size > max_query_size { fail bad("a query can be at most {max_query_size} bytes") }
+
+  // Text that's pasted from a document has curly quotes.
+  plain = text.replace("“", `"`).replace("”", `"`)
+  var scanner = scan.new(plain), required = List<Term>(), excluded = List<Term>()
+  skip_spaces(edit scanner)
+  while not scanner.is_at_end() {
+    edit terms = if scanner.eat("-") { excluded } else { required }
+    terms.push(read_term(edit scanner))
+    if not skip_spaces(edit scanner) and not scanner.is_at_end() {
+      fail bad("expected a space before: {scanner.rest}")
+    }
+  }
+
+  if required.is_empty() { fail bad("a query needs a term that isn't excluded") }
+  if (required + excluded).sum(term => term.pattern.keys().size) > max_query_words {
+    fail bad("a query can have at most {max_query_words} words")
+  }
+
+  Query { required, excluded }
+}
+
+// Returns whether there were any.
+fn skip_spaces(edit scanner: Scanner) -> ignorable Bool {
+  not scanner.eat_chars_while(c => c.is_space()).is_empty()
+}
+
+// Consumes `keyword` if it comes next, in either case.
+fn eat_keyword(edit scanner: Scanner, keyword: Str) -> Bool {
+  next = scanner.rest.first_bytes(keyword.size)
+  next.lower_ascii() == keyword and scanner.eat(next)
+}
+
+fn read_field(edit scanner: Scanner) -> Field? {
+  for field in Field.all {
+    if eat_keyword(edit scanner, "{field.name}:") { return field }
+  }
+
+  none
+}
+
+fn read_term(edit scanner: Scanner) -> Term fails BadQuery {
+  only_in = read_field(edit scanner)
+  if eat_keyword(edit scanner, "near/") {
+    return Term { pattern: read_near(edit scanner), only_in }
+  }
+
+  Term { pattern: :phrase(read_phrase(edit scanner)), only_in }
+}
+
+fn read_near(edit scanner: Scanner) -> Pattern fails BadQuery {
+  usage = bad("near takes a distance of 0 to 1000 and two words or phrases: near/5(oil price)")
+  number = scanner.eat_while(digits).to_int() else fail usage
+  distance = Distance.of(number) else fail usage
+  if not scanner.eat("(") { fail usage }
+
+  var phrases = List<Phrase>()
+  skip_spaces(edit scanner)
+  while not scanner.eat(")") {
+    if scanner.is_at_end() { fail usage }
+    phrases.push(read_phrase(edit scanner))
+    skip_spaces(edit scanner)
+  }
+
+  [a, b] = phrases else fail usage
+  :near(a, b, distance)
+}
+
+fn read_phrase(edit scanner: Scanner) -> Phrase fails BadQuery {
+  rest = scanner.rest
+  text = if scanner.eat(`"`) { read_quoted(edit scanner) } else { read_bare(edit scanner) }
+  keys = words.keys(text)
+  if keys.is_empty() { fail bad("expected a word or a phrase at: {rest}") }
+  keys
+}
+
+fn read_quoted(edit scanner: Scanner) -> Text fails BadQuery {
+  text = scanner.eat_until('"')
+  if not scanner.eat(`"`) { fail bad("a quote isn't closed") }
+  text
+}
+
+fn read_bare(edit scanner: Scanner) -> Text fails BadQuery {
+  text = scanner.eat_chars_while(c => not c.is_space() and c is not '"' | '(' | ')')
+  is_operator = text is "AND" | "OR" | "NOT" | "NEAR"
+  if is_operator or text.starts_with("-") or text.chars.any(c => c is ':' | '*' | '|') {
+    fail bad("{text} isn't an operator here, so put it in quotes to search for its words")
+  }
+
+  text
+}

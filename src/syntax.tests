@@ -1,0 +1,88 @@
+fn only_term(text: Str) -> Term {
+  query = parse(text)
+  expect query.required.size == 1 and query.excluded.is_empty()
+  query.required[0]
+}
+
+test "words and phrases" {
+  expect only_term(" Oil ") == Term { pattern: :phrase(["oil"]) }
+  expect only_term(`"Central Bank"`) == Term { pattern: :phrase(["central", "bank"]) }
+  expect only_term("“central bank”") == only_term(`"central bank"`)
+  expect only_term("covid-19") == only_term(`"covid 19"`)
+  expect only_term(`"body: OR (near/5)"`).pattern == :phrase(["body", "or", "near", "5"])
+  expect parse("war or\u{3000}near body").required.size == 4
+}
+
+test "near" {
+  expect only_term(`near/5(oil "price cap")`).pattern == :near(["oil"], ["price", "cap"], 5)
+  expect only_term("NEAR/0( a  b )").pattern == :near(["a"], ["b"], 0)
+  expect only_term("near/1000(a b)").pattern == :near(["a"], ["b"], 1000)
+}
+
+test "fields and exclusions apply to every kind of term" {
+  expect parse(`Headline:oil -"olive oil" -body:near/2(a b)`) == Query {
+    required: [Term { pattern: :phrase(["oil"]), only_in: :headline }],
+    excluded: [
+      Term { pattern: :phrase(["olive", "oil"]) },
+      Term { pattern: :near(["a"], ["b"], 2), only_in: :body },
+    ],
+  }
+}
+
+test "a malformed query is refused" {
+  for text in [
+    "",
+    "-oil",
+    "oil -",
+    "oil - gas",
+    "oil &",
+    `""`,
+    `"oil`,
+    `oil"gas"`,
+    "(oil)",
+    "oil)",
+    "headline:",
+    "headline: oil",
+    "headline:-oil",
+    "headline:body:oil",
+    "oil --gas",
+    "near/(a b)",
+    "near/1001(a b)",
+    "near/99999999999999999999(a b)",
+    "near/5(a)",
+    "near/5(a b c)",
+    "near/5(a b",
+    "near/5(a -b)",
+    "near/5(a near/5(b c))",
+    "near/5(a body:b)",
+  ] {
+    expect parse(text) fails BadQuery { .. }
+  }
+}
+
+test "other engines' syntax is refused" {
+  for text in ["oil OR gas", "oil NOT gas", "oil NEAR/5 gas", "oil|gas", "infla*", "title:oil"] {
+    expect parse(text) fails BadQuery { .. }
+  }
+}
+
+test "a query's size and words are limited" {
+  expect parse("a ".repeat(64)).required.size == 64
+  expect parse("a ".repeat(64) + "-b") fails BadQuery { .. }
+  expect parse("a".repeat(1024)).required.size == 1
+  expect parse("a".repeat(1025)) fails BadQuery { .. }
+}
+
+table Piece | text: Str {
+  word      | "é"
+  space     | " "
+  quote     | `"`
+  minus     | "-"
+  field     | "body:"
+  near      | "near/1("
+  close     | ")"
+}
+
+test "no query causes a panic" (pieces: List<Piece>, rest: Text) {
+  _ = parse(pieces.map(piece => piece.text).join("") + rest) catch BadQuery(_) {}
+}
