@@ -13,10 +13,17 @@ pub type Field = headline | body
 pub Field is Json
 
 // An article that's ready to be searched. It's prepared once, and shared by all of its readers.
-pub type IndexedArticle { pub readonly source: Article, headline: IndexedText, body: IndexedText }
+pub type IndexedArticle {
+  pub readonly source: Article,
+  pub readonly vocabulary: Set<Text>,  // the keys of the words in both fields
+  headline: IndexedText,
+  body: IndexedText,
+}
 
 pub fn IndexedArticle.new(take source: Article) -> IndexedArticle {
-  IndexedArticle { headline: IndexedText(source.headline), body: IndexedText(source.body), source }
+  headline = IndexedText(source.headline)
+  body = IndexedText(source.body)
+  IndexedArticle { source, vocabulary: Set.of(headline.keys() + body.keys()), headline, body }
 }
 
 pub fn IndexedArticle.text(self, field: Field) -> read IndexedText {
@@ -24,8 +31,4 @@ pub fn IndexedArticle.text(self, field: Field) -> read IndexedText {
     :headline => @headline
     :body => @body
   }
-}
-
-pub fn IndexedArticle.has_word(self, key: Str) -> Bool {
-  @headline.has_word(key) or @body.has_word(key)
 }

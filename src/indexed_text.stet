@@ -19,7 +19,7 @@ pub fn IndexedText.new(text: Str) -> IndexedText {
   IndexedText { chars, words: all_words, positions }
 }
 
-pub fn IndexedText.has_word(self, key: Str) -> Bool { @positions.has(key) }
+pub fn IndexedText.keys(self) -> List<Text> { @positions.keys() }
 
 fn IndexedText.is_one_paragraph(self, first: Size, last: Size) -> Bool {
   @words[first].paragraph_start == @words[last].paragraph_start

@@ -38,3 +38,24 @@ pub fn Query.matches(self, article: IndexedArticle) -> Bool {
 
 // The keys of the words that every matching article has.
 pub fn Query.required_words(self) -> List<Text> { @required.flat_map(term => term.pattern.keys()) }
+
+// A query that a reader has registered.
+pub type Search {
+  pub readonly name: Text,
+  pub readonly query: Query,
+  pub readonly required_words: List<Text>,
+}
+
+pub fn Search.new(take name: Text, take query: Query) -> Search {
+  Search { name, required_words: query.required_words(), query }
+}
+
+// The required word that the search is indexed by. The longest is likely to be the rarest.
+pub fn Search.index_word(self) -> Text {
+  @required_words.max_by(key => key.size) else panic("a query requires a word")
+}
+
+// A quick test that every matching article passes, and most others don't.
+pub fn Search.is_plausible(self, article: IndexedArticle) -> Bool {
+  @required_words.all(key => article.vocabulary.has(key))
+}
