@@ -2,7 +2,7 @@
 // race can be repeated.
 import json
 import tasks
-import server/scenarios { checkpoint, send_sigterm, wait, write_bytes }
+import server/scenarios { checkpoint, close, send_sigterm, wait, write_bytes }
 
 with scenarios
 
@@ -27,12 +27,17 @@ fn send(connection: Str, text: Str) -> Text {
   write_bytes(connection, text, 1s).bytes().utf8_lossy()
 }
 
-// Sends text, and describes each message that arrives by its type or its error code.
+// Sends text, and describes each message that arrives by its type or its error code. An article is
+// described by its id and the names of its searches.
 fn exchange(connection: Str, text: Str) -> List<Text> {
   send(connection, text).lines().map(line => {
     message = json.parse(line)
     match message.at("type").text() {
       "error" => "{message.at("code").text()}"
+      "article" => {
+        names = message.at("searches").decode<List<Text>>()
+        "{message.at("article").at("id").text()}: {names.join(" ")}"
+      }
       other => "{other}"
     }
   })
@@ -42,6 +47,98 @@ fn receive(connection: Str) -> List<Text> { exchange(connection, "") }
 
 fn publish_line(id: Str, headline: Str, body: Str = "") -> Text {
   "publish {json.object().put("id", id).put("headline", headline).put("body", body).finish()}\n"
+}
+
+fn publish(id: Str, headline: Str, body: Str = "") {
+  expect exchange("desk", publish_line(id, headline, body)) == ["ok"]
+}
+
+fn watch(reader: Str, name: Str, query: Str) {
+  expect exchange(reader, "watch {name} {query}\n") == ["ok"]
+}
+
+test "each reader gets an article once, with all of its own matching searches" {
+  with_server(() => {
+    watch("ann", "rates", "rates")
+    watch("ann", "bank", `"central bank"`)
+    watch("ann", "same", "rates")
+    watch("ann", "not-up", "rates -rise")
+    watch("bo", "rates", "headline:bank")
+    watch("bo", "mine", "near/1(rates bank)")
+    watch("cy", "rates", `"bank central"`)
+    publish("1", "Rates rise", "The central bank raised rates.\nRates last rose in May.")
+    publish("2", "Storm nears")
+    expect exchange("desk", publish_line("1", "Rates rise")) == ["duplicate"]
+
+    expect receive("ann") == ["1: bank rates same"]
+    expect receive("bo") == ["1: mine"]
+    expect receive("cy").is_empty()
+  })
+}
+
+test "a search can be replaced and removed, by its owner alone" {
+  with_server(() => {
+    watch("ann", "fuel", "oil")
+    watch("ann", "fuel", "gas")
+    expect exchange("bo", "unwatch fuel\n") == ["no_such_search"]
+    expect exchange("ann", "watch fuel -gas\nwatch b@d gas\n") == ["bad_search", "bad_search"]
+    publish("1", "Oil")
+    publish("2", "Gas")
+    expect exchange("ann", "unwatch fuel\nunwatch fuel\n") == ["2: fuel", "ok", "no_such_search"]
+    publish("3", "Gas")
+    expect receive("ann").is_empty()
+  })
+}
+
+test "a reader can wait all day, and its searches end with its connection" {
+  with_server(() => {
+    watch("ann", "oil", "oil")
+    wait(24h)
+    publish("1", "Oil")
+    expect receive("ann") == ["1: oil"]
+
+    close("ann")
+    watch("ann", "gas", "gas")
+    publish("2", "Oil and gas")
+    expect receive("ann") == ["2: gas"]
+  })
+}
+
+test "articles arrive while a reader is partway through a command" {
+  with_server(() => {
+    watch("ann", "oil", "oil")
+    expect send("ann", "watch gas g") == ""
+    publish("1", "Oil")
+    expect receive("ann") == ["1: oil"]
+    expect exchange("ann", "as\n") == ["ok"]
+  })
+}
+
+test "with several publishers at once, readers get every article in the same order" {
+  with_server(() => {
+    for i in 0..3 { login("desk-{i}") }
+    for reader in ["ann", "bo"] { watch(reader, "oil", "oil") }
+    _ = simulate(only: [], () => tasks.map_index(3, i => {
+      send("desk-{i}", publish_line("{i}", "Oil"))
+    }))
+
+    received = receive("ann")
+    expect received.sorted() == ["0: oil", "1: oil", "2: oil"]
+    expect receive("bo") == received
+  })
+}
+
+test "an article that races with a change of searches is on the right side of the reply" {
+  with_server(() => {
+    watch("ann", "a", "oil")
+    replies = simulate(only: [], () => tasks.map_index(2, i => {
+      if i == 0 { return exchange("ann", "watch b oil\nunwatch a\n") }
+      exchange("desk", publish_line("1", "Oil"))
+    }))
+
+    received = (replies[0] + receive("ann")).join(", ")
+    expect received is "1: a, ok, ok" | "ok, 1: a b, ok" | "ok, ok, 1: b"
+  })
 }
 
 test "an article is accepted once" {

@@ -2,12 +2,16 @@
 // object on each line.
 import json { Json }
 import ./article { Article }
+import ./delivery { Delivery }
+import ./search { Search }
+import ./syntax
 
 pub const max_line_size = 1 << 20
+const max_name_size = 64
 
-pub type Command = login(token: Text) | publish(Article)
+pub type Command = watch(Search) | unwatch(name: Text) | login(token: Text) | publish(Article)
 
-pub type Message = ok | error(Problem)
+pub type Message = ok | error(Problem) | article(Delivery)
 
 pub Message is Json { tag = :member("type") }
 
@@ -16,6 +20,8 @@ pub data Problem { code: Code, message: Text }
 
 pub type Code =
   | bad_command
+  | bad_search
+  | no_such_search
   | bad_token
   | try_later
   | not_publisher
@@ -29,6 +35,8 @@ pub type Code =
 pub fn parse_command(line: [u8]) -> Command fails Problem {
   (verb, rest) = first_word(line.utf8() else fail not_a_command("a line must be UTF-8"))
   match verb {
+    "watch" => :watch(parse_search(rest))
+    "unwatch" => :unwatch(rest)
     "login" => :login(rest)
     "publish" => :publish(parse_article(rest))
     else => fail not_a_command("there is no such command")
@@ -41,6 +49,23 @@ fn not_a_command(message: Str) -> Problem { Problem { code: :bad_command, messag
 fn first_word(text: Str) -> (Str, Str) {
   (word, rest) = text.trim().cut(' ')
   (word, (rest else "").trim())
+}
+
+fn is_search_name(name: Str) -> Bool {
+  1 <= name.size <= max_name_size
+    and name.bytes.all(byte => byte.is_letter() or byte.is_digit() or byte is '-' | '_' | '.')
+}
+
+fn parse_search(text: Str) -> Search fails Problem {
+  (name, query) = first_word(text)
+  if not is_search_name(name) {
+    message = "a search's name is 1 to {max_name_size} of the characters A-Z a-z 0-9 - _ ."
+    fail Problem { code: :bad_search, message }
+  }
+
+  Search(name, syntax.parse(query)) catch e {
+    fail Problem { code: :bad_search, message: e.message }
+  }
 }
 
 // An unknown field is refused, since readers would never see it.

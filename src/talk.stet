@@ -1,13 +1,17 @@
-// Handles one connection: it reads each command, runs it, and sends the reply.
+// Handles one connection: it runs the client's commands, and sends it articles between them.
+import cores
 import net
 import shared_state
 import tasks
 import server/auth_throttle
 import server/config
 import server/listener
-import ./article { Article }
+import ./article { Article, IndexedArticle }
+import ./delivery
 import ./protocol { Command, Message, Problem }
-import ./wire { Shared }
+import ./search { Search }
+import ./search_index { ReaderId }
+import ./wire { Offer, Shared }
 
 pub const options: listener.Options = listener.Options {
   read_timeout: 60s,
@@ -16,29 +20,65 @@ pub const options: listener.Options = listener.Options {
   files_per_connection: 0,
 }
 
-type Session {
+// However the connection ends, even in a panic, its Session is dropped and the reader leaves.
+unique type Session {
+  reader: ReaderId,
   socket: net.ConnId,
   publisher: Text? = none,  // who has logged in
+} cleanup leave(reader)
+
+fn leave(reader: ReaderId) {
+  shared_state.change(Shared, (state, _) => state.leave(reader))
 }
 
 pub fn handle_connection(edit connection: listener.Connection, publishers: config.Tokens) {
-  var session = Session { socket: connection.socket }
+  reader = shared_state.change(Shared, (state, _) => state.join())
+  var session = Session { reader, socket: connection.socket }
   loop {
+    send_articles(edit connection, reader)
     connection.idle_timeout = session.idle_timeout()
     connection.mark_idle()
-    line = connection.read_line(protocol.max_line_size)
+    line = connection.read_line_or(
+      protocol.max_line_size,
+      wire.signal_for(reader),
+      () => offer_count(reader) > 0,
+    ) else continue
+
     reply = session.run(protocol.parse_command(line), publishers) catch problem {
       Message.error(problem)
     }
 
+    // What was published before the command goes before its reply, so that no article names a
+    // search after it's said to be gone. Nothing may wait between the command and this call.
+    send_articles(edit connection, reader)
     connection.send(reply.line())
     if ends_connection(reply) { return }
   }
 }
 
-// A publisher may have no news for hours. TCP keepalive drops one that has gone.
+fn offer_count(reader: ReaderId) -> Size {
+  shared_state.read(Shared, state => state.offer_count(reader))
+}
+
+// This leaves those that arrive meanwhile, so that a busy wire doesn't shut out commands.
+fn send_articles(edit connection: listener.Connection, reader: ReaderId) {
+  for _ in 0..offer_count(reader) {
+    offer = shared_state.change(Shared, (state, _) => state.take_offer(reader))
+      else panic("only this task takes the reader's offers")
+    line = cores.compute(() => line_for(offer)) else fail listener.EndReason.aborted
+    if line is some(text) { connection.send(text) }
+    connection.mark_idle()
+  }
+}
+
+fn line_for(offer: Offer) -> Text? {
+  Message.article(try delivery.prepare(offer.article.value, offer.searches)).line()
+}
+
+// There may be no news for hours. TCP keepalive drops a reader or a publisher that has gone.
 fn Session.idle_timeout(self) -> Duration {
-  if @publisher is none { options.idle_timeout } else { forever }
+  is_reading = shared_state.read(Shared, state => state.has_searches(@reader))
+  if is_reading or @publisher is not none { forever } else { options.idle_timeout }
 }
 
 // Such a client may be speaking another protocol, or guessing tokens.
@@ -48,11 +88,23 @@ fn ends_connection(reply: Message) -> Bool {
 
 fn Session.run(edit self, command: Command, publishers: config.Tokens) -> Message fails Problem {
   match command {
+    :watch(search) => @watch(Frozen.of(search))
+    :unwatch(name) => @unwatch(name)
     :login(token) => @login(token, publishers)
     :publish(article) => @publish(article)
   }
 
   :ok
+}
+
+fn Session.watch(self, search: Frozen<Search>) {
+  shared_state.change(Shared, (state, _) => state.watch(@reader, search))
+}
+
+fn Session.unwatch(self, name: Str) fails Problem {
+  if not shared_state.change(Shared, (state, _) => state.unwatch(@reader, name)) {
+    fail Problem { code: :no_such_search, message: "you have no search with that name" }
+  }
 }
 
 fn Session.login(edit self, token: Str, publishers: config.Tokens) fails Problem {
@@ -65,7 +117,9 @@ fn Session.login(edit self, token: Str, publishers: config.Tokens) fails Problem
 
 fn Session.publish(self, article: Article) fails Problem {
   publisher = @publisher else fail Problem { code: :not_publisher, message: "log in to publish" }
-  if not shared_state.change(Shared, (state, _) => state.publish(publisher, article)) {
+  indexed = cores.compute(() => Frozen.of(IndexedArticle(article)))
+    else fail Problem { code: :full, message: "the server is too busy" }
+  if not shared_state.change(Shared, (state, tx) => state.publish(edit tx, publisher, indexed)) {
     fail Problem { code: :duplicate, message: "an article with that id was published already" }
   }
 }

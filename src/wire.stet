@@ -1,26 +1,102 @@
 // The state that all connections share. A change runs on a draft, so if it fails or panics, the
 // state stays as it was and the other connections carry on.
-import shared_state { KeyQueue, SharedState, Visitor }
-import ./article { Article }
+//
+// Publishing only offers an article to the readers with a plausible search. Each reader's own task
+// does the costly part, so one reader's heavy searches aren't in the way of the others'.
+import shared_state { KeyQueue, Queue, SharedState, Table, Tx, Visitor }
+import tasks
+import ./article { IndexedArticle }
+import ./search { Search }
+import ./search_index { ReaderId, SearchIndex }
 
 const remembered_articles = 100_000
+const offer_added = tasks.Notify.new()
 
 pub shared port Shared = SharedState<Wire>
 
+// An article, and those of one reader's searches that were plausible when it was published.
+pub data Offer { article: Frozen<IndexedArticle>, searches: List<Frozen<Search>> }
+
+type Reader { searches: Table<Text, Frozen<Search>> = Table(), offers: Queue<Offer> = Queue() }
+
 pub type Wire {
+  readers: Table<ReaderId, Reader> = Table(),
+  readers_joined: Int = 0,
+  index: SearchIndex = SearchIndex(),
   recent_ids: KeyQueue<(Text, Text)> = KeyQueue(),  // a publisher, and its id for an article
 }
 
-fn Wire.visit_tables(edit self, edit visitor: Visitor) { @recent_ids.visit(edit visitor) }
+fn Reader.visit_tables(edit self, edit visitor: Visitor) {
+  @searches.visit(edit visitor)
+  @offers.visit(edit visitor)
+}
+
+fn Wire.visit_tables(edit self, edit visitor: Visitor) {
+  @readers.visit_with_rows(edit visitor, Reader.visit_tables)
+  @index.visit_tables(edit visitor)
+  @recent_ids.visit(edit visitor)
+}
 
 pub fn new() -> SharedState<Wire> { shared_state.new(Wire {}, Wire.visit_tables) }
 
+// What's woken when the reader is offered an article.
+pub fn signal_for(reader: ReaderId) -> tasks.Notify { offer_added.derive(Int(reader)) }
+
+pub fn Wire.join(edit self) -> ReaderId {
+  @readers_joined += 1
+  reader = ReaderId(@readers_joined)
+  @readers.put(reader, Reader {})
+  reader
+}
+
+pub fn Wire.leave(edit self, reader: ReaderId) {
+  @readers.at(reader).searches.each((_, search) => @index.remove(reader, search.value))
+  @readers.remove(reader)
+}
+
+// A search replaces any of the reader's that has its name.
+pub fn Wire.watch(edit self, reader: ReaderId, search: Frozen<Search>) {
+  _ = @unwatch(reader, search.name)
+  @readers.at_to_edit(reader).searches.put(search.name, search)
+  @index.add(reader, search)
+}
+
+// Returns false if the reader has no such search.
+pub fn Wire.unwatch(edit self, reader: ReaderId, name: Str) -> Bool {
+  edit searches = @readers.at_to_edit(reader).searches
+  search = searches.get(name) else return false
+  @index.remove(reader, search.value)
+  searches.remove(name)
+  true
+}
+
+pub fn Wire.has_searches(self, reader: ReaderId) -> Bool {
+  not @readers.at(reader).searches.is_empty()
+}
+
 // Returns false for an article that was published already, as when a publisher tries again because
 // it lost the reply.
-pub fn Wire.publish(edit self, publisher: Str, article: Article) -> Bool {
-  id: (Text, Text) = (publisher, article.id)
+pub fn Wire.publish(
+  edit self,
+  edit tx: Tx,
+  publisher: Str,
+  article: Frozen<IndexedArticle>,
+) -> Bool {
+  id: (Text, Text) = (publisher, article.source.id)
   if @recent_ids.has(id) { return false }
   @recent_ids.push_back(id)
   if @recent_ids.size() > remembered_articles { _ = @recent_ids.pop_front() }
+
+  for reader, searches in @index.plausible_searches(article.value) {
+    @readers.at_to_edit(reader).offers.push_back(Offer { article, searches })
+    tx.wake_all(signal_for(reader))
+  }
+
   true
+}
+
+pub fn Wire.offer_count(self, reader: ReaderId) -> Size { @readers.at(reader).offers.size() }
+
+pub fn Wire.take_offer(edit self, reader: ReaderId) -> Offer? {
+  @readers.at_to_edit(reader).offers.pop_front()
 }
