@@ -1,15 +1,64 @@
 // Works out what one reader is sent for one article.
-import ./article { Article, IndexedArticle }
+import ./article { Article, Field, IndexedArticle }
+import ./excerpts { Excerpt, Mark }
 import ./search { Search }
+import ./words { Span }
+
+// Without a limit, many searches for common words could turn one article into gigabytes.
+const marks_per_field = 100_000
 
 pub data Delivery {
   searches: List<Text>,  // the names of those that matched, in order
+  excerpts: List<Excerpt>,
+  has_every_mark: Bool,
   article: Article,
 }
 
 // Returns none if the article satisfies none of the searches.
-pub fn prepare(article: IndexedArticle, searches: [Frozen<Search>]) -> Delivery? {
-  matching = searches.filter(search => search.query.matches(article))
+pub fn prepare(
+  article: IndexedArticle,
+  searches: [Frozen<Search>],
+  max_marks: Size = marks_per_field,
+) -> Delivery? {
+  matching =
+    searches.filter(search => search.query.matches(article)).sorted_by(search => search.name[..])
   if matching.is_empty() { return none }
-  Delivery { searches: matching.map(search => search.name).sorted(), article: article.source }
+
+  headline = find_marks(article, :headline, matching, max_marks)
+  body = find_marks(article, :body, matching, max_marks)
+  Delivery {
+    searches: matching.map(search => search.name),
+    excerpts: excerpts.cut(article.text(:headline), :headline, headline.marks)
+      + excerpts.cut(article.text(:body), :body, body.marks),
+    has_every_mark: headline.is_complete and body.is_complete,
+    article: article.source,
+  }
+}
+
+data FieldMarks { marks: List<Mark>, is_complete: Bool }
+
+// Each term has an equal share of `max_marks`, so a common word can't crowd out a rare one.
+fn find_marks(
+  article: IndexedArticle,
+  field: Field,
+  searches: [Frozen<Search>],
+  max_marks: Size,
+) -> FieldMarks {
+  require not searches.is_empty()
+
+  share = max_marks.ceil_div(searches.sum(search => search.query.required.size))
+  var names = Map<Span, List<Text>>(), is_complete = true
+  for search in searches {
+    for term in search.query.required {
+      spans = term.find(article, field)
+      if spans.size > share { is_complete = false }
+      for span in spans.first_items(share) {
+        edit listed = names.get_or_insert(span, [])
+        if listed.last() != search.name { listed.push(search.name) }
+      }
+    }
+  }
+
+  marks = names.map((span, listed) => Mark { start: span.start, end: span.end, searches: listed })
+  FieldMarks { marks: marks.sorted_by(mark => (mark.start, mark.end)), is_complete }
 }

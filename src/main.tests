@@ -57,6 +57,21 @@ fn watch(reader: Str, name: Str, query: Str) {
   expect exchange(reader, "watch {name} {query}\n") == ["ok"]
 }
 
+test "an article comes with marked excerpts, whose offsets count characters" {
+  with_server(() => {
+    watch("ann", "bank", `"central bank"`)
+    publish("1", "Rates rise", "Zürich 🎉\nThe Central Bank acted.")
+    expect send("ann", "")
+      == [
+        `{"type":"article","searches":["bank"],"excerpts":[{"field":"body","start":9,"end":32,`,
+        `"html":"The <mark>Central Bank</mark> acted.",`,
+        `"marks":[{"start":13,"end":25,"searches":["bank"]}]}],"has_every_mark":true,`,
+        `"article":{"id":"1","headline":"Rates rise","body":"Zürich 🎉\nThe Central Bank acted."}}`,
+        "\n",
+      ].join("")
+  })
+}
+
 test "each reader gets an article once, with all of its own matching searches" {
   with_server(() => {
     watch("ann", "rates", "rates")
