@@ -28,9 +28,10 @@ fn send(connection: Str, text: Str) -> Text {
 }
 
 // Sends text, and describes each message that arrives by its type or its error code. An article is
-// described by its id and the names of its searches.
+// described by its id and the names of its searches, and the end of the connection by "closed".
 fn exchange(connection: Str, text: Str) -> List<Text> {
-  send(connection, text).lines().map(line => {
+  reply = write_bytes(connection, text, 1s)
+  messages = reply.bytes().utf8_lossy().lines().map(line => {
     message = json.parse(line)
     match message.at("type").text() {
       "error" => "{message.at("code").text()}"
@@ -41,6 +42,8 @@ fn exchange(connection: Str, text: Str) -> List<Text> {
       other => "{other}"
     }
   })
+
+  if reply.is_closed() { messages + ["closed"] } else { messages }
 }
 
 fn receive(connection: Str) -> List<Text> { exchange(connection, "") }
@@ -129,6 +132,21 @@ test "articles arrive while a reader is partway through a command" {
   })
 }
 
+test "a reader who stalls holds up nobody, and is told where its articles stop" {
+  set_time_limit(120s)
+  with_server(() => {
+    for reader in ["stalled", "ann"] { watch(reader, "oil", "oil") }
+    body = " ".repeat(1_000_000)
+    for i in 0..20 {
+      publish("{i}", "Oil", body)
+      expect receive("ann") == ["{i}: oil"]
+    }
+
+    // One article was on its way, and 16 more fit in the backlog.
+    expect receive("stalled") == List.filled_by(17, i => "{i}: oil") + ["fell_behind", "closed"]
+  })
+}
+
 test "with several publishers at once, readers get every article in the same order" {
   with_server(() => {
     for i in 0..3 { login("desk-{i}") }
@@ -184,8 +202,9 @@ test "each publisher has ids of its own" {
 test "publishing takes a token" {
   with_server(() => {
     expect exchange("stranger", publish_line("1", "Hoax")) == ["not_publisher"]
-    expect exchange("stranger", "login guess\n" + publish_line("1", "Hoax")) == ["bad_token"]
-    expect exchange("other", "login\n" + publish_line("1", "Hoax")) == ["bad_token"]
+    expect exchange("stranger", "login guess\n" + publish_line("1", "Hoax"))
+      == ["bad_token", "closed"]
+    expect exchange("other", "login\n" + publish_line("1", "Hoax")) == ["bad_token", "closed"]
   })
 }
 
@@ -216,7 +235,7 @@ test "a line that isn't a command ends the connection" {
 
 test "a line that's too long ends the connection" {
   with_server(() => {
-    expect exchange("desk", publish_line("1", "x".repeat(1 << 20))) == ["too_long"]
+    expect exchange("desk", publish_line("1", "x".repeat(1 << 20))) == ["too_long", "closed"]
   })
 }
 
@@ -224,7 +243,7 @@ test "a silent client is dropped, unless it's a publisher" {
   with_server(() => {
     expect receive("visitor").is_empty()
     wait(61s)
-    expect receive("visitor") == ["idle"]
+    expect receive("visitor") == ["idle", "closed"]
     expect exchange("desk", publish_line("1", "Rates rise")) == ["ok"]
   })
 }
@@ -237,6 +256,6 @@ test "a shutdown doesn't wait for an idle client" {
     expect since.exit_codes() == [0]
     elapsed_ms = checkpoint().at - since.at
     expect elapsed_ms < 1000
-    expect receive("desk") == ["shutting_down"]
+    expect receive("desk") == ["shutting_down", "closed"]
   })
 }

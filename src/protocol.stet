@@ -27,6 +27,7 @@ pub type Code =
   | not_publisher
   | bad_article
   | duplicate
+  | fell_behind
   | too_long
   | full
   | idle

@@ -34,6 +34,20 @@ fn leave(reader: ReaderId) {
 pub fn handle_connection(edit connection: listener.Connection, publishers: config.Tokens) {
   reader = shared_state.change(Shared, (state, _) => state.join())
   var session = Session { reader, socket: connection.socket }
+  converse(edit connection, edit session, publishers) catch FellBehind(_) {
+    problem = Problem { code: :fell_behind, message: "you missed the articles from here on" }
+    connection.send(Message.error(problem).line())
+  }
+}
+
+data FellBehind {}
+
+fn converse(
+  edit connection: listener.Connection,
+  edit session: Session,
+  publishers: config.Tokens,
+) {
+  reader = session.reader
   loop {
     send_articles(edit connection, reader)
     connection.idle_timeout = session.idle_timeout()
@@ -41,7 +55,7 @@ pub fn handle_connection(edit connection: listener.Connection, publishers: confi
     line = connection.read_line_or(
       protocol.max_line_size,
       wire.signal_for(reader),
-      () => offer_count(reader) > 0,
+      () => inbox_size(reader) > 0,
     ) else continue
 
     reply = session.run(protocol.parse_command(line), publishers) catch problem {
@@ -56,18 +70,18 @@ pub fn handle_connection(edit connection: listener.Connection, publishers: confi
   }
 }
 
-fn offer_count(reader: ReaderId) -> Size {
-  shared_state.read(Shared, state => state.offer_count(reader))
+fn inbox_size(reader: ReaderId) -> Size {
+  shared_state.read(Shared, state => state.inbox_size(reader))
 }
 
 // This leaves those that arrive meanwhile, so that a busy wire doesn't shut out commands.
 fn send_articles(edit connection: listener.Connection, reader: ReaderId) {
-  for _ in 0..offer_count(reader) {
-    offer = shared_state.change(Shared, (state, _) => state.take_offer(reader))
-      else panic("only this task takes the reader's offers")
+  for _ in 0..inbox_size(reader) {
+    notice = shared_state.change(Shared, (state, _) => state.take_notice(reader))
+      else panic("only this task takes from the reader's inbox")
+    :offer(offer) = notice else fail FellBehind {}
     line = cores.compute(() => line_for(offer)) else fail listener.EndReason.aborted
     if line is some(text) { connection.send(text) }
-    connection.mark_idle()
   }
 }
 

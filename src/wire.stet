@@ -9,17 +9,52 @@ import ./article { IndexedArticle }
 import ./search { Search }
 import ./search_index { ReaderId, SearchIndex }
 
-const remembered_articles = 100_000
 const offer_added = tasks.Notify.new()
 
 pub shared port Shared = SharedState<Wire>
 
+data Limits {
+  backlog: Size = 16 << 20,  // the weight of the offers that may wait for one reader
+  remembered_ids: Size = 100_000,
+}
+
 // An article, and those of one reader's searches that were plausible when it was published.
 pub data Offer { article: Frozen<IndexedArticle>, searches: List<Frozen<Search>> }
 
-type Reader { searches: Table<Text, Frozen<Search>> = Table(), offers: Queue<Offer> = Queue() }
+// The text's size, and a little for the rest, so that empty articles can't pile up forever.
+fn Offer.weight(self) -> Int {
+  @article.source.headline.size + @article.source.body.size + 8 * @searches.size + 256
+}
+
+// Nothing comes after `fell_behind`, so a reader never gets a later article in place of a lost one.
+pub type Notice = offer(Offer) | fell_behind
+
+type Reader {
+  searches: Table<Text, Frozen<Search>> = Table(),
+  inbox: Queue<Notice> = Queue(),
+  backlog: Int = 0,  // the weight of the offers in the inbox
+  has_fallen_behind: Bool = false,
+}
+
+fn Reader.offer(edit self, take offer: Offer, max_backlog: Size) {
+  if @has_fallen_behind { return }
+  if @backlog + offer.weight() > max_backlog {
+    @has_fallen_behind = true
+    @inbox.push_back(:fell_behind)
+  } else {
+    @backlog += offer.weight()
+    @inbox.push_back(:offer(offer))
+  }
+}
+
+fn Reader.take_notice(edit self) -> Notice? {
+  notice = try @inbox.pop_front()
+  if notice is :offer(offer) { @backlog -= offer.weight() }
+  notice
+}
 
 pub type Wire {
+  limits: Limits = Limits {},
   readers: Table<ReaderId, Reader> = Table(),
   readers_joined: Int = 0,
   index: SearchIndex = SearchIndex(),
@@ -28,7 +63,7 @@ pub type Wire {
 
 fn Reader.visit_tables(edit self, edit visitor: Visitor) {
   @searches.visit(edit visitor)
-  @offers.visit(edit visitor)
+  @inbox.visit(edit visitor)
 }
 
 fn Wire.visit_tables(edit self, edit visitor: Visitor) {
@@ -85,18 +120,18 @@ pub fn Wire.publish(
   id: (Text, Text) = (publisher, article.source.id)
   if @recent_ids.has(id) { return false }
   @recent_ids.push_back(id)
-  if @recent_ids.size() > remembered_articles { _ = @recent_ids.pop_front() }
+  if @recent_ids.size() > @limits.remembered_ids { _ = @recent_ids.pop_front() }
 
   for reader, searches in @index.plausible_searches(article.value) {
-    @readers.at_to_edit(reader).offers.push_back(Offer { article, searches })
+    @readers.at_to_edit(reader).offer(Offer { article, searches }, @limits.backlog)
     tx.wake_all(signal_for(reader))
   }
 
   true
 }
 
-pub fn Wire.offer_count(self, reader: ReaderId) -> Size { @readers.at(reader).offers.size() }
+pub fn Wire.inbox_size(self, reader: ReaderId) -> Size { @readers.at(reader).inbox.size() }
 
-pub fn Wire.take_offer(edit self, reader: ReaderId) -> Offer? {
-  @readers.at_to_edit(reader).offers.pop_front()
+pub fn Wire.take_notice(edit self, reader: ReaderId) -> Notice? {
+  @readers.at_to_edit(reader).take_notice()
 }
