@@ -21,6 +21,7 @@ pub data Problem { code: Code, message: Text }
 pub type Code =
   | bad_command
   | bad_search
+  | too_many_searches
   | no_such_search
   | bad_token
   | try_later
@@ -32,6 +33,8 @@ pub type Code =
   | full
   | idle
   | shutting_down
+
+pub fn server_is_full() -> Problem { Problem { code: :full, message: "the server is full" } }
 
 pub fn parse_command(line: [u8]) -> Command fails Problem {
   (verb, rest) = first_word(line.utf8() else fail not_a_command("a line must be UTF-8"))

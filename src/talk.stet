@@ -13,6 +13,9 @@ import ./search { Search }
 import ./search_index { ReaderId }
 import ./wire { Offer, Shared }
 
+// Anyone can add searches, so they mustn't be able to take the memory that publishing needs.
+const memory_kept_for_articles = 32 << 20
+
 pub const options: listener.Options = listener.Options {
   read_timeout: 60s,
   shutdown_timeout: 4s,
@@ -32,6 +35,7 @@ fn leave(reader: ReaderId) {
 }
 
 pub fn handle_connection(edit connection: listener.Connection, publishers: config.Tokens) {
+  if not config.has_memory_for_growth() { fail listener.EndReason.full }
   reader = shared_state.change(Shared, (state, _) => state.join())
   var session = Session { reader, socket: connection.socket }
   converse(edit connection, edit session, publishers) catch FellBehind(_) {
@@ -111,8 +115,14 @@ fn Session.run(edit self, command: Command, publishers: config.Tokens) -> Messag
   :ok
 }
 
-fn Session.watch(self, search: Frozen<Search>) {
-  shared_state.change(Shared, (state, _) => state.watch(@reader, search))
+fn Session.watch(self, search: Frozen<Search>) fails Problem {
+  if not config.has_memory_for_growth(memory_kept_for_articles) { fail protocol.server_is_full() }
+  shared_state.change(Shared, (state, _) => state.watch(@reader, search)) catch no_room {
+    fail match no_room {
+      :for_reader => Problem { code: :too_many_searches, message: "unwatch another search first" }
+      :on_server => protocol.server_is_full()
+    }
+  }
 }
 
 fn Session.unwatch(self, name: Str) fails Problem {
@@ -131,8 +141,9 @@ fn Session.login(edit self, token: Str, publishers: config.Tokens) fails Problem
 
 fn Session.publish(self, article: Article) fails Problem {
   publisher = @publisher else fail Problem { code: :not_publisher, message: "log in to publish" }
-  indexed = cores.compute(() => Frozen.of(IndexedArticle(article)))
-    else fail Problem { code: :full, message: "the server is too busy" }
+  indexed =
+    cores.compute(() => Frozen.of(IndexedArticle(article))) else fail protocol.server_is_full()
+  if not config.has_memory_for_growth() { fail protocol.server_is_full() }
   if not shared_state.change(Shared, (state, tx) => state.publish(edit tx, publisher, indexed)) {
     fail Problem { code: :duplicate, message: "an article with that id was published already" }
   }
@@ -141,7 +152,7 @@ fn Session.publish(self, article: Article) fails Problem {
 // The listener calls this whenever a connection ends, unless handle_connection returned normally.
 pub fn send_goodbye(socket: net.Conn, reason: listener.EndReason) {
   problem = match reason {
-    :full => Problem { code: :full, message: "the server is full" }
+    :full => protocol.server_is_full()
     :idle => Problem { code: :idle, message: "you were silent for too long" }
     :too_long => Problem { code: :too_long, message: "a line can be at most 1 MiB" }
     :draining => Problem { code: :shutting_down, message: "the server is shutting down" }

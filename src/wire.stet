@@ -14,7 +14,9 @@ const offer_added = tasks.Notify.new()
 pub shared port Shared = SharedState<Wire>
 
 data Limits {
-  backlog: Size = 16 << 20,  // the weight of the offers that may wait for one reader
+  searches_per_reader: Size = 1000,
+  searches_in_all: Size = 250_000,  // This bounds the time that publishing takes.
+  backlog: Size = 16 << 20,         // the weight of the offers that may wait for one reader
   remembered_ids: Size = 100_000,
 }
 
@@ -57,6 +59,7 @@ pub type Wire {
   limits: Limits = Limits {},
   readers: Table<ReaderId, Reader> = Table(),
   readers_joined: Int = 0,
+  search_count: Size = 0,
   index: SearchIndex = SearchIndex(),
   recent_ids: KeyQueue<(Text, Text)> = KeyQueue(),  // a publisher, and its id for an article
 }
@@ -85,15 +88,24 @@ pub fn Wire.join(edit self) -> ReaderId {
 }
 
 pub fn Wire.leave(edit self, reader: ReaderId) {
-  @readers.at(reader).searches.each((_, search) => @index.remove(reader, search.value))
+  for name in @readers.at(reader).searches.keys() { _ = @unwatch(reader, name) }
   @readers.remove(reader)
 }
 
+pub type NoRoom = for_reader | on_server
+
 // A search replaces any of the reader's that has its name.
-pub fn Wire.watch(edit self, reader: ReaderId, search: Frozen<Search>) {
-  _ = @unwatch(reader, search.name)
-  @readers.at_to_edit(reader).searches.put(search.name, search)
+pub fn Wire.watch(edit self, reader: ReaderId, search: Frozen<Search>) fails NoRoom {
+  is_replacement = @unwatch(reader, search.name)
+  edit searches = @readers.at_to_edit(reader).searches
+  if not is_replacement {
+    if searches.size() >= @limits.searches_per_reader { fail :for_reader }
+    if @search_count >= @limits.searches_in_all { fail :on_server }
+  }
+
+  searches.put(search.name, search)
   @index.add(reader, search)
+  @search_count += 1
 }
 
 // Returns false if the reader has no such search.
@@ -102,6 +114,7 @@ pub fn Wire.unwatch(edit self, reader: ReaderId, name: Str) -> Bool {
   search = searches.get(name) else return false
   @index.remove(reader, search.value)
   searches.remove(name)
+  @search_count -= 1
   true
 }
 

@@ -47,3 +47,18 @@ test "a reader who leaves takes its searches out of the index" {
   wire.leave(ann)
   expect wire.index.is_empty() and wire.readers.is_empty()
 }
+
+test "searches are limited for each reader and in all, but one can always be replaced" {
+  var wire = Wire { limits: Limits { searches_per_reader: 2, searches_in_all: 3 } }
+  ann = wire.join()
+  bo = wire.join()
+  for name in ["a", "b"] { wire.watch_for(ann, name, "oil") }
+  expect wire.watch_for(ann, "c", "oil") fails NoRoom.for_reader
+  wire.watch_for(bo, "a", "oil")
+  expect wire.watch_for(bo, "b", "oil") fails NoRoom.on_server
+
+  wire.watch_for(ann, "b", "gas")
+  wire.leave(ann)
+  wire.watch_for(bo, "b", "oil")
+  expect wire.search_count == 2
+}
