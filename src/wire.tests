@@ -1,13 +1,16 @@
+import random
 import ./article { Article }
+import ./delivery { Delivery }
+import ./model { Passage, Wish }
 import ./syntax
 
 fn Wire.watch_for(edit self, reader: ReaderId, name: Str, query: Str) {
   @watch(reader, Frozen.of(Search(name, syntax.parse(query))))
 }
 
-fn Wire.post(edit self, id: Str) -> ignorable Bool {
+fn Wire.post(edit self, id: Str, headline: Str = "Oil", body: Str = "") -> ignorable Bool {
   var tx = Tx.for_test()
-  @publish(edit tx, "desk", Frozen.of(IndexedArticle(Article { id, headline: "Oil", body: "" })))
+  @publish(edit tx, "desk", Frozen.of(IndexedArticle(Article { id, headline, body })))
 }
 
 fn Wire.next_id(edit self, reader: ReaderId) -> Text? {
@@ -61,4 +64,86 @@ test "searches are limited for each reader and in all, but one can always be rep
   wire.leave(ann)
   wire.watch_for(bo, "b", "oil")
   expect wire.search_count == 2
+}
+
+// Expects an excerpt's HTML to be its part of the field, with just the marks' characters marked.
+fn expect_faithful_html(sent: Delivery) {
+  for excerpt in sent.excerpts {
+    field = if excerpt.field is :headline { sent.article.headline } else { sent.article.body }
+    plain = excerpt.html.replace("<mark>", "[").replace("</mark>", "]")
+    var at = excerpt.start, is_marked = false
+    for c in plain.replace("&lt;", "<").replace("&gt;", ">").replace("&amp;", "&").chars {
+      if c is '[' | ']' {
+        is_marked = c == '['
+        continue
+      }
+
+      expect c == field.char_list()[at] and c is not '\n' | '\r' | '\u{2029}'
+      expect is_marked == excerpt.marks.any(mark => mark.start <= at < mark.end)
+      at += 1
+    }
+
+    expect at == excerpt.end
+    expect excerpt.marks.all(mark => excerpt.start <= mark.start and mark.end <= excerpt.end)
+  }
+}
+
+// Empties the reader's inbox, and compares what it would be sent with what the model says.
+fn Wire.expect_news(edit self, reader: ReaderId, wishes: Map<Text, Wish>, passages: [Passage]) {
+  var received = List<Delivery>()
+  while @take_notice(reader) is some(:offer(offer)) {
+    if delivery.prepare(offer.article.value, offer.searches) is some(sent) { received.push(sent) }
+  }
+
+  names = wishes.filter_map((name, wish) => if wish.is_met(passages) { copy name } else { none })
+  expect received.size == if names.is_empty() { 0 } else { 1 }
+  sent = received.first() else return
+  expect sent.searches == names.sorted()
+
+  var expected = List<(Text, (Text, Int, Int))>(), marked = List<(Text, (Text, Int, Int))>()
+  for name, wish in wishes {
+    if names.has(name) {
+      expected.extend(wish.marks(passages).map(mark => (name, mark)))
+    }
+  }
+
+  for excerpt in sent.excerpts {
+    for mark in excerpt.marks {
+      for name in mark.searches {
+        marked.push((name, (excerpt.field.name, mark.start, mark.end)))
+      }
+    }
+  }
+
+  expect marked.sorted() == expected.sorted()
+  expect_faithful_html(sent)
+}
+
+test "the wire agrees with a plain model" (seed: u64) {
+  var rng = random.new(seed), wire = Wire {}
+  var readers = List.filled_by(3, _ => wire.join()), wishes = List.filled(3, Map<Text, Wish>())
+  for step in 0..60 {
+    who = rng.below(3)
+    name = "s{rng.below(4)}"
+    match rng.below(20) {
+      0 => {
+        wire.leave(readers[who])
+        readers[who] = wire.join()
+        wishes[who].clear()
+      }
+      1..=2 =>
+        expect wire.unwatch(readers[who], name) == (wishes[who].swap_remove(name) is not none)
+      3..=12 => {
+        wish = model.random_wish(edit rng)
+        wire.watch_for(readers[who], name, wish.text)
+        wishes[who][name] = wish
+      }
+      else => {
+        headline = model.random_passage(edit rng, "headline", 5)
+        body = model.random_passage(edit rng, "body", 30)
+        expect wire.post("{step}", headline.text, body.text)
+        for i, reader in readers { wire.expect_news(reader, wishes[i], [headline, body]) }
+      }
+    }
+  }
 }
