@@ -29,6 +29,7 @@ pub type Code =
   | bad_article
   | duplicate
   | fell_behind
+  | too_costly
   | too_long
   | full
   | idle

@@ -15,6 +15,7 @@ import ./wire { Offer, Shared }
 
 // Anyone can add searches, so they mustn't be able to take the memory that publishing needs.
 const memory_kept_for_articles = 32 << 20
+const max_matching_time = 10s  // for one reader and one article
 
 pub const options: listener.Options = listener.Options {
   read_timeout: 60s,
@@ -38,13 +39,20 @@ pub fn handle_connection(edit connection: listener.Connection, publishers: confi
   if not config.has_memory_for_growth() { fail listener.EndReason.full }
   reader = shared_state.change(Shared, (state, _) => state.join())
   var session = Session { reader, socket: connection.socket }
-  converse(edit connection, edit session, publishers) catch FellBehind(_) {
-    problem = Problem { code: :fell_behind, message: "you missed the articles from here on" }
-    connection.send(Message.error(problem).line())
+  converse(edit connection, edit session, publishers) catch CutOff(cut_off) {
+    connection.send(Message.error(cut_off.problem()).line())
   }
 }
 
-data FellBehind {}
+// Why a reader can't be sent its next article. Going on without it would hide the loss.
+type CutOff = fell_behind | too_costly
+
+fn CutOff.problem(self) -> Problem {
+  match self {
+    :fell_behind => Problem { code: :fell_behind, message: "you missed the articles from here on" }
+    :too_costly => Problem { code: :too_costly, message: "your searches took too long to match" }
+  }
+}
 
 fn converse(
   edit connection: listener.Connection,
@@ -83,9 +91,21 @@ fn send_articles(edit connection: listener.Connection, reader: ReaderId) {
   for _ in 0..inbox_size(reader) {
     notice = shared_state.change(Shared, (state, _) => state.take_notice(reader))
       else panic("only this task takes from the reader's inbox")
-    :offer(offer) = notice else fail FellBehind {}
-    line = cores.compute(() => line_for(offer)) else fail listener.EndReason.aborted
-    if line is some(text) { connection.send(text) }
+    :offer(offer) = notice else fail CutOff.fell_behind
+    if match_off_core(offer) is some(line) { connection.send(line) }
+  }
+}
+
+// Runs `line_for` on a helper thread, while this core serves the other connections.
+fn match_off_core(offer: Offer) -> Text? {
+  tasks.isolated(limits: tasks.Limits { cpu: :total(max_matching_time) }, () => {
+    cores.compute(() => line_for(offer)) else fail listener.EndReason.aborted
+  }) catch tasks.StopReport(report) {
+    match report.reason {
+      :cpu => fail CutOff.too_costly
+      :memory => fail listener.EndReason.full
+      :panic | :canceled | :shutdown => fail listener.EndReason.stopped(report.reason)
+    }
   }
 }
 

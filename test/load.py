@@ -1,0 +1,112 @@
+#!/usr/bin/env python3
+"""Tries the built server on real sockets, at the sizes that a simulation can't show.
+
+PROGRAM is the server's path, and PORT is a free port.
+"""
+import contextlib
+import json
+import os
+import select
+import socket
+import subprocess
+
+PORT = int(os.environ["PORT"])
+TOKEN = "0123456789abcdef"
+MAX_LINE_SIZE = 1 << 20
+OK = {"type": "ok"}
+
+
+class Client:
+    def __init__(self, *commands):
+        self.socket = socket.create_connection(("127.0.0.1", PORT), timeout=120)
+        self.lines = self.socket.makefile("rb")
+        self.run(*commands)
+
+    def send(self, *commands):
+        self.socket.sendall("".join(command + "\n" for command in commands).encode())
+
+    def receive(self):
+        return json.loads(self.lines.readline())
+
+    def run(self, *commands):
+        self.send(*commands)
+        for _ in commands:
+            reply = self.receive()
+            assert reply == OK, reply
+
+
+@contextlib.contextmanager
+def server(**settings):
+    """Starts the server, and yields a publisher's connection to it."""
+    command = [os.environ["PROGRAM"], "--listen", f"127.0.0.1:{PORT}"]
+    environment = {**os.environ, "PUBLISHERS": f"desk:{TOKEN}", **settings}
+    with subprocess.Popen(command, env=environment, stdout=subprocess.PIPE) as process:
+        try:
+            assert process.stdout.readline().startswith(b"listening")
+            yield Client(f"login {TOKEN}")
+        finally:
+            process.terminate()
+    assert process.returncode == 0
+
+
+def publish(article_id, headline, body=""):
+    article = {"id": str(article_id), "headline": headline, "body": body}
+    return "publish " + json.dumps(article, ensure_ascii=False)
+
+
+def largest(article_id, headline, unit):
+    """Returns a publish command that repeats `unit` until it fills a line exactly."""
+    room = MAX_LINE_SIZE - len(publish(article_id, headline).encode())
+    count, padding = divmod(room, len(unit.encode()))
+    return publish(article_id, headline, unit * count + " " * padding)
+
+
+def marked_texts(message):
+    return [
+        message["article"][excerpt["field"]][mark["start"]:mark["end"]]
+        for excerpt in message["excerpts"]
+        for mark in excerpt["marks"]
+    ]
+
+
+def the_largest_articles_are_marked_exactly():
+    with server() as desk:
+        reader = Client('watch phrase "grosse café"', "watch letter a")
+        desk.run(largest(1, "", "🎉 Große Cafe\u0301, 東京. "))
+        message = reader.receive()
+        count = message["article"]["body"].count("🎉")
+        assert marked_texts(message) == ["Große Cafe\u0301"] * count
+        assert message["has_every_mark"]
+
+        desk.run(largest(2, "", "a "))
+        message = reader.receive()
+        assert marked_texts(message) == ["a"] * 100_000
+        assert not message["has_every_mark"]
+
+
+def many_readers_get_a_burst_once_and_in_order():
+    with server() as desk:
+        searches = [f"watch s{i} word{i}" for i in range(1000)]
+        readers = [Client(*searches) for _ in range(40)]
+        desk.run(*(publish(i, f"word{i}", f"word{i + 1} word{i}") for i in range(200)))
+        for reader in readers:
+            for i in range(200):
+                assert reader.receive()["searches"] == sorted([f"s{i}", f"s{i + 1}"])
+            reader.run("unwatch s0")
+
+
+def the_costliest_searches_stop_only_their_reader():
+    with server() as desk:
+        greedy = Client(*(f"watch s{i} " + "near/9(a a) " * 32 for i in range(1000)))
+        modest = Client("watch news news")
+        for command in [largest(1, "News", "a "), publish(2, "News")]:
+            desk.run(command)
+            assert modest.receive()["searches"] == ["news"]
+        assert not select.select([greedy.socket], [], [], 0)[0], "the others had to wait"
+        assert greedy.receive()["code"] == "too_costly"
+        assert greedy.lines.read() == b""
+
+
+the_largest_articles_are_marked_exactly()
+many_readers_get_a_burst_once_and_in_order()
+the_costliest_searches_stop_only_their_reader()
