@@ -36,7 +36,7 @@ fn leave(reader: ReaderId) {
 }
 
 pub fn handle_connection(edit connection: listener.Connection, publishers: config.Tokens) {
-  if not config.has_memory_for_growth() { fail listener.EndReason.full }
+  if not make_room() { fail listener.EndReason.full }
   reader = shared_state.change(Shared, (state, _) => state.join())
   var session = Session { reader, socket: connection.socket }
   converse(edit connection, edit session, publishers) catch CutOff(cut_off) {
@@ -80,6 +80,14 @@ fn converse(
     connection.send(reply.line())
     if ends_connection(reply) { return }
   }
+}
+
+// Returns whether the state may grow and still leave `spare` bytes. If it can't, the slow readers
+// go first, since otherwise one that stalled would stop the news for everyone.
+fn make_room(spare: Size = 0) -> Bool {
+  if config.has_memory_for_growth(spare) { return true }
+  shared_state.change(Shared, (state, _) => state.drop_slow_readers())
+  config.has_memory_for_growth(spare)
 }
 
 fn inbox_size(reader: ReaderId) -> Size {
@@ -136,7 +144,7 @@ fn Session.run(edit self, command: Command, publishers: config.Tokens) -> Messag
 }
 
 fn Session.watch(self, search: Frozen<Search>) fails Problem {
-  if not config.has_memory_for_growth(memory_kept_for_articles) { fail protocol.server_is_full() }
+  if not make_room(memory_kept_for_articles) { fail protocol.server_is_full() }
   shared_state.change(Shared, (state, _) => state.watch(@reader, search)) catch no_room {
     fail match no_room {
       :for_reader => Problem { code: :too_many_searches, message: "unwatch another search first" }
@@ -163,7 +171,7 @@ fn Session.publish(self, article: Article) fails Problem {
   publisher = @publisher else fail Problem { code: :not_publisher, message: "log in to publish" }
   indexed =
     cores.compute(() => Frozen.of(IndexedArticle(article))) else fail protocol.server_is_full()
-  if not config.has_memory_for_growth() { fail protocol.server_is_full() }
+  if not make_room() { fail protocol.server_is_full() }
   if not shared_state.change(Shared, (state, tx) => state.publish(edit tx, publisher, indexed)) {
     fail Problem { code: :duplicate, message: "an article with that id was published already" }
   }

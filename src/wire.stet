@@ -15,8 +15,9 @@ pub shared port Shared = SharedState<Wire>
 
 data Limits {
   searches_per_reader: Size = 1000,
-  searches_in_all: Size = 250_000,  // This bounds the time that publishing takes.
-  backlog: Size = 16 << 20,         // the weight of the offers that may wait for one reader
+  searches_in_all: Size = 250_000,     // This bounds the time that publishing takes.
+  backlog: Size = 16 << 20,            // the weight of the offers that may wait for one reader
+  backlog_when_short: Size = 1 << 20,  // the same, once the server is short of memory
   remembered_ids: Size = 100_000,
 }
 
@@ -47,6 +48,13 @@ fn Reader.offer(edit self, take offer: Offer, max_backlog: Size) {
     @backlog += offer.weight()
     @inbox.push_back(:offer(offer))
   }
+}
+
+fn Reader.drop_backlog(edit self) {
+  @inbox = Queue()
+  @inbox.push_back(:fell_behind)
+  @backlog = 0
+  @has_fallen_behind = true
 }
 
 fn Reader.take_notice(edit self) -> Notice? {
@@ -141,6 +149,13 @@ pub fn Wire.publish(
   }
 
   true
+}
+
+// Frees the articles that slow readers are keeping in memory, which ends their connections.
+pub fn Wire.drop_slow_readers(edit self) {
+  for reader in @readers.keys_where((_, row) => row.backlog > @limits.backlog_when_short) {
+    @readers.at_to_edit(reader).drop_backlog()
+  }
 }
 
 pub fn Wire.inbox_size(self, reader: ReaderId) -> Size { @readers.at(reader).inbox.size() }

@@ -34,6 +34,21 @@ test "a reader who fell behind gets nothing more, even once there's room" {
   expect wire.next_id(ann) is none
 }
 
+test "a shortage of memory drops only the readers with a long backlog" {
+  var wire = Wire { limits: Limits { backlog_when_short: 300 } }  // room for one
+  ann = wire.join()
+  bo = wire.join()
+  for reader in [ann, bo] { wire.watch_for(reader, "oil", "oil") }
+  for id in ["1", "2"] { wire.post(id) }
+  expect wire.next_id(bo) == "1"
+  wire.drop_slow_readers()
+  wire.post("3")
+  expect wire.next_id(ann) == "fell behind"
+  expect wire.next_id(ann) is none
+  expect wire.next_id(bo) == "2"
+  expect wire.next_id(bo) == "3"
+}
+
 test "the oldest id is the first to be forgotten" {
   var wire = Wire { limits: Limits { remembered_ids: 2 } }
   for id in ["1", "2", "3"] { expect wire.post(id) }

@@ -107,6 +107,19 @@ def the_costliest_searches_stop_only_their_reader():
         assert greedy.lines.read() == b""
 
 
+def a_stalled_reader_cannot_take_the_memory_that_publishing_needs():
+    with server(STET_MEMORY="256M") as desk:
+        stalled, awake = Client("watch news news"), Client("watch news news")
+        for i in range(300):
+            desk.run(publish(i, "News", "a " * 25_000))
+            assert awake.receive()["article"]["id"] == str(i)
+
+        *articles, last = map(json.loads, stalled.lines)
+        assert [int(each["article"]["id"]) for each in articles] == list(range(len(articles)))
+        assert last["code"] == "fell_behind"
+
+
 the_largest_articles_are_marked_exactly()
 many_readers_get_a_burst_once_and_in_order()
 the_costliest_searches_stop_only_their_reader()
+a_stalled_reader_cannot_take_the_memory_that_publishing_needs()
