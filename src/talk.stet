@@ -37,7 +37,8 @@ fn leave(reader: ReaderId) {
 
 pub fn handle_connection(edit connection: listener.Connection, publishers: config.Tokens) {
   if not make_room() { fail listener.EndReason.full }
-  reader = shared_state.change(Shared, (state, _) => state.join())
+  address = connection.source()
+  reader = shared_state.change(Shared, (state, _) => state.join(address))
   var session = Session { reader, socket: connection.socket }
   converse(edit connection, edit session, publishers) catch CutOff(cut_off) {
     connection.send(Message.error(cut_off.problem()).line())
@@ -148,6 +149,7 @@ fn Session.watch(self, search: Frozen<Search>) fails Problem {
   shared_state.change(Shared, (state, _) => state.watch(@reader, search)) catch no_room {
     fail match no_room {
       :for_reader => Problem { code: :too_many_searches, message: "unwatch another search first" }
+      :for_address => Problem { code: :too_many_searches, message: "your address has too many" }
       :on_server => protocol.server_is_full()
     }
   }

@@ -15,9 +15,10 @@ pub shared port Shared = SharedState<Wire>
 
 data Limits {
   searches_per_reader: Size = 1000,
-  searches_in_all: Size = 250_000,     // This bounds the time that publishing takes.
-  backlog: Size = 16 << 20,            // the weight of the offers that may wait for one reader
-  backlog_when_short: Size = 1 << 20,  // the same, once the server is short of memory
+  searches_per_address: Size = 50_000,  // so that one machine can't take them all
+  searches_in_all: Size = 250_000,      // This bounds the time that publishing takes.
+  backlog: Size = 16 << 20,             // the weight of the offers that may wait for one reader
+  backlog_when_short: Size = 1 << 20,   // the same, once the server is short of memory
   remembered_ids: Size = 100_000,
 }
 
@@ -33,6 +34,7 @@ fn Offer.weight(self) -> Int {
 pub type Notice = offer(Offer) | fell_behind
 
 type Reader {
+  address: u64,  // the listener's key for where the reader connects from
   searches: Table<Text, Frozen<Search>> = Table(),
   inbox: Queue<Notice> = Queue(),
   backlog: Int = 0,  // the weight of the offers in the inbox
@@ -68,6 +70,7 @@ pub type Wire {
   readers: Table<ReaderId, Reader> = Table(),
   readers_joined: Int = 0,
   search_count: Size = 0,
+  search_counts_by_address: Table<u64, Size> = Table(),
   index: SearchIndex = SearchIndex(),
   recent_ids: KeyQueue<(Text, Text)> = KeyQueue(),  // a publisher, and its id for an article
 }
@@ -79,6 +82,7 @@ fn Reader.visit_tables(edit self, edit visitor: Visitor) {
 
 fn Wire.visit_tables(edit self, edit visitor: Visitor) {
   @readers.visit_with_rows(edit visitor, Reader.visit_tables)
+  @search_counts_by_address.visit(edit visitor)
   @index.visit_tables(edit visitor)
   @recent_ids.visit(edit visitor)
 }
@@ -88,10 +92,10 @@ pub fn new() -> SharedState<Wire> { shared_state.new(Wire {}, Wire.visit_tables)
 // What's woken when the reader is offered an article.
 pub fn signal_for(reader: ReaderId) -> tasks.Notify { offer_added.derive(Int(reader)) }
 
-pub fn Wire.join(edit self) -> ReaderId {
+pub fn Wire.join(edit self, address: u64) -> ReaderId {
   @readers_joined += 1
   reader = ReaderId(@readers_joined)
-  @readers.put(reader, Reader {})
+  @readers.put(reader, Reader { address })
   reader
 }
 
@@ -100,20 +104,31 @@ pub fn Wire.leave(edit self, reader: ReaderId) {
   @readers.remove(reader)
 }
 
-pub type NoRoom = for_reader | on_server
+pub type NoRoom = for_reader | for_address | on_server
 
 // A search replaces any of the reader's that has its name.
 pub fn Wire.watch(edit self, reader: ReaderId, search: Frozen<Search>) fails NoRoom {
   is_replacement = @unwatch(reader, search.name)
-  edit searches = @readers.at_to_edit(reader).searches
-  if not is_replacement {
-    if searches.size() >= @limits.searches_per_reader { fail :for_reader }
-    if @search_count >= @limits.searches_in_all { fail :on_server }
-  }
-
-  searches.put(search.name, search)
+  if not is_replacement { @check_room(reader) }
+  @readers.at_to_edit(reader).searches.put(search.name, search)
   @index.add(reader, search)
-  @search_count += 1
+  @count_searches(reader, 1)
+}
+
+fn Wire.check_room(self, reader: ReaderId) fails NoRoom {
+  row = @readers.at(reader)
+  from_address = @search_counts_by_address.get(row.address) else 0
+  if row.searches.size() >= @limits.searches_per_reader { fail :for_reader }
+  if from_address >= @limits.searches_per_address { fail :for_address }
+  if @search_count >= @limits.searches_in_all { fail :on_server }
+}
+
+fn Wire.count_searches(edit self, reader: ReaderId, change: Int) {
+  @search_count += change
+  address = @readers.at(reader).address
+  edit from_address = @search_counts_by_address.get_or_insert(address, 0)
+  from_address += change
+  if from_address == 0 { @search_counts_by_address.remove(address) }
 }
 
 // Returns false if the reader has no such search.
@@ -122,7 +137,7 @@ pub fn Wire.unwatch(edit self, reader: ReaderId, name: Str) -> Bool {
   search = searches.get(name) else return false
   @index.remove(reader, search.value)
   searches.remove(name)
-  @search_count -= 1
+  @count_searches(reader, -1)
   true
 }
 

@@ -22,7 +22,7 @@ fn Wire.next_id(edit self, reader: ReaderId) -> Text? {
 
 test "a reader who fell behind gets nothing more, even once there's room" {
   var wire = Wire { limits: Limits { backlog: 600 } }  // room for two
-  ann = wire.join()
+  ann = wire.join(address: 1)
   wire.watch_for(ann, "oil", "oil")
   for id in ["1", "2"] { wire.post(id) }
   expect wire.next_id(ann) == "1"
@@ -36,8 +36,8 @@ test "a reader who fell behind gets nothing more, even once there's room" {
 
 test "a shortage of memory drops only the readers with a long backlog" {
   var wire = Wire { limits: Limits { backlog_when_short: 300 } }  // room for one
-  ann = wire.join()
-  bo = wire.join()
+  ann = wire.join(address: 1)
+  bo = wire.join(address: 1)
   for reader in [ann, bo] { wire.watch_for(reader, "oil", "oil") }
   for id in ["1", "2"] { wire.post(id) }
   expect wire.next_id(bo) == "1"
@@ -58,18 +58,19 @@ test "the oldest id is the first to be forgotten" {
 
 test "a reader who leaves takes its searches out of the index" {
   var wire = Wire {}
-  ann = wire.join()
+  ann = wire.join(address: 1)
   wire.watch_for(ann, "fuel", "oil")
   wire.watch_for(ann, "fuel", "gas")
   wire.watch_for(ann, "other", "coal")
   wire.leave(ann)
   expect wire.index.is_empty() and wire.readers.is_empty()
+  expect wire.search_counts_by_address.is_empty()
 }
 
 test "searches are limited for each reader and in all, but one can always be replaced" {
   var wire = Wire { limits: Limits { searches_per_reader: 2, searches_in_all: 3 } }
-  ann = wire.join()
-  bo = wire.join()
+  ann = wire.join(address: 1)
+  bo = wire.join(address: 1)
   for name in ["a", "b"] { wire.watch_for(ann, name, "oil") }
   expect wire.watch_for(ann, "c", "oil") fails NoRoom.for_reader
   wire.watch_for(bo, "a", "oil")
@@ -79,6 +80,18 @@ test "searches are limited for each reader and in all, but one can always be rep
   wire.leave(ann)
   wire.watch_for(bo, "b", "oil")
   expect wire.search_count == 2
+}
+
+test "an address can't get more searches by opening more connections" {
+  var wire = Wire { limits: Limits { searches_per_address: 1 } }
+  first = wire.join(address: 1)
+  second = wire.join(address: 1)
+  elsewhere = wire.join(address: 2)
+  wire.watch_for(first, "a", "oil")
+  expect wire.watch_for(second, "a", "oil") fails NoRoom.for_address
+  wire.watch_for(elsewhere, "a", "oil")
+  wire.leave(first)
+  wire.watch_for(second, "a", "oil")
 }
 
 // Expects an excerpt's HTML to be its part of the field, with just the marks' characters marked.
@@ -136,14 +149,15 @@ fn Wire.expect_news(edit self, reader: ReaderId, wishes: Map<Text, Wish>, passag
 
 test "the wire agrees with a plain model" (seed: u64) {
   var rng = random.new(seed), wire = Wire {}
-  var readers = List.filled_by(3, _ => wire.join()), wishes = List.filled(3, Map<Text, Wish>())
+  var readers = List.filled_by(3, _ => wire.join(address: 1))
+  var wishes = List.filled(3, Map<Text, Wish>())
   for step in 0..60 {
     who = rng.below(3)
     name = "s{rng.below(4)}"
     match rng.below(20) {
       0 => {
         wire.leave(readers[who])
-        readers[who] = wire.join()
+        readers[who] = wire.join(address: 1)
         wishes[who].clear()
       }
       1..=2 =>
