@@ -16,6 +16,24 @@ pub fn is_line_break(c: Char) -> Bool {
   c is '\n' | '\r' | '\u{b}' | '\u{c}' | '\u{85}' | '\u{2028}' | '\u{2029}'
 }
 
+pub spec fn has_no_line_break(chars: [Char], start: Int, end: Int) -> Bool {
+  0 <= start and end <= chars.size and every at in start..end { not is_line_break(chars[at]) }
+}
+
+// Whether the word's span holds the word, and `paragraph_start` is where its paragraph starts.
+pub spec fn is_placed_right(chars: [Char], word: Word) -> Bool {
+  word.paragraph_start <= word.span.start < word.span.end <= chars.size
+    and word.key == key_of(chars[word.span.start..word.span.end])
+    and has_no_line_break(chars, word.paragraph_start, word.span.end)
+    and (word.paragraph_start == 0 or is_line_break(chars[word.paragraph_start - 1]))
+}
+
+pub spec fn are_in_order(words: [Word]) -> Bool {
+  every later in 0..words.size {
+    every earlier in 0..later { words[earlier].span.end <= words[later].span.start }
+  }
+}
+
 // The part that a character plays in a word.
 type Role =
   | letter       // or a digit
@@ -52,6 +70,8 @@ fn role_by_properties(c: Char) -> Role {
 // Returns where the word that begins at `start` ends, which is after its last visible character.
 fn word_end(chars: [Char], start: Size) -> Size {
   require start < chars.size
+  claim start < result <= chars.size
+  claim has_no_line_break(chars, start + 1, result)
 
   takes_letters = role_of(chars[start]) is :letter
   var end = start + 1
@@ -76,8 +96,16 @@ pub fn key_of(word: [Char]) -> Text {
 }
 
 pub fn split(chars: [Char]) -> List<Word> {
+  claim every word in result { is_placed_right(chars, word) }
+  claim are_in_order(result)
+
   var words = List<Word>(), paragraph_start: Size = 0, at: Size = 0
   while at < chars.size {
+    invariant paragraph_start <= at and has_no_line_break(chars, paragraph_start, at)
+    invariant paragraph_start == 0 or is_line_break(chars[paragraph_start - 1])
+    invariant every word in words { is_placed_right(chars, word) and word.span.end <= at }
+    invariant are_in_order(words)
+
     if role_of(chars[at]) is :letter | :lone_letter {
       span = Span { start: at, end: word_end(chars, at) }
       words.push(Word { key: key_of(chars[span.start..span.end]), span, paragraph_start })
