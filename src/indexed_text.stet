@@ -10,22 +10,69 @@ pub type IndexedText {
   pub readonly words: List<Word>,
   positions: Map<Text, List<Size>>,  // where each key is, in order
 }
+  claim every word in @words { words.is_placed_right(@chars, word) }
+  claim words.are_in_order(@words)
+  claim lists_each_word(@positions, @words)
+
+spec fn is_rising(positions: [Size]) -> Bool {
+  every later in 0..positions.size {
+    every earlier in 0..later { positions[earlier] < positions[later] }
+  }
+}
+
+spec fn lists_each_word(positions: Map<Text, List<Size>>, all_words: [Word]) -> Bool {
+  (every at, word in all_words { positions.get(word.key) is some(places) and places.has(at) })
+    and every _, places in positions {
+      is_rising(places) and every place in places { place < all_words.size }
+    }
+}
+
+// Whether the phrase's words are there from position `first` on, with no line break among them.
+pub spec fn IndexedText.occurs_at(self, phrase: Phrase, first: Int) -> Bool {
+  0 <= first <= @words.size - phrase.size
+    and (every offset, key in phrase { @words[first + offset].key == key })
+    and @is_unbroken(first, first + phrase.size - 1)
+}
+
+spec fn IndexedText.is_unbroken(self, first: Int, last: Int) -> Bool {
+  0 <= first <= last < @words.size
+    and words.has_no_line_break(@chars, @words[first].span.start, @words[last].span.end)
+}
+
+// Whether `span` runs from the first character of an occurrence at `first` to its last.
+pub spec fn IndexedText.is_span_of(self, span: Span, phrase: Phrase, first: Int) -> Bool {
+  @occurs_at(phrase, first)
+    and span.start == @words[first].span.start
+    and span.end == @words[first + phrase.size - 1].span.end
+}
 
 pub fn IndexedText.new(text: Str) -> IndexedText {
+  claim result.chars == text.char_list()
+
   chars = text.char_list()
   all_words = words.split(chars)
   var positions = Map<Text, List<Size>>()
-  for position, word in all_words { positions.get_or_insert(word.key, []).push(position) }
+  for position, word in all_words {
+    invariant lists_each_word(positions, all_words[..position])
+
+    positions.get_or_insert(word.key, []).push(position)
+  }
+
   IndexedText { chars, words: all_words, positions }
 }
 
 pub fn IndexedText.keys(self) -> List<Text> { @positions.keys() }
 
 fn IndexedText.is_one_paragraph(self, first: Size, last: Size) -> Bool {
+  require first <= last < @words.size
+  claim result == @is_unbroken(first, last)
+
   @words[first].paragraph_start == @words[last].paragraph_start
 }
 
 fn IndexedText.is_phrase_at(self, phrase: Phrase, first: Int) -> Bool {
+  claim result == @occurs_at(phrase, first)
+
   if first < 0 or first > @words.size - phrase.size { return false }
   for offset, key in phrase {
     if @words[first + offset].key != key { return false }
@@ -36,11 +83,28 @@ fn IndexedText.is_phrase_at(self, phrase: Phrase, first: Int) -> Bool {
 
 // Returns the position of the first word of each occurrence, in order.
 fn IndexedText.phrase_positions(self, phrase: Phrase) -> List<Size> {
+  claim every first in result { @occurs_at(phrase, first) }
+  claim every first: Size {
+    if @occurs_at(phrase, first) { result.has(first) }
+  }
+
+  claim is_rising(result)
+
   // Only the places of the rarest word need a look.
   rarest = phrase.find_min_by(key => @positions.get(key)?.size else 0) else panic("it has a word")
   places = @positions.get(phrase[rarest]) else return []
   var found = List<Size>()
-  for place in places {
+  for done, place in places {
+    invariant every first in found { @occurs_at(phrase, first) }
+    invariant is_rising(found)
+    invariant every first in found {
+      every later in places[done..] { first + rarest < later }
+    }
+
+    invariant every seen in places[..done] {
+      if @occurs_at(phrase, seen - rarest) { found.has(seen - rarest) }
+    }
+
     if @is_phrase_at(phrase, place - rarest) { found.push(place - rarest) }
   }
 
@@ -53,6 +117,18 @@ fn IndexedText.span_at(self, phrase: Phrase, first: Size) -> Span {
 
 // Returns every occurrence of the phrase, in order, including those that overlap.
 pub fn IndexedText.find_phrase(self, phrase: Phrase) -> List<Span> {
+  claim every span in result {
+    any first: Size { @is_span_of(span, phrase, first) }
+  }
+
+  claim every first: Size {
+    if @occurs_at(phrase, first) {
+      any span in result { @is_span_of(span, phrase, first) }
+    }
+  }
+
+  claim every span in result { words.has_no_line_break(@chars, span.start, span.end) }
+
   @phrase_positions(phrase).map(first => @span_at(phrase, first))
 }
 
