@@ -135,6 +135,41 @@ pub fn IndexedText.find_phrase(self, phrase: Phrase) -> List<Span> {
 // How many other words may stand between two phrases.
 pub type Distance = Int where 0 <= it <= 1000
 
+// Whether `a` at `a_first` is followed by `b` at `b_first`, closely enough and in one paragraph.
+spec fn IndexedText.is_followed_by(
+  self,
+  a: Phrase,
+  a_first: Int,
+  b: Phrase,
+  b_first: Int,
+  distance: Int,
+) -> Bool {
+  @occurs_at(a, a_first)
+    and @occurs_at(b, b_first)
+    and 0 <= b_first - (a_first + a.size) <= distance
+    and @is_unbroken(a_first + a.size - 1, b_first)
+}
+
+// Whether `a` is at `first`, with a `b` near it on either side.
+pub spec fn IndexedText.occurs_near(self, a: Phrase, first: Int, b: Phrase, distance: Int) -> Bool {
+  any other: Size {
+    @is_followed_by(a, first, b, other, distance) or @is_followed_by(b, other, a, first, distance)
+  }
+}
+
+// Whether `span` is an occurrence of `a` that has a `b` near it.
+pub spec fn IndexedText.is_span_near(
+  self,
+  span: Span,
+  a: Phrase,
+  b: Phrase,
+  distance: Int,
+) -> Bool {
+  any first: Size {
+    @is_span_of(span, a, first) and @occurs_near(a, first, b, distance)
+  }
+}
+
 // Whether the word at `later` follows the one at `earlier` closely enough, in the same paragraph.
 fn IndexedText.is_near(self, earlier: Size, later: Size, distance: Distance) -> Bool {
   earlier < later <= earlier + distance + 1 and @is_one_paragraph(earlier, later)
@@ -143,15 +178,27 @@ fn IndexedText.is_near(self, earlier: Size, later: Size, distance: Distance) -> 
 // A phrase, and the result of `phrase_positions` for it.
 data Occurrences { phrase: read Phrase, positions: List<Size> }
 
-// Whether one of `others` is near the words from `first` to `last`, and shares none of them. Only
-// the closest on each side needs a look.
+spec fn IndexedText.has_exactly(self, found: Occurrences) -> Bool {
+  is_rising(found.positions)
+    and (every first in found.positions { @occurs_at(found.phrase, first) })
+    and every first: Size {
+      if @occurs_at(found.phrase, first) { found.positions.has(first) }
+    }
+}
+
+// Whether one of `others` is near the phrase at `first`, and shares none of its words. Only the
+// closest on each side needs a look.
 fn IndexedText.has_neighbor(
   self,
+  phrase: Phrase,
   first: Size,
-  last: Size,
   others: Occurrences,
   distance: Distance,
 ) -> Bool {
+  proved require @occurs_at(phrase, first) and @has_exactly(others)
+  claim result == @occurs_near(phrase, first, others.phrase, distance)
+
+  last = first + phrase.size - 1
   size = others.phrase.size
   before = others.positions.partition_point(other => other + size <= first)
   if before > 0 and @is_near(others.positions[before - 1] + size - 1, first, distance) {
@@ -168,13 +215,34 @@ fn IndexedText.spans_near(
   others: Occurrences,
   distance: Distance,
 ) -> List<Span> {
-  these.positions
-    .filter(first => @has_neighbor(first, first + these.phrase.size - 1, others, distance))
-    .map(first => @span_at(these.phrase, first))
+  proved require @has_exactly(these) and @has_exactly(others)
+  claim every span: Span {
+    result.has(span) == @is_span_near(span, these.phrase, others.phrase, distance)
+  }
+
+  var spans = List<Span>()
+  for done, first in these.positions {
+    invariant every span in spans { @is_span_near(span, these.phrase, others.phrase, distance) }
+    invariant every seen in these.positions[..done] {
+      if @occurs_near(these.phrase, seen, others.phrase, distance) {
+        spans.has(@span_at(these.phrase, seen))
+      }
+    }
+
+    if @has_neighbor(these.phrase, first, others, distance) {
+      spans.push(@span_at(these.phrase, first))
+    }
+  }
+
+  spans
 }
 
 // Returns each occurrence of `a` that's near one of `b`, and then each of `b` that's near an `a`.
 pub fn IndexedText.find_near(self, a: Phrase, b: Phrase, distance: Distance) -> List<Span> {
+  claim every span: Span {
+    result.has(span) == (@is_span_near(span, a, b, distance) or @is_span_near(span, b, a, distance))
+  }
+
   of_a = Occurrences { phrase: a, positions: @phrase_positions(a) }
   of_b = Occurrences { phrase: b, positions: @phrase_positions(b) }
   @spans_near(of_a, of_b, distance) + @spans_near(of_b, of_a, distance)
