@@ -19,6 +19,9 @@ pub type IndexedArticle {
   headline: IndexedText,
   body: IndexedText,
 }
+  claim @headline.chars == @source.headline.char_list() and @body.chars == @source.body.char_list()
+  claim every word in @headline.words { @vocabulary.has(word.key) }
+  claim every word in @body.words { @vocabulary.has(word.key) }
 
 pub fn IndexedArticle.new(take source: Article) -> IndexedArticle {
   headline = IndexedText(source.headline)

@@ -61,7 +61,11 @@ pub fn IndexedText.new(text: Str) -> IndexedText {
   IndexedText { chars, words: all_words, positions }
 }
 
-pub fn IndexedText.keys(self) -> List<Text> { @positions.keys() }
+pub fn IndexedText.keys(self) -> List<Text> {
+  claim every word in @words { result.has(word.key) }
+
+  @positions.keys()
+}
 
 fn IndexedText.is_one_paragraph(self, first: Size, last: Size) -> Bool {
   require first <= last < @words.size

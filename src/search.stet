@@ -19,8 +19,34 @@ pub fn Pattern.keys(self) -> List<Text> {
   }
 }
 
+// Whether `span` is one of the term's occurrences in the field.
+pub spec fn Term.is_at(self, article: IndexedArticle, field: Field, span: Span) -> Bool {
+  text = article.text(field)
+  (@only_in is none or @only_in == field) and match @pattern {
+    :phrase(phrase) => any first: Size { text.is_span_of(span, phrase, first) }
+    :near(a, b, distance) =>
+      text.is_span_near(span, a, b, distance) or text.is_span_near(span, b, a, distance)
+  }
+}
+
+spec fn Term.occurs_in(self, article: IndexedArticle) -> Bool {
+  any span: Span {
+    @is_at(article, :headline, span) or @is_at(article, :body, span)
+  }
+}
+
+pub spec fn Query.is_satisfied_by(self, article: IndexedArticle) -> Bool {
+  (every term in @required { term.occurs_in(article) })
+    and every term in @excluded { not term.occurs_in(article) }
+}
+
 // Returns the term's occurrences in one field.
 pub fn Term.find(self, article: IndexedArticle, field: Field) -> List<Span> {
+  claim every span: Span { result.has(span) == @is_at(article, field, span) }
+  claim every span in result {
+    words.has_no_line_break(article.text(field).chars, span.start, span.end)
+  }
+
   if @only_in is some(allowed) and allowed != field { return [] }
   match @pattern {
     :phrase(phrase) => article.text(field).find_phrase(phrase)
@@ -29,11 +55,33 @@ pub fn Term.find(self, article: IndexedArticle, field: Field) -> List<Span> {
 }
 
 fn Term.is_in(self, article: IndexedArticle) -> Bool {
+  claim result == @occurs_in(article)
+
   not @find(article, :headline).is_empty() or not @find(article, :body).is_empty()
 }
 
 pub fn Query.matches(self, article: IndexedArticle) -> Bool {
+  claim result == @is_satisfied_by(article)
+
   @required.all(term => term.is_in(article)) and not @excluded.any(term => term.is_in(article))
+}
+
+proof fn occurrence_has_words(article: IndexedArticle, field: Field, phrase: Phrase, first: Int) {
+  require article.text(field).occurs_at(phrase, first)
+  claim every key in phrase { article.vocabulary.has(key) }
+}
+
+proof fn term_has_words(article: IndexedArticle, term: Term) {
+  require term.occurs_in(article)
+  claim every key in term.pattern.keys() { article.vocabulary.has(key) }
+
+  prove every field: Field, phrase: Phrase, first: Size {
+    if article.text(field).occurs_at(phrase, first) {
+      every key in phrase { article.vocabulary.has(key) }
+    }
+  } by {
+    occurrence_has_words(article, field, phrase, first)
+  }
 }
 
 // The keys of the words that every matching article has.
@@ -45,6 +93,7 @@ pub type Search {
   pub readonly query: Query,
   pub readonly required_words: List<Text>,
 }
+  claim @required_words == @query.required_words()
 
 pub fn Search.new(take name: Text, take query: Query) -> Search {
   Search { name, required_words: query.required_words(), query }
@@ -52,10 +101,22 @@ pub fn Search.new(take name: Text, take query: Query) -> Search {
 
 // The required word that the search is indexed by. The longest is likely to be the rarest.
 pub fn Search.index_word(self) -> Text {
+  claim @required_words.has(result)
+
   @required_words.max_by(key => key.size) else panic("a query requires a word")
 }
 
 // A quick test that every matching article passes, and most others don't.
 pub fn Search.is_plausible(self, article: IndexedArticle) -> Bool {
+  claim if @query.is_satisfied_by(article) { result }
+
+  prove every term in @query.required {
+    if term.occurs_in(article) {
+      every key in term.pattern.keys() { article.vocabulary.has(key) }
+    }
+  } by {
+    term_has_words(article, term)
+  }
+
   @required_words.all(key => article.vocabulary.has(key))
 }
