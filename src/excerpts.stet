@@ -16,6 +16,16 @@ data Group { span: Span, marks: List<Mark> }
 
 // The marks have to be in the order of their starts, and each has to be on whole words.
 pub fn cut(text: IndexedText, field: Field, marks: [Mark]) -> List<Excerpt> {
+  claim every excerpt in result {
+    every mark in excerpt.marks { marks.has(mark) }
+  }
+
+  claim every mark in marks {
+    any excerpt in result { excerpt.marks.has(mark) }
+  }
+
+  claim every excerpt in result { excerpt.field == field }
+
   group_marks(text, marks).map(group => Excerpt {
     field,
     start: group.span.start,
@@ -26,8 +36,12 @@ pub fn cut(text: IndexedText, field: Field, marks: [Mark]) -> List<Excerpt> {
 }
 
 fn group_marks(text: IndexedText, marks: [Mark]) -> List<Group> {
+  claim result.flat_map(group => group.marks) == marks
+
   var groups = List<Group>()
-  for mark in marks {
+  for done, mark in marks {
+    invariant groups.flat_map(group => group.marks) == marks[..done]
+
     span = Span { start: context_start(text, mark.start), end: context_end(text, mark.end) }
     if edit groups.last() is some(group) and span.start <= group.span.end {
       group.span.end = max(group.span.end, span.end)
