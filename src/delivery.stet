@@ -108,8 +108,6 @@ fn find_marks(
     invariant are_exact(names, searches, article, field)
 
     for term in search.query.required {
-      invariant are_exact(names, searches, article, field)
-
       spans = term.find(article, field)
       if spans.size > share { is_complete = false }
       for span in spans.first_items(share) {

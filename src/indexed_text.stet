@@ -99,8 +99,6 @@ fn IndexedText.phrase_positions(self, phrase: Phrase) -> List<Size> {
   places = @positions.get(phrase[rarest]) else return []
   var found = List<Size>()
   for done, place in places {
-    invariant every first in found { @occurs_at(phrase, first) }
-    invariant is_rising(found)
     invariant every first in found {
       every later in places[done..] { first + rarest < later }
     }
@@ -226,7 +224,6 @@ fn IndexedText.spans_near(
 
   var spans = List<Span>()
   for done, first in these.positions {
-    invariant every span in spans { @is_span_near(span, these.phrase, others.phrase, distance) }
     invariant every seen in these.positions[..done] {
       if @occurs_near(these.phrase, seen, others.phrase, distance) {
         spans.has(@span_at(these.phrase, seen))

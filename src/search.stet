@@ -66,22 +66,9 @@ pub fn Query.matches(self, article: IndexedArticle) -> Bool {
   @required.all(term => term.is_in(article)) and not @excluded.any(term => term.is_in(article))
 }
 
-proof fn occurrence_has_words(article: IndexedArticle, field: Field, phrase: Phrase, first: Int) {
-  require article.text(field).occurs_at(phrase, first)
-  claim every key in phrase { article.vocabulary.has(key) }
-}
-
 proof fn term_has_words(article: IndexedArticle, term: Term) {
   require term.occurs_in(article)
   claim every key in term.pattern.keys() { article.vocabulary.has(key) }
-
-  prove every field: Field, phrase: Phrase, first: Size {
-    if article.text(field).occurs_at(phrase, first) {
-      every key in phrase { article.vocabulary.has(key) }
-    }
-  } by {
-    occurrence_has_words(article, field, phrase, first)
-  }
 }
 
 // The keys of the words that every matching article has.

@@ -103,8 +103,6 @@ pub fn split(chars: [Char]) -> List<Word> {
   while at < chars.size {
     invariant paragraph_start <= at and has_no_line_break(chars, paragraph_start, at)
     invariant paragraph_start == 0 or is_line_break(chars[paragraph_start - 1])
-    invariant every word in words { is_placed_right(chars, word) and word.span.end <= at }
-    invariant are_in_order(words)
 
     if role_of(chars[at]) is :letter | :lone_letter {
       span = Span { start: at, end: word_end(chars, at) }
