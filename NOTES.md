@@ -23,3 +23,17 @@
 - The line breaks are LF, CR, VT, FF, NEL, U+2028 and U+2029.
 - In a query, curly double quotes count as straight ones, and `headline:`, `body:` and `near/` may
   be in either case.
+- Ligatures, full-width letters and the two ways of encoding an accent don't change a word, and ß is
+  ss. Words aren't stemmed, so `bank` doesn't find "banks".
+- Outside quotes, a query refuses `AND`, `OR`, `NOT`, `NEAR`, `*`, `|` and an unknown `field:`.
+- The two parts of a near term can't share a word of the article, so `near/5(oil oil)` takes two.
+- An excerpt has up to 60 characters on each side of its marks, cut between words, and stays in one
+  paragraph. Excerpts that would touch are joined. The headline's come first.
+- Readers get articles in the order that they were accepted. An article is matched against the
+  searches of that moment, and arrives before the answer to any later command.
+- A publisher's `ok` means that the article was accepted, and not that it has reached anyone.
+- An id is a duplicate even if the text has changed, so a correction needs a new id.
+- An article with a missing or an unknown field is refused.
+- A refused `watch` leaves any search of that name as it was.
+- Blank lines are ignored. A connection with no search and no login ends after 60 s of silence, and
+  so does any that stops for that long in the middle of a line, or while it's being written to.

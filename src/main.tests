@@ -225,12 +225,16 @@ test "a malformed article is refused, and the connection goes on" {
 }
 
 test "a line that isn't a command ends the connection" {
-  line = each<List<u8>>(copy "hello\n".bytes, ['\n'], [255, '\n'])
+  line = each<List<u8>>(copy "hello\n".bytes, [255, '\n'])
   with_server(() => {
     reply = write_bytes("stranger", concat([line, publish_line("1", "Rates rise")]), 1s)
     expect json.parse(reply.bytes()).at("code").text() == "bad_command"
     expect reply.is_closed()
   })
+}
+
+test "blank lines are ignored, and a line may end in CR LF" {
+  with_server(() => { expect exchange("ann", "\n \r\nwatch oil oil\r\n") == ["ok"] })
 }
 
 test "a line that's too long ends the connection" {

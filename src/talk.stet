@@ -70,6 +70,7 @@ fn converse(
       wire.signal_for(reader),
       () => inbox_size(reader) > 0,
     ) else continue
+    if line.trim().is_empty() { continue }
 
     reply = session.run(protocol.parse_command(line), publishers) catch problem {
       Message.error(problem)
