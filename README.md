@@ -86,6 +86,7 @@ These are proved, given the words that an article was split into:
 
 The rest is only tested. A plain model checks, on random searches and articles, that the index loses
 no search, that each reader gets an article once, that no mark is missing, and that the HTML agrees
-with the marks. Examples cover where words begin and end, which spellings are the same word, and the
-query syntax. A simulated network covers the protocol, logins, races and slow readers, and
-test/load.py runs the built server at its largest article and costliest searches.
+with the marks. Examples cover where words begin and end, which spellings are the same word, which
+characters are line breaks, and the query syntax. A simulated network covers the protocol, logins,
+races and slow readers, and test/load.py runs the built server at its largest article and costliest
+searches.

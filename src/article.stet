@@ -24,12 +24,17 @@ pub type IndexedArticle {
   claim every word in @body.words { @vocabulary.has(word.key) }
 
 pub fn IndexedArticle.new(take source: Article) -> IndexedArticle {
+  claim result.source == old source
+
   headline = IndexedText(source.headline)
   body = IndexedText(source.body)
   IndexedArticle { source, vocabulary: Set.of(headline.keys() + body.keys()), headline, body }
 }
 
 pub fn IndexedArticle.text(self, field: Field) -> read IndexedText {
+  claim if field is :headline { result.chars == @source.headline.char_list() }
+  claim if field is :body { result.chars == @source.body.char_list() }
+
   match field {
     :headline => @headline
     :body => @body
