@@ -12,6 +12,7 @@ pub type IndexedText {
 }
   claim every word in @words { words.is_placed_right(@chars, word) }
   claim words.are_in_order(@words)
+  claim words.are_all_the_words(@chars, @words)
   claim lists_each_word(@positions, @words)
 
 spec fn is_rising(positions: [Size]) -> Bool {

@@ -67,15 +67,53 @@ fn role_by_properties(c: Char) -> Role {
   if is_unspaced { :lone_letter } else { :letter }
 }
 
+spec fn starts_word(c: Char) -> Bool { role_of(c) is :letter | :lone_letter }
+
+// Whether `c` belongs to the word before it, which began with `first`.
+spec fn continues_word(first: Char, c: Char) -> Bool {
+  role_of(c) is :accent or (role_of(c) is :letter and role_of(first) is :letter)
+}
+
+// Whether these characters are a word or the start of one, with nothing invisible at the end.
+spec fn is_one_word(chars: [Char], start: Int, end: Int) -> Bool {
+  0 <= start < end <= chars.size
+    and starts_word(chars[start])
+    and role_of(chars[end - 1]) is not :invisible
+    and every at in start + 1..end {
+      continues_word(chars[start], chars[at]) or role_of(chars[at]) is :invisible
+    }
+}
+
+// Whether a word starts at `start`, and goes no further than `end`.
+spec fn is_whole_word(chars: [Char], start: Int, end: Int) -> Bool {
+  is_one_word(chars, start, end)
+    and every further in end + 1..=chars.size { not is_one_word(chars, start, further) }
+}
+
+// Whether no letter is left out, and no word is cut short or run into the next. Only one list of
+// spans in order can pass this.
+pub spec fn are_all_the_words(chars: [Char], words: [Word]) -> Bool {
+  (every word in words { is_whole_word(chars, word.span.start, word.span.end) })
+    and every at, c in chars {
+      if starts_word(c) {
+        any word in words { word.span.start <= at < word.span.end }
+      }
+    }
+}
+
 // Returns where the word that begins at `start` ends, which is after its last visible character.
 fn word_end(chars: [Char], start: Size) -> Size {
   require start < chars.size
   claim start < result <= chars.size
   claim has_no_line_break(chars, start + 1, result)
+  claim if starts_word(chars[start]) { is_whole_word(chars, start, result) }
 
   takes_letters = role_of(chars[start]) is :letter
   var end = start + 1
   for at in start + 1..chars.size {
+    invariant if starts_word(chars[start]) { is_one_word(chars, start, end) }
+    invariant every skipped in end..at { role_of(chars[skipped]) is :invisible }
+
     match role_of(chars[at]) {
       :letter if takes_letters => end = at + 1
       :accent => end = at + 1
@@ -98,11 +136,18 @@ pub fn key_of(word: [Char]) -> Text {
 pub fn split(chars: [Char]) -> List<Word> {
   claim every word in result { is_placed_right(chars, word) }
   claim are_in_order(result)
+  claim are_all_the_words(chars, result)
 
   var words = List<Word>(), paragraph_start: Size = 0, at: Size = 0
   while at < chars.size {
     invariant paragraph_start <= at and has_no_line_break(chars, paragraph_start, at)
     invariant paragraph_start == 0 or is_line_break(chars[paragraph_start - 1])
+    invariant every word in words { is_whole_word(chars, word.span.start, word.span.end) }
+    invariant every seen in 0..at {
+      if starts_word(chars[seen]) {
+        any word in words { word.span.start <= seen < word.span.end }
+      }
+    }
 
     if role_of(chars[at]) is :letter | :lone_letter {
       span = Span { start: at, end: word_end(chars, at) }
@@ -118,3 +163,22 @@ pub fn split(chars: [Char]) -> List<Word> {
 }
 
 pub fn keys(text: Str) -> List<Text> { split(text.char_list()).map(word => word.key) }
+
+spec fn is_plain_letter(c: Char) -> Bool { c is 'a'..='z' | 'A'..='Z' | '0'..='9' }
+
+// This says what `role_of` mustn't get wrong in English: a word is never cut between two letters,
+// and never takes in a space or a punctuation mark.
+pub proof fn plain_words_are_whole(chars: [Char], words: [Word]) {
+  require are_all_the_words(chars, words)
+  claim every at in 1..chars.size {
+    if is_plain_letter(chars[at - 1]) and is_plain_letter(chars[at]) {
+      any word in words { word.span.start < at < word.span.end }
+    }
+  }
+
+  claim every word in words {
+    every at in word.span.start..word.span.end {
+      is_plain_letter(chars[at]) or chars[at] > '\u{7f}'
+    }
+  }
+}

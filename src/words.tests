@@ -28,6 +28,16 @@ test "in a script without spaces, each letter is a word" {
   expect spelled("ข่าว") == ["ข่", "า", "ว"]
 }
 
+test "each script that README.md lists is split into letters" {
+  text = each("東京", "かな", "カナ", "ｶﾅ", "ーー", "ｰｰ", "กข", "ກຂ", "កខ", "ကခ")
+  expect spelled(text) == text.char_list().map(c => "{c}")
+}
+
+test "other scripts, and every script's digits, keep their words whole" {
+  word = each("нефть", "πετρέλαιο", "نفط", "נפט", "तेल", "நிதி", "ნავთი", "٢٠٢٧", "๒๕๗๐", "ⅩⅣ")
+  expect spelled("({word})") == [word]
+}
+
 test "a word's span has its accents, and nothing invisible at either end" {
   expect spelled("🎉 Cafe\u{301}, \u{200e}in\u{ad}side\u{200e}!") == ["Cafe\u{301}", "in\u{ad}side"]
   expect split("🎉 é".char_list())[0].span == Span { start: 2, end: 3 }
@@ -36,6 +46,11 @@ test "a word's span has its accents, and nothing invisible at either end" {
 test "every kind of line break starts a paragraph" {
   line_break = each("\n", "\r", "\u{b}", "\u{c}", "\u{85}", "\u{2028}", "\u{2029}")
   expect split("a b{line_break} c".char_list()).map(word => word.paragraph_start) == [0, 0, 4]
+}
+
+test "nothing else is a line break" {
+  breaks = List.filled_by(0x110000, point => Char.of(u32(point)) else ' ').filter(is_line_break)
+  expect Text.from_chars(breaks) == "\n\u{b}\u{c}\r\u{85}\u{2028}\u{2029}"
 }
 
 test "a word that's cut out of its text is still that one word" (text: Text) {
