@@ -1,7 +1,7 @@
 // Works out what one reader is sent for one article.
 import ./article { Article, Field, IndexedArticle }
 import ./excerpts { Excerpt, Mark }
-import ./search { Search }
+import ./search { Search, Term }
 import ./words { Span }
 
 // Without a limit, many searches for common words could turn one article into gigabytes.
@@ -38,6 +38,25 @@ spec fn is_exact(
   }
 }
 
+spec fn is_marked(marks: [Mark], span: Span, name: Text) -> Bool {
+  any mark in marks {
+    mark.start == span.start and mark.end == span.end and mark.searches.has(name)
+  }
+}
+
+// Whether each occurrence of the search's required terms in the field has a mark that names it.
+spec fn marks_all_of(marks: [Mark], search: Search, article: IndexedArticle, field: Field) -> Bool {
+  every term in search.query.required {
+    every span: Span {
+      if term.is_at(article, field, span) { is_marked(marks, span, search.name) }
+    }
+  }
+}
+
+spec fn marks_in(excerpts: [Excerpt], field: Field) -> [Mark] {
+  excerpts.filter(excerpt => excerpt.field == field).flat_map(excerpt => excerpt.marks)
+}
+
 // Returns none if the article satisfies none of the searches.
 pub fn prepare(
   article: IndexedArticle,
@@ -63,16 +82,32 @@ pub fn prepare(
     }
   }
 
+  claim if result is some(sent) and sent.has_every_mark {
+    every search in searches {
+      if search.query.is_satisfied_by(article) {
+        marks_all_of(marks_in(sent.excerpts, :headline), search.value, article, :headline)
+          and marks_all_of(marks_in(sent.excerpts, :body), search.value, article, :body)
+      }
+    }
+  }
+
   matching =
     searches.filter(search => search.query.matches(article)).sorted_by(search => search.name[..])
   if matching.is_empty() { return none }
 
   headline = find_marks(article, :headline, matching, max_marks)
   body = find_marks(article, :body, matching, max_marks)
+  passages = excerpts.cut(article.text(:headline), :headline, headline.marks)
+    + excerpts.cut(article.text(:body), :body, body.marks)
+  prove marks_in(passages, :headline) == headline.marks
+  prove marks_in(passages, :body) == body.marks
+  prove every search in searches {
+    if search.query.is_satisfied_by(article) { matching.has(search) }
+  }
+
   Delivery {
     searches: matching.map(search => search.name),
-    excerpts: excerpts.cut(article.text(:headline), :headline, headline.marks)
-      + excerpts.cut(article.text(:body), :body, body.marks),
+    excerpts: passages,
     has_every_mark: headline.is_complete and body.is_complete,
     article: article.source,
   }
@@ -80,15 +115,58 @@ pub fn prepare(
 
 data FieldMarks { marks: List<Mark>, is_complete: Bool }
 
+// The names of the searches that matched each span.
+type Names = Map<Span, List<Text>>
+
+spec fn lists(names: Names, span: Span, name: Text) -> Bool {
+  names.get(span) is some(listed) and listed.has(name)
+}
+
 spec fn are_exact(
-  names: Map<Span, List<Text>>,
+  names: Names,
   searches: [Frozen<Search>],
   article: IndexedArticle,
   field: Field,
 ) -> Bool {
-  every span, listed in names {
-    not listed.is_empty()
-      and every name in listed { is_match_of(name, searches, article, field, span) }
+  (every _, listed in names { not listed.is_empty() }) and every span: Span {
+    every name: Text {
+      if lists(names, span, name) { is_match_of(name, searches, article, field, span) }
+    }
+  }
+}
+
+spec fn lists_all_of(
+  names: Names,
+  name: Text,
+  term: Term,
+  article: IndexedArticle,
+  field: Field,
+) -> Bool {
+  every span: Span {
+    if term.is_at(article, field, span) { lists(names, span, name) }
+  }
+}
+
+fn add_name(edit names: Names, name: Text, spans: [Span]) {
+  proved require every _, listed in names { not listed.is_empty() }
+  claim every _, listed in names { not listed.is_empty() }
+  claim every span: Span {
+    every other: Text {
+      lists(names, span, other)
+        == (lists(old names, span, other) or (other == name and spans.has(span)))
+    }
+  }
+
+  for done, span in spans {
+    invariant every place: Span {
+      every other: Text {
+        lists(names, place, other)
+          == (lists(old names, place, other) or (other == name and spans[..done].has(place)))
+      }
+    }
+
+    edit listed = names.get_or_insert(span, [])
+    if listed.last() != name { listed.push(name) }
   }
 }
 
@@ -101,25 +179,65 @@ fn find_marks(
 ) -> FieldMarks {
   require not searches.is_empty()
   claim every mark in result.marks { is_exact(mark, searches, article, field) }
+  claim if result.is_complete {
+    every search in searches { marks_all_of(result.marks, search.value, article, field) }
+  }
 
   share = max_marks.ceil_div(searches.sum(search => search.query.required.size))
-  var names = Map<Span, List<Text>>(), is_complete = true
-  for search in searches {
+  var names: Names = Map(), is_complete = true
+  for searches_done, search in searches {
     invariant are_exact(names, searches, article, field)
+    invariant if is_complete {
+      every seen in searches[..searches_done] {
+        every term in seen.query.required { lists_all_of(names, seen.name, term, article, field) }
+      }
+    }
 
-    for term in search.query.required {
+    for terms_done, term in search.query.required {
+      invariant are_exact(names, searches, article, field)
+      invariant if is_complete {
+        every seen in searches[..searches_done] {
+          every other in seen.query.required {
+            lists_all_of(names, seen.name, other, article, field)
+          }
+        }
+      }
+
+      invariant if is_complete {
+        every seen in search.query.required[..terms_done] {
+          lists_all_of(names, search.name, seen, article, field)
+        }
+      }
+
       spans = term.find(article, field)
       if spans.size > share { is_complete = false }
-      for span in spans.first_items(share) {
-        invariant are_exact(names, searches, article, field)
-
-        prove is_match_of(search.name, searches, article, field, span)
-        edit listed = names.get_or_insert(span, [])
-        if listed.last() != search.name { listed.push(search.name) }
+      prove every span in spans.first_items(share) {
+        is_match_of(search.name, searches, article, field, span)
       }
+
+      add_name(edit names, search.name, spans.first_items(share))
     }
   }
 
   marks = names.map((span, listed) => Mark { start: span.start, end: span.end, searches: listed })
-  FieldMarks { marks: marks.sorted_by(mark => (mark.start, mark.end)), is_complete }
+  prove every span, listed in names {
+    marks.has(Mark { start: span.start, end: span.end, searches: listed })
+  }
+
+  prove every span: Span {
+    every name: Text {
+      if lists(names, span, name) { is_marked(marks, span, name) }
+    }
+  }
+
+  spec unsorted = marks
+  in_order = marks.sorted_by(mark => (mark.start, mark.end))
+  prove every mark in unsorted { in_order.has(mark) }
+  prove every span: Span {
+    every name: Text {
+      if lists(names, span, name) { is_marked(in_order, span, name) }
+    }
+  }
+
+  FieldMarks { marks: in_order, is_complete }
 }

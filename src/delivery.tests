@@ -30,6 +30,12 @@ test "a search that doesn't match marks nothing, and nor does an exclusion" {
   expect delivery.marks() == ["body 8-12 1"]
 }
 
+test "a mark that's left out of either field is owned up to" {
+  expect not deliver("a a a", "a", ["a"], max_marks: 2).has_every_mark
+  expect not deliver("a", "a a a", ["a"], max_marks: 2).has_every_mark
+  expect deliver("a a", "a a", ["a"], max_marks: 2).has_every_mark
+}
+
 test "when there are too many marks, every term keeps its first ones" {
   delivery = deliver("", "a a a a b", ["a b"], max_marks: 4)
   expect delivery.marks() == ["body 0-1 0", "body 2-3 0", "body 8-9 0"]

@@ -24,15 +24,20 @@ pub fn cut(text: IndexedText, field: Field, marks: [Mark]) -> List<Excerpt> {
     any excerpt in result { excerpt.marks.has(mark) }
   }
 
+  claim result.flat_map(excerpt => excerpt.marks) == marks
   claim every excerpt in result { excerpt.field == field }
 
-  group_marks(text, marks).map(group => Excerpt {
+  groups = group_marks(text, marks)
+  excerpts = groups.map(group => Excerpt {
     field,
     start: group.span.start,
     end: group.span.end,
     html: to_html(text.chars, group),
     marks: group.marks,
   })
+
+  proof flat_map_same(excerpts, excerpt => excerpt.marks, groups, group => group.marks)
+  excerpts
 }
 
 fn group_marks(text: IndexedText, marks: [Mark]) -> List<Group> {

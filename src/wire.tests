@@ -144,6 +144,7 @@ fn Wire.expect_news(edit self, reader: ReaderId, wishes: Map<Text, Wish>, passag
   }
 
   expect marked.sorted() == expected.sorted()
+  expect sent.has_every_mark
   expect_faithful_html(sent)
 }
 
