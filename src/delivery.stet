@@ -82,6 +82,10 @@ pub fn prepare(
     }
   }
 
+  claim if result is some(sent) {
+    every excerpt in sent.excerpts { excerpt.is_cut_from(article.text(excerpt.field)) }
+  }
+
   claim if result is some(sent) and sent.has_every_mark {
     every search in searches {
       if search.query.is_satisfied_by(article) {
@@ -179,6 +183,8 @@ fn find_marks(
 ) -> FieldMarks {
   require not searches.is_empty()
   claim every mark in result.marks { is_exact(mark, searches, article, field) }
+  claim every mark in result.marks { article.text(field).is_run_of_words(mark.start, mark.end) }
+  claim excerpts.are_in_order(result.marks)
   claim if result.is_complete {
     every search in searches { marks_all_of(result.marks, search.value, article, field) }
   }

@@ -14,8 +14,32 @@ pub data Excerpt { field: Field, start: Size, end: Size, html: Text, marks: List
 // Marks whose contexts run together, and all that those contexts cover.
 data Group { span: Span, marks: List<Mark> }
 
-// The marks have to be in the order of their starts, and each has to be on whole words.
+pub spec fn are_in_order(marks: [Mark]) -> Bool {
+  every later in 0..marks.size {
+    every earlier in 0..later { marks[earlier].start <= marks[later].start }
+  }
+}
+
+// Whether `start..end` is a part of one paragraph that cuts no word, and holds the marks.
+spec fn surrounds(text: IndexedText, start: Int, end: Int, marks: [Mark]) -> Bool {
+  words.has_no_line_break(text.chars, start, end)
+    and text.is_between_words(start)
+    and text.is_between_words(end)
+    and (every mark in marks { start <= mark.start < mark.end <= end })
+    and (any mark in marks { mark.start - start <= 60 })
+    and any mark in marks { end - mark.end <= 60 }
+}
+
+// Whether the excerpt is a fair passage of `text` for its marks.
+pub spec fn Excerpt.is_cut_from(self, text: IndexedText) -> Bool {
+  surrounds(text, @start, @end, @marks)
+}
+
 pub fn cut(text: IndexedText, field: Field, marks: [Mark]) -> List<Excerpt> {
+  proved require are_in_order(marks)
+  proved require every mark in marks { text.is_run_of_words(mark.start, mark.end) }
+  claim every excerpt in result { excerpt.is_cut_from(text) }
+  claim every later in 1..result.size { result[later - 1].end < result[later].start }
   claim every excerpt in result {
     every mark in excerpt.marks { marks.has(mark) }
   }
@@ -41,11 +65,29 @@ pub fn cut(text: IndexedText, field: Field, marks: [Mark]) -> List<Excerpt> {
 }
 
 fn group_marks(text: IndexedText, marks: [Mark]) -> List<Group> {
+  proved require are_in_order(marks)
+  proved require every mark in marks { text.is_run_of_words(mark.start, mark.end) }
   claim result.flat_map(group => group.marks) == marks
+  claim every group in result {
+    surrounds(text, group.span.start, group.span.end, group.marks)
+  }
+
+  claim every later in 1..result.size { result[later - 1].span.end < result[later].span.start }
 
   var groups = List<Group>()
   for done, mark in marks {
     invariant groups.flat_map(group => group.marks) == marks[..done]
+    invariant every group in groups {
+      surrounds(text, group.span.start, group.span.end, group.marks)
+    }
+
+    invariant every later in 1..groups.size {
+      groups[later - 1].span.end < groups[later].span.start
+    }
+
+    invariant if groups.last() is some(group) {
+      every later in marks[done..] { group.span.start <= later.start }
+    }
 
     span = Span { start: context_start(text, mark.start), end: context_end(text, mark.end) }
     if edit groups.last() is some(group) and span.start <= group.span.end {
@@ -61,6 +103,11 @@ fn group_marks(text: IndexedText, marks: [Mark]) -> List<Group> {
 
 // Returns the start of the paragraph if that's within reach, and otherwise the start of a word.
 fn context_start(text: IndexedText, start: Size) -> Size {
+  proved require any word in text.words { word.span.start == start }
+  claim start - context_size <= result <= start
+  claim words.has_no_line_break(text.chars, result, start)
+  claim text.is_between_words(result)
+
   reach = max(start - context_size, 0)
   word = text.words[text.words.partition_point(word => word.span.start < start)]
   if word.paragraph_start >= reach { return word.paragraph_start }
@@ -69,6 +116,11 @@ fn context_start(text: IndexedText, start: Size) -> Size {
 
 // Returns the end of the paragraph if that's within reach, and otherwise the end of a word.
 fn context_end(text: IndexedText, end: Size) -> Size {
+  proved require any word in text.words { word.span.end == end }
+  claim end <= result <= end + context_size
+  claim words.has_no_line_break(text.chars, end, result)
+  claim text.is_between_words(result)
+
   reach = end + context_size
   for at in end..=reach {
     if at == text.chars.size or words.is_line_break(text.chars[at]) { return at }

@@ -47,6 +47,18 @@ pub spec fn IndexedText.is_span_of(self, span: Span, phrase: Phrase, first: Int)
     and span.end == @words[first + phrase.size - 1].span.end
 }
 
+// Whether `start..end` runs from the start of a word to the end of one, within a paragraph.
+pub spec fn IndexedText.is_run_of_words(self, start: Int, end: Int) -> Bool {
+  start < end
+    and words.has_no_line_break(@chars, start, end)
+    and (any word in @words { word.span.start == start })
+    and any word in @words { word.span.end == end }
+}
+
+pub spec fn IndexedText.is_between_words(self, at: Int) -> Bool {
+  every word in @words { at <= word.span.start or word.span.end <= at }
+}
+
 pub fn IndexedText.new(text: Str) -> IndexedText {
   claim result.chars == text.char_list()
 
