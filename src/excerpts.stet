@@ -1,4 +1,7 @@
 // Cuts out the passages of a field that hold its marks.
+part proofs/excerpts
+
+import unicode
 import ./article { Field }
 import ./indexed_text { IndexedText }
 import ./words { Span }
@@ -30,9 +33,35 @@ spec fn surrounds(text: IndexedText, start: Int, end: Int, marks: [Mark]) -> Boo
     and any mark in marks { end - mark.end <= 60 }
 }
 
-// Whether the excerpt is a fair passage of `text` for its marks.
+spec fn is_covered(marks: [Mark], at: Int) -> Bool {
+  any mark in marks { mark.start <= at < mark.end }
+}
+
+// Whether one mark covers both the character at `at` and the one before it.
+spec fn is_straddled(marks: [Mark], at: Int) -> Bool {
+  any mark in marks { mark.start < at < mark.end }
+}
+
+spec fn escaped(c: Char) -> [u8] { utf8_of(Int(c)).html_escaped() }
+
+// The HTML for `start..end`, a character at a time. A character is inside a <mark> element if a
+// mark covers it, and shares that with its neighbor if one mark covers both.
+spec fn html_of(chars: [Char], marks: [Mark], start: Int, end: Int) -> [u8] {
+  decreases end - start
+
+  if not (0 <= start < end <= chars.size) { return [] }
+  at = end - 1
+  opens = is_covered(marks, at) and not is_straddled(marks, at)
+  closes = is_covered(marks, at) and not is_straddled(marks, end)
+  html_of(chars, marks, start, at)
+    + (if opens { "<mark>".bytes } else { [] })
+    + escaped(chars[at])
+    + (if closes { "</mark>".bytes } else { [] })
+}
+
+// Whether the excerpt is a passage of `text` around its marks, and its HTML shows just those.
 pub spec fn Excerpt.is_cut_from(self, text: IndexedText) -> Bool {
-  surrounds(text, @start, @end, @marks)
+  surrounds(text, @start, @end, @marks) and @html.bytes == html_of(text.chars, @marks, @start, @end)
 }
 
 pub fn cut(text: IndexedText, field: Field, marks: [Mark]) -> List<Excerpt> {
@@ -68,6 +97,7 @@ fn group_marks(text: IndexedText, marks: [Mark]) -> List<Group> {
   proved require are_in_order(marks)
   proved require every mark in marks { text.is_run_of_words(mark.start, mark.end) }
   claim result.flat_map(group => group.marks) == marks
+  claim every group in result { are_in_order(group.marks) }
   claim every group in result {
     surrounds(text, group.span.start, group.span.end, group.marks)
   }
@@ -77,6 +107,13 @@ fn group_marks(text: IndexedText, marks: [Mark]) -> List<Group> {
   var groups = List<Group>()
   for done, mark in marks {
     invariant groups.flat_map(group => group.marks) == marks[..done]
+    invariant every group in groups { are_in_order(group.marks) }
+    invariant if groups.last() is some(group) {
+      every seen in group.marks {
+        every later in marks[done..] { seen.start <= later.start }
+      }
+    }
+
     invariant every group in groups {
       surrounds(text, group.span.start, group.span.end, group.marks)
     }
@@ -131,22 +168,74 @@ fn context_end(text: IndexedText, end: Size) -> Size {
 
 // Marks that overlap share one <mark> element.
 fn to_html(chars: [Char], group: Group) -> Text {
+  proved require are_in_order(group.marks) and group.span.start <= group.span.end <= chars.size
+  proved require every mark in group.marks {
+    group.span.start <= mark.start < mark.end <= group.span.end
+  }
+
+  claim result.bytes == html_of(chars, group.marks, group.span.start, group.span.end)
+
+  spans = merge_overlaps(group.marks)
   var html = "", done = group.span.start
-  for span in merge_overlaps(group.marks) {
-    html.add_html_escaped(Text.from_chars(chars[done..span.start]))
+  for count, span in spans {
+    invariant done == if count == 0 { group.span.start } else { spans[count - 1].end }
+    invariant html.bytes == html_of(chars, group.marks, group.span.start, done)
+
+    proof html_of_plain_run(chars, group.marks, group.span.start, done, span.start)
+    proof html_of_marked_run(chars, group.marks, group.span.start, span.start, span.end)
+    add_escaped(edit html, chars[done..span.start])
     html.add("<mark>")
-    html.add_html_escaped(Text.from_chars(chars[span.start..span.end]))
+    add_escaped(edit html, chars[span.start..span.end])
     html.add("</mark>")
     done = span.end
   }
 
-  html.add_html_escaped(Text.from_chars(chars[done..group.span.end]))
+  proof html_of_plain_run(chars, group.marks, group.span.start, done, group.span.end)
+  add_escaped(edit html, chars[done..group.span.end])
   html
 }
 
+fn add_escaped(edit html: Text, chars: [Char]) {
+  claim html.bytes == (old html).bytes + chars.flat_map(c => escaped(c))
+
+  text = Text.from_chars(chars)
+  proof escapes_each_character(text, chars)
+  html.add_html_escaped(text)
+}
+
+spec fn are_apart(spans: [Span]) -> Bool {
+  every later in 0..spans.size {
+    every earlier in 0..later { spans[earlier].end <= spans[later].start }
+  }
+}
+
+spec fn have_same_reach(spans: [Span], marks: [Mark]) -> Bool {
+  every at: Size {
+    is_covered(marks, at) == (any span in spans { span.start <= at < span.end })
+      and is_straddled(marks, at) == any span in spans { span.start < at < span.end }
+  }
+}
+
 fn merge_overlaps(marks: [Mark]) -> List<Span> {
+  proved require are_in_order(marks) and every mark in marks { mark.start < mark.end }
+  claim are_apart(result) and have_same_reach(result, marks)
+  claim every span in result {
+    span.start < span.end
+      and (any mark in marks { mark.start == span.start })
+      and any mark in marks { mark.end == span.end }
+  }
+
   var spans = List<Span>()
-  for mark in marks {
+  for done, mark in marks {
+    invariant are_apart(spans)
+    invariant every span in spans {
+      span.start < span.end
+        and (any seen in marks[..done] { seen.start == span.start })
+        and any seen in marks[..done] { seen.end == span.end }
+    }
+
+    invariant have_same_reach(spans, marks[..done])
+
     if edit spans.last() is some(last) and mark.start < last.end {
       last.end = max(last.end, mark.end)
     } else {
