@@ -101,6 +101,8 @@ pub fn prepare(
 
   headline = find_marks(article, :headline, matching, max_marks)
   body = find_marks(article, :body, matching, max_marks)
+  prove every mark in headline.marks { is_exact(mark, searches, article, :headline) }
+  prove every mark in body.marks { is_exact(mark, searches, article, :body) }
   passages = excerpts.cut(article.text(:headline), :headline, headline.marks)
     + excerpts.cut(article.text(:body), :body, body.marks)
   prove marks_in(passages, :headline) == headline.marks

@@ -79,23 +79,34 @@ pub type Search {
   pub readonly name: Text,
   pub readonly query: Query,
   pub readonly required_words: List<Text>,
+  longest_word: Size,  // an index into `required_words`
 }
   claim @required_words == @query.required_words()
+  claim @longest_word < @required_words.size
 
 pub fn Search.new(take name: Text, take query: Query) -> Search {
-  Search { name, required_words: query.required_words(), query }
+  required_words = query.required_words()
+  longest_word = required_words.find_max_by(key => key.size) else panic("a query requires a word")
+  Search { name, query, required_words, longest_word }
 }
 
-// The required word that the search is indexed by. The longest is likely to be the rarest.
-pub fn Search.index_word(self) -> Text {
-  claim @required_words.has(result)
+pub spec fn Search.indexed_by(self) -> Text { @required_words[@longest_word] }
 
-  @required_words.max_by(key => key.size) else panic("a query requires a word")
+// The required word that the search is indexed by. The longest is likely to be the rarest.
+pub fn Search.index_word(self) -> read Text {
+  claim @required_words.has(result) and result == @indexed_by()
+
+  @required_words[@longest_word]
+}
+
+pub spec fn Search.has_its_words_in(self, article: IndexedArticle) -> Bool {
+  every key in @required_words { article.vocabulary.has(key) }
 }
 
 // A quick test that every matching article passes, and most others don't.
 pub fn Search.is_plausible(self, article: IndexedArticle) -> Bool {
   claim if @query.is_satisfied_by(article) { result }
+  claim result == @has_its_words_in(article)
 
   prove every term in @query.required {
     if term.occurs_in(article) {

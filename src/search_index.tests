@@ -27,11 +27,11 @@ test "removing a search leaves another reader's alone, and at last nothing" {
   var index = SearchIndex()
   index.add(ann, named("oil"))
   index.add(bo, named("oil"))
-  index.remove(ann, named("oil").value)
+  index.remove(ann, named("oil"))
   expect index.names_for(ann, "Oil", "").is_empty()
   expect index.names_for(bo, "Oil", "") == ["oil"]
 
-  index.remove(bo, named("oil").value)
+  index.remove(bo, named("oil"))
   expect index.is_empty()
 }
 

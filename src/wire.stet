@@ -41,6 +41,12 @@ type Reader {
   has_fallen_behind: Bool = false,
 }
 
+fn Reader.search_names(self) -> List<Text> {
+  claim every name: Text { result.has(name) == @searches.has(name) }
+
+  @searches.keys()
+}
+
 fn Reader.offer(edit self, take offer: Offer, max_backlog: Size) {
   if @has_fallen_behind { return }
   if @backlog + offer.weight() > max_backlog {
@@ -65,14 +71,39 @@ fn Reader.take_notice(edit self) -> Notice? {
   notice
 }
 
+type Readers = Table<ReaderId, Reader>
+
 pub type Wire {
   limits: Limits = Limits {},
-  readers: Table<ReaderId, Reader> = Table(),
+  readers: Readers = Table(),
   readers_joined: Int = 0,
   search_count: Size = 0,
   search_counts_by_address: Table<u64, Size> = Table(),
   index: SearchIndex = SearchIndex(),
   recent_ids: KeyQueue<(Text, Text)> = KeyQueue(),  // a publisher, and its id for an article
+}
+  // The index holds exactly the readers' searches.
+  claim every reader: ReaderId {
+    every search: Frozen<Search> {
+      @index.holds(reader, search) == (@search_of(reader, search.name) == search)
+    }
+  }
+  claim every reader: ReaderId {
+    every name: Text {
+      if @search_of(reader, name) is some(search) { search.name == name }
+    }
+  }
+  // No id is used twice, so a new reader never inherits another's searches or articles.
+  claim every reader: ReaderId {
+    if @readers.has(reader) { Int(reader) <= @readers_joined }
+  }
+
+spec fn Wire.search_of(self, reader: ReaderId, name: Text) -> Frozen<Search>? {
+  search_in(@readers, reader, name)
+}
+
+spec fn search_in(readers: Readers, reader: ReaderId, name: Text) -> Frozen<Search>? {
+  if readers.get(reader) is some(row) { row.searches.get(name) } else { none }
 }
 
 fn Reader.visit_tables(edit self, edit visitor: Visitor) {
@@ -80,8 +111,19 @@ fn Reader.visit_tables(edit self, edit visitor: Visitor) {
   @inbox.visit(edit visitor)
 }
 
+fn visit_readers(edit readers: Readers, edit visitor: Visitor) {
+  claim every reader: ReaderId { readers.has(reader) == (old readers).has(reader) }
+  claim every reader: ReaderId {
+    every name: Text {
+      search_in(readers, reader, name) == search_in(old readers, reader, name)
+    }
+  }
+
+  readers.visit_with_rows(edit visitor, Reader.visit_tables)
+}
+
 fn Wire.visit_tables(edit self, edit visitor: Visitor) {
-  @readers.visit_with_rows(edit visitor, Reader.visit_tables)
+  visit_readers(edit @readers, edit visitor)
   @search_counts_by_address.visit(edit visitor)
   @index.visit_tables(edit visitor)
   @recent_ids.visit(edit visitor)
@@ -93,6 +135,11 @@ pub fn new() -> SharedState<Wire> { shared_state.new(Wire {}, Wire.visit_tables)
 pub fn signal_for(reader: ReaderId) -> tasks.Notify { offer_added.derive(Int(reader)) }
 
 pub fn Wire.join(edit self, address: u64) -> ReaderId {
+  claim not (old @readers).has(result) and @readers.has(result)
+  claim every owner: ReaderId {
+    every name: Text { @search_of(owner, name) == (old self).search_of(owner, name) }
+  }
+
   @readers_joined += 1
   reader = ReaderId(@readers_joined)
   @readers.put(reader, Reader { address })
@@ -100,7 +147,28 @@ pub fn Wire.join(edit self, address: u64) -> ReaderId {
 }
 
 pub fn Wire.leave(edit self, reader: ReaderId) {
-  for name in @readers.at(reader).searches.keys() { _ = @unwatch(reader, name) }
+  claim every owner: ReaderId {
+    every name: Text {
+      @search_of(owner, name)
+        == if owner == reader { none } else { (old self).search_of(owner, name) }
+    }
+  }
+
+  names = @readers.at(reader).search_names()
+  for done, name in names {
+    invariant every other: Text {
+      if @search_of(reader, other) is not none { names[done..].has(other) }
+    }
+
+    invariant every owner: ReaderId {
+      every other: Text {
+        owner == reader or @search_of(owner, other) == (old self).search_of(owner, other)
+      }
+    }
+
+    _ = @unwatch(reader, name)
+  }
+
   @readers.remove(reader)
 }
 
@@ -108,6 +176,18 @@ pub type NoRoom = for_reader | for_address | on_server
 
 // A search replaces any of the reader's that has its name.
 pub fn Wire.watch(edit self, reader: ReaderId, search: Frozen<Search>) fails NoRoom {
+  claim if (old self).search_of(reader, search.name) is not none { succeeds }
+  claim every owner: ReaderId {
+    every name: Text {
+      @search_of(owner, name)
+        == if succeeds and owner == reader and name == search.name {
+          search
+        } else {
+          (old self).search_of(owner, name)
+        }
+    }
+  }
+
   is_replacement = @unwatch(reader, search.name)
   if not is_replacement { @check_room(reader) }
   @readers.at_to_edit(reader).searches.put(search.name, search)
@@ -133,9 +213,17 @@ fn Wire.count_searches(edit self, reader: ReaderId, change: Int) {
 
 // Returns false if the reader has no such search.
 pub fn Wire.unwatch(edit self, reader: ReaderId, name: Str) -> Bool {
+  claim result == ((old self).search_of(reader, name) is not none)
+  claim every owner: ReaderId {
+    every other: Text {
+      @search_of(owner, other)
+        == if owner == reader and other == name { none } else { (old self).search_of(owner, other) }
+    }
+  }
+
   edit searches = @readers.at_to_edit(reader).searches
   search = searches.get(name) else return false
-  @index.remove(reader, search.value)
+  @index.remove(reader, search)
   searches.remove(name)
   @count_searches(reader, -1)
   true
