@@ -103,10 +103,8 @@ pub spec fn Search.has_its_words_in(self, article: IndexedArticle) -> Bool {
   every key in @required_words { article.vocabulary.has(key) }
 }
 
-// A quick test that every matching article passes, and most others don't.
-pub fn Search.is_plausible(self, article: IndexedArticle) -> Bool {
-  claim if @query.is_satisfied_by(article) { result }
-  claim result == @has_its_words_in(article)
+pub proof fn Search.match_has_its_words(self, article: IndexedArticle) {
+  claim if @query.is_satisfied_by(article) { @has_its_words_in(article) }
 
   prove every term in @query.required {
     if term.occurs_in(article) {
@@ -115,6 +113,13 @@ pub fn Search.is_plausible(self, article: IndexedArticle) -> Bool {
   } by {
     term_has_words(article, term)
   }
+}
 
+// A quick test that every matching article passes, and most others don't.
+pub fn Search.is_plausible(self, article: IndexedArticle) -> Bool {
+  claim if @query.is_satisfied_by(article) { result }
+  claim result == @has_its_words_in(article)
+
+  proof @match_has_its_words(article)
   @required_words.all(key => article.vocabulary.has(key))
 }

@@ -90,7 +90,7 @@ fn has_no_rows(bucket: Bucket) -> Bool {
 
 pub fn SearchIndex.is_empty(self) -> Bool { @buckets.is_empty() }
 
-type Found = Map<ReaderId, List<Frozen<Search>>>
+pub type Found = Map<ReaderId, List<Frozen<Search>>>
 
 pub spec fn lists(found: Found, reader: ReaderId, search: Frozen<Search>) -> Bool {
   found.get(reader) is some(searches) and searches.has(search)

@@ -7,7 +7,7 @@ import shared_state { KeyQueue, Queue, SharedState, Table, Tx, Visitor }
 import tasks
 import ./article { IndexedArticle }
 import ./search { Search }
-import ./search_index { ReaderId, SearchIndex }
+import ./search_index { Found, ReaderId, SearchIndex }
 
 const offer_added = tasks.Notify.new()
 
@@ -47,7 +47,57 @@ fn Reader.search_names(self) -> List<Text> {
   @searches.keys()
 }
 
+// Whether the offer has every search of the reader's that the article satisfies, none twice, and
+// none of anyone else's.
+spec fn Reader.is_due(self, offer: Offer, article: Frozen<IndexedArticle>) -> Bool {
+  identical(offer.article, article)
+    and offer.searches.all_distinct(search => search.name)
+    and (every search in offer.searches { @searches.get(search.name) == search })
+    and every name: Text {
+      if @searches.get(name) is some(search) and search.query.is_satisfied_by(article.value) {
+        offer.searches.has(search)
+      }
+    }
+}
+
+spec fn Reader.wants(self, article: IndexedArticle) -> Bool {
+  any name: Text {
+    @searches.get(name) is some(search) and search.query.is_satisfied_by(article)
+  }
+}
+
+// Whether this is `before` with one more notice, which is the offer unless there was no room for
+// it. A reader who had already fallen behind gets nothing.
+spec fn Reader.was_offered(self, before: Reader, offer: Offer, max_backlog: Int) -> Bool {
+  if before.has_fallen_behind { return identical(self, before) }
+  last = before.inbox.size()
+  has_room = before.backlog + offer.weight() <= max_backlog
+  identical(@searches, before.searches)
+    and @has_fallen_behind == not has_room
+    and (every at: Int {
+      at == last or identical(@inbox.get(at), before.inbox.get(at))
+    })
+    and match @inbox.get(last) {
+      some(:offer(added)) => has_room and identical(added, offer)
+      some(:fell_behind) => not has_room
+      none => false
+    }
+}
+
+spec fn Reader.is_served(
+  self,
+  before: Reader,
+  article: Frozen<IndexedArticle>,
+  max_backlog: Int,
+) -> Bool {
+  (identical(self, before) and not before.wants(article.value)) or any offer: Offer {
+    before.is_due(offer, article) and @was_offered(before, offer, max_backlog)
+  }
+}
+
 fn Reader.offer(edit self, take offer: Offer, max_backlog: Size) {
+  claim @was_offered(old self, old offer, max_backlog)
+
   if @has_fallen_behind { return }
   if @backlog + offer.weight() > max_backlog {
     @has_fallen_behind = true
@@ -241,17 +291,103 @@ pub fn Wire.publish(
   publisher: Str,
   article: Frozen<IndexedArticle>,
 ) -> Bool {
+  claim result == not (old @recent_ids).has((publisher, article.source.id))
+  claim if not result { identical(self, old self) }
+
+  // Each reader who wants the article is offered it, and nobody is offered it twice.
+  claim if result {
+    every reader: ReaderId {
+      if (old @readers).get(reader) is some(before) {
+        @readers.get(reader) is some(after)
+          and after.is_served(before, article, old @limits.backlog)
+      }
+    }
+  }
+
   id: (Text, Text) = (publisher, article.source.id)
   if @recent_ids.has(id) { return false }
   @recent_ids.push_back(id)
   if @recent_ids.size() > @limits.remembered_ids { _ = @recent_ids.pop_front() }
 
-  for reader, searches in @index.plausible_searches(article.value) {
-    @readers.at_to_edit(reader).offer(Offer { article, searches }, @limits.backlog)
-    tx.wake_all(signal_for(reader))
+  offer_to(edit @readers, edit tx, article, @candidates(article), @limits.backlog)
+  true
+}
+
+// Whether `found` has the right offer for each reader who wants the article.
+spec fn are_due(found: Found, readers: Readers, article: Frozen<IndexedArticle>) -> Bool {
+  every reader: ReaderId {
+    if readers.get(reader) is some(row) {
+      match found.get(reader) {
+        some(searches) => row.is_due(Offer { article, searches }, article)
+        none => not row.wants(article.value)
+      }
+    }
+  }
+}
+
+fn Wire.candidates(self, article: Frozen<IndexedArticle>) -> Found {
+  claim are_due(result, @readers, article)
+
+  found = @index.plausible_searches(article.value)
+  prove every search: Frozen<Search> {
+    if search.query.is_satisfied_by(article.value) { search.has_its_words_in(article.value) }
+  } by {
+    search.value.match_has_its_words(article.value)
   }
 
-  true
+  prove every reader: ReaderId {
+    every name: Text {
+      if @search_of(reader, name) is some(search) and search.query.is_satisfied_by(article.value) {
+        search_index.lists(found, reader, search)
+      }
+    }
+  }
+
+  prove every reader, searches in found {
+    every search in searches {
+      search_index.lists(found, reader, search) and @search_of(reader, search.name) == search
+    }
+  }
+
+  prove every _, searches in found { searches.all_distinct(search => search.name) }
+  found
+}
+
+fn offer_to(
+  edit readers: Readers,
+  edit tx: Tx,
+  article: Frozen<IndexedArticle>,
+  found: Found,
+  max_backlog: Size,
+) {
+  proved require are_due(found, readers, article)
+  claim every reader: ReaderId { readers.has(reader) == (old readers).has(reader) }
+  claim every reader: ReaderId {
+    every name: Text {
+      search_in(readers, reader, name) == search_in(old readers, reader, name)
+    }
+  }
+
+  claim every reader: ReaderId {
+    if (old readers).get(reader) is some(before) {
+      readers.get(reader) is some(after) and after.is_served(before, article, max_backlog)
+    }
+  }
+
+  for reader, searches in found {
+    invariant every other: ReaderId {
+      if found.get(other) is some(offered) and not _rest.has(other) {
+        readers.get(other) is some(after)
+          and (old readers).get(other) is some(before)
+          and after.was_offered(before, Offer { article, searches: offered }, max_backlog)
+      } else {
+        identical(readers.get(other), (old readers).get(other))
+      }
+    }
+
+    readers.at_to_edit(reader).offer(Offer { article, searches }, max_backlog)
+    tx.wake_all(signal_for(reader))
+  }
 }
 
 // Frees the articles that slow readers are keeping in memory, which ends their connections.
