@@ -76,6 +76,20 @@ pub fn prepare(
       }
   }
 
+  // An offer's searches have different names, and then no name is listed twice.
+  claim if result is some(sent) and searches.all_distinct(search => search.name) {
+    sent.searches.all_distinct(name => name)
+  }
+
+  // A search that didn't match marks nothing.
+  claim if result is some(sent) {
+    every excerpt in sent.excerpts {
+      every mark in excerpt.marks {
+        every name in mark.searches { sent.searches.has(name) }
+      }
+    }
+  }
+
   claim if result is some(sent) {
     every excerpt in sent.excerpts {
       every mark in excerpt.marks { is_exact(mark, searches, article, excerpt.field) }
@@ -95,8 +109,7 @@ pub fn prepare(
     }
   }
 
-  matching =
-    searches.filter(search => search.query.matches(article)).sorted_by(search => search.name[..])
+  matching = satisfied_searches(article, searches)
   if matching.is_empty() { return none }
 
   headline = find_marks(article, :headline, matching, max_marks)
@@ -111,12 +124,42 @@ pub fn prepare(
     if search.query.is_satisfied_by(article) { matching.has(search) }
   }
 
+  names = matching.map(search => search.name)
+  prove every mark in headline.marks {
+    every name in mark.searches { names.has(name) }
+  }
+
+  prove every mark in body.marks {
+    every name in mark.searches { names.has(name) }
+  }
+
   Delivery {
-    searches: matching.map(search => search.name),
+    searches: names,
     excerpts: passages,
     has_every_mark: headline.is_complete and body.is_complete,
     article: article.source,
   }
+}
+
+// Returns them in the order of their names.
+fn satisfied_searches(article: IndexedArticle, searches: [Frozen<Search>]) -> List<Frozen<Search>> {
+  claim every search in result {
+    searches.has(search) and search.query.is_satisfied_by(article)
+  }
+
+  claim every search in searches {
+    if search.query.is_satisfied_by(article) { result.has(search) }
+  }
+
+  claim if searches.all_distinct(search => search.name) {
+    result.all_distinct(search => search.name)
+  }
+
+  satisfied = searches.filter(search => search.query.matches(article))
+  spec unsorted = satisfied
+  in_order = satisfied.sorted_by(search => search.name[..])
+  proof permutation_distinct(in_order, unsorted, search => search.name)
+  in_order
 }
 
 data FieldMarks { marks: List<Mark>, is_complete: Bool }
@@ -187,6 +230,12 @@ fn find_marks(
   claim every mark in result.marks { is_exact(mark, searches, article, field) }
   claim every mark in result.marks { article.text(field).is_run_of_words(mark.start, mark.end) }
   claim excerpts.are_in_order(result.marks)
+  claim every mark in result.marks {
+    every name in mark.searches {
+      any search in searches { search.name == name }
+    }
+  }
+
   claim if result.is_complete {
     every search in searches { marks_all_of(result.marks, search.value, article, field) }
   }

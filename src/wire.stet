@@ -147,9 +147,27 @@ pub type Wire {
   claim every reader: ReaderId {
     if @readers.has(reader) { Int(reader) <= @readers_joined }
   }
+  // Nothing else adds to a reader's inbox, or takes from it.
+  claim every method except [publish, take_notice, drop_slow_readers] {
+    keep_their_news(@readers, old @readers)
+  }
 
 spec fn Wire.search_of(self, reader: ReaderId, name: Text) -> Frozen<Search>? {
   search_in(@readers, reader, name)
+}
+
+spec fn Reader.has_news_of(self, before: Reader) -> Bool {
+  @has_fallen_behind == before.has_fallen_behind
+    and @inbox.size() == before.inbox.size()
+    and every at: Int { identical(@inbox.get(at), before.inbox.get(at)) }
+}
+
+spec fn keep_their_news(readers: Readers, earlier: Readers) -> Bool {
+  every reader: ReaderId {
+    if readers.get(reader) is some(after) and earlier.get(reader) is some(before) {
+      after.has_news_of(before)
+    }
+  }
 }
 
 spec fn search_in(readers: Readers, reader: ReaderId, name: Text) -> Frozen<Search>? {
@@ -157,11 +175,15 @@ spec fn search_in(readers: Readers, reader: ReaderId, name: Text) -> Frozen<Sear
 }
 
 fn Reader.visit_tables(edit self, edit visitor: Visitor) {
+  claim @has_news_of(old self)
+  claim every name: Text { @searches.get(name) == (old @searches).get(name) }
+
   @searches.visit(edit visitor)
   @inbox.visit(edit visitor)
 }
 
 fn visit_readers(edit readers: Readers, edit visitor: Visitor) {
+  claim keep_their_news(readers, old readers)
   claim every reader: ReaderId { readers.has(reader) == (old readers).has(reader) }
   claim every reader: ReaderId {
     every name: Text {
@@ -210,6 +232,8 @@ pub fn Wire.leave(edit self, reader: ReaderId) {
       if @search_of(reader, other) is not none { names[done..].has(other) }
     }
 
+    invariant keep_their_news(@readers, old @readers)
+    invariant every other: ReaderId { @readers.has(other) == (old @readers).has(other) }
     invariant every owner: ReaderId {
       every other: Text {
         owner == reader or @search_of(owner, other) == (old self).search_of(owner, other)
@@ -263,6 +287,7 @@ fn Wire.count_searches(edit self, reader: ReaderId, change: Int) {
 
 // Returns false if the reader has no such search.
 pub fn Wire.unwatch(edit self, reader: ReaderId, name: Str) -> Bool {
+  claim every other: ReaderId { @readers.has(other) == (old @readers).has(other) }
   claim result == ((old self).search_of(reader, name) is not none)
   claim every owner: ReaderId {
     every other: Text {
@@ -392,6 +417,14 @@ fn offer_to(
 
 // Frees the articles that slow readers are keeping in memory, which ends their connections.
 pub fn Wire.drop_slow_readers(edit self) {
+  // A reader who loses anything is told so next.
+  claim every reader: ReaderId {
+    identical(@readers.get(reader), (old @readers).get(reader))
+      or (@readers.get(reader) is some(row)
+        and row.has_fallen_behind
+        and row.inbox.get(0) is some(:fell_behind))
+  }
+
   for reader in @readers.keys_where((_, row) => row.backlog > @limits.backlog_when_short) {
     @readers.at_to_edit(reader).drop_backlog()
   }
@@ -400,5 +433,17 @@ pub fn Wire.drop_slow_readers(edit self) {
 pub fn Wire.inbox_size(self, reader: ReaderId) -> Size { @readers.at(reader).inbox.size() }
 
 pub fn Wire.take_notice(edit self, reader: ReaderId) -> Notice? {
+  // It takes the reader's first notice and no other, so that none is lost or seen twice.
+  claim (old @readers).get(reader) is some(before)
+    and @readers.get(reader) is some(after)
+    and identical(result, before.inbox.get(0))
+    and (result is none or every at in 0..after.inbox.size() {
+      identical(after.inbox.get(at), before.inbox.get(at + 1))
+    })
+
+  claim every other: ReaderId {
+    other == reader or identical(@readers.get(other), (old @readers).get(other))
+  }
+
   @readers.at_to_edit(reader).take_notice()
 }
