@@ -11,7 +11,7 @@ import ./delivery
 import ./protocol { Command, Message, Problem }
 import ./search { Search }
 import ./search_index { ReaderId }
-import ./wire { Offer, Shared }
+import ./wire { Notice, Offer, Shared }
 
 // Anyone can add searches, so they mustn't be able to take the memory that publishing needs.
 const memory_kept_for_articles = 32 << 20
@@ -60,6 +60,9 @@ fn converse(
   edit session: Session,
   publishers: config.Tokens,
 ) {
+  // No failure to send an article is swallowed.
+  claim before send_articles(_, _) { send_articles never failed }
+
   reader = session.reader
   loop {
     send_articles(edit connection, reader)
@@ -98,16 +101,45 @@ fn inbox_size(reader: ReaderId) -> Size {
 
 // This leaves those that arrive meanwhile, so that a busy wire doesn't shut out commands.
 fn send_articles(edit connection: listener.Connection, reader: ReaderId) {
-  for _ in 0..inbox_size(reader) {
-    notice = shared_state.change(Shared, (state, _) => state.take_notice(reader))
-      else panic("only this task takes from the reader's inbox")
-    :offer(offer) = notice else fail CutOff.fell_behind
-    if match_off_core(offer) is some(line) { connection.send(line) }
+  // What's taken from the inbox is sent on, or else the connection ends.
+  claim if succeeds {
+    send_article never failed and send_article.calls.size == take_notice.calls.size
   }
+
+  claim before send_article(_, offer) {
+    last take_notice(reader) returned notice and notice is :offer(taken) and identical(taken, offer)
+  }
+
+  for _ in 0..inbox_size(reader) {
+    :offer(offer) = take_notice(reader) else fail CutOff.fell_behind
+    send_article(edit connection, offer)
+  }
+}
+
+fn take_notice(reader: ReaderId) -> Notice {
+  shared_state.change(Shared, (state, _) => state.take_notice(reader))
+    else panic("only this task takes from the reader's inbox")
+}
+
+fn send_article(edit connection: listener.Connection, offer: Offer) {
+  claim listener.Connection.send.calls.size <= 1
+  claim if succeeds {
+    any line_for(matched) returned line {
+      identical(matched, offer)
+        and (line is not some(text) or listener.Connection.send(bytes: text.bytes) returned _)
+    }
+  }
+
+  if match_off_core(offer) is some(line) { connection.send(line) }
 }
 
 // Runs `line_for` on a helper thread, while this core serves the other connections.
 fn match_off_core(offer: Offer) -> Text? {
+  // If matching is cut short, this fails. It never passes that off as an article that didn't match.
+  claim if succeeds {
+    any line_for(matched) returned line { identical(matched, offer) and line == result }
+  }
+
   tasks.isolated(limits: tasks.Limits { cpu: :total(max_matching_time) }, () => {
     cores.compute(() => line_for(offer)) else fail listener.EndReason.aborted
   }) catch tasks.StopReport(report) {
@@ -120,6 +152,9 @@ fn match_off_core(offer: Offer) -> Text? {
 }
 
 fn line_for(offer: Offer) -> Text? {
+  claim (result is none)
+    == every search in offer.searches { not search.query.is_satisfied_by(offer.article.value) }
+
   Message.article(try delivery.prepare(offer.article.value, offer.searches)).line()
 }
 
@@ -146,6 +181,9 @@ fn Session.run(edit self, command: Command, publishers: config.Tokens) -> Messag
 }
 
 fn Session.watch(self, search: Frozen<Search>) fails Problem {
+  // The reply is `ok` only if the search was added.
+  claim if succeeds { wire.Wire.watch(reader: @reader, search: search) returned _ }
+
   if not make_room(memory_kept_for_articles) { fail protocol.server_is_full() }
   shared_state.change(Shared, (state, _) => state.watch(@reader, search)) catch no_room {
     fail match no_room {
@@ -157,6 +195,8 @@ fn Session.watch(self, search: Frozen<Search>) fails Problem {
 }
 
 fn Session.unwatch(self, name: Str) fails Problem {
+  claim if succeeds { wire.Wire.unwatch(reader: @reader, name: name) returned true }
+
   if not shared_state.change(Shared, (state, _) => state.unwatch(@reader, name)) {
     fail Problem { code: :no_such_search, message: "you have no search with that name" }
   }
@@ -171,6 +211,10 @@ fn Session.login(edit self, token: Str, publishers: config.Tokens) fails Problem
 }
 
 fn Session.publish(self, article: Article) fails Problem {
+  // The reply is `ok` only if the article was offered to its readers.
+  claim if succeeds { wire.Wire.publish returned true }
+  claim if @publisher is none { wire.Wire.publish never called }
+
   publisher = @publisher else fail Problem { code: :not_publisher, message: "log in to publish" }
   indexed =
     cores.compute(() => Frozen.of(IndexedArticle(article))) else fail protocol.server_is_full()
