@@ -1,6 +1,7 @@
 // These tests run the real main on a simulated network and clock, so a wait takes no time and a
 // race can be repeated.
 import json
+import net
 import tasks
 import server/scenarios { checkpoint, close, send_sigterm, wait, write_bytes }
 
@@ -205,6 +206,21 @@ test "publishing takes a token" {
     expect exchange("stranger", "login guess\n" + publish_line("1", "Hoax"))
       == ["bad_token", "closed"]
     expect exchange("other", "login\n" + publish_line("1", "Hoax")) == ["bad_token", "closed"]
+  })
+}
+
+test "a client that keeps guessing is told to try later, and its connection ends" {
+  with_server(() => {
+    // Only a public address is limited, and a scene's are all local.
+    stranger = net.PeerKey { network: 7, subnet: 7, is_public: true }
+    var replies = List<List<Text>>()
+    for i in 0..40 {
+      watch("guess-{i}", "oil", "oil")
+      Net.peer_key.answer_next(stranger)
+      replies.push(exchange("guess-{i}", "login guess\nwatch gas gas\n"))
+    }
+
+    expect Set.of(replies).keys() == [["bad_token", "closed"], ["try_later", "closed"]]
   })
 }
 

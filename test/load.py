@@ -119,7 +119,38 @@ def a_stalled_reader_cannot_take_the_memory_that_publishing_needs():
         assert last["code"] == "fell_behind"
 
 
+def a_search_that_there_is_no_memory_for_is_refused():
+    with server(STET_MEMORY="64M") as desk:
+        names = [f"s{i}" for i in range(1000)]
+        readers, refusals = [], []
+        while not refusals:
+            assert len(readers) < 10, "these can't all have been kept in 64 MB"
+            reader = Client()
+            reader.send(*(f"watch {name} " + "a " * 64 for name in names))
+            replies = {name: reader.receive() for name in names}
+            refusals = [reply["code"] for reply in replies.values() if reply != OK]
+            readers.append((reader, [name for name in names if replies[name] == OK]))
+
+        assert set(refusals) == {"full"}
+        desk.run(publish(1, "A"))
+        for reader, accepted in readers:
+            if accepted:
+                assert reader.receive()["searches"] == sorted(accepted)
+
+
+def an_article_that_there_is_no_memory_to_match_ends_the_connection():
+    with server(STET_MEMORY="96M") as desk:
+        # Each of 100,000 marks repeats the long name.
+        greedy, modest = Client(f"watch {'x' * 64} a"), Client("watch news news")
+        desk.run(largest(1, "News", "a "))
+        assert modest.receive()["article"]["id"] == "1"
+        assert greedy.receive()["code"] == "full"
+        assert greedy.lines.read() == b""
+
+
 the_largest_articles_are_marked_exactly()
 many_readers_get_a_burst_once_and_in_order()
 the_costliest_searches_stop_only_their_reader()
 a_stalled_reader_cannot_take_the_memory_that_publishing_needs()
+a_search_that_there_is_no_memory_for_is_refused()
+an_article_that_there_is_no_memory_to_match_ends_the_connection()
