@@ -32,6 +32,8 @@
 - Readers get articles in the order that they were accepted. An article is matched against the
   searches of that moment, and arrives before the answer to any later command.
 - A publisher's `ok` means that the article was accepted, and not that it has reached anyone.
+- An article that there's no memory for is refused with `full`, and its id stays unused. Slow readers
+  are dropped first, whenever an article of that size might not fit.
 - An id is a duplicate even if the text has changed, so a correction needs a new id.
 - An article with a missing or an unknown field is refused.
 - A refused `watch` leaves any search of that name as it was.

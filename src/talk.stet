@@ -15,7 +15,8 @@ import ./wire { Notice, Offer, Shared }
 
 // Anyone can add searches, so they mustn't be able to take the memory that publishing needs.
 const memory_kept_for_articles = 32 << 20
-const max_matching_time = 10s  // for one reader and one article
+const memory_per_article_byte = 128  // to index and match an article of one-letter words
+const max_matching_time = 10s        // for one reader and one article
 
 pub const options: listener.Options = listener.Options {
   read_timeout: 60s,
@@ -75,7 +76,7 @@ fn converse(
     ) else continue
     if line.trim().is_empty() { continue }
 
-    reply = session.run(protocol.parse_command(line), publishers) catch problem {
+    reply = session.run(protocol.parse_command(line), publishers) catch Problem(problem) {
       Message.error(problem)
     }
 
@@ -169,7 +170,7 @@ fn ends_connection(reply: Message) -> Bool {
   reply is :error(problem) and problem.code is :bad_command | :bad_token | :try_later
 }
 
-fn Session.run(edit self, command: Command, publishers: config.Tokens) -> Message fails Problem {
+fn Session.run(edit self, command: Command, publishers: config.Tokens) -> Message {
   match command {
     :watch(search) => @watch(Frozen.of(search))
     :unwatch(name) => @unwatch(name)
@@ -210,17 +211,28 @@ fn Session.login(edit self, token: Str, publishers: config.Tokens) fails Problem
   }
 }
 
-fn Session.publish(self, article: Article) fails Problem {
+fn Session.publish(self, article: Article) {
   // The reply is `ok` only if the article was offered to its readers.
   claim if succeeds { wire.Wire.publish returned true }
   claim if @publisher is none { wire.Wire.publish never called }
 
   publisher = @publisher else fail Problem { code: :not_publisher, message: "log in to publish" }
-  indexed =
-    cores.compute(() => Frozen.of(IndexedArticle(article))) else fail protocol.server_is_full()
+
+  // This is only to drop slow readers in time. The estimate is too rough to refuse an article by.
+  _ = make_room(memory_per_article_byte * (article.headline.size + article.body.size))
+  indexed = index_off_core(article) else fail protocol.server_is_full()
   if not make_room() { fail protocol.server_is_full() }
   if not shared_state.change(Shared, (state, tx) => state.publish(edit tx, publisher, indexed)) {
     fail Problem { code: :duplicate, message: "an article with that id was published already" }
+  }
+}
+
+// Returns none if the server has no room for the work.
+fn index_off_core(article: Article) -> Frozen<IndexedArticle>? {
+  tasks.isolated(
+    () => cores.compute(() => Frozen.of(IndexedArticle(article)))
+  ) catch tasks.StopReport(report) {
+    if report.reason is :memory { none } else { fail listener.EndReason.stopped(report.reason) }
   }
 }
 

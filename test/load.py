@@ -107,16 +107,25 @@ def the_costliest_searches_stop_only_their_reader():
         assert greedy.lines.read() == b""
 
 
-def a_stalled_reader_cannot_take_the_memory_that_publishing_needs():
+def a_stalled_reader_cannot_take_the_memory_that_publishing_needs(commands):
     with server(STET_MEMORY="256M") as desk:
         stalled, awake = Client("watch news news"), Client("watch news news")
-        for i in range(300):
-            desk.run(publish(i, "News", "a " * 25_000))
+        for i, command in enumerate(commands):
+            desk.run(command)
             assert awake.receive()["article"]["id"] == str(i)
 
         *articles, last = map(json.loads, stalled.lines)
         assert [int(each["article"]["id"]) for each in articles] == list(range(len(articles)))
         assert last["code"] == "fell_behind"
+
+
+def an_article_that_there_is_no_memory_for_is_refused():
+    with server(STET_MEMORY="48M") as desk:
+        reader = Client("watch news news")
+        desk.send(largest(1, "News", "a "))
+        assert desk.receive()["code"] == "full"
+        desk.run(publish(1, "News", "Shorter"))
+        assert reader.receive()["article"]["body"] == "Shorter"
 
 
 def a_search_that_there_is_no_memory_for_is_refused():
@@ -151,6 +160,12 @@ def an_article_that_there_is_no_memory_to_match_ends_the_connection():
 the_largest_articles_are_marked_exactly()
 many_readers_get_a_burst_once_and_in_order()
 the_costliest_searches_stop_only_their_reader()
-a_stalled_reader_cannot_take_the_memory_that_publishing_needs()
+a_stalled_reader_cannot_take_the_memory_that_publishing_needs(
+    publish(i, "News", "a " * 25_000) for i in range(300)
+)
+a_stalled_reader_cannot_take_the_memory_that_publishing_needs(
+    largest(i, "News", "a ") for i in range(15)
+)
+an_article_that_there_is_no_memory_for_is_refused()
 a_search_that_there_is_no_memory_for_is_refused()
 an_article_that_there_is_no_memory_to_match_ends_the_connection()
