@@ -109,6 +109,44 @@ test "a search can be replaced and removed, by its owner alone" {
   })
 }
 
+// Returns every byte that a reader and a publisher are sent, in a visit that tries each command.
+fn visit(reader: Str, publisher: Str) -> List<Text> {
+  [
+    send(reader, "unwatch merger\nwatch merger acme\nwatch deal bid\nwatch bad -acme\n"),
+    send(
+      publisher,
+      publish_line("1", "Acme bid", "Acme buys Zenith") + publish_line("2", "Zenith"),
+    ),
+    send(publisher, publish_line("1", "Again")),
+    send(reader, "unwatch merger\nunwatch deal\nunwatch secret\n"),
+  ]
+}
+
+test "nothing that others are sent depends on my searches, and they can't change them" {
+  with_server(() => {
+    alone = visit("bo", "desk")
+    expect alone[3].contains(`"searches":["deal","merger"]`)
+
+    watch("ann", "merger", "acme")
+    watch("ann", "secret", "zenith")
+    login("bureau", bureau_token)
+    expect visit("cy", "bureau") == alone
+    close("cy")
+    publish("3", "Acme and Zenith")
+    expect receive("ann") == ["1: merger secret", "2: secret", "3: merger secret"]
+  })
+}
+
+test "a reader's 1,001st search is refused, and the rest go on" {
+  with_server(() => {
+    watches = List.filled_by(1000, i => "watch s{i} word{i}\n").join("")
+    expect exchange("ann", watches) == List.filled_by(1000, _ => copy "ok")
+    expect exchange("ann", "watch extra oil\nwatch s0 gas\n") == ["too_many_searches", "ok"]
+    publish("1", "Oil, gas and word999")
+    expect receive("ann") == ["1: s0 s999"]
+  })
+}
+
 test "a reader can wait all day, and its searches end with its connection" {
   with_server(() => {
     watch("ann", "oil", "oil")
@@ -265,6 +303,17 @@ test "a silent client is dropped, unless it's a publisher" {
     wait(61s)
     expect receive("visitor") == ["idle", "closed"]
     expect exchange("desk", publish_line("1", "Rates rise")) == ["ok"]
+  })
+}
+
+test "a reader who stops in the middle of a line is dropped" {
+  with_server(() => {
+    watch("ann", "oil", "oil")
+    expect send("ann", "watch gas g") == ""
+    wait(50s)
+    expect receive("ann").is_empty()
+    wait(10s)
+    expect receive("ann") == ["idle", "closed"]
   })
 }
 
