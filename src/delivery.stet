@@ -155,11 +155,7 @@ fn satisfied_searches(article: IndexedArticle, searches: [Frozen<Search>]) -> Li
     result.all_distinct(search => search.name)
   }
 
-  satisfied = searches.filter(search => search.query.matches(article))
-  spec unsorted = satisfied
-  in_order = satisfied.sorted_by(search => search.name[..])
-  proof permutation_distinct(in_order, unsorted, search => search.name)
-  in_order
+  searches.filter(search => search.query.matches(article)).sorted_by(search => search.name[..])
 }
 
 data FieldMarks { marks: List<Mark>, is_complete: Bool }

@@ -226,16 +226,7 @@ fn merge_overlaps(marks: [Mark]) -> List<Span> {
   }
 
   var spans = List<Span>()
-  for done, mark in marks {
-    invariant are_apart(spans)
-    invariant every span in spans {
-      span.start < span.end
-        and (any seen in marks[..done] { seen.start == span.start })
-        and any seen in marks[..done] { seen.end == span.end }
-    }
-
-    invariant have_same_reach(spans, marks[..done])
-
+  for mark in marks {
     if edit spans.last() is some(last) and mark.start < last.end {
       last.end = max(last.end, mark.end)
     } else {

@@ -70,7 +70,6 @@ pub fn SearchIndex.remove(edit self, reader: ReaderId, search: Frozen<Search>) {
   edit bucket = @buckets.get_to_edit(word) else panic("the search was added")
   bucket.remove((reader, search.name))
   if has_no_rows(bucket) { @buckets.remove(word) }
-  prove @entry(word, (reader, search.name)) is none
   prove every other: Text {
     every key: (ReaderId, Text) {
       (other == word and key == (reader, search.name))

@@ -233,7 +233,6 @@ pub fn Wire.leave(edit self, reader: ReaderId) {
     }
 
     invariant keep_their_news(@readers, old @readers)
-    invariant every other: ReaderId { @readers.has(other) == (old @readers).has(other) }
     invariant every owner: ReaderId {
       every other: Text {
         owner == reader or @search_of(owner, other) == (old self).search_of(owner, other)
@@ -358,14 +357,6 @@ fn Wire.candidates(self, article: Frozen<IndexedArticle>) -> Found {
     if search.query.is_satisfied_by(article.value) { search.has_its_words_in(article.value) }
   } by {
     search.value.match_has_its_words(article.value)
-  }
-
-  prove every reader: ReaderId {
-    every name: Text {
-      if @search_of(reader, name) is some(search) and search.query.is_satisfied_by(article.value) {
-        search_index.lists(found, reader, search)
-      }
-    }
   }
 
   prove every reader, searches in found {

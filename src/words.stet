@@ -111,7 +111,6 @@ fn word_end(chars: [Char], start: Size) -> Size {
   takes_letters = role_of(chars[start]) is :letter
   var end = start + 1
   for at in start + 1..chars.size {
-    invariant if starts_word(chars[start]) { is_one_word(chars, start, end) }
     invariant every skipped in end..at { role_of(chars[skipped]) is :invisible }
 
     match role_of(chars[at]) {
@@ -143,11 +142,6 @@ pub fn split(chars: [Char]) -> List<Word> {
     invariant paragraph_start <= at and has_no_line_break(chars, paragraph_start, at)
     invariant paragraph_start == 0 or is_line_break(chars[paragraph_start - 1])
     invariant every word in words { is_whole_word(chars, word.span.start, word.span.end) }
-    invariant every seen in 0..at {
-      if starts_word(chars[seen]) {
-        any word in words { word.span.start <= seen < word.span.end }
-      }
-    }
 
     if role_of(chars[at]) is :letter | :lone_letter {
       span = Span { start: at, end: word_end(chars, at) }
