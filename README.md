@@ -75,18 +75,45 @@ Chinese, Japanese, Thai, Lao, Khmer and Burmese, each letter is a word.
 | Ids remembered | The last 100,000 articles' |
 
 ## What's proved, and what's tested
-These are proved, given the words that an article was split into:
-- A phrase or a near term is found wherever it occurs, and nowhere else. An occurrence is within one
-  field, and has no line break inside it or between the two parts of a near term.
-- Each word's place holds that word, and every mark runs from the first character of an occurrence
-  to its last, for each search that the mark names.
-- Of the searches that the index puts forward for a reader, a delivery lists exactly those that the
-  article satisfies, and there's no delivery if it satisfies none.
-- The quick test for a plausible search never rules out one that matches.
+These are proved, for every call that returns:
+- **Words** (src/words.stet). Every letter of a field is in a word, no word is cut short or run into
+  the next, and each word's place holds that word. Which characters are letters is only tested,
+  apart from ASCII's.
+- **Matching** (src/indexed_text.stet, src/search.stet). A phrase or a near term is found wherever
+  it occurs, and nowhere else. An occurrence is within one field, and has no line break inside it or
+  between the two parts of a near term.
+- **The index** (src/search_index.stet, src/wire.stet). It holds exactly the readers' searches, and
+  puts forward each one that an article satisfies, once. A `watch`, an `unwatch` or a reader's
+  leaving changes just the searches that it should, and nobody else's.
+- **Offers** (src/wire.stet). Publishing adds at most one notice to a reader's inbox. A reader with
+  a satisfied search is offered the article, with all such searches and nobody else's, or gets
+  `fell_behind` if its backlog is full, and after that is offered nothing. A duplicate changes
+  nothing. Notices are taken from the front, and a reader whose inbox is dropped gets `fell_behind`
+  next.
+- **Deliveries** (src/delivery.stet). One lists exactly the offered searches that the article
+  satisfies, each once, and there's none if it satisfies none. Every mark runs from the first
+  character of an occurrence to its last, for each search that it names, and those are all listed.
+  If `has_every_mark` is true, every occurrence of a listed search's required terms is marked.
+- **Excerpts** (src/excerpts.stet). Each holds its marks, stays in one paragraph, cuts no word, and
+  reaches at most 60 characters past its outermost marks. A field's excerpts don't touch. `html` is
+  exactly the characters from `start` to `end`, escaped, with just the marks' characters in `<mark>`.
+- **Sending** (src/talk.stet). An offer that's taken from an inbox is matched to the end, and any
+  delivery is handed to the connection once. If either step is cut short, as by a lack of memory,
+  no later article is sent. `watch`, `unwatch` and `publish` only succeed if the shared state took
+  the change, and nothing is published without a login.
 
-The rest is only tested. A plain model checks, on random searches and articles, that the index loses
-no search, that each reader gets an article once, that no mark is missing, and that the HTML agrees
-with the marks. Examples cover where words begin and end, which spellings are the same word, which
-characters are line breaks, and the query syntax. A simulated network covers the protocol, logins,
-races and slow readers, and test/load.py runs the built server at its largest article and costliest
-searches.
+The proofs start from a parsed command, and stop at a delivery before it's written as JSON. They take
+the library's shared state, tasks and sockets on trust, and don't say that anything happens soon.
+
+The rest is only tested:
+- A plain model checks matching from the query's text to the HTML, on random searches and articles.
+  It also covers that `has_every_mark` is true of an ordinary article, and that a mark names a
+  search once.
+- Examples cover each script's letters, which spellings are the same word, which characters are
+  line breaks, the query syntax, how much context an excerpt has, the sharing out of marks, the
+  quotas, the backlog's size, and which ids are remembered.
+- A simulated network covers the protocol and its JSON, that a waiting reader is woken, logins and
+  `try_later`, the timeouts, races and slow readers. It also checks that what others are sent doesn't
+  depend on a reader's searches, though a quota that's used up does show that others have some.
+- test/load.py runs the built server at its largest article and costliest searches, and with too
+  little memory for a search, for an article, for matching one, and for a stalled reader's backlog.
