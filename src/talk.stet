@@ -107,6 +107,10 @@ fn send_articles(edit connection: listener.Connection, reader: ReaderId) {
     send_article never failed and send_article.calls.size == take_notice.calls.size
   }
 
+  claim before take_notice(_) {
+    send_article never failed and send_article.calls.size == take_notice.calls.size
+  }
+
   claim before send_article(_, offer) {
     last take_notice(reader) returned notice and notice is :offer(taken) and identical(taken, offer)
   }
@@ -214,6 +218,7 @@ fn Session.login(edit self, token: Str, publishers: config.Tokens) fails Problem
 fn Session.publish(self, article: Article) {
   // The reply is `ok` only if the article was offered to its readers.
   claim if succeeds { wire.Wire.publish returned true }
+  claim before wire.Wire.publish(_, _, _, offered) { offered.source == article }
   claim if @publisher is none { wire.Wire.publish never called }
 
   publisher = @publisher else fail Problem { code: :not_publisher, message: "log in to publish" }
@@ -229,6 +234,8 @@ fn Session.publish(self, article: Article) {
 
 // Returns none if the server has no room for the work.
 fn index_off_core(article: Article) -> Frozen<IndexedArticle>? {
+  claim if succeeds and result is some(indexed) { indexed.source == article }
+
   tasks.isolated(
     () => cores.compute(() => Frozen.of(IndexedArticle(article)))
   ) catch tasks.StopReport(report) {

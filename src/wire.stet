@@ -428,6 +428,7 @@ pub fn Wire.take_notice(edit self, reader: ReaderId) -> Notice? {
   claim (old @readers).get(reader) is some(before)
     and @readers.get(reader) is some(after)
     and identical(result, before.inbox.get(0))
+    and after.has_fallen_behind == before.has_fallen_behind
     and (result is none or every at in 0..after.inbox.size() {
       identical(after.inbox.get(at), before.inbox.get(at + 1))
     })
