@@ -66,6 +66,11 @@ test "other engines' syntax is refused" {
   }
 }
 
+test "a dash or a quote in another style isn't skipped" {
+  text = each("oil –olive", "oil −olive", "«banque centrale»", "'central bank'", "headline：oil")
+  expect parse(text) fails BadQuery { .. }
+}
+
 test "a query's size and words are limited" {
   expect parse("a ".repeat(64)).required.size == 64
   expect parse("a ".repeat(64) + "-b") fails BadQuery { .. }
