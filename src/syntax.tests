@@ -1,3 +1,5 @@
+import unicode
+
 fn only_term(text: Str) -> Term {
   query = parse(text)
   expect query.required.size == 1 and query.excluded.is_empty()
@@ -69,6 +71,35 @@ test "other engines' syntax is refused" {
 test "a dash or a quote in another style isn't skipped" {
   text = each("oil –olive", "oil −olive", "«banque centrale»", "'central bank'", "headline：oil")
   expect parse(text) fails BadQuery { .. }
+}
+
+fn chars_where(is_wanted: fn(Char) -> Bool) -> List<Char> {
+  List.filled_by(0x20000, point => Char.of(u32(point)) else ' ').filter(is_wanted)
+}
+
+fn reading_of(text: Str) -> Query? {
+  parse(text) catch _ { none }
+}
+
+// Someone who types one of these means something by it, in some language or some search engine.
+fn may_be_operator(c: Char) -> Bool {
+  unicode.category(c).label is "Pd" | "Ps" | "Pe" | "Pi" | "Pf" | "Sm" and c != '+'
+    or unicode.nfkc("{c}") is `"` | "'" | "`" | "!" | "^" | "/"
+}
+
+test "no dash, quote, bracket or operator in front of a term is ignored" {
+  hidden = each("", "\u{200e}")
+  for c in chars_where(may_be_operator) {
+    expect reading_of("oil {hidden}{c}gas") != parse("oil gas")
+    expect reading_of("oil -{hidden}{c}gas") != parse("oil -gas")
+    expect reading_of("near/1(oil {hidden}{c}gas)") != parse("near/1(oil gas)")
+  }
+}
+
+test "no form of a field's colon, a wildcard or a bar passes for a gap in a phrase" {
+  for c in chars_where(c => unicode.nfkc("{c}") is ":" | "*" | "?" | "|") {
+    expect reading_of("title{c}oil") is none
+  }
 }
 
 test "a query's size and words are limited" {
