@@ -25,7 +25,9 @@
   be in either case.
 - Ligatures, full-width letters and the two ways of encoding an accent don't change a word, and ß is
   ss. Words aren't stemmed, so `bank` doesn't find "banks".
-- Outside quotes, a query refuses `AND`, `OR`, `NOT`, `NEAR`, `*`, `|` and an unknown `field:`.
+- Outside quotes, a query refuses `AND`, `OR`, `NOT`, `NEAR`, `*`, `?`, `|` and an unknown `field:`.
+  It also refuses any sign in front of a word, such as a long dash or another style of quote, apart
+  from `#`, `@`, `.`, `+` and a currency's.
 - The two parts of a near term can't share a word of the article, so `near/5(oil oil)` takes two.
 - An excerpt has up to 60 characters on each side of its marks, cut between words, and stays in one
   paragraph. Excerpts that would touch are joined. The headline's come first.

@@ -8,6 +8,7 @@
 // Other search engines' syntax, such as OR or a wildcard, is refused. If it were read as plain
 // words, the search would run all day and miss what its owner wanted.
 import scan { Scanner }
+import unicode
 import ./article { Field }
 import ./indexed_text { Distance, Phrase }
 import ./search { Pattern, Query, Term }
@@ -107,9 +108,24 @@ fn read_quoted(edit scanner: Scanner) -> Text fails BadQuery {
 fn read_bare(edit scanner: Scanner) -> Text fails BadQuery {
   text = scanner.eat_chars_while(c => not c.is_space() and c is not '"' | '(' | ')')
   is_operator = text is "AND" | "OR" | "NOT" | "NEAR"
-  if is_operator or text.starts_with("-") or text.chars.any(c => c is ':' | '*' | '|') {
+  has_sign = unicode.nfkc(text).chars.any(c => c is ':' | '*' | '?' | '|')
+  if is_operator or has_sign or not before_first_word(text).all(is_plain_prefix) {
     fail bad("{text} isn't an operator here, so put it in quotes to search for its words")
   }
 
   text
+}
+
+fn before_first_word(text: Str) -> List<Char> {
+  chars = text.char_list()
+  first = words.split(chars).first() else return []
+  chars[..first.span.start]
+}
+
+// These can be dropped from the front of a word, as in $5, #metoo or .NET. Anything else there,
+// such as a long dash or a «, may be meant to change the search.
+fn is_plain_prefix(c: Char) -> Bool {
+  c is '#' | '@' | '.' | '+'
+    or unicode.category(c) is :currency_symbol
+    or unicode.is_default_ignorable(c)
 }

@@ -15,6 +15,12 @@ test "words and phrases" {
   expect parse("war or\u{3000}near body").required.size == 4
 }
 
+test "signs that belong to a word are dropped, and so is any sign inside quotes" {
+  expect parse("$5 €6 #metoo @ann .NET +oil \u{200f}נפט") == parse("5 6 metoo ann net oil נפט")
+  expect parse("Yahoo! workers' C++ 2020–21") == parse(`yahoo workers c "2020 21"`)
+  expect parse(`"–5" "«oui»" "'90s" "who?"`) == parse("5 oui 90s who")
+}
+
 test "near" {
   expect only_term(`near/5(oil "price cap")`).pattern == :near(["oil"], ["price", "cap"], 5)
   expect only_term("NEAR/0( a  b )").pattern == :near(["a"], ["b"], 0)
