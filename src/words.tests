@@ -19,6 +19,11 @@ test "the ways of writing a word have one key" {
   expect keys("ｶﾞｽ") == keys("ガス")
 }
 
+test "İ is a capital i" {
+  expect keys("İZMİR") == keys("İzmir")
+  expect keys("İstanbul") == keys("istanbul")
+}
+
 expect keys("résumé") != keys("resume")
 
 test "in a script without spaces, each letter is a word" {
