@@ -8,6 +8,8 @@
   a reader can't send made-up news to the others.
 - **What ends a paragraph?** Here any line break does, so that a phrase can't cross one however the
   publisher separates them. The price is that a phrase is missed where a publisher wraps its lines.
+- **Is Turkish's dotless ı the same letter as i?** Here it isn't, so that `sınır` doesn't find
+  "sinir". But I counts as the capital of i alone, so `sınır` misses "SINIR".
 
 ## Rules that must always hold
 1. I get every article that satisfies one of my searches, and no other. If the server can't keep

@@ -1,3 +1,5 @@
+import unicode
+
 fn spelled(text: Str) -> List<Text> {
   chars = text.char_list()
   split(chars).map(word => Text.from_chars(chars[word.span.start..word.span.end]))
@@ -22,6 +24,18 @@ test "the ways of writing a word have one key" {
 test "İ is a capital i" {
   expect keys("İZMİR") == keys("İzmir")
   expect keys("İstanbul") == keys("istanbul")
+}
+
+// The dotless ı is left out, since its capital is also i's. See NOTES.md's open questions.
+test "every letter is the same word in each case, and however its accents are encoded" {
+  for point in 0..0x20000 {
+    c = Char.of(u32(point)) else continue
+    if not unicode.is_letter(c) or c == 'ı' { continue }
+    forms = [unicode.lower_char(c), unicode.upper_char(c), unicode.title_char(c)]
+    for spelling in forms.map(form => "{form}") + [unicode.upper("{c}"), unicode.nfd("{c}")] {
+      if spelling != "{c}" { expect keys("a{spelling}z") == keys("a{c}z") }
+    }
+  }
 }
 
 expect keys("résumé") != keys("resume")
