@@ -25,8 +25,8 @@
 - The line breaks are LF, CR, VT, FF, NEL, U+2028 and U+2029.
 - In a query, curly double quotes count as straight ones, and `headline:`, `body:` and `near/` may
   be in either case.
-- Ligatures, full-width letters and the two ways of encoding an accent don't change a word, and ß is
-  ss. Words aren't stemmed, so `bank` doesn't find "banks".
+- Ligatures, full-width letters and the two ways of encoding an accent don't change a word, ß is ss,
+  and İ is i. Words aren't stemmed, so `bank` doesn't find "banks".
 - Outside quotes, a query refuses `AND`, `OR`, `NOT`, `NEAR`, `*`, `?`, `|` and an unknown `field:`.
   It also refuses any sign in front of a word, such as a long dash or another style of quote, apart
   from `#`, `@`, `.`, `+` and a currency's.

@@ -129,7 +129,9 @@ pub fn key_of(word: [Char]) -> Text {
   text = Text.from_chars(word)
   if text.bytes.is_ascii() { return text.lower_ascii() }
   visible = Text.from_chars(word.filter(c => role_of(c) is not :invisible))
-  unicode.nfkc(unicode.fold_full(unicode.nfkc(visible)))
+
+  // İ folds to an i and a dot above, but an i already has its dot.
+  unicode.nfkc(unicode.fold_full(unicode.nfkc(visible)).replace("i\u{307}", "i"))
 }
 
 pub fn split(chars: [Char]) -> List<Word> {
