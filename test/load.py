@@ -17,8 +17,12 @@ OK = {"type": "ok"}
 
 
 class Client:
-    def __init__(self, *commands):
-        self.socket = socket.create_connection(("127.0.0.1", PORT), timeout=120)
+    def __init__(self, *commands, buffer_size=None):
+        self.socket = socket.socket()
+        self.socket.settimeout(120)
+        if buffer_size:
+            self.socket.setsockopt(socket.SOL_SOCKET, socket.SO_RCVBUF, buffer_size)
+        self.socket.connect(("127.0.0.1", PORT))
         self.lines = self.socket.makefile("rb")
         self.run(*commands)
 
@@ -119,6 +123,20 @@ def a_stalled_reader_cannot_take_the_memory_that_publishing_needs(commands):
         assert last["code"] == "fell_behind"
 
 
+def stalled_reader(topic):
+    """Returns a reader of `topic` whose socket takes very little."""
+    return Client(f"watch s {topic}", buffer_size=4096)
+
+
+def several_stalled_readers_cannot_stop_the_news():
+    with server(STET_MEMORY="256M") as desk:
+        stalled = [stalled_reader(f"topic{i}") for i in range(12)]
+        awake = Client("watch news news")
+        for i in range(len(stalled)):
+            desk.run(largest(i, f"News topic{i}", "some more words "))
+            assert awake.receive()["article"]["id"] == str(i)
+
+
 def an_article_that_there_is_no_memory_for_is_refused():
     with server(STET_MEMORY="48M") as desk:
         reader = Client("watch news news")
@@ -166,6 +184,7 @@ a_stalled_reader_cannot_take_the_memory_that_publishing_needs(
 a_stalled_reader_cannot_take_the_memory_that_publishing_needs(
     largest(i, "News", "a ") for i in range(15)
 )
+several_stalled_readers_cannot_stop_the_news()
 an_article_that_there_is_no_memory_for_is_refused()
 a_search_that_there_is_no_memory_for_is_refused()
 an_article_that_there_is_no_memory_to_match_ends_the_connection()
