@@ -123,18 +123,39 @@ def a_stalled_reader_cannot_take_the_memory_that_publishing_needs(commands):
         assert last["code"] == "fell_behind"
 
 
-def stalled_reader(topic):
-    """Returns a reader of `topic` whose socket takes very little."""
+def stalls_on_an_article(topic):
     return Client(f"watch s {topic}", buffer_size=4096)
 
 
-def several_stalled_readers_cannot_stop_the_news():
+def stalls_on_replies(topic):
+    """Each of these commands is refused with a long reply, which is never read."""
+    reader = stalls_on_an_article(topic)
+    return send_until_stuck(reader, f"watch s {'*' * 1000}\n".encode() * 10_000)
+
+
+def stalls_in_mid_line(topic):
+    return send_until_stuck(stalls_on_an_article(topic), b"watch s " + b"a" * 1_000_000)
+
+
+def send_until_stuck(reader, data):
+    reader.socket.settimeout(0.1)
+    with contextlib.suppress(TimeoutError, ConnectionError):
+        reader.socket.sendall(data)
+    return reader
+
+
+def stalled_readers_cannot_stop_the_news(stall, readers, topics, articles, size):
+    """The readers are shared out among the topics, and so are the articles."""
     with server(STET_MEMORY="256M") as desk:
-        stalled = [stalled_reader(f"topic{i}") for i in range(12)]
+        stalled = [stall(f"topic{i % topics}") for i in range(readers)]
         awake = Client("watch news news")
-        for i in range(len(stalled)):
-            desk.run(largest(i, f"News topic{i}", "some more words "))
-            assert awake.receive()["article"]["id"] == str(i)
+        for i in range(articles):
+            desk.run(publish(i, f"News topic{i % topics}", "some more words " * (size // 16)))
+            message = awake.receive()
+            assert "article" in message and message["article"]["id"] == str(i), message
+        for reader in stalled:
+            reader.lines.close()
+            reader.socket.close()
 
 
 def an_article_that_there_is_no_memory_for_is_refused():
@@ -184,7 +205,11 @@ a_stalled_reader_cannot_take_the_memory_that_publishing_needs(
 a_stalled_reader_cannot_take_the_memory_that_publishing_needs(
     largest(i, "News", "a ") for i in range(15)
 )
-several_stalled_readers_cannot_stop_the_news()
+for way in [stalls_on_an_article, stalls_on_replies]:
+    stalled_readers_cannot_stop_the_news(way, readers=12, topics=12, articles=12, size=1_000_000)
+    stalled_readers_cannot_stop_the_news(way, readers=12, topics=12, articles=480, size=50_000)
+for way in [stalls_on_an_article, stalls_in_mid_line]:
+    stalled_readers_cannot_stop_the_news(way, readers=300, topics=1, articles=3, size=1_000_000)
 an_article_that_there_is_no_memory_for_is_refused()
 a_search_that_there_is_no_memory_for_is_refused()
 an_article_that_there_is_no_memory_to_match_ends_the_connection()
