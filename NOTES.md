@@ -36,8 +36,11 @@
 - Readers get articles in the order that they were accepted. An article is matched against the
   searches of that moment, and arrives before the answer to any later command.
 - A publisher's `ok` means that the article was accepted, and not that it has reached anyone.
-- An article that there's no memory for is refused with `full`, and its id stays unused. Slow readers
-  are dropped first, whenever an article of that size might not fit.
+- Readers with over 1 MiB waiting get `fell_behind` whenever a new article or search might not fit
+  in memory. If an article still has to wait for memory, each connection that has been stuck on one
+  write for a second is reset, with no last message.
+- An article that doesn't fit within about two seconds is refused with `full`, and its id stays
+  unused.
 - An id is a duplicate even if the text has changed, so a correction needs a new id.
 - An article with a missing or an unknown field is refused.
 - A refused `watch` leaves any search of that name as it was.

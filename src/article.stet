@@ -8,6 +8,8 @@ pub data Article { id: ArticleId, headline: Text, body: Text }
 
 pub Article is Json
 
+pub fn Article.size(self) -> Int { @headline.size + @body.size }
+
 pub type Field = headline | body
 
 pub Field is Json

@@ -16,7 +16,13 @@ import ./wire { Notice, Offer, Shared }
 // Anyone can add searches, so they mustn't be able to take the memory that publishing needs.
 const memory_kept_for_articles = 32 << 20
 const memory_per_article_byte = 128  // to index and match an article of one-letter words
+const memory_per_sent_byte = 8       // to write an ordinary article as JSON
 const max_matching_time = 10s        // for one reader and one article
+
+// A write that takes longer than this has stalled. A publisher's tries have to outlast it.
+const stall_time = 1s
+const tries_to_fit = 4
+const time_between_tries = 500ms
 
 pub const options: listener.Options = listener.Options {
   read_timeout: 60s,
@@ -42,7 +48,7 @@ pub fn handle_connection(edit connection: listener.Connection, publishers: confi
   reader = shared_state.change(Shared, (state, _) => state.join(address))
   var session = Session { reader, socket: connection.socket }
   converse(edit connection, edit session, publishers) catch CutOff(cut_off) {
-    connection.send(Message.error(cut_off.problem()).line())
+    send_line(edit connection, Message.error(cut_off.problem()).line())
   }
 }
 
@@ -83,13 +89,41 @@ fn converse(
     // What was published before the command goes before its reply, so that no article names a
     // search after it's said to be gone. Nothing may wait between the command and this call.
     send_articles(edit connection, reader)
-    connection.send(reply.line())
+    send_line(edit connection, reply.line())
     if ends_connection(reply) { return }
   }
 }
 
+// Every line goes out through here. A client that doesn't read keeps this line and its waiting
+// articles in memory, so if a new article needs the room, the write fails and the connection ends.
+fn send_line(edit connection: listener.Connection, line: Str) {
+  claim listener.Connection.send.calls.size <= 1
+  claim if succeeds { listener.Connection.send(bytes: line.bytes) returned _ }
+
+  tasks.cancel_when(
+    () => {
+      connection.send(line)
+      connection.flush()
+    },
+    () => {
+      if tasks.sleep(stall_time) is :woke { wait_for_shortage() }
+    },
+  )
+}
+
+fn report_shortage() {
+  shared_state.change(Shared, (state, tx) => state.report_shortage(edit tx))
+}
+
+fn wait_for_shortage() {
+  earlier = shortages()
+  _ = wire.shortage_reported.wait_until(test: () => shortages() > earlier)
+}
+
+fn shortages() -> Int { shared_state.read(Shared, state => state.shortages) }
+
 // Returns whether the state may grow and still leave `spare` bytes. If it can't, the slow readers
-// go first, since otherwise one that stalled would stop the news for everyone.
+// go first, since their backlogs are the largest.
 fn make_room(spare: Size = 0) -> Bool {
   if config.has_memory_for_growth(spare) { return true }
   shared_state.change(Shared, (state, _) => state.drop_slow_readers())
@@ -127,15 +161,26 @@ fn take_notice(reader: ReaderId) -> Notice {
 }
 
 fn send_article(edit connection: listener.Connection, offer: Offer) {
-  claim listener.Connection.send.calls.size <= 1
+  claim send_line.calls.size <= 1
   claim if succeeds {
     any line_for(matched) returned line {
-      identical(matched, offer)
-        and (line is not some(text) or listener.Connection.send(bytes: text.bytes) returned _)
+      identical(matched, offer) and (line is not some(text) or send_line(line: text) returned _)
     }
   }
 
-  if match_off_core(offer) is some(line) { connection.send(line) }
+  wait_for_memory(edit connection, memory_per_sent_byte * offer.article.source.size())
+  if match_off_core(offer) is some(line) { send_line(edit connection, line) }
+}
+
+// Each reader has its own copy of an article's line, so when memory is short they take turns.
+fn wait_for_memory(edit connection: listener.Connection, bytes: Int) {
+  if bytes <= 64 << 10 { return }  // The listener reserves nothing for these, so spare the task.
+  tasks.cancel_when(
+    () => connection.reserve_memory(bytes),
+    () => {
+      while tasks.sleep(time_between_tries) is :woke { report_shortage() }
+    },
+  )
 }
 
 // Runs `line_for` on a helper thread, while this core serves the other connections.
@@ -223,13 +268,28 @@ fn Session.publish(self, article: Article) {
 
   publisher = @publisher else fail Problem { code: :not_publisher, message: "log in to publish" }
 
-  // This is only to drop slow readers in time. The estimate is too rough to refuse an article by.
-  _ = make_room(memory_per_article_byte * (article.headline.size + article.body.size))
-  indexed = index_off_core(article) else fail protocol.server_is_full()
-  if not make_room() { fail protocol.server_is_full() }
+  indexed = index_with_room(article) else fail protocol.server_is_full()
   if not shared_state.change(Shared, (state, tx) => state.publish(edit tx, publisher, indexed)) {
     fail Problem { code: :duplicate, message: "an article with that id was published already" }
   }
+}
+
+// Returns none if the article doesn't fit, even once the stalled readers have gone.
+fn index_with_room(article: Article) -> Frozen<IndexedArticle>? {
+  claim if succeeds and result is some(indexed) { indexed.source == article }
+
+  for tries_done in 0..tries_to_fit {
+    if tries_done > 0 {
+      report_shortage()
+      if tasks.sleep(time_between_tries) is not :woke { fail listener.EndReason.aborted }
+    }
+
+    // This is only to drop slow readers in time. The estimate is too rough to refuse an article by.
+    _ = make_room(memory_per_article_byte * article.size())
+    if index_off_core(article) is some(indexed) and make_room() { return indexed }
+  }
+
+  none
 }
 
 // Returns none if the server has no room for the work.

@@ -10,6 +10,7 @@ import ./search { Search }
 import ./search_index { Found, ReaderId, SearchIndex }
 
 const offer_added = tasks.Notify.new()
+pub const shortage_reported = tasks.Notify.new()
 
 pub shared port Shared = SharedState<Wire>
 
@@ -26,9 +27,7 @@ data Limits {
 pub data Offer { article: Frozen<IndexedArticle>, searches: List<Frozen<Search>> }
 
 // The text's size, and a little for the rest, so that empty articles can't pile up forever.
-fn Offer.weight(self) -> Int {
-  @article.source.headline.size + @article.source.body.size + 8 * @searches.size + 256
-}
+fn Offer.weight(self) -> Int { @article.source.size() + 8 * @searches.size + 256 }
 
 // Nothing comes after `fell_behind`, so a reader never gets a later article in place of a lost one.
 pub type Notice = offer(Offer) | fell_behind
@@ -131,6 +130,7 @@ pub type Wire {
   search_counts_by_address: Table<u64, Size> = Table(),
   index: SearchIndex = SearchIndex(),
   recent_ids: KeyQueue<(Text, Text)> = KeyQueue(),  // a publisher, and its id for an article
+  pub readonly shortages: Int = 0,  // how often an article has had to wait for memory
 }
   // The index holds exactly the readers' searches.
   claim every reader: ReaderId {
@@ -419,6 +419,11 @@ pub fn Wire.drop_slow_readers(edit self) {
   for reader in @readers.keys_where((_, row) => row.backlog > @limits.backlog_when_short) {
     @readers.at_to_edit(reader).drop_backlog()
   }
+}
+
+pub fn Wire.report_shortage(edit self, edit tx: Tx) {
+  @shortages += 1
+  tx.wake_all(shortage_reported)
 }
 
 pub fn Wire.inbox_size(self, reader: ReaderId) -> Size { @readers.at(reader).inbox.size() }
