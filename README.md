@@ -65,7 +65,8 @@ Chinese, Japanese, Thai, Lao, Khmer and Burmese, each letter is a word.
 ## Limits
 | What | Limit |
 |-|-|
-| A line, and so an article | 1 MiB, with an id of up to 128 bytes |
+| A line | 16 KiB, or 1 MiB after a login |
+| An article | One line, with an id of up to 128 bytes |
 | A query | 1,024 bytes and 64 words, and a distance of up to 1,000 |
 | A search's name | 64 of `A-Z a-z 0-9 - _ .` |
 | Searches | 1,000 for a reader, 50,000 for an address and 250,000 in all |

@@ -297,6 +297,17 @@ test "a line that's too long ends the connection" {
   })
 }
 
+test "only a publisher can send a line of over 16 KiB" {
+  with_server(() => {
+    longest = "watch oil oil".pad_end(16 << 10)
+    expect exchange("ann", "{longest}\n") == ["ok"]
+    expect exchange("ann", "{longest} \n") == ["too_long", "closed"]
+
+    line = publish_line("1", "x".repeat(20_000))
+    expect exchange("bureau", "login {bureau_token}\n{line}") == ["ok", "ok"]
+  })
+}
+
 test "a silent client is dropped, unless it's a publisher" {
   with_server(() => {
     expect receive("visitor").is_empty()

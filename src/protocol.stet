@@ -6,7 +6,8 @@ import ./delivery { Delivery }
 import ./search { Search }
 import ./syntax
 
-pub const max_line_size = 1 << 20
+pub const max_publisher_line_size = 1 << 20
+pub const max_reader_line_size = 16 << 10  // Anyone can send these, and needn't finish them.
 const max_name_size = 64
 
 pub type Command = watch(Search) | unwatch(name: Text) | login(token: Text) | publish(Article)

@@ -76,7 +76,7 @@ fn converse(
     connection.idle_timeout = session.idle_timeout()
     connection.mark_idle()
     line = connection.read_line_or(
-      protocol.max_line_size,
+      session.max_line_size(),
       wire.signal_for(reader),
       () => inbox_size(reader) > 0,
     ) else continue
@@ -214,6 +214,10 @@ fn Session.idle_timeout(self) -> Duration {
   if is_reading or @publisher is not none { forever } else { options.idle_timeout }
 }
 
+fn Session.max_line_size(self) -> Int {
+  if @publisher is none { protocol.max_reader_line_size } else { protocol.max_publisher_line_size }
+}
+
 // Such a client may be speaking another protocol, or guessing tokens.
 fn ends_connection(reply: Message) -> Bool {
   reply is :error(problem) and problem.code is :bad_command | :bad_token | :try_later
@@ -308,7 +312,10 @@ pub fn send_goodbye(socket: net.Conn, reason: listener.EndReason) {
   problem = match reason {
     :full => protocol.server_is_full()
     :idle => Problem { code: :idle, message: "you were silent for too long" }
-    :too_long => Problem { code: :too_long, message: "a line can be at most 1 MiB" }
+    :too_long => Problem {
+      code: :too_long,
+      message: "a line can be 16 KiB, or 1 MiB after a login",
+    }
     :draining => Problem { code: :shutting_down, message: "the server is shutting down" }
     :stopped(_) | :closed | :aborted => return
   }
