@@ -224,6 +224,18 @@ fn ends_connection(reply: Message) -> Bool {
 }
 
 fn Session.run(edit self, command: Command, publishers: config.Tokens) -> Message {
+  claim command is :login(_) or @publisher == old @publisher
+
+  // No command is skipped, and no refusal is passed off as `ok`.
+  claim if succeeds {
+    match command {
+      :watch(_) => Session.watch returned _
+      :unwatch(name) => Session.unwatch(name: name) returned _
+      :login(token) => Session.login(token: token) returned _
+      :publish(article) => Session.publish(article: article) returned _
+    }
+  }
+
   match command {
     :watch(search) => @watch(Frozen.of(search))
     :unwatch(name) => @unwatch(name)
@@ -257,6 +269,12 @@ fn Session.unwatch(self, name: Str) fails Problem {
 }
 
 fn Session.login(edit self, token: Str, publishers: config.Tokens) fails Problem {
+  // Only a valid token makes a publisher, and it makes the one whose token it is.
+  claim @publisher == old @publisher
+    or (last auth_throttle.verify_token_text(token: token) returned outcome
+      and outcome is :valid(name)
+      and @publisher == name)
+
   match auth_throttle.verify_token_text(@socket, token, publishers) {
     :valid(name) => @publisher = name
     :invalid => fail Problem { code: :bad_token, message: "that isn't a publisher's token" }
