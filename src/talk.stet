@@ -21,7 +21,7 @@ const max_matching_time = 10s        // for one reader and one article
 
 // A write that takes longer than this has stalled. A publisher's tries have to outlast it.
 const stall_time = 1s
-const tries_to_fit = 4
+const tries_to_fit = 5
 const time_between_tries = 500ms
 
 pub const options: listener.Options = listener.Options {
@@ -106,7 +106,9 @@ fn send_line(edit connection: listener.Connection, line: Str) {
       connection.flush()
     },
     () => {
-      if tasks.sleep(stall_time) is :woke { wait_for_shortage() }
+      if tasks.sleep(stall_time) is :woke and wait_for_shortage() {
+        shared_state.change(Shared, (state, _) => state.count_ended_stall())
+      }
     },
   )
 }
@@ -115,12 +117,15 @@ fn report_shortage() {
   shared_state.change(Shared, (state, tx) => state.report_shortage(edit tx))
 }
 
-fn wait_for_shortage() {
+// Returns false if the wait is canceled.
+fn wait_for_shortage() -> Bool {
   earlier = shortages()
-  _ = wire.shortage_reported.wait_until(test: () => shortages() > earlier)
+  wire.shortage_reported.wait_until(test: () => shortages() > earlier)
 }
 
 fn shortages() -> Int { shared_state.read(Shared, state => state.shortages) }
+
+fn stalls_ended() -> Int { shared_state.read(Shared, state => state.stalls_ended) }
 
 // Returns whether the state may grow and still leave `spare` bytes. If it can't, the slow readers
 // go first, since their backlogs are the largest.
@@ -300,18 +305,21 @@ fn Session.publish(self, article: Article) {
 fn index_with_room(article: Article) -> Frozen<IndexedArticle>? {
   claim if succeeds and result is some(indexed) { indexed.source == article }
 
-  for tries_done in 0..tries_to_fit {
-    if tries_done > 0 {
-      report_shortage()
-      if tasks.sleep(time_between_tries) is not :woke { fail listener.EndReason.aborted }
-    }
-
+  var tries_left = tries_to_fit
+  loop {
     // This is only to drop slow readers in time. The estimate is too rough to refuse an article by.
     _ = make_room(memory_per_article_byte * article.size())
+    ended_before = stalls_ended()
     if index_off_core(article) is some(indexed) and make_room() { return indexed }
-  }
 
-  none
+    tries_left -= 1
+    if tries_left == 0 { return none }
+    report_shortage()
+    if tasks.sleep(time_between_tries) is not :woke { fail listener.EndReason.aborted }
+
+    // What one stalled reader frees may go to the next, so wait for as long as they keep going.
+    if stalls_ended() > ended_before { tries_left = tries_to_fit }
+  }
 }
 
 // Returns none if the server has no room for the work.

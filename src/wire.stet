@@ -131,6 +131,7 @@ pub type Wire {
   index: SearchIndex = SearchIndex(),
   recent_ids: KeyQueue<(Text, Text)> = KeyQueue(),  // a publisher, and its id for an article
   pub readonly shortages: Int = 0,  // how often an article has had to wait for memory
+  pub readonly stalls_ended: Int = 0,  // how many connections have been ended for that
 }
   // The index holds exactly the readers' searches.
   claim every reader: ReaderId {
@@ -425,6 +426,8 @@ pub fn Wire.report_shortage(edit self, edit tx: Tx) {
   @shortages += 1
   tx.wake_all(shortage_reported)
 }
+
+pub fn Wire.count_ended_stall(edit self) { @stalls_ended += 1 }
 
 pub fn Wire.inbox_size(self, reader: ReaderId) -> Size { @readers.at(reader).inbox.size() }
 
