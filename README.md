@@ -46,7 +46,9 @@ A publisher can safely send an article again, since an `id` that it has already 
 `duplicate`. **Every line break in an article ends a paragraph,** so don't wrap lines.
 
 The connection ends after a failed login, and after `bad_command`, `too_long`, `idle`,
-`shutting_down`, `fell_behind`, `too_costly`, or a `full` that answers no command.
+`shutting_down`, `fell_behind`, `too_costly`, or a `full` that answers no command. A client that
+stops reading may be disconnected without a last message. If memory is short, hundreds of such
+clients can delay everyone's articles by some seconds.
 
 ## Queries
 An article has to satisfy every term. For "or", register two searches.
@@ -101,10 +103,11 @@ These are proved, for every call that returns:
 - **Sending** (src/talk.stet). An offer that's taken from an inbox is matched to the end, and any
   delivery is handed to the connection once. If either step is cut short, as by a lack of memory,
   no later article is sent. `watch`, `unwatch` and `publish` only succeed if the shared state took
-  the change, and nothing is published without a login.
+  the change, and nothing is published without a token that the library found valid.
 
 The proofs start from a parsed command, and stop at a delivery before it's written as JSON. They take
-the library's shared state, tasks and sockets on trust, and don't say that anything happens soon.
+the library's shared state, tasks and sockets on trust, and don't say that anything happens soon or
+fits in memory.
 
 The rest is only tested:
 - A plain model checks matching from the query's text to the HTML, on random searches and articles.
@@ -117,4 +120,4 @@ The rest is only tested:
   `try_later`, the timeouts, races and slow readers. It also checks that what others are sent doesn't
   depend on a reader's searches, though a quota that's used up does show that others have some.
 - test/load.py runs the built server at its largest article and costliest searches, and with too
-  little memory for a search, for an article, for matching one, and for a stalled reader's backlog.
+  little memory for a search, for an article, for matching one, and for what stalled readers hold.
