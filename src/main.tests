@@ -109,10 +109,28 @@ test "a search can be replaced and removed, by its owner alone" {
   })
 }
 
+test "list shows my searches in ASCII order, as I typed them" {
+  with_server(() => {
+    expect send("ann", "list\n") == `{"type":"searches","searches":[]}` + "\n"
+    for name in ["b", "a10", "_", "Z", "a9", "gone"] { watch("ann", name, "gas") }
+    expect exchange("ann", "watch b  Oil  -“Olive” \nwatch Z -gas\nunwatch gone\n")
+      == ["ok", "bad_search", "ok"]
+    watch("bo", "mine", "coal")
+    expect send("ann", "list\n")
+      == [
+        `{"type":"searches","searches":[{"name":"Z","query":"gas"},{"name":"_","query":"gas"},`,
+        `{"name":"a10","query":"gas"},{"name":"a9","query":"gas"},`,
+        `{"name":"b","query":"Oil  -“Olive”"}]}`,
+        "\n",
+      ].join("")
+    expect exchange("ann", "list bo\n") == ["bad_command", "closed"]
+  })
+}
+
 // Returns every byte that a reader and a publisher are sent, in a visit that tries each command.
 fn visit(reader: Str, publisher: Str) -> List<Text> {
   [
-    send(reader, "unwatch merger\nwatch merger acme\nwatch deal bid\nwatch bad -acme\n"),
+    send(reader, "unwatch merger\nwatch merger acme\nwatch deal bid\nwatch bad -acme\nlist\n"),
     send(
       publisher,
       publish_line("1", "Acme bid", "Acme buys Zenith") + publish_line("2", "Zenith"),

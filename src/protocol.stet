@@ -10,11 +10,19 @@ pub const max_publisher_line_size = 1 << 20
 pub const max_reader_line_size = 16 << 10  // Anyone can send these, and needn't finish them.
 const max_name_size = 64
 
-pub type Command = watch(Search) | unwatch(name: Text) | login(token: Text) | publish(Article)
+pub type Command =
+  | watch(Search)
+  | unwatch(name: Text)
+  | list
+  | login(token: Text)
+  | publish(Article)
 
-pub type Message = ok | error(Problem) | article(Delivery)
+pub type Message = ok | error(Problem) | article(Delivery) | searches(Listing)
 
 pub Message is Json { tag = :member("type") }
+
+pub data Listing { searches: List<Listed> }
+pub data Listed { name: Text, query: Text }
 
 // Why a command was refused, or a connection was ended. Programs go by the code.
 pub data Problem { code: Code, message: Text }
@@ -43,6 +51,7 @@ pub fn parse_command(line: [u8]) -> Command fails Problem {
   match verb {
     "watch" => :watch(parse_search(rest))
     "unwatch" => :unwatch(rest)
+    "list" if rest.is_empty() => :list
     "login" => :login(rest)
     "publish" => :publish(parse_article(rest))
     else => fail not_a_command("there is no such command")
@@ -69,7 +78,7 @@ fn parse_search(text: Str) -> Search fails Problem {
     fail Problem { code: :bad_search, message }
   }
 
-  Search(name, syntax.parse(query)) catch e {
+  syntax.parse_search(name, query) catch e {
     fail Problem { code: :bad_search, message: e.message }
   }
 }

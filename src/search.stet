@@ -77,6 +77,7 @@ pub fn Query.required_words(self) -> List<Text> { @required.flat_map(term => ter
 // A query that a reader has registered.
 pub type Search {
   pub readonly name: Text,
+  pub readonly text: Text,  // the query as it was typed
   pub readonly query: Query,
   pub readonly required_words: List<Text>,
   longest_word: Size,  // an index into `required_words`
@@ -84,10 +85,10 @@ pub type Search {
   claim @required_words == @query.required_words()
   claim @longest_word < @required_words.size
 
-pub fn Search.new(take name: Text, take query: Query) -> Search {
+pub fn Search.new(take name: Text, take text: Text, take query: Query) -> Search {
   required_words = query.required_words()
   longest_word = required_words.find_max_by(key => key.size) else panic("a query requires a word")
-  Search { name, query, required_words, longest_word }
+  Search { name, text, query, required_words, longest_word }
 }
 
 pub spec fn Search.indexed_by(self) -> Text { @required_words[@longest_word] }

@@ -5,7 +5,7 @@ const ann = ReaderId(1)
 const bo = ReaderId(2)
 
 // The search's name is its query.
-fn named(query: Str) -> Frozen<Search> { Frozen.of(Search(query, syntax.parse(query))) }
+fn named(query: Str) -> Frozen<Search> { Frozen.of(syntax.parse_search(query, query)) }
 
 fn SearchIndex.names_for(self, reader: ReaderId, headline: Str, body: Str) -> List<Text> {
   found = @plausible_searches(IndexedArticle(Article { id: "1", headline, body }))

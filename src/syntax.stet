@@ -11,7 +11,7 @@ import scan { Scanner }
 import unicode
 import ./article { Field }
 import ./indexed_text { Distance, Phrase }
-import ./search { Pattern, Query, Term }
+import ./search { Pattern, Query, Search, Term }
 import ./words
 
 const max_query_size = 1024
@@ -21,6 +21,10 @@ const digits = ascii_set("0123456789")
 pub data BadQuery { message: Text }
 
 fn bad(message: Str) -> BadQuery { BadQuery { message } }
+
+pub fn parse_search(name: Str, text: Str) -> Search fails BadQuery {
+  Search(name, text, parse(text))
+}
 
 pub fn parse(text: Str) -> Query fails BadQuery {
   if text.size > max_query_size { fail bad("a query can be at most {max_query_size} bytes") }

@@ -8,7 +8,7 @@ import server/config
 import server/listener
 import ./article { Article, IndexedArticle }
 import ./delivery
-import ./protocol { Command, Message, Problem }
+import ./protocol { Command, Listed, Listing, Message, Problem }
 import ./search { Search }
 import ./search_index { ReaderId }
 import ./wire { Notice, Offer, Shared }
@@ -236,6 +236,7 @@ fn Session.run(edit self, command: Command, publishers: config.Tokens) -> Messag
     match command {
       :watch(_) => Session.watch returned _
       :unwatch(name) => Session.unwatch(name: name) returned _
+      :list => result is :searches(_)
       :login(token) => Session.login(token: token) returned _
       :publish(article) => Session.publish(article: article) returned _
     }
@@ -244,6 +245,7 @@ fn Session.run(edit self, command: Command, publishers: config.Tokens) -> Messag
   match command {
     :watch(search) => @watch(Frozen.of(search))
     :unwatch(name) => @unwatch(name)
+    :list => return :searches(@list())
     :login(token) => @login(token, publishers)
     :publish(article) => @publish(article)
   }
@@ -271,6 +273,11 @@ fn Session.unwatch(self, name: Str) fails Problem {
   if not shared_state.change(Shared, (state, _) => state.unwatch(@reader, name)) {
     fail Problem { code: :no_such_search, message: "you have no search with that name" }
   }
+}
+
+fn Session.list(self) -> Listing {
+  queries = shared_state.read(Shared, state => state.queries_of(@reader))
+  Listing { searches: queries.sorted().map(((name, query)) => Listed { name, query }) }
 }
 
 fn Session.login(edit self, token: Str, publishers: config.Tokens) fails Problem {

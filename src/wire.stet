@@ -304,6 +304,12 @@ pub fn Wire.unwatch(edit self, reader: ReaderId, name: Str) -> Bool {
   true
 }
 
+// Returns the name and the text of each of the reader's searches.
+pub fn Wire.queries_of(self, reader: ReaderId) -> List<(Text, Text)> {
+  searches = @readers.at(reader).searches
+  searches.keys().map(name => (name, searches.at(name).text))
+}
+
 pub fn Wire.has_searches(self, reader: ReaderId) -> Bool {
   not @readers.at(reader).searches.is_empty()
 }

@@ -5,7 +5,7 @@ import ./model { Passage, Wish }
 import ./syntax
 
 fn Wire.watch_for(edit self, reader: ReaderId, name: Str, query: Str) {
-  @watch(reader, Frozen.of(Search(name, syntax.parse(query))))
+  @watch(reader, Frozen.of(syntax.parse_search(name, query)))
 }
 
 fn Wire.post(edit self, id: Str, headline: Str = "Oil", body: Str = "") -> ignorable Bool {
