@@ -17,10 +17,12 @@ pub Field is Json
 // An article that's ready to be searched. It's prepared once, and shared by all of its readers.
 pub type IndexedArticle {
   pub readonly source: Article,
+  pub readonly encoded: Frozen<Text>,  // the source as JSON
   pub readonly vocabulary: Set<Text>,  // the keys of the words in both fields
   headline: IndexedText,
   body: IndexedText,
 }
+  claim @encoded.value == json.encode(@source)
   claim @headline.chars == @source.headline.char_list() and @body.chars == @source.body.char_list()
   claim every word in @headline.words { @vocabulary.has(word.key) }
   claim every word in @body.words { @vocabulary.has(word.key) }
@@ -30,7 +32,9 @@ pub fn IndexedArticle.new(take source: Article) -> IndexedArticle {
 
   headline = IndexedText(source.headline)
   body = IndexedText(source.body)
-  IndexedArticle { source, vocabulary: Set.of(headline.keys() + body.keys()), headline, body }
+  vocabulary = Set.of(headline.keys() + body.keys())
+  encoded = Frozen.of(json.encode(source))
+  IndexedArticle { source, encoded, vocabulary, headline, body }
 }
 
 pub fn IndexedArticle.text(self, field: Field) -> read IndexedText {

@@ -1,5 +1,5 @@
 // Works out what one reader is sent for one article.
-import ./article { Article, Field, IndexedArticle }
+import ./article { Field, IndexedArticle }
 import ./excerpts { Excerpt, Mark }
 import ./search { Search, Term }
 import ./words { Span }
@@ -7,11 +7,11 @@ import ./words { Span }
 // Without a limit, many searches for common words could turn one article into gigabytes.
 const marks_per_field = 100_000
 
+// What's the reader's own. It's sent along with the article.
 pub data Delivery {
   searches: List<Text>,  // the names of those that matched, in order
   excerpts: List<Excerpt>,
   has_every_mark: Bool,
-  article: Article,
 }
 
 // Whether the span is an occurrence of a required term, in the search that has this name.
@@ -65,10 +65,9 @@ pub fn prepare(
 ) -> Delivery? {
   claim (result is none) == every search in searches { not search.query.is_satisfied_by(article) }
   claim if result is some(sent) {
-    sent.article == article.source
-      and (every search in searches {
-        if search.query.is_satisfied_by(article) { sent.searches.has(search.name) }
-      })
+    (every search in searches {
+      if search.query.is_satisfied_by(article) { sent.searches.has(search.name) }
+    })
       and every name in sent.searches {
         any search in searches {
           search.name == name and search.query.is_satisfied_by(article)
@@ -137,7 +136,6 @@ pub fn prepare(
     searches: names,
     excerpts: passages,
     has_every_mark: headline.is_complete and body.is_complete,
-    article: article.source,
   }
 }
 

@@ -1,3 +1,4 @@
+import ./article { Article }
 import ./syntax
 
 // The searches are named by their positions.

@@ -76,6 +76,17 @@ test "an article comes with marked excerpts, whose offsets count characters" {
   })
 }
 
+test "an article of any size arrives whole, on one line" {
+  body = "é\"\n".repeat(each(0, 2000, 3000, 100_000))
+  with_server(() => {
+    watch("ann", "oil", "oil")
+    publish("1", "Oil", body)
+    received = send("ann", "")
+    expect received.count("\n") == 1 and received.ends_with("\n")
+    expect json.parse(received).at("article").at("body").text() == body
+  })
+}
+
 test "each reader gets an article once, with all of its own matching searches" {
   with_server(() => {
     watch("ann", "rates", "rates")

@@ -1,7 +1,7 @@
 // What crosses the socket. A client sends a command on each line, and the server sends a JSON
 // object on each line.
 import json { Json }
-import ./article { Article }
+import ./article { Article, IndexedArticle }
 import ./delivery { Delivery }
 import ./search { Search }
 import ./syntax
@@ -9,6 +9,7 @@ import ./syntax
 pub const max_publisher_line_size = 1 << 20
 pub const max_reader_line_size = 16 << 10  // Anyone can send these, and needn't finish them.
 const max_name_size = 64
+const max_copied_size = 16 << 10  // Copying an article of this size is quicker than more writes.
 
 pub type Command =
   | watch(Search)
@@ -88,4 +89,35 @@ fn parse_article(text: Str) -> Article fails Problem {
   json.decode_strict<Article>(text) catch e { fail Problem { code: :bad_article, message: "{e}" } }
 }
 
-pub fn Message.line(self) -> Text { json.encode(self) + "\n" }
+// A message as it's sent. A large article's JSON is shared by its readers' lines, so however many
+// of them are slow to read it, it's in memory once.
+pub type Line = whole(Text) | split(start: Text, article: Frozen<Text>, end: Text)
+
+// What's written to the socket, in order.
+pub spec fn Line.parts(self) -> [[u8]] {
+  match self {
+    :whole(text) => [text.bytes]
+    :split(start, article, end) => [start.bytes, article.value.bytes, end.bytes]
+  }
+}
+
+pub spec fn Line.ends_with_article(self, encoded: Text) -> Bool {
+  match self {
+    :whole(text) => text.bytes.ends_with(encoded.bytes + "}\n".bytes)
+    :split(_, article, end) => article.value == encoded and end == "}\n"
+  }
+}
+
+pub fn Message.text(self) -> Text { json.encode(self) + "\n" }
+
+pub fn Message.line(self) -> Line { :whole(@text()) }
+
+pub fn article_line(take delivery: Delivery, article: IndexedArticle) -> Line {
+  claim result.ends_with_article(article.encoded.value)
+
+  var start = json.encode(Message.article(delivery))
+  _ = start.pop()  // The object stays open for the article.
+  start.add(`,"article":`)
+  if article.encoded.value.size > max_copied_size { return :split(start, article.encoded, "}\n") }
+  :whole(start + article.encoded.value + "}\n")
+}

@@ -8,7 +8,7 @@ import server/config
 import server/listener
 import ./article { Article, IndexedArticle }
 import ./delivery
-import ./protocol { Command, Listed, Listing, Message, Problem }
+import ./protocol { Command, Line, Listed, Listing, Message, Problem }
 import ./search { Search }
 import ./search_index { ReaderId }
 import ./wire { Notice, Offer, Shared }
@@ -96,21 +96,40 @@ fn converse(
 
 // Every line goes out through here. A client that doesn't read keeps this line and its waiting
 // articles in memory, so if a new article needs the room, the write fails and the connection ends.
-fn send_line(edit connection: listener.Connection, line: Str) {
-  claim listener.Connection.send.calls.size <= 1
-  claim if succeeds { listener.Connection.send(bytes: line.bytes) returned _ }
+fn send_line(edit connection: listener.Connection, line: Line) {
+  claim write_line.calls.size <= 1
+  claim if succeeds { write_line(line: line) returned _ }
 
   tasks.cancel_when(
-    () => {
-      connection.send(line)
-      connection.flush()
-    },
+    () => write_line(edit connection, line),
     () => {
       if tasks.sleep(stall_time) is :woke and wait_for_shortage() {
         shared_state.change(Shared, (state, _) => state.count_ended_stall())
       }
     },
   )
+}
+
+fn write_line(edit connection: listener.Connection, line: Line) {
+  claim before listener.Connection.send(_, bytes) {
+    line.parts().get(listener.Connection.send.calls.size) == bytes
+  }
+
+  claim if succeeds {
+    listener.Connection.send never failed
+      and listener.Connection.send.calls.size == line.parts().size
+  }
+
+  match line {
+    :whole(text) => connection.send(text)
+    :split(start, article, end) => {
+      connection.send(start)
+      connection.send(article.value)
+      connection.send(end)
+    }
+  }
+
+  connection.flush()
 }
 
 fn report_shortage() {
@@ -189,7 +208,7 @@ fn wait_for_memory(edit connection: listener.Connection, bytes: Int) {
 }
 
 // Runs `line_for` on a helper thread, while this core serves the other connections.
-fn match_off_core(offer: Offer) -> Text? {
+fn match_off_core(offer: Offer) -> Line? {
   // If matching is cut short, this fails. It never passes that off as an article that didn't match.
   claim if succeeds {
     any line_for(matched) returned line { identical(matched, offer) and line == result }
@@ -206,11 +225,13 @@ fn match_off_core(offer: Offer) -> Text? {
   }
 }
 
-fn line_for(offer: Offer) -> Text? {
+fn line_for(offer: Offer) -> Line? {
   claim (result is none)
     == every search in offer.searches { not search.query.is_satisfied_by(offer.article.value) }
+  claim if result is some(line) { line.ends_with_article(offer.article.encoded.value) }
 
-  Message.article(try delivery.prepare(offer.article.value, offer.searches)).line()
+  article = offer.article.value
+  protocol.article_line(try delivery.prepare(article, offer.searches), article)
 }
 
 // There may be no news for hours. TCP keepalive drops a reader or a publisher that has gone.
@@ -353,5 +374,5 @@ pub fn send_goodbye(socket: net.Conn, reason: listener.EndReason) {
     :stopped(_) | :closed | :aborted => return
   }
 
-  _ = Net.write(socket, Message.error(problem).line())
+  _ = Net.write(socket, Message.error(problem).text())
 }

@@ -95,9 +95,9 @@ test "an address can't get more searches by opening more connections" {
 }
 
 // Expects an excerpt's HTML to be its part of the field, with just the marks' characters marked.
-fn expect_faithful_html(sent: Delivery) {
+fn expect_faithful_html(sent: Delivery, article: Article) {
   for excerpt in sent.excerpts {
-    field = if excerpt.field is :headline { sent.article.headline } else { sent.article.body }
+    field = if excerpt.field is :headline { article.headline } else { article.body }
     plain = excerpt.html.replace("<mark>", "[").replace("</mark>", "]")
     var at = excerpt.start, is_marked = false
     for c in plain.replace("&lt;", "<").replace("&gt;", ">").replace("&amp;", "&").chars {
@@ -120,7 +120,9 @@ fn expect_faithful_html(sent: Delivery) {
 fn Wire.expect_news(edit self, reader: ReaderId, wishes: Map<Text, Wish>, passages: [Passage]) {
   var received = List<Delivery>()
   while @take_notice(reader) is some(:offer(offer)) {
-    if delivery.prepare(offer.article.value, offer.searches) is some(sent) { received.push(sent) }
+    sent = delivery.prepare(offer.article.value, offer.searches) else continue
+    expect_faithful_html(sent, offer.article.source)
+    received.push(sent)
   }
 
   names = wishes.filter_map((name, wish) => if wish.is_met(passages) { copy name } else { none })
@@ -145,7 +147,6 @@ fn Wire.expect_news(edit self, reader: ReaderId, wishes: Map<Text, Wish>, passag
 
   expect marked.sorted() == expected.sorted()
   expect sent.has_every_mark
-  expect_faithful_html(sent)
 }
 
 test "the wire agrees with a plain model" (seed: u64) {
