@@ -9,6 +9,7 @@ const marks_per_field = 100_000
 
 // What's the reader's own. It's sent along with the article.
 pub data Delivery {
+  number: Int,
   searches: List<Text>,  // the names of those that matched, in order
   excerpts: List<Excerpt>,
   has_every_mark: Bool,
@@ -59,15 +60,17 @@ spec fn marks_in(excerpts: [Excerpt], field: Field) -> [Mark] {
 
 // Returns none if the article satisfies none of the searches.
 pub fn prepare(
+  number: Int,
   article: IndexedArticle,
   searches: [Frozen<Search>],
   max_marks: Size = marks_per_field,
 ) -> Delivery? {
   claim (result is none) == every search in searches { not search.query.is_satisfied_by(article) }
   claim if result is some(sent) {
-    (every search in searches {
-      if search.query.is_satisfied_by(article) { sent.searches.has(search.name) }
-    })
+    sent.number == number
+      and (every search in searches {
+        if search.query.is_satisfied_by(article) { sent.searches.has(search.name) }
+      })
       and every name in sent.searches {
         any search in searches {
           search.name == name and search.query.is_satisfied_by(article)
@@ -133,6 +136,7 @@ pub fn prepare(
   }
 
   Delivery {
+    number,
     searches: names,
     excerpts: passages,
     has_every_mark: headline.is_complete and body.is_complete,

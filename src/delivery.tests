@@ -9,7 +9,7 @@ fn deliver(
   max_marks: Size = marks_per_field,
 ) -> Delivery {
   searches = List.filled_by(queries.size, i => Frozen.of(syntax.parse_search("{i}", queries[i])))
-  prepare(IndexedArticle(Article { id: "1", headline, body }), searches, max_marks)
+  prepare(1, IndexedArticle(Article { id: "1", headline, body }), searches, max_marks)
     else panic("nothing matched")
 }
 

@@ -7,6 +7,10 @@ import net
 import tasks
 import server/config
 import server/listener
+import server/saved_state
+import server/saved_state_disk
+import ./archive { Retention, database }
+import ./feed
 import ./talk
 import ./wire { Shared }
 
@@ -17,15 +21,18 @@ data Options is cli.Cli {
 // The exit code is 2 for a bad option or setting, and 1 for any other failure.
 fn main() {
   Options { listen: address } = cli.read<Options>("newswire")
-  publishers = config.tokens_from_env("PUBLISHERS")
-  with Shared = wire.new() {
-    has_listened = listener.serve(
-      address.host,
-      address.port,
-      talk.options,
-      port => Console.line("listening on {address.line_with_port(port)}"),
-      connection => talk.handle_connection(edit connection, publishers),
-      talk.send_goodbye,
+  setup = talk.Setup { publishers: config.tokens_from_env("PUBLISHERS"), retention: Retention {} }
+  with saved_state.Store = saved_state_disk.open(database), Shared = wire.new() {
+    has_listened = database.upkeep().run(
+      () => listener.serve(
+        address.host,
+        address.port,
+        talk.options,
+        port => Console.line("listening on {address.line_with_port(port)}"),
+        connection => talk.handle_connection(edit connection, setup),
+        talk.send_goodbye,
+        background: feed.follow_archive,
+      )
     )
     if not has_listened { tasks.quit(1) }
   }

@@ -3,7 +3,9 @@
 import json
 import net
 import tasks
-import server/scenarios { checkpoint, close, send_sigterm, wait, write_bytes }
+import server/scenarios {
+  checkpoint, close, kill, power_loss, send_sigterm, set_disk_fault, start, wait, write_bytes,
+}
 
 with scenarios
 
@@ -67,7 +69,8 @@ test "an article comes with marked excerpts, whose offsets count characters" {
     publish("1", "Rates rise", "Zürich 🎉\nThe Central Bank acted.")
     expect send("ann", "")
       == [
-        `{"type":"article","searches":["bank"],"excerpts":[{"field":"body","start":9,"end":32,`,
+        `{"type":"article","number":1,"searches":["bank"],`,
+        `"excerpts":[{"field":"body","start":9,"end":32,`,
         `"html":"The <mark>Central Bank</mark> acted.",`,
         `"marks":[{"start":13,"end":25,"searches":["bank"]}]}],"has_every_mark":true,`,
         `"article":{"id":"1","headline":"Rates rise","body":"Zürich 🎉\nThe Central Bank acted."}}`,
@@ -159,7 +162,8 @@ test "nothing that others are sent depends on my searches, and they can't change
     watch("ann", "merger", "acme")
     watch("ann", "secret", "zenith")
     login("bureau", bureau_token)
-    expect visit("cy", "bureau") == alone
+    renumbered = alone.map(text => text.replace(`"number":1,`, `"number":3,`))
+    expect visit("cy", "bureau") == renumbered
     close("cy")
     publish("3", "Acme and Zenith")
     expect receive("ann") == ["1: merger secret", "2: secret", "3: merger secret"]
@@ -264,6 +268,80 @@ test "each publisher has ids of its own" {
     login("bureau", bureau_token)
     expect exchange("desk", publish_line("1", "Rates rise")) == ["ok"]
     expect exchange("bureau", publish_line("1", "Storm nears")) == ["ok"]
+  })
+}
+
+// Starts the server again, once it has ended.
+fn restart(settings: [Text] = []) {
+  start(settings)
+  close("desk")
+  login("desk")
+}
+
+// Returns the numbers of the articles that have arrived.
+fn numbers(reader: Str) -> List<Int> {
+  send(reader, "").lines().map(line => json.parse(line).at("number").int())
+}
+
+test "numbers and ids carry on across publishers and restarts" {
+  with_server(() => {
+    watch("ann", "oil", "oil")
+    login("bureau", bureau_token)
+    publish("a", "Oil")
+    publish("b", "Gas")
+    expect exchange("desk", publish_line("a", "Oil")) == ["duplicate"]
+    expect exchange("bureau", publish_line("a", "Oil")) == ["ok"]
+    expect numbers("ann") == [1, 3]
+
+    match each(0..3) {
+      0 => kill()
+      1 => power_loss()
+      else => send_sigterm()
+    }
+
+    restart()
+    watch("bo", "oil", "oil")
+    expect exchange("desk", publish_line("b", "Oil")) == ["duplicate"]
+    publish("c", "Oil")
+    expect numbers("bo") == [4]
+  })
+}
+
+test "an article is neither answered nor delivered before it's saved" {
+  with_server(() => {
+    watch("ann", "oil", "oil")
+    set_disk_fault(:slow(5s))
+    expect exchange("desk", publish_line("1", "Oil")).is_empty()
+    expect receive("ann").is_empty()
+    wait(20s)
+    expect receive("desk") == ["ok"]
+    expect receive("ann") == ["1: oil"]
+  })
+}
+
+test "an article that the disk has no room for is refused, and takes no number" {
+  with_server(() => {
+    watch("ann", "oil", "oil")
+    set_disk_fault(:full)
+    expect exchange("desk", publish_line("1", "Oil")) == ["full"]
+    set_disk_fault(:ok)
+    wait(1m)
+    publish("1", "Oil")
+    expect numbers("ann") == [1]
+  })
+}
+
+test "if the disk fails, the publisher gets no answer, and can send the article again" {
+  with_server(() => {
+    watch("ann", "oil", "oil")
+    set_disk_fault(:error)
+    expect exchange("desk", publish_line("1", "Oil")) == ["closed"]
+    expect receive("ann").is_empty()
+    set_disk_fault(:ok)
+    wait(5m)
+    login("again")
+    expect exchange("again", publish_line("1", "Oil")) == ["ok"]
+    expect numbers("ann") == [1]
   })
 }
 

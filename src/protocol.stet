@@ -26,7 +26,11 @@ pub data Listing { searches: List<Listed> }
 pub data Listed { name: Text, query: Text }
 
 // Why a command was refused, or a connection was ended. Programs go by the code.
-pub data Problem { code: Code, message: Text }
+pub data Problem {
+  code: Code,
+  message: Text,
+  number: Int? = none,  // the article that was too costly
+}
 
 pub type Code =
   | bad_command

@@ -6,8 +6,10 @@ import tasks
 import server/auth_throttle
 import server/config
 import server/listener
+import ./archive { Archive, Retention }
 import ./article { Article, IndexedArticle }
 import ./delivery
+import ./feed
 import ./protocol { Command, Line, Listed, Listing, Message, Problem }
 import ./search { Search }
 import ./search_index { ReaderId }
@@ -31,6 +33,9 @@ pub const options: listener.Options = listener.Options {
   files_per_connection: 0,
 }
 
+// What the server was started with.
+pub data Setup { publishers: config.Tokens, retention: Retention }
+
 // However the connection ends, even in a panic, its Session is dropped and the reader leaves.
 unique type Session {
   reader: ReaderId,
@@ -42,31 +47,31 @@ fn leave(reader: ReaderId) {
   shared_state.change(Shared, (state, _) => state.leave(reader))
 }
 
-pub fn handle_connection(edit connection: listener.Connection, publishers: config.Tokens) {
+pub fn handle_connection(edit connection: listener.Connection, setup: Setup) {
   if not make_room() { fail listener.EndReason.full }
   address = connection.source()
   reader = shared_state.change(Shared, (state, _) => state.join(address))
   var session = Session { reader, socket: connection.socket }
-  converse(edit connection, edit session, publishers) catch CutOff(cut_off) {
+  converse(edit connection, edit session, setup) catch CutOff(cut_off) {
     send_line(edit connection, Message.error(cut_off.problem()).line())
   }
 }
 
 // Why a reader can't be sent its next article. Going on without it would hide the loss.
-type CutOff = fell_behind | too_costly
+type CutOff = fell_behind | too_costly(number: Int)
 
 fn CutOff.problem(self) -> Problem {
   match self {
     :fell_behind => Problem { code: :fell_behind, message: "you missed the articles from here on" }
-    :too_costly => Problem { code: :too_costly, message: "your searches took too long to match" }
+    :too_costly(number) => Problem {
+      code: :too_costly,
+      message: "your searches took too long to match",
+      number,
+    }
   }
 }
 
-fn converse(
-  edit connection: listener.Connection,
-  edit session: Session,
-  publishers: config.Tokens,
-) {
+fn converse(edit connection: listener.Connection, edit session: Session, setup: Setup) {
   // No failure to send an article is swallowed.
   claim before send_articles(_, _) { send_articles never failed }
 
@@ -82,7 +87,7 @@ fn converse(
     ) else continue
     if line.trim().is_empty() { continue }
 
-    reply = session.run(protocol.parse_command(line), publishers) catch Problem(problem) {
+    reply = session.run(protocol.parse_command(line), setup) catch Problem(problem) {
       Message.error(problem)
     }
 
@@ -218,7 +223,7 @@ fn match_off_core(offer: Offer) -> Line? {
     cores.compute(() => line_for(offer)) else fail listener.EndReason.aborted
   }) catch tasks.StopReport(report) {
     match report.reason {
-      :cpu => fail CutOff.too_costly
+      :cpu => fail CutOff.too_costly(offer.number)
       :memory => fail listener.EndReason.full
       :panic | :canceled | :shutdown => fail listener.EndReason.stopped(report.reason)
     }
@@ -231,7 +236,7 @@ fn line_for(offer: Offer) -> Line? {
   claim if result is some(line) { line.ends_with_article(offer.article.encoded.value) }
 
   article = offer.article.value
-  protocol.article_line(try delivery.prepare(article, offer.searches), article)
+  protocol.article_line(try delivery.prepare(offer.number, article, offer.searches), article)
 }
 
 // There may be no news for hours. TCP keepalive drops a reader or a publisher that has gone.
@@ -249,7 +254,7 @@ fn ends_connection(reply: Message) -> Bool {
   reply is :error(problem) and problem.code is :bad_command | :bad_token | :try_later
 }
 
-fn Session.run(edit self, command: Command, publishers: config.Tokens) -> Message {
+fn Session.run(edit self, command: Command, setup: Setup) -> Message {
   claim command is :login(_) or @publisher == old @publisher
 
   // No command is skipped, and no refusal is passed off as `ok`.
@@ -267,8 +272,8 @@ fn Session.run(edit self, command: Command, publishers: config.Tokens) -> Messag
     :watch(search) => @watch(Frozen.of(search))
     :unwatch(name) => @unwatch(name)
     :list => return :searches(@list())
-    :login(token) => @login(token, publishers)
-    :publish(article) => @publish(article)
+    :login(token) => @login(token, setup.publishers)
+    :publish(article) => @publish(article, setup.retention)
   }
 
   :ok
@@ -315,16 +320,16 @@ fn Session.login(edit self, token: Str, publishers: config.Tokens) fails Problem
   }
 }
 
-fn Session.publish(self, article: Article) {
-  // The reply is `ok` only if the article was offered to its readers.
-  claim if succeeds { wire.Wire.publish returned true }
-  claim before wire.Wire.publish(_, _, _, offered) { offered.source == article }
-  claim if @publisher is none { wire.Wire.publish never called }
+fn Session.publish(self, article: Article, retention: Retention) {
+  // The reply is `ok` only if the article was saved.
+  claim if succeeds { Archive.accept returned true }
+  claim before Archive.accept(_, _, offered, _) { offered.source == article }
+  claim if @publisher is none { Archive.accept never called }
 
   publisher = @publisher else fail Problem { code: :not_publisher, message: "log in to publish" }
 
   indexed = index_with_room(article) else fail protocol.server_is_full()
-  if not shared_state.change(Shared, (state, tx) => state.publish(edit tx, publisher, indexed)) {
+  if not feed.save(saved => saved.accept(publisher, indexed, retention)) {
     fail Problem { code: :duplicate, message: "an article with that id was published already" }
   }
 }

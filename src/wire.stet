@@ -3,7 +3,7 @@
 //
 // Publishing only offers an article to the readers with a plausible search. Each reader's own task
 // does the costly part, so one reader's heavy searches aren't in the way of the others'.
-import shared_state { KeyQueue, Queue, SharedState, Table, Tx, Visitor }
+import shared_state { Queue, SharedState, Table, Tx, Visitor }
 import tasks
 import ./article { IndexedArticle }
 import ./search { Search }
@@ -20,11 +20,10 @@ data Limits {
   searches_in_all: Size = 250_000,      // This bounds the time that publishing takes.
   backlog: Size = 16 << 20,             // the weight of the offers that may wait for one reader
   backlog_when_short: Size = 1 << 20,   // the same, once the server is short of memory
-  remembered_ids: Size = 100_000,
 }
 
 // An article, and those of one reader's searches that were plausible when it was published.
-pub data Offer { article: Frozen<IndexedArticle>, searches: List<Frozen<Search>> }
+pub data Offer { number: Int, article: Frozen<IndexedArticle>, searches: List<Frozen<Search>> }
 
 // The text's size, and a little for the rest, so that empty articles can't pile up forever.
 fn Offer.weight(self) -> Int { @article.source.size() + 8 * @searches.size + 256 }
@@ -48,8 +47,9 @@ fn Reader.search_names(self) -> List<Text> {
 
 // Whether the offer has every search of the reader's that the article satisfies, none twice, and
 // none of anyone else's.
-spec fn Reader.is_due(self, offer: Offer, article: Frozen<IndexedArticle>) -> Bool {
-  identical(offer.article, article)
+spec fn Reader.is_due(self, offer: Offer, number: Int, article: Frozen<IndexedArticle>) -> Bool {
+  offer.number == number
+    and identical(offer.article, article)
     and offer.searches.all_distinct(search => search.name)
     and (every search in offer.searches { @searches.get(search.name) == search })
     and every name: Text {
@@ -86,11 +86,12 @@ spec fn Reader.was_offered(self, before: Reader, offer: Offer, max_backlog: Int)
 spec fn Reader.is_served(
   self,
   before: Reader,
+  number: Int,
   article: Frozen<IndexedArticle>,
   max_backlog: Int,
 ) -> Bool {
   (identical(self, before) and not before.wants(article.value)) or any offer: Offer {
-    before.is_due(offer, article) and @was_offered(before, offer, max_backlog)
+    before.is_due(offer, number, article) and @was_offered(before, offer, max_backlog)
   }
 }
 
@@ -129,8 +130,8 @@ pub type Wire {
   search_count: Size = 0,
   search_counts_by_address: Table<u64, Size> = Table(),
   index: SearchIndex = SearchIndex(),
-  recent_ids: KeyQueue<(Text, Text)> = KeyQueue(),  // a publisher, and its id for an article
-  pub readonly shortages: Int = 0,  // how often an article has had to wait for memory
+  pub readonly events_seen: Int = 0,   // the place of the archive's last event that has got here
+  pub readonly shortages: Int = 0,     // how often an article has had to wait for memory
   pub readonly stalls_ended: Int = 0,  // how many connections have been ended for that
 }
   // The index holds exactly the readers' searches.
@@ -199,7 +200,6 @@ fn Wire.visit_tables(edit self, edit visitor: Visitor) {
   visit_readers(edit @readers, edit visitor)
   @search_counts_by_address.visit(edit visitor)
   @index.visit_tables(edit visitor)
-  @recent_ids.visit(edit visitor)
 }
 
 pub fn new() -> SharedState<Wire> { shared_state.new(Wire {}, Wire.visit_tables) }
@@ -314,42 +314,35 @@ pub fn Wire.has_searches(self, reader: ReaderId) -> Bool {
   not @readers.at(reader).searches.is_empty()
 }
 
-// Returns false for an article that was published already, as when a publisher tries again because
-// it lost the reply.
-pub fn Wire.publish(
-  edit self,
-  edit tx: Tx,
-  publisher: Str,
-  article: Frozen<IndexedArticle>,
-) -> Bool {
-  claim result == not (old @recent_ids).has((publisher, article.source.id))
-  claim if not result { identical(self, old self) }
+pub fn Wire.see_event(edit self, place: Int) {
+  require place > @events_seen
 
+  @events_seen = place
+}
+
+pub fn Wire.publish(edit self, edit tx: Tx, number: Int, article: Frozen<IndexedArticle>) {
   // Each reader who wants the article is offered it, and nobody is offered it twice.
-  claim if result {
-    every reader: ReaderId {
-      if (old @readers).get(reader) is some(before) {
-        @readers.get(reader) is some(after)
-          and after.is_served(before, article, old @limits.backlog)
-      }
+  claim every reader: ReaderId {
+    if (old @readers).get(reader) is some(before) {
+      @readers.get(reader) is some(after)
+        and after.is_served(before, number, article, old @limits.backlog)
     }
   }
 
-  id: (Text, Text) = (publisher, article.source.id)
-  if @recent_ids.has(id) { return false }
-  @recent_ids.push_back(id)
-  if @recent_ids.size() > @limits.remembered_ids { _ = @recent_ids.pop_front() }
-
-  offer_to(edit @readers, edit tx, article, @candidates(article), @limits.backlog)
-  true
+  offer_to(edit @readers, edit tx, number, article, @candidates(article), @limits.backlog)
 }
 
 // Whether `found` has the right offer for each reader who wants the article.
-spec fn are_due(found: Found, readers: Readers, article: Frozen<IndexedArticle>) -> Bool {
+spec fn are_due(
+  found: Found,
+  readers: Readers,
+  number: Int,
+  article: Frozen<IndexedArticle>,
+) -> Bool {
   every reader: ReaderId {
     if readers.get(reader) is some(row) {
       match found.get(reader) {
-        some(searches) => row.is_due(Offer { article, searches }, article)
+        some(searches) => row.is_due(Offer { number, article, searches }, number, article)
         none => not row.wants(article.value)
       }
     }
@@ -357,7 +350,7 @@ spec fn are_due(found: Found, readers: Readers, article: Frozen<IndexedArticle>)
 }
 
 fn Wire.candidates(self, article: Frozen<IndexedArticle>) -> Found {
-  claim are_due(result, @readers, article)
+  claim every number: Int { are_due(result, @readers, number, article) }
 
   found = @index.plausible_searches(article.value)
   prove every search: Frozen<Search> {
@@ -379,11 +372,12 @@ fn Wire.candidates(self, article: Frozen<IndexedArticle>) -> Found {
 fn offer_to(
   edit readers: Readers,
   edit tx: Tx,
+  number: Int,
   article: Frozen<IndexedArticle>,
   found: Found,
   max_backlog: Size,
 ) {
-  proved require are_due(found, readers, article)
+  proved require are_due(found, readers, number, article)
   claim every reader: ReaderId { readers.has(reader) == (old readers).has(reader) }
   claim every reader: ReaderId {
     every name: Text {
@@ -393,7 +387,7 @@ fn offer_to(
 
   claim every reader: ReaderId {
     if (old readers).get(reader) is some(before) {
-      readers.get(reader) is some(after) and after.is_served(before, article, max_backlog)
+      readers.get(reader) is some(after) and after.is_served(before, number, article, max_backlog)
     }
   }
 
@@ -402,13 +396,13 @@ fn offer_to(
       if found.get(other) is some(offered) and not _rest.has(other) {
         readers.get(other) is some(after)
           and (old readers).get(other) is some(before)
-          and after.was_offered(before, Offer { article, searches: offered }, max_backlog)
+          and after.was_offered(before, Offer { number, article, searches: offered }, max_backlog)
       } else {
         identical(readers.get(other), (old readers).get(other))
       }
     }
 
-    readers.at_to_edit(reader).offer(Offer { article, searches }, max_backlog)
+    readers.at_to_edit(reader).offer(Offer { number, article, searches }, max_backlog)
     tx.wake_all(signal_for(reader))
   }
 }

@@ -8,9 +8,13 @@ fn Wire.watch_for(edit self, reader: ReaderId, name: Str, query: Str) {
   @watch(reader, Frozen.of(syntax.parse_search(name, query)))
 }
 
-fn Wire.post(edit self, id: Str, headline: Str = "Oil", body: Str = "") -> ignorable Bool {
+fn Wire.post(edit self, id: Str, headline: Str = "Oil", body: Str = "") {
   var tx = Tx.for_test()
-  @publish(edit tx, "desk", Frozen.of(IndexedArticle(Article { id, headline, body })))
+  @publish(
+    edit tx,
+    id.to_int() else panic("the id is the number"),
+    Frozen.of(IndexedArticle(Article { id, headline, body })),
+  )
 }
 
 fn Wire.next_id(edit self, reader: ReaderId) -> Text? {
@@ -47,13 +51,6 @@ test "a shortage of memory drops only the readers with a long backlog" {
   expect wire.next_id(ann) is none
   expect wire.next_id(bo) == "2"
   expect wire.next_id(bo) == "3"
-}
-
-test "the oldest id is the first to be forgotten" {
-  var wire = Wire { limits: Limits { remembered_ids: 2 } }
-  for id in ["1", "2", "3"] { expect wire.post(id) }
-  expect not wire.post("2") and not wire.post("3")
-  expect wire.post("1")
 }
 
 test "a reader who leaves takes its searches out of the index" {
@@ -120,7 +117,7 @@ fn expect_faithful_html(sent: Delivery, article: Article) {
 fn Wire.expect_news(edit self, reader: ReaderId, wishes: Map<Text, Wish>, passages: [Passage]) {
   var received = List<Delivery>()
   while @take_notice(reader) is some(:offer(offer)) {
-    sent = delivery.prepare(offer.article.value, offer.searches) else continue
+    sent = delivery.prepare(offer.number, offer.article.value, offer.searches) else continue
     expect_faithful_html(sent, offer.article.source)
     received.push(sent)
   }
@@ -172,7 +169,7 @@ test "the wire agrees with a plain model" (seed: u64) {
       else => {
         headline = model.random_passage(edit rng, "headline", 5)
         body = model.random_passage(edit rng, "body", 30)
-        expect wire.post("{step}", headline.text, body.text)
+        wire.post("{step}", headline.text, body.text)
         for i, reader in readers { wire.expect_news(reader, wishes[i], [headline, body]) }
       }
     }

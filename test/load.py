@@ -9,6 +9,7 @@ import os
 import select
 import socket
 import subprocess
+import tempfile
 
 PORT = int(os.environ["PORT"])
 TOKEN = "0123456789abcdef"
@@ -43,8 +44,9 @@ class Client:
 def server(**settings):
     """Starts the server, and yields a publisher's connection to it."""
     command = [os.environ["PROGRAM"], "--listen", f"127.0.0.1:{PORT}"]
-    environment = {**os.environ, "PUBLISHERS": f"desk:{TOKEN}", **settings}
-    with subprocess.Popen(command, env=environment, stdout=subprocess.PIPE) as process:
+    folder = tempfile.TemporaryDirectory(dir=".")
+    environment = {**os.environ, "PUBLISHERS": f"desk:{TOKEN}", "DATA": folder.name, **settings}
+    with folder, subprocess.Popen(command, env=environment, stdout=subprocess.PIPE) as process:
         try:
             assert process.stdout.readline().startswith(b"listening")
             yield Client(f"login {TOKEN}")
@@ -107,7 +109,8 @@ def the_costliest_searches_stop_only_their_reader():
             desk.run(command)
             assert modest.receive()["searches"] == ["news"]
         assert not select.select([greedy.socket], [], [], 0)[0], "the others had to wait"
-        assert greedy.receive()["code"] == "too_costly"
+        refusal = greedy.receive()
+        assert (refusal["code"], refusal["number"]) == ("too_costly", 1)
         assert greedy.lines.read() == b""
 
 

@@ -1,0 +1,84 @@
+// What's saved on disk. Each change also leaves an event, by which feed.stet brings the wire up to
+// date once the change has been saved.
+import server/saved_state
+import server/store { OnDisk, Table, Unsaved }
+import ./article { IndexedArticle }
+
+// The store merges many rows at a time, so rows of a megabyte would take all of the memory.
+const piece_size = 32 << 10
+
+// How many of the newest articles are kept, and how many of their ids.
+pub data Retention { articles: Int = 100_000, ids: Int = 100_000 } where 1 <= articles <= ids
+
+data Receipt { publisher: Text, id: Text, size: Size }
+
+pub type Event = published(number: Int, article: Frozen<IndexedArticle>)
+
+pub type Archive {
+  pub readonly newest: Int = 0,  // the number of the last article that was accepted
+  pub readonly oldest: Int = 1,  // the number of the first that's still kept
+  pieces: Table<(Int, Int), List<u8>, OnDisk> = Table(),  // each article's JSON, under its number
+  receipts: Table<Int, Receipt, OnDisk> = Table(),  // by number
+  numbers: Table<(Text, Text), Int, OnDisk> = Table(),  // by publisher and id
+  event_count: Int = 0,
+  events: Table<Int, Event, Unsaved> = Table(),  // those that the wire may not have seen
+}
+
+pub Archive is store.Tables { may edit }
+
+pub Archive is saved_state.Stored {
+  fn rules(_before: Archive, _after: Archive, edit _tx: saved_state.Tx) {}
+}
+
+pub const database = saved_state.Database<Archive>.new()
+
+// Returns false for an article that was accepted already, as when a publisher tries again because
+// it lost the reply.
+pub fn Archive.accept(
+  edit self,
+  publisher: Str,
+  article: Frozen<IndexedArticle>,
+  retention: Retention,
+) -> Bool {
+  id = article.source.id
+  if @numbers.has((publisher, id)) { return false }
+
+  @newest += 1
+  @numbers.put((publisher, id), @newest)
+  @receipts.put(@newest, Receipt { publisher, id, size: article.source.size() })
+  for at, piece in article.encoded.value.bytes.chunks(piece_size).list() {
+    @pieces.put((@newest, at), piece)
+  }
+
+  if @has_too_many(retention) { @remove_oldest() }
+  if @receipts.get(@newest - retention.ids) is some(expired) {
+    @numbers.remove((expired.publisher, expired.id))
+    @receipts.remove(@newest - retention.ids)
+  }
+
+  @announce(:published(@newest, article))
+  true
+}
+
+fn Archive.has_too_many(self, retention: Retention) -> Bool {
+  @newest - @oldest >= retention.articles
+}
+
+fn Archive.remove_oldest(edit self) {
+  _ = @pieces.remove_range(:under(@oldest))
+  @oldest += 1
+}
+
+fn Archive.announce(edit self, take event: Event) {
+  @event_count += 1
+  @events.put(@event_count, event)
+}
+
+// Returns each with its place among all events, in order.
+pub fn Archive.events_after(self, seen: Int) -> List<(Int, Event)> {
+  @events.all().after(seen).to_list()
+}
+
+pub fn Archive.has_events(self) -> Bool { @events.size() > 0 }
+
+pub fn Archive.forget_events(edit self, seen: Int) { _ = @events.remove_range(:before(seen + 1)) }

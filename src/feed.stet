@@ -1,0 +1,54 @@
+// Saves changes in the archive, and then passes them on to the wire.
+//
+// The wire only ever learns of a change from the state that's on disk. So it gets changes in the
+// order that they were saved, and never one that a crash could undo.
+import shared_state
+import tasks
+import server/listener
+import server/rules
+import server/store
+import ./archive { Archive, database }
+import ./protocol
+import ./wire { Shared }
+
+// Returns once the change is on disk, and the wire has it.
+pub fn save<T: Copy + Owned>(change: fn(edit Archive) -> T) -> T {
+  result = database.change(rules.no_caller(), (saved, _) => change(edit saved)) catch e {
+    if e.had_no_effect() and e.status == 507 { fail protocol.server_is_full() }
+
+    // It may yet be saved, so neither `ok` nor a refusal would be true.
+    Log.line("a change may not have been saved: {e}")
+    fail listener.EndReason.aborted
+  }
+
+  pass_on()
+  result
+}
+
+// Brings the wire up to date. It never waits.
+pub fn pass_on() {
+  for (place, event) in database.state().events_after(events_seen()) {
+    shared_state.change(Shared, (state, tx) => {
+      state.see_event(place)
+      match event {
+        :published(number, article) => state.publish(edit tx, number, article)
+      }
+    })
+  }
+}
+
+fn events_seen() -> Int { shared_state.read(Shared, state => state.events_seen) }
+
+// Passes on a change whose own task has given up on it, and frees the articles that events hold.
+pub fn follow_archive() {
+  while store.on_sync.wait_until(test: () => database.state().has_events()) {
+    pass_on()
+    seen = events_seen()
+    database.change(rules.no_caller(), (saved, tx) => {
+      tx.allow_when_full()
+      saved.forget_events(seen)
+    }) catch _ {
+      _ = tasks.sleep(1s)  // The store logs what's wrong with it.
+    }
+  }
+}
