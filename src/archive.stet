@@ -3,6 +3,8 @@
 import server/saved_state
 import server/store { OnDisk, Table, Unsaved }
 import ./article { IndexedArticle }
+import ./search { Search }
+import ./syntax
 
 // The store merges many rows at a time, so rows of a megabyte would take all of the memory.
 const piece_size = 32 << 10
@@ -12,7 +14,9 @@ pub data Retention { articles: Int = 100_000, ids: Int = 100_000 } where 1 <= ar
 
 data Receipt { publisher: Text, id: Text, size: Size }
 
-pub type Event = published(number: Int, article: Frozen<IndexedArticle>)
+pub type Event =
+  | published(number: Int, article: Frozen<IndexedArticle>)
+  | edited(account: Text, name: Text, search: Frozen<Search>?)
 
 pub type Archive {
   pub readonly newest: Int = 0,  // the number of the last article that was accepted
@@ -20,6 +24,7 @@ pub type Archive {
   pieces: Table<(Int, Int), List<u8>, OnDisk> = Table(),  // each article's JSON, under its number
   receipts: Table<Int, Receipt, OnDisk> = Table(),  // by number
   numbers: Table<(Text, Text), Int, OnDisk> = Table(),  // by publisher and id
+  queries: Table<(Text, Text), Text> = Table(),  // the saved searches, by account and name
   event_count: Int = 0,
   events: Table<Int, Event, Unsaved> = Table(),  // those that the wire may not have seen
 }
@@ -67,6 +72,37 @@ fn Archive.has_too_many(self, retention: Retention) -> Bool {
 fn Archive.remove_oldest(edit self) {
   _ = @pieces.remove_range(:under(@oldest))
   @oldest += 1
+}
+
+// Adds or replaces one of the account's searches, or with none, removes it.
+pub fn Archive.set_search(edit self, account: Str, name: Str, search: Frozen<Search>?) {
+  match search {
+    some(added) => @queries.put((account, name), added.text)
+    none => @queries.remove((account, name))
+  }
+
+  @announce(:edited(account, name, search))
+}
+
+pub fn Archive.has_search(self, account: Str, name: Str) -> Bool { @queries.has((account, name)) }
+
+pub fn Archive.search_count(self) -> Size { @queries.size() }
+
+pub fn Archive.search_count_of(self, account: Str) -> Size { @queries.count_under(account) }
+
+// Returns the name and the text of each of the account's searches.
+pub fn Archive.queries_of(self, account: Str) -> List<(Text, Text)> {
+  @queries.all().under(account).map(row => (row.key().1, row.value()))
+}
+
+pub fn Archive.searches_of(self, account: Str) -> List<Frozen<Search>> {
+  @queries_of(account).map(((name, text)) => parse_saved(name, text))
+}
+
+fn parse_saved(name: Str, text: Str) -> Frozen<Search> {
+  Frozen.of(syntax.parse_search(name, text)) catch _ {
+    panic("the syntax still takes what it took")
+  }
 }
 
 fn Archive.announce(edit self, take event: Event) {

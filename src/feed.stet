@@ -12,8 +12,11 @@ import ./protocol
 import ./wire { Shared }
 
 // Returns once the change is on disk, and the wire has it.
-pub fn save<T: Copy + Owned>(change: fn(edit Archive) -> T) -> T {
-  result = database.change(rules.no_caller(), (saved, _) => change(edit saved)) catch e {
+pub fn save<T: Copy + Owned>(is_removal: Bool = false, change: fn(edit Archive) -> T) -> T {
+  result = database.change(rules.no_caller(), (saved, tx) => {
+    if is_removal { tx.allow_when_full() }
+    change(edit saved)
+  }) catch e {
     if e.had_no_effect() and e.status == 507 { fail protocol.server_is_full() }
 
     // It may yet be saved, so neither `ok` nor a refusal would be true.
@@ -32,6 +35,7 @@ pub fn pass_on() {
       state.see_event(place)
       match event {
         :published(number, article) => state.publish(edit tx, number, article)
+        :edited(account, name, search) => state.follow_edit(account, name, search)
       }
     })
   }

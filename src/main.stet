@@ -1,9 +1,10 @@
-// PUBLISHERS=NAME:TOKEN,… newswire --listen HOST:PORT
+// PUBLISHERS=NAME:TOKEN,… [READERS=NAME:TOKEN,…] [DATA=FOLDER] newswire --listen HOST:PORT
 //
 // Matches each published article against readers' standing searches. README.md has the protocol.
 
 import cli
 import net
+import settings
 import tasks
 import server/config
 import server/listener
@@ -21,7 +22,16 @@ data Options is cli.Cli {
 // The exit code is 2 for a bad option or setting, and 1 for any other failure.
 fn main() {
   Options { listen: address } = cli.read<Options>("newswire")
-  setup = talk.Setup { publishers: config.tokens_from_env("PUBLISHERS"), retention: Retention {} }
+  publishers = config.tokens_from_env("PUBLISHERS")
+  readers = if settings.has("READERS") {
+    config.tokens_from_env("READERS")
+  } else {
+    config.empty_tokens()
+  }
+
+  if readers.overlaps(publishers) { fail config.invalid("READERS", "has a publisher's token") }
+
+  setup = talk.Setup { publishers, readers, retention: Retention {} }
   with saved_state.Store = saved_state_disk.open(database), Shared = wire.new() {
     has_listened = database.upkeep().run(
       () => listener.serve(

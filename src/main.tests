@@ -11,11 +11,14 @@ with scenarios
 
 const desk_token = "desk-0123456789abcdef"
 const bureau_token = "bureau-0123456789abcdef"
+const ann_token = "ann-0123456789abcdef"
+const bob_token = "bob-0123456789abcdef"
 
 // Starts the server, and logs a publisher in on the connection "desk".
 fn with_server(scenario: fn()) {
   publishers = "PUBLISHERS=desk:{desk_token},bureau:{bureau_token}"
-  scenarios.run(main, settings: [publishers, "--listen", "127.0.0.1:8090"], () => {
+  readers = "READERS=ann:{ann_token},bob:{bob_token}"
+  scenarios.run(main, settings: [publishers, readers, "--listen", "127.0.0.1:8090"], () => {
     login("desk")
     scenario()
   })
@@ -171,9 +174,13 @@ test "nothing that others are sent depends on my searches, and they can't change
 }
 
 test "a reader's 1,001st search is refused, and the rest go on" {
+  set_time_limit(120s)
   with_server(() => {
+    if each(false, true) { expect sign_in("ann") == ["ok"] }
     watches = List.filled_by(1000, i => "watch s{i} word{i}\n").join("")
-    expect exchange("ann", watches) == List.filled_by(1000, _ => copy "ok")
+    replies = exchange("ann", watches)
+    wait(10s)  // Saved searches take a while.
+    expect replies + receive("ann") == List.filled_by(1000, _ => copy "ok")
     expect exchange("ann", "watch extra oil\nwatch s0 gas\n") == ["too_many_searches", "ok"]
     publish("1", "Oil, gas and word999")
     expect receive("ann") == ["1: s0 s999"]
@@ -235,6 +242,7 @@ test "with several publishers at once, readers get every article in the same ord
 
 test "an article that races with a change of searches is on the right side of the reply" {
   with_server(() => {
+    if each(false, true) { expect sign_in("ann") == ["ok"] }
     watch("ann", "a", "oil")
     replies = simulate(only: [], () => tasks.map_index(2, i => {
       if i == 0 { return exchange("ann", "watch b oil\nunwatch a\n") }
@@ -444,5 +452,100 @@ test "a shutdown doesn't wait for an idle client" {
     elapsed_ms = checkpoint().at - since.at
     expect elapsed_ms < 1000
     expect receive("desk") == ["shutting_down", "closed"]
+  })
+}
+
+fn sign_in(connection: Str, after: Int = 0, token: Str = ann_token) -> List<Text> {
+  exchange(connection, "reader {token} {after}\n")
+}
+
+// Returns each of the reader's searches as its name and its query.
+fn listed(connection: Str) -> List<Text> {
+  reply = json.parse(send(connection, "list\n"))
+  reply.at("searches").decode<List<Map<Text, Text>>>().map(search => search.values().join(" "))
+}
+
+test "a signed-in reader's searches outlive the connection and the server" {
+  with_server(() => {
+    expect sign_in("ann") == ["ok"]
+    for name in ["oil", "gone", "Banks"] { watch("ann", name, "gas") }
+    watch("ann", "oil", "Oil  -olive")
+    expect exchange("ann", "unwatch gone\nunwatch gone\n") == ["ok", "no_such_search"]
+    publish("1", "Oil and gas")
+    expect receive("ann") == ["1: Banks oil"]
+
+    power_loss()
+    restart()
+    expect listed("guest").is_empty()
+    expect sign_in("bob", 1, bob_token) == ["ok"] and listed("bob").is_empty()
+    expect exchange("bob", "unwatch oil\n") == ["no_such_search"]
+    expect sign_in("laptop", 1) == ["ok"]
+    expect listed("laptop") == ["Banks gas", "oil Oil  -olive"]
+    publish("2", "Olive oil and gas")
+    expect receive("laptop") == ["2: Banks"]
+    expect receive("bob").is_empty() and receive("guest").is_empty()
+  })
+}
+
+test "a reader who's removed from READERS keeps their searches" {
+  with_server(() => {
+    expect sign_in("first") == ["ok"]
+    watch("first", "oil", "oil")
+    restart(["READERS="])
+    expect sign_in("second") == ["bad_token", "closed"]
+    restart(["READERS=ann:{ann_token}"])
+    expect sign_in("third") == ["ok"] and listed("third") == ["oil oil"]
+  })
+}
+
+test "a sign-in is refused for its token, then for being too late, and then for its number" {
+  with_server(() => {
+    expect sign_in("ann") == ["ok"]
+    publish("1", "Oil")
+    for after in ["", "2", "-1", "+1", "1.0", "1 1", "x", "١", "99999999999999999999999"] {
+      expect exchange("other", "reader {ann_token} {after}\n") == ["bad_number"]
+    }
+
+    watch("other", "gas", "gas")
+    expect sign_in("other", 9) == ["too_late"] and sign_in("ann", 0, bob_token) == ["too_late"]
+    expect sign_in("other", 9, "guess") == ["bad_token", "closed"]
+    expect exchange("silent", "reader\n") == ["bad_token", "closed"]
+    watch("ann", "oil", "oil")  // None of those replaced her.
+    expect exchange("padded", "reader {bob_token}  {"0".repeat(30)}1\n") == ["ok"]
+  })
+}
+
+test "the server won't start with a token that's in both lists" {
+  publishers = "PUBLISHERS=desk:{desk_token}"
+  readers = "READERS=ann:{desk_token}"
+  scenarios.run(main, autostart: false, settings: [publishers, readers], () => {
+    expect scenarios.start_command("--listen 127.0.0.1:8090").wait_for_exit(5s) == 2
+  })
+}
+
+test "signing in replaces my earlier connection, which changes nothing afterward" {
+  with_server(() => {
+    expect sign_in("old") == ["ok"]
+    replies = simulate(only: [], () => tasks.map_index(2, i => {
+      if i == 0 {
+        return send("old", "watch a oil\nwatch b oil\nwatch c oil\n")
+      }
+
+      send("new", "reader {ann_token} 0\nlist\n")
+    }))
+
+    expect (replies[0] + send("old", "")).count(`"code":"replaced"`) == 1
+    expect replies[1] == `{"type":"ok"}` + "\n" + send("new", "list\n")
+    expect listed("new").size >= replies[0].count(`"ok"`)
+  })
+}
+
+test "a signed-in reader is never ended for being idle" {
+  with_server(() => {
+    expect sign_in("ann") == ["ok"]
+    wait(2h)
+    expect send("ann", "watch gas g") == ""
+    wait(2h)
+    expect exchange("ann", "as\n") == ["ok"]
   })
 }

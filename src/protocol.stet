@@ -5,6 +5,7 @@ import ./article { Article, IndexedArticle }
 import ./delivery { Delivery }
 import ./search { Search }
 import ./syntax
+import ./wire { NoRoom }
 
 pub const max_publisher_line_size = 1 << 20
 pub const max_reader_line_size = 16 << 10  // Anyone can send these, and needn't finish them.
@@ -16,6 +17,8 @@ pub type Command =
   | unwatch(name: Text)
   | list
   | login(token: Text)
+  // A bad number is only refused once the token has been checked.
+  | reader(token: Text, after: Int?)
   | publish(Article)
 
 pub type Message = ok | error(Problem) | article(Delivery) | searches(Listing)
@@ -39,6 +42,9 @@ pub type Code =
   | no_such_search
   | bad_token
   | try_later
+  | too_late
+  | bad_number
+  | replaced
   | not_publisher
   | bad_article
   | duplicate
@@ -51,6 +57,33 @@ pub type Code =
 
 pub fn server_is_full() -> Problem { Problem { code: :full, message: "the server is full" } }
 
+pub fn no_room_for_search(no_room: NoRoom) -> Problem {
+  match no_room {
+    :for_reader => Problem { code: :too_many_searches, message: "unwatch another search first" }
+    :for_address => Problem { code: :too_many_searches, message: "your address has too many" }
+    :on_server => server_is_full()
+  }
+}
+
+pub fn no_such_search() -> Problem {
+  Problem { code: :no_such_search, message: "you have no search with that name" }
+}
+
+// Why a reader can't be sent its next article. Going on without it would hide the loss.
+pub type CutOff = fell_behind | too_costly(number: Int) | replaced
+
+pub fn CutOff.problem(self) -> Problem {
+  match self {
+    :fell_behind => Problem { code: :fell_behind, message: "you missed the articles from here on" }
+    :too_costly(number) => Problem {
+      code: :too_costly,
+      message: "your searches took too long to match",
+      number,
+    }
+    :replaced => Problem { code: :replaced, message: "you signed in on another connection" }
+  }
+}
+
 pub fn parse_command(line: [u8]) -> Command fails Problem {
   (verb, rest) = first_word(line.utf8() else fail not_a_command("a line must be UTF-8"))
   match verb {
@@ -58,6 +91,10 @@ pub fn parse_command(line: [u8]) -> Command fails Problem {
     "unwatch" => :unwatch(rest)
     "list" if rest.is_empty() => :list
     "login" => :login(rest)
+    "reader" => {
+      (token, after) = first_word(rest)
+      :reader(token, after.bytes.parse_digits(10))
+    }
     "publish" => :publish(parse_article(rest))
     else => fail not_a_command("there is no such command")
   }

@@ -6,11 +6,12 @@ import tasks
 import server/auth_throttle
 import server/config
 import server/listener
-import ./archive { Archive, Retention }
+import ./accounts { role_of }
+import ./archive { Archive, Retention, database }
 import ./article { Article, IndexedArticle }
 import ./delivery
 import ./feed
-import ./protocol { Command, Line, Listed, Listing, Message, Problem }
+import ./protocol { Command, CutOff, Line, Listed, Listing, Message, Problem }
 import ./search { Search }
 import ./search_index { ReaderId }
 import ./wire { Notice, Offer, Shared }
@@ -34,13 +35,14 @@ pub const options: listener.Options = listener.Options {
 }
 
 // What the server was started with.
-pub data Setup { publishers: config.Tokens, retention: Retention }
+pub data Setup { publishers: config.Tokens, readers: config.Tokens, retention: Retention }
 
 // However the connection ends, even in a panic, its Session is dropped and the reader leaves.
 unique type Session {
   reader: ReaderId,
   socket: net.ConnId,
   publisher: Text? = none,  // who has logged in
+  account: Text? = none,    // who has signed in as a reader
 } cleanup leave(reader)
 
 fn leave(reader: ReaderId) {
@@ -57,46 +59,46 @@ pub fn handle_connection(edit connection: listener.Connection, setup: Setup) {
   }
 }
 
-// Why a reader can't be sent its next article. Going on without it would hide the loss.
-type CutOff = fell_behind | too_costly(number: Int)
-
-fn CutOff.problem(self) -> Problem {
-  match self {
-    :fell_behind => Problem { code: :fell_behind, message: "you missed the articles from here on" }
-    :too_costly(number) => Problem {
-      code: :too_costly,
-      message: "your searches took too long to match",
-      number,
-    }
-  }
-}
-
 fn converse(edit connection: listener.Connection, edit session: Session, setup: Setup) {
   // No failure to send an article is swallowed.
-  claim before send_articles(_, _) { send_articles never failed }
+  claim before send_articles(_, _, _) { send_articles never failed }
 
   reader = session.reader
   loop {
-    send_articles(edit connection, reader)
+    if role_of(reader) is :catching_up(account) { go_live(reader, account) }
+    send_articles(edit connection, reader, newest())
     connection.idle_timeout = session.idle_timeout()
+    if session.account is not none { connection.read_timeout = forever }
     connection.mark_idle()
     line = connection.read_line_or(
       session.max_line_size(),
       wire.signal_for(reader),
-      () => inbox_size(reader) > 0,
+      () => has_notice(reader, newest()) or role_of(reader) is :replaced,
     ) else continue
     if line.trim().is_empty() { continue }
 
     reply = session.run(protocol.parse_command(line), setup) catch Problem(problem) {
-      Message.error(problem)
+      Reply { message: :error(problem), after: newest() }
     }
 
     // What was published before the command goes before its reply, so that no article names a
-    // search after it's said to be gone. Nothing may wait between the command and this call.
-    send_articles(edit connection, reader)
-    send_line(edit connection, reply.line())
-    if ends_connection(reply) { return }
+    // search after it's said to be gone.
+    send_articles(edit connection, reader, reply.after)
+    send_line(edit connection, reply.message.line())
+    if ends_connection(reply.message) { return }
   }
+}
+
+// `after` is the number of the last article that was accepted before the command took effect.
+data Reply { message: Message, after: Int }
+
+fn newest() -> Int { database.state().newest }
+
+fn go_live(reader: ReaderId, account: Str) {
+  if not make_room() { fail listener.EndReason.full }
+  feed.pass_on()
+  searches = database.state().searches_of(account)
+  shared_state.change(Shared, (state, _) => state.go_live(reader, searches))
 }
 
 // Every line goes out through here. A client that doesn't read keeps this line and its waiting
@@ -159,12 +161,12 @@ fn make_room(spare: Size = 0) -> Bool {
   config.has_memory_for_growth(spare)
 }
 
-fn inbox_size(reader: ReaderId) -> Size {
-  shared_state.read(Shared, state => state.inbox_size(reader))
+fn has_notice(reader: ReaderId, through: Int) -> Bool {
+  shared_state.read(Shared, state => state.has_notice(reader, through))
 }
 
-// This leaves those that arrive meanwhile, so that a busy wire doesn't shut out commands.
-fn send_articles(edit connection: listener.Connection, reader: ReaderId) {
+// This leaves those numbered above `through`, so that a busy wire doesn't shut out commands.
+fn send_articles(edit connection: listener.Connection, reader: ReaderId, through: Int) {
   // What's taken from the inbox is sent on, or else the connection ends.
   claim if succeeds {
     send_article never failed and send_article.calls.size == take_notice.calls.size
@@ -178,7 +180,9 @@ fn send_articles(edit connection: listener.Connection, reader: ReaderId) {
     last take_notice(reader) returned notice and notice is :offer(taken) and identical(taken, offer)
   }
 
-  for _ in 0..inbox_size(reader) {
+  loop {
+    accounts.end_if_replaced(reader)
+    if not has_notice(reader, through) { return }
     :offer(offer) = take_notice(reader) else fail CutOff.fell_behind
     send_article(edit connection, offer)
   }
@@ -242,7 +246,11 @@ fn line_for(offer: Offer) -> Line? {
 // There may be no news for hours. TCP keepalive drops a reader or a publisher that has gone.
 fn Session.idle_timeout(self) -> Duration {
   is_reading = shared_state.read(Shared, state => state.has_searches(@reader))
-  if is_reading or @publisher is not none { forever } else { options.idle_timeout }
+  if is_reading or @publisher is not none or @account is not none {
+    forever
+  } else {
+    options.idle_timeout
+  }
 }
 
 fn Session.max_line_size(self) -> Int {
@@ -254,56 +262,98 @@ fn ends_connection(reply: Message) -> Bool {
   reply is :error(problem) and problem.code is :bad_command | :bad_token | :try_later
 }
 
-fn Session.run(edit self, command: Command, setup: Setup) -> Message {
+fn Session.run(edit self, command: Command, setup: Setup) -> Reply {
   claim command is :login(_) or @publisher == old @publisher
+  claim command is :reader(_, _) or @account == old @account
 
   // No command is skipped, and no refusal is passed off as `ok`.
   claim if succeeds {
     match command {
       :watch(_) => Session.watch returned _
       :unwatch(name) => Session.unwatch(name: name) returned _
-      :list => result is :searches(_)
+      :list => result.message is :searches(_)
       :login(token) => Session.login(token: token) returned _
+      :reader(token, _) => Session.sign_in(token: token) returned _
       :publish(article) => Session.publish(article: article) returned _
     }
   }
 
   match command {
-    :watch(search) => @watch(Frozen.of(search))
-    :unwatch(name) => @unwatch(name)
-    :list => return :searches(@list())
+    :watch(search) => return Reply { message: :ok, after: @watch(Frozen.of(search)) }
+    :unwatch(name) => return Reply { message: :ok, after: @unwatch(name) }
+    :list => return Reply { message: :searches(@list()), after: newest() }
+    :reader(token, handled) => return Reply {
+      message: :ok,
+      after: @sign_in(token, handled, setup.readers),
+    }
     :login(token) => @login(token, setup.publishers)
     :publish(article) => @publish(article, setup.retention)
   }
 
-  :ok
+  Reply { message: :ok, after: newest() }
 }
 
-fn Session.watch(self, search: Frozen<Search>) fails Problem {
+// Returns the number of the last article that the change is too late for, as `unwatch` does.
+fn Session.watch(self, search: Frozen<Search>) -> Int {
   // The reply is `ok` only if the search was added.
-  claim if succeeds { wire.Wire.watch(reader: @reader, search: search) returned _ }
-
-  if not make_room(memory_kept_for_articles) { fail protocol.server_is_full() }
-  shared_state.change(Shared, (state, _) => state.watch(@reader, search)) catch no_room {
-    fail match no_room {
-      :for_reader => Problem { code: :too_many_searches, message: "unwatch another search first" }
-      :for_address => Problem { code: :too_many_searches, message: "your address has too many" }
-      :on_server => protocol.server_is_full()
+  claim if succeeds {
+    match @account {
+      some(account) => accounts.watch(account: account, search: search) returned _
+      none => wire.Wire.watch(reader: @reader, search: search) returned _
     }
   }
+
+  if not make_room(memory_kept_for_articles) { fail protocol.server_is_full() }
+  if @account is some(account) { return accounts.watch(@reader, account, search) }
+
+  saved = database.state().search_count()
+  shared_state.change(Shared, (state, _) => state.watch(@reader, search, saved)) catch no_room {
+    fail protocol.no_room_for_search(no_room)
+  }
+
+  newest()
 }
 
-fn Session.unwatch(self, name: Str) fails Problem {
-  claim if succeeds { wire.Wire.unwatch(reader: @reader, name: name) returned true }
-
-  if not shared_state.change(Shared, (state, _) => state.unwatch(@reader, name)) {
-    fail Problem { code: :no_such_search, message: "you have no search with that name" }
+fn Session.unwatch(self, name: Str) -> Int {
+  claim if succeeds {
+    match @account {
+      some(account) => accounts.unwatch(account: account, name: name) returned _
+      none => wire.Wire.unwatch(reader: @reader, name: name) returned true
+    }
   }
+
+  if @account is some(account) { return accounts.unwatch(@reader, account, name) }
+  if not shared_state.change(Shared, (state, _) => state.unwatch(@reader, name)) {
+    fail protocol.no_such_search()
+  }
+
+  newest()
 }
 
 fn Session.list(self) -> Listing {
-  queries = shared_state.read(Shared, state => state.queries_of(@reader))
+  queries = match @account {
+    some(account) => database.state().queries_of(account)
+    none => shared_state.read(Shared, state => state.queries_of(@reader))
+  }
+
   Listing { searches: queries.sorted().map(((name, query)) => Listed { name, query }) }
+}
+
+// Returns `handled`, since the reply goes before every later article.
+fn Session.sign_in(edit self, token: Str, handled: Int?, readers: config.Tokens) -> Int {
+  account = @owner_of(token, readers, "reader")
+  if @account is not none or shared_state.read(Shared, state => state.has_searches(@reader)) {
+    fail Problem { code: :too_late, message: "sign in once, and before you watch anything" }
+  }
+
+  if handled is not some(after) or after > newest() {
+    message = "give the number of the last article that you handled, or 0"
+    fail Problem { code: :bad_number, message }
+  }
+
+  accounts.sign_in(@reader, account)
+  @account = account
+  after
 }
 
 fn Session.login(edit self, token: Str, publishers: config.Tokens) fails Problem {
@@ -313,9 +363,13 @@ fn Session.login(edit self, token: Str, publishers: config.Tokens) fails Problem
       and outcome is :valid(name)
       and @publisher == name)
 
-  match auth_throttle.verify_token_text(@socket, token, publishers) {
-    :valid(name) => @publisher = name
-    :invalid => fail Problem { code: :bad_token, message: "that isn't a publisher's token" }
+  @publisher = @owner_of(token, publishers, "publisher")
+}
+
+fn Session.owner_of(self, token: Str, tokens: config.Tokens, kind: Str) -> Text fails Problem {
+  match auth_throttle.verify_token_text(@socket, token, tokens) {
+    :valid(name) => name
+    :invalid => fail Problem { code: :bad_token, message: "that isn't a {kind}'s token" }
     :try_later => fail Problem { code: :try_later, message: "too many wrong tokens were tried" }
   }
 }

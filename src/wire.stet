@@ -31,8 +31,15 @@ fn Offer.weight(self) -> Int { @article.source.size() + 8 * @searches.size + 256
 // Nothing comes after `fell_behind`, so a reader never gets a later article in place of a lost one.
 pub type Notice = offer(Offer) | fell_behind
 
+// A reader here is one connection. Its account is the name that it signed in under, in READERS.
+pub type Role =
+  | guest(address: u64)         // the listener's key for where the reader connects from
+  | catching_up(account: Text)  // It has no searches here yet, so it costs publishing nothing.
+  | live(account: Text)         // Its searches are a copy of its account's in the archive.
+  | replaced
+
 type Reader {
-  address: u64,  // the listener's key for where the reader connects from
+  role: Role,
   searches: Table<Text, Frozen<Search>> = Table(),
   inbox: Queue<Notice> = Queue(),
   backlog: Int = 0,  // the weight of the offers in the inbox
@@ -127,7 +134,8 @@ pub type Wire {
   limits: Limits = Limits {},
   readers: Readers = Table(),
   readers_joined: Int = 0,
-  search_count: Size = 0,
+  signed_in: Table<Text, ReaderId> = Table(),  // each account's connection
+  search_count: Size = 0,  // the guests' searches, and those that are about to be saved
   search_counts_by_address: Table<u64, Size> = Table(),
   index: SearchIndex = SearchIndex(),
   pub readonly events_seen: Int = 0,   // the place of the archive's last event that has got here
@@ -198,6 +206,7 @@ fn visit_readers(edit readers: Readers, edit visitor: Visitor) {
 
 fn Wire.visit_tables(edit self, edit visitor: Visitor) {
   visit_readers(edit @readers, edit visitor)
+  @signed_in.visit(edit visitor)
   @search_counts_by_address.visit(edit visitor)
   @index.visit_tables(edit visitor)
 }
@@ -215,11 +224,24 @@ pub fn Wire.join(edit self, address: u64) -> ReaderId {
 
   @readers_joined += 1
   reader = ReaderId(@readers_joined)
-  @readers.put(reader, Reader { address })
+  @readers.put(reader, Reader { role: :guest(address) })
   reader
 }
 
 pub fn Wire.leave(edit self, reader: ReaderId) {
+  claim every owner: ReaderId {
+    every name: Text {
+      @search_of(owner, name)
+        == if owner == reader { none } else { (old self).search_of(owner, name) }
+    }
+  }
+
+  @unwatch_all(reader)
+  if @role_of(reader) is :catching_up(account) | :live(account) { @signed_in.remove(account) }
+  @readers.remove(reader)
+}
+
+fn Wire.unwatch_all(edit self, reader: ReaderId) {
   claim every owner: ReaderId {
     every name: Text {
       @search_of(owner, name)
@@ -242,14 +264,46 @@ pub fn Wire.leave(edit self, reader: ReaderId) {
 
     _ = @unwatch(reader, name)
   }
+}
 
-  @readers.remove(reader)
+pub fn Wire.role_of(self, reader: ReaderId) -> Role { @readers.at(reader).role }
+
+// Makes the reader the account's connection, in place of any earlier one.
+pub fn Wire.sign_in(edit self, edit tx: Tx, reader: ReaderId, account: Str) {
+  require @role_of(reader) is :guest(_) and not @has_searches(reader)
+
+  if @signed_in.get(account) is some(earlier) {
+    @unwatch_all(earlier)
+    @readers.at_to_edit(earlier).role = :replaced
+    tx.wake_all(signal_for(earlier))
+  }
+
+  @signed_in.put(account, reader)
+  @readers.at_to_edit(reader).role = :catching_up(account)
+}
+
+// From here on, the reader is offered articles for its saved searches.
+pub fn Wire.go_live(edit self, reader: ReaderId, searches: [Frozen<Search>]) {
+  :catching_up(account) = @role_of(reader) else panic("only a reader who's catching up goes live")
+  @readers.at_to_edit(reader).role = :live(account)
+  for search in searches { @put_search(reader, search) }
+}
+
+// Copies a change that has been saved. With no search, it removes the one of that name.
+pub fn Wire.follow_edit(edit self, account: Str, name: Str, search: Frozen<Search>?) {
+  reader = @signed_in.get(account) else return
+  if @role_of(reader) is not :live(_) { return }
+  match search {
+    some(added) => @put_search(reader, added)
+    none => _ = @unwatch(reader, name)
+  }
 }
 
 pub type NoRoom = for_reader | for_address | on_server
 
-// A search replaces any of the reader's that has its name.
-pub fn Wire.watch(edit self, reader: ReaderId, search: Frozen<Search>) fails NoRoom {
+// A search replaces any of the reader's that has its name. The archive has `saved_in_all` more.
+pub fn Wire.watch(edit self, reader: ReaderId, search: Frozen<Search>, saved_in_all: Size)
+    fails NoRoom {
   claim if (old self).search_of(reader, search.name) is not none { succeeds }
   claim every owner: ReaderId {
     every name: Text {
@@ -262,24 +316,41 @@ pub fn Wire.watch(edit self, reader: ReaderId, search: Frozen<Search>) fails NoR
     }
   }
 
-  is_replacement = @unwatch(reader, search.name)
-  if not is_replacement { @check_room(reader) }
+  row = @readers.at(reader)
+  :guest(address) = row.role else panic("a signed-in reader's searches are saved first")
+  if not row.searches.has(search.name) {
+    from_address = @search_counts_by_address.get(address) else 0
+    @check_room(row.searches.size(), from_address, saved_in_all)
+  }
+
+  @put_search(reader, search)
+}
+
+fn Wire.put_search(edit self, reader: ReaderId, search: Frozen<Search>) {
+  _ = @unwatch(reader, search.name)
   @readers.at_to_edit(reader).searches.put(search.name, search)
   @index.add(reader, search)
   @count_searches(reader, 1)
 }
 
-fn Wire.check_room(self, reader: ReaderId) fails NoRoom {
-  row = @readers.at(reader)
-  from_address = @search_counts_by_address.get(row.address) else 0
-  if row.searches.size() >= @limits.searches_per_reader { fail :for_reader }
-  if from_address >= @limits.searches_per_address { fail :for_address }
-  if @search_count >= @limits.searches_in_all { fail :on_server }
+fn Wire.check_room(self, of_reader: Size, from_address: Size?, saved_in_all: Size) fails NoRoom {
+  if of_reader >= @limits.searches_per_reader { fail :for_reader }
+  if from_address is some(count) and count >= @limits.searches_per_address { fail :for_address }
+  if @search_count + saved_in_all >= @limits.searches_in_all { fail :on_server }
 }
 
+// Counts a new search while it's being saved, so that nobody takes the last place meanwhile.
+pub fn Wire.hold_place(edit self, saved_for_reader: Size, saved_in_all: Size) fails NoRoom {
+  @check_room(saved_for_reader, from_address: none, saved_in_all)
+  @search_count += 1
+}
+
+pub fn Wire.release_place(edit self) { @search_count -= 1 }
+
+// The archive counts a signed-in reader's searches.
 fn Wire.count_searches(edit self, reader: ReaderId, change: Int) {
+  :guest(address) = @role_of(reader) else return
   @search_count += change
-  address = @readers.at(reader).address
   edit from_address = @search_counts_by_address.get_or_insert(address, 0)
   from_address += change
   if from_address == 0 { @search_counts_by_address.remove(address) }
@@ -429,7 +500,14 @@ pub fn Wire.report_shortage(edit self, edit tx: Tx) {
 
 pub fn Wire.count_ended_stall(edit self) { @stalls_ended += 1 }
 
-pub fn Wire.inbox_size(self, reader: ReaderId) -> Size { @readers.at(reader).inbox.size() }
+// Whether a notice is waiting, other than an offer that's numbered above `through`.
+pub fn Wire.has_notice(self, reader: ReaderId, through: Int) -> Bool {
+  notice = @readers.at(reader).inbox.first() else return false
+  match notice {
+    :offer(offer) => offer.number <= through
+    :fell_behind => true
+  }
+}
 
 pub fn Wire.take_notice(edit self, reader: ReaderId) -> Notice? {
   // It takes the reader's first notice and no other, so that none is lost or seen twice.

@@ -4,8 +4,8 @@ import ./delivery { Delivery }
 import ./model { Passage, Wish }
 import ./syntax
 
-fn Wire.watch_for(edit self, reader: ReaderId, name: Str, query: Str) {
-  @watch(reader, Frozen.of(syntax.parse_search(name, query)))
+fn Wire.watch_for(edit self, reader: ReaderId, name: Str, query: Str, saved_in_all: Size = 0) {
+  @watch(reader, Frozen.of(syntax.parse_search(name, query)), saved_in_all)
 }
 
 fn Wire.post(edit self, id: Str, headline: Str = "Oil", body: Str = "") {
@@ -89,6 +89,27 @@ test "an address can't get more searches by opening more connections" {
   wire.watch_for(elsewhere, "a", "oil")
   wire.leave(first)
   wire.watch_for(second, "a", "oil")
+}
+
+test "saved searches count toward the reader's and the server's limits, but no address's" {
+  limits = Limits { searches_per_reader: 2, searches_per_address: 1, searches_in_all: 4 }
+  var wire = Wire { limits }, tx = Tx.for_test()
+  ann = wire.join(address: 1)
+  wire.sign_in(edit tx, ann, "ann")
+  wire.go_live(ann, ["a", "b"].map(name => Frozen.of(syntax.parse_search(name, "oil"))))
+  expect wire.hold_place(saved_for_reader: 2, saved_in_all: 2) fails NoRoom.for_reader
+
+  guest = wire.join(address: 1)
+  wire.watch_for(guest, "a", "oil", saved_in_all: 2)
+  wire.hold_place(saved_for_reader: 0, saved_in_all: 2)
+  expect wire.hold_place(saved_for_reader: 0, saved_in_all: 2) fails NoRoom.on_server
+
+  other = wire.join(address: 2)
+  expect wire.watch_for(other, "a", "oil", saved_in_all: 2) fails NoRoom.on_server
+  wire.release_place()
+  wire.leave(ann)
+  expect wire.watch_for(other, "a", "oil", saved_in_all: 3) fails NoRoom.on_server
+  wire.watch_for(other, "a", "oil", saved_in_all: 2)
 }
 
 // Expects an excerpt's HTML to be its part of the field, with just the marks' characters marked.

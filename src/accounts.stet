@@ -1,0 +1,72 @@
+// What a signed-in reader does to the searches that are saved under its account.
+import shared_state
+import server/listener
+import server/slots
+import ./archive { database }
+import ./feed
+import ./protocol { CutOff, Problem }
+import ./search { Search }
+import ./search_index { ReaderId }
+import ./wire { Role, Shared }
+
+pub fn role_of(reader: ReaderId) -> Role {
+  shared_state.read(Shared, state => state.role_of(reader))
+}
+
+pub fn end_if_replaced(reader: ReaderId) {
+  if role_of(reader) is :replaced { fail CutOff.replaced }
+}
+
+// An account's changes and sign-ins take turns, so that a connection that has been replaced changes
+// nothing once the new one has its `ok`.
+fn in_turn<T, E>(reader: ReaderId, account: Str, work: fn() -> T fails E) -> T {
+  slots.run_when_free("account {account}", () => 1, forever, () => {
+    end_if_replaced(reader)
+    work()
+  }) else fail listener.EndReason.aborted
+}
+
+pub fn sign_in(reader: ReaderId, account: Str) {
+  in_turn(reader, account, () => {
+    shared_state.change(Shared, (state, tx) => state.sign_in(edit tx, reader, account))
+  })
+}
+
+// Returns the number of the last article that the change is too late for, as `unwatch` does.
+pub fn watch(reader: ReaderId, account: Str, search: Frozen<Search>) -> Int {
+  in_turn(reader, account, () => {
+    is_new = not database.state().has_search(account, search.name)
+    _place: Place? = if is_new { hold_place(account) } else { none }
+    feed.save(saved => {
+      saved.set_search(account, search.name, search)
+      saved.newest
+    })
+  })
+}
+
+pub fn unwatch(reader: ReaderId, account: Str, name: Str) -> Int {
+  in_turn(reader, account, () => {
+    if not database.state().has_search(account, name) { fail protocol.no_such_search() }
+    feed.save(is_removal: true, saved => {
+      saved.set_search(account, name, none)
+      saved.newest
+    })
+  })
+}
+
+// A place among the server's searches, for one that's being saved.
+unique type Place {} cleanup release_place()
+
+fn release_place() {
+  shared_state.change(Shared, (state, _) => state.release_place())
+}
+
+fn hold_place(account: Str) -> Place fails Problem {
+  for_reader = database.state().search_count_of(account)
+  in_all = database.state().search_count()
+  shared_state.change(Shared, (state, _) => state.hold_place(for_reader, in_all)) catch no_room {
+    fail protocol.no_room_for_search(no_room)
+  }
+
+  Place {}
+}
