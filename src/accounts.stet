@@ -36,7 +36,7 @@ pub fn sign_in(reader: ReaderId, account: Str) {
 pub fn watch(reader: ReaderId, account: Str, search: Frozen<Search>) -> Int {
   in_turn(reader, account, () => {
     is_new = not database.state().has_search(account, search.name)
-    _place: Place? = if is_new { hold_place(account) } else { none }
+    _place: Place? = if is_new { hold_place(reader, account) } else { none }
     feed.save(saved => {
       saved.set_search(account, search.name, search)
       saved.newest
@@ -55,18 +55,21 @@ pub fn unwatch(reader: ReaderId, account: Str, name: Str) -> Int {
 }
 
 // A place among the server's searches, for one that's being saved.
-unique type Place {} cleanup release_place()
+unique type Place { reader: ReaderId } cleanup release_place(reader)
 
-fn release_place() {
-  shared_state.change(Shared, (state, _) => state.release_place())
+fn release_place(reader: ReaderId) {
+  shared_state.change(Shared, (state, _) => state.release_place(reader))
 }
 
-fn hold_place(account: Str) -> Place fails Problem {
+fn hold_place(reader: ReaderId, account: Str) -> Place fails Problem {
   for_reader = database.state().search_count_of(account)
   in_all = database.state().search_count()
-  shared_state.change(Shared, (state, _) => state.hold_place(for_reader, in_all)) catch no_room {
+  shared_state.change(
+    Shared,
+    (state, _) => state.hold_place(reader, for_reader, in_all),
+  ) catch no_room {
     fail protocol.no_room_for_search(no_room)
   }
 
-  Place {}
+  Place { reader }
 }

@@ -134,8 +134,9 @@ pub type Wire {
   limits: Limits = Limits {},
   readers: Readers = Table(),
   readers_joined: Int = 0,
-  signed_in: Table<Text, ReaderId> = Table(),  // each account's connection
-  search_count: Size = 0,  // the guests' searches, and those that are about to be saved
+  signed_in: Table<Text, ReaderId> = Table(),    // each account's connection
+  search_count: Size = 0,                        // of the guests' searches
+  places_held: Table<ReaderId, Bool> = Table(),  // by those who are saving a new search
   search_counts_by_address: Table<u64, Size> = Table(),
   index: SearchIndex = SearchIndex(),
   pub readonly events_seen: Int = 0,   // the place of the archive's last event that has got here
@@ -207,6 +208,7 @@ fn visit_readers(edit readers: Readers, edit visitor: Visitor) {
 fn Wire.visit_tables(edit self, edit visitor: Visitor) {
   visit_readers(edit @readers, edit visitor)
   @signed_in.visit(edit visitor)
+  @places_held.visit(edit visitor)
   @search_counts_by_address.visit(edit visitor)
   @index.visit_tables(edit visitor)
 }
@@ -336,16 +338,19 @@ fn Wire.put_search(edit self, reader: ReaderId, search: Frozen<Search>) {
 fn Wire.check_room(self, of_reader: Size, from_address: Size?, saved_in_all: Size) fails NoRoom {
   if of_reader >= @limits.searches_per_reader { fail :for_reader }
   if from_address is some(count) and count >= @limits.searches_per_address { fail :for_address }
-  if @search_count + saved_in_all >= @limits.searches_in_all { fail :on_server }
+  if @search_count + @places_held.size() + saved_in_all >= @limits.searches_in_all {
+    fail :on_server
+  }
 }
 
 // Counts a new search while it's being saved, so that nobody takes the last place meanwhile.
-pub fn Wire.hold_place(edit self, saved_for_reader: Size, saved_in_all: Size) fails NoRoom {
+pub fn Wire.hold_place(edit self, reader: ReaderId, saved_for_reader: Size, saved_in_all: Size)
+    fails NoRoom {
   @check_room(saved_for_reader, from_address: none, saved_in_all)
-  @search_count += 1
+  @places_held.put(reader, true)
 }
 
-pub fn Wire.release_place(edit self) { @search_count -= 1 }
+pub fn Wire.release_place(edit self, reader: ReaderId) { @places_held.remove(reader) }
 
 // The archive counts a signed-in reader's searches.
 fn Wire.count_searches(edit self, reader: ReaderId, change: Int) {

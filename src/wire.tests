@@ -97,16 +97,16 @@ test "saved searches count toward the reader's and the server's limits, but no a
   ann = wire.join(address: 1)
   wire.sign_in(edit tx, ann, "ann")
   wire.go_live(ann, ["a", "b"].map(name => Frozen.of(syntax.parse_search(name, "oil"))))
-  expect wire.hold_place(saved_for_reader: 2, saved_in_all: 2) fails NoRoom.for_reader
+  expect wire.hold_place(ann, saved_for_reader: 2, saved_in_all: 2) fails NoRoom.for_reader
 
   guest = wire.join(address: 1)
   wire.watch_for(guest, "a", "oil", saved_in_all: 2)
-  wire.hold_place(saved_for_reader: 0, saved_in_all: 2)
-  expect wire.hold_place(saved_for_reader: 0, saved_in_all: 2) fails NoRoom.on_server
+  wire.hold_place(ann, saved_for_reader: 0, saved_in_all: 2)
+  expect wire.hold_place(ann, saved_for_reader: 0, saved_in_all: 2) fails NoRoom.on_server
 
   other = wire.join(address: 2)
   expect wire.watch_for(other, "a", "oil", saved_in_all: 2) fails NoRoom.on_server
-  wire.release_place()
+  for _ in 0..2 { wire.release_place(ann) }  // A cleanup may run twice.
   wire.leave(ann)
   expect wire.watch_for(other, "a", "oil", saved_in_all: 3) fails NoRoom.on_server
   wire.watch_for(other, "a", "oil", saved_in_all: 2)
