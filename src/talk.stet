@@ -1,5 +1,4 @@
 // Handles one connection: it runs the client's commands, and sends it articles between them.
-import cores
 import net
 import shared_state
 import tasks
@@ -8,24 +7,14 @@ import server/config
 import server/listener
 import ./accounts { role_of }
 import ./archive { Archive, Retention, database }
-import ./article { Article, IndexedArticle }
-import ./delivery
+import ./article { Article }
 import ./feed
-import ./protocol { Command, CutOff, Line, Listed, Listing, Message, Problem }
+import ./protocol { Command, CutOff, Listed, Listing, Message, Problem }
+import ./room
 import ./search { Search }
 import ./search_index { ReaderId }
-import ./wire { Notice, Offer, Shared }
-
-// Anyone can add searches, so they mustn't be able to take the memory that publishing needs.
-const memory_kept_for_articles = 32 << 20
-const memory_per_article_byte = 128  // to index and match an article of one-letter words
-const memory_per_sent_byte = 8       // to write an ordinary article as JSON
-const max_matching_time = 10s        // for one reader and one article
-
-// A write that takes longer than this has stalled. A publisher's tries have to outlast it.
-const stall_time = 1s
-const tries_to_fit = 5
-const time_between_tries = 500ms
+import ./sending { send_article, send_line }
+import ./wire { Notice, Shared }
 
 pub const options: listener.Options = listener.Options {
   read_timeout: 60s,
@@ -50,7 +39,7 @@ fn leave(reader: ReaderId) {
 }
 
 pub fn handle_connection(edit connection: listener.Connection, setup: Setup) {
-  if not make_room() { fail listener.EndReason.full }
+  if not room.make_room() { fail listener.EndReason.full }
   address = connection.source()
   reader = shared_state.change(Shared, (state, _) => state.join(address))
   var session = Session { reader, socket: connection.socket }
@@ -95,70 +84,10 @@ data Reply { message: Message, after: Int }
 fn newest() -> Int { database.state().newest }
 
 fn go_live(reader: ReaderId, account: Str) {
-  if not make_room() { fail listener.EndReason.full }
+  if not room.make_room() { fail listener.EndReason.full }
   feed.pass_on()
   searches = database.state().searches_of(account)
   shared_state.change(Shared, (state, _) => state.go_live(reader, searches))
-}
-
-// Every line goes out through here. A client that doesn't read keeps this line and its waiting
-// articles in memory, so if a new article needs the room, the write fails and the connection ends.
-fn send_line(edit connection: listener.Connection, line: Line) {
-  claim write_line.calls.size <= 1
-  claim if succeeds { write_line(line: line) returned _ }
-
-  tasks.cancel_when(
-    () => write_line(edit connection, line),
-    () => {
-      if tasks.sleep(stall_time) is :woke and wait_for_shortage() {
-        shared_state.change(Shared, (state, _) => state.count_ended_stall())
-      }
-    },
-  )
-}
-
-fn write_line(edit connection: listener.Connection, line: Line) {
-  claim before listener.Connection.send(_, bytes) {
-    line.parts().get(listener.Connection.send.calls.size) == bytes
-  }
-
-  claim if succeeds {
-    listener.Connection.send never failed
-      and listener.Connection.send.calls.size == line.parts().size
-  }
-
-  match line {
-    :whole(text) => connection.send(text)
-    :split(start, article, end) => {
-      connection.send(start)
-      connection.send(article.value)
-      connection.send(end)
-    }
-  }
-
-  connection.flush()
-}
-
-fn report_shortage() {
-  shared_state.change(Shared, (state, tx) => state.report_shortage(edit tx))
-}
-
-// Returns false if the wait is canceled.
-fn wait_for_shortage() -> Bool {
-  earlier = shortages()
-  wire.shortage_reported.wait_until(test: () => shortages() > earlier)
-}
-
-fn shortages() -> Int { shared_state.read(Shared, state => state.shortages) }
-
-fn stalls_ended() -> Int { shared_state.read(Shared, state => state.stalls_ended) }
-
-// Returns whether the state may grow and still leave `spare` bytes. If it can't, the slow readers
-// go first, since their backlogs are the largest.
-fn make_room(spare: Size = 0) -> Bool {
-  if config.has_memory_for_growth(spare) { return true }
-  shared_state.change(Shared, (state, _) => state.drop_slow_readers())
-  config.has_memory_for_growth(spare)
 }
 
 fn has_notice(reader: ReaderId, through: Int) -> Bool {
@@ -191,56 +120,6 @@ fn send_articles(edit connection: listener.Connection, reader: ReaderId, through
 fn take_notice(reader: ReaderId) -> Notice {
   shared_state.change(Shared, (state, _) => state.take_notice(reader))
     else panic("only this task takes from the reader's inbox")
-}
-
-fn send_article(edit connection: listener.Connection, offer: Offer) {
-  claim send_line.calls.size <= 1
-  claim if succeeds {
-    any line_for(matched) returned line {
-      identical(matched, offer) and (line is not some(text) or send_line(line: text) returned _)
-    }
-  }
-
-  wait_for_memory(edit connection, memory_per_sent_byte * offer.article.source.size())
-  if match_off_core(offer) is some(line) { send_line(edit connection, line) }
-}
-
-// Each reader has its own copy of an article's line, so when memory is short they take turns.
-fn wait_for_memory(edit connection: listener.Connection, bytes: Int) {
-  if bytes <= 64 << 10 { return }  // The listener reserves nothing for these, so spare the task.
-  tasks.cancel_when(
-    () => connection.reserve_memory(bytes),
-    () => {
-      while tasks.sleep(time_between_tries) is :woke { report_shortage() }
-    },
-  )
-}
-
-// Runs `line_for` on a helper thread, while this core serves the other connections.
-fn match_off_core(offer: Offer) -> Line? {
-  // If matching is cut short, this fails. It never passes that off as an article that didn't match.
-  claim if succeeds {
-    any line_for(matched) returned line { identical(matched, offer) and line == result }
-  }
-
-  tasks.isolated(limits: tasks.Limits { cpu: :total(max_matching_time) }, () => {
-    cores.compute(() => line_for(offer)) else fail listener.EndReason.aborted
-  }) catch tasks.StopReport(report) {
-    match report.reason {
-      :cpu => fail CutOff.too_costly(offer.number)
-      :memory => fail listener.EndReason.full
-      :panic | :canceled | :shutdown => fail listener.EndReason.stopped(report.reason)
-    }
-  }
-}
-
-fn line_for(offer: Offer) -> Line? {
-  claim (result is none)
-    == every search in offer.searches { not search.query.is_satisfied_by(offer.article.value) }
-  claim if result is some(line) { line.ends_with_article(offer.article.encoded.value) }
-
-  article = offer.article.value
-  protocol.article_line(try delivery.prepare(offer.number, article, offer.searches), article)
 }
 
 // There may be no news for hours. TCP keepalive drops a reader or a publisher that has gone.
@@ -303,7 +182,7 @@ fn Session.watch(self, search: Frozen<Search>) -> Int {
     }
   }
 
-  if not make_room(memory_kept_for_articles) { fail protocol.server_is_full() }
+  if not room.make_room(room.memory_kept_for_articles) { fail protocol.server_is_full() }
   if @account is some(account) { return accounts.watch(@reader, account, search) }
 
   saved = database.state().search_count()
@@ -382,41 +261,9 @@ fn Session.publish(self, article: Article, retention: Retention) {
 
   publisher = @publisher else fail Problem { code: :not_publisher, message: "log in to publish" }
 
-  indexed = index_with_room(article) else fail protocol.server_is_full()
+  indexed = room.index_with_room(article) else fail protocol.server_is_full()
   if not feed.save(saved => saved.accept(publisher, indexed, retention)) {
     fail Problem { code: :duplicate, message: "an article with that id was published already" }
-  }
-}
-
-// Returns none if the article doesn't fit, even once the stalled readers have gone.
-fn index_with_room(article: Article) -> Frozen<IndexedArticle>? {
-  claim if succeeds and result is some(indexed) { indexed.source == article }
-
-  var tries_left = tries_to_fit
-  loop {
-    // This is only to drop slow readers in time. The estimate is too rough to refuse an article by.
-    _ = make_room(memory_per_article_byte * article.size())
-    ended_before = stalls_ended()
-    if index_off_core(article) is some(indexed) and make_room() { return indexed }
-
-    tries_left -= 1
-    if tries_left == 0 { return none }
-    report_shortage()
-    if tasks.sleep(time_between_tries) is not :woke { fail listener.EndReason.aborted }
-
-    // What one stalled reader frees may go to the next, so wait for as long as they keep going.
-    if stalls_ended() > ended_before { tries_left = tries_to_fit }
-  }
-}
-
-// Returns none if the server has no room for the work.
-fn index_off_core(article: Article) -> Frozen<IndexedArticle>? {
-  claim if succeeds and result is some(indexed) { indexed.source == article }
-
-  tasks.isolated(
-    () => cores.compute(() => Frozen.of(IndexedArticle(article)))
-  ) catch tasks.StopReport(report) {
-    if report.reason is :memory { none } else { fail listener.EndReason.stopped(report.reason) }
   }
 }
 
