@@ -1,8 +1,9 @@
 // What's saved on disk. Each change also leaves an event, by which feed.stet brings the wire up to
 // date once the change has been saved.
+import json
 import server/saved_state
 import server/store { OnDisk, Table, Unsaved }
-import ./article { IndexedArticle }
+import ./article { Article, IndexedArticle }
 import ./search { Search }
 import ./syntax
 
@@ -13,6 +14,9 @@ const piece_size = 32 << 10
 pub data Retention { articles: Int = 100_000, ids: Int = 100_000 } where 1 <= articles <= ids
 
 data Receipt { publisher: Text, id: Text, size: Size }
+
+// What a search's query was before and after all of its changes between two articles.
+data Edit { before: Text?, after: Text? }
 
 pub type Event =
   | published(number: Int, article: Frozen<IndexedArticle>)
@@ -25,6 +29,7 @@ pub type Archive {
   receipts: Table<Int, Receipt, OnDisk> = Table(),  // by number
   numbers: Table<(Text, Text), Int, OnDisk> = Table(),  // by publisher and id
   queries: Table<(Text, Text), Text> = Table(),  // the saved searches, by account and name
+  edits: Table<(Text, Int, Text), Edit, OnDisk> = Table(),  // by account, next article and name
   event_count: Int = 0,
   events: Table<Int, Event, Unsaved> = Table(),  // those that the wire may not have seen
 }
@@ -65,6 +70,21 @@ pub fn Archive.accept(
   true
 }
 
+pub fn Archive.size_of(self, number: Int) -> Size {
+  require @oldest <= number <= @newest
+
+  @receipts.get(number)?.size else panic("a kept article has a receipt")
+}
+
+// Returns none if the article is no longer kept.
+pub fn Archive.article(self, number: Int) -> Article? {
+  require number <= @newest
+
+  if number < @oldest { return none }
+  encoded = @pieces.all().under(number).values().join([])
+  json.decode<Article>(encoded) catch _ { panic("a kept article has all of its pieces") }
+}
+
 fn Archive.has_too_many(self, retention: Retention) -> Bool {
   @newest - @oldest >= retention.articles
 }
@@ -76,6 +96,19 @@ fn Archive.remove_oldest(edit self) {
 
 // Adds or replaces one of the account's searches, or with none, removes it.
 pub fn Archive.set_search(edit self, account: Str, name: Str, search: Frozen<Search>?) {
+  key: (Text, Int, Text) = (account, @newest + 1, name)
+  before = if @edits.get(key) is some(earlier) {
+    earlier.before
+  } else {
+    @queries.get((account, name))
+  }
+
+  after: Text? = search?.text
+  if before == after { @edits.remove(key) } else { @edits.put(key, Edit { before, after }) }
+
+  // A change adds at most one edit, so those that no catch-up can need don't pile up.
+  _ = @edits.remove_range(:between((account, 0), (account, @oldest)), limit: 2)
+
   match search {
     some(added) => @queries.put((account, name), added.text)
     none => @queries.remove((account, name))
@@ -97,6 +130,31 @@ pub fn Archive.queries_of(self, account: Str) -> List<(Text, Text)> {
 
 pub fn Archive.searches_of(self, account: Str) -> List<Frozen<Search>> {
   @queries_of(account).map(((name, text)) => parse_saved(name, text))
+}
+
+// Returns the searches that the account had when this article was accepted.
+pub fn Archive.searches_for(self, account: Str, number: Int) -> Map<Text, Frozen<Search>> {
+  require number >= @oldest
+
+  var queries = Map.of_pairs(@queries_of(account))
+  for row in @edits.all().under(account).after((account, number)).reversed() {
+    match row.value().before {
+      some(text) => queries[row.key().2] = text
+      none => _ = queries.swap_remove(row.key().2)
+    }
+  }
+
+  Map.of_pairs(queries.map((name, text) => (copy name, parse_saved(name, text))))
+}
+
+// Returns how those differ from its searches for the article before, with none for a removal.
+pub fn Archive.edits_for(self, account: Str, number: Int) -> List<(Text, Frozen<Search>?)> {
+  require number >= @oldest
+
+  @edits.all().under((account, number)).map(row => {
+    name = row.key().2
+    (name, row.value().after.map(text => parse_saved(name, text)))
+  })
 }
 
 fn parse_saved(name: Str, text: Str) -> Frozen<Search> {

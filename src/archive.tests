@@ -1,3 +1,4 @@
+import random
 import ./article { Article }
 
 fn Archive.post(edit self, id: Str, retention: Retention = Retention {}) -> ignorable Bool {
@@ -18,4 +19,64 @@ test "only the newest articles stay on the disk" {
   expect archive.oldest == 4 and archive.newest == 5
   expect archive.pieces.all().keys() == [(4, 0), (5, 0)]
   expect archive.receipts.size() == 3 and archive.numbers.size() == 3
+}
+
+fn texts(searches: Map<Text, Frozen<Search>>) -> Map<Text, Text> {
+  Map.of_pairs(searches.map((name, search) => (copy name, copy search.text)))
+}
+
+test "the searches for each kept article are those of its moment" (seed: u64) {
+  var rng = random.new(seed), archive = Archive {}
+  retention = Retention { articles: 1 + rng.below(8) }
+  accounts: List<Text> = ["an", "ann"]
+  var now = List.filled(2, Map<Text, Text>())
+  var then = List.filled(1, now)  // by the article's number
+  for step in 0..60 {
+    who = rng.below(2)
+    name = "s{rng.below(3)}"
+    match rng.below(4) {
+      0 => {
+        archive.post("{step}", retention)
+        then.push(now)
+      }
+      1 => {
+        archive.set_search(accounts[who], name, none)
+        _ = now[who].swap_remove(name)
+      }
+      else => {
+        now[who][name] = "word{rng.below(3)}"
+        archive.set_search(accounts[who], name, parse_saved(name, now[who][name]))
+      }
+    }
+  }
+
+  for who, account in accounts {
+    expect Map.of_pairs(archive.queries_of(account)) == now[who]
+    for number in archive.oldest..=archive.newest {
+      expect texts(archive.searches_for(account, number)) == then[number][who]
+
+      var edited = copy then[number - 1][who]
+      for (name, search) in archive.edits_for(account, number) {
+        if search is some(added) { edited[name] = added.text } else { _ = edited.swap_remove(name) }
+      }
+
+      expect edited == then[number][who]
+    }
+  }
+}
+
+test "edits that no catch-up can need don't pile up" {
+  var archive = Archive {}
+  for i in 0..50 {
+    archive.set_search("ann", "brief{i}", parse_saved("brief{i}", "oil"))
+    archive.set_search("ann", "brief{i}", none)
+  }
+
+  expect archive.edits.size() == 0
+  for i in 0..50 {
+    archive.set_search("ann", "s", parse_saved("s", "word{i}"))
+    archive.post("{i}", Retention { articles: 3 })
+  }
+
+  expect archive.edits.size() == 4
 }

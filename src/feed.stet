@@ -28,6 +28,14 @@ pub fn save<T: Copy + Owned>(is_removal: Bool = false, change: fn(edit Archive) 
   result
 }
 
+// Reads tables that are on disk. If they can't be read, the connection ends.
+pub fn read<T: Copy + Owned>(saved: Frozen<Archive>, look: fn(Archive) -> T) -> T {
+  store.read_state(saved, look) catch e {
+    Log.line("the archive couldn't be read: {e}")
+    fail listener.EndReason.aborted
+  }
+}
+
 // Brings the wire up to date. It never waits.
 pub fn pass_on() {
   for (place, event) in database.state().events_after(events_seen()) {

@@ -45,6 +45,7 @@ fn exchange(connection: Str, text: Str) -> List<Text> {
         names = message.at("searches").decode<List<Text>>()
         "{message.at("article").at("id").text()}: {names.join(" ")}"
       }
+      "gap" => "gap {message.at("from").int()} to {message.at("to").int()}"
       other => "{other}"
     }
   })
@@ -547,5 +548,94 @@ test "a signed-in reader is never ended for being idle" {
     expect send("ann", "watch gas g") == ""
     wait(2h)
     expect exchange("ann", "as\n") == ["ok"]
+  })
+}
+
+test "a reader who comes back gets what they'd have got, by the searches of that time" {
+  with_server(() => {
+    expect exchange("ann", "reader {ann_token} 0\nwatch oil Oil  -olive\n") == ["ok", "ok"]
+    watch("ann", "Banks", `"central bank"`)
+    publish("a", "Oil rises")
+    first = send("ann", "")
+    expect first.starts_with(`{"type":"article","number":1,"searches":["oil"],`)
+    list = send("ann", "list\n")
+    close("ann")
+
+    publish("b", "Olive oil falls")
+    expect exchange("desk", publish_line("a", "Oil rises")) == ["duplicate"]
+    publish("c", "Central bank buys oil")
+    kill()
+    restart()
+    expect exchange("desk", publish_line("c", "Central bank buys oil")) == ["duplicate"]
+    ok = `{"type":"ok"}` + "\n"
+    third = [
+      `{"type":"article","number":3,"searches":["Banks","oil"],"excerpts":[{"field":"headline",`,
+      `"start":0,"end":21,"html":"<mark>Central bank</mark> buys <mark>oil</mark>","marks":[`,
+      `{"start":0,"end":12,"searches":["Banks"]},{"start":18,"end":21,"searches":["oil"]}]}],`,
+      `"has_every_mark":true,"article":{"id":"c","headline":"Central bank buys oil","body":""}}`,
+      "\n",
+    ].join("")
+    expect send("ann", "reader {ann_token} 1\nlist\n") == ok + third + list
+
+    expect exchange("ann", "unwatch oil\nwatch olive olive\n") == ["ok", "ok"]
+    publish("d", "Olive oil again")
+    fourth = send("ann", "")
+    expect fourth.starts_with(`{"type":"article","number":4,"searches":["olive"],`)
+    expect send("second", "reader {ann_token} 0\n") == ok + first + third + fourth
+    expect receive("ann") == ["replaced", "closed"]
+
+    expect sign_in("bob", 0, bob_token) == ["ok"]
+    expect exchange("bob", "unwatch olive\n" + publish_line("e", "Hoax"))
+      == ["no_such_search", "not_publisher"]
+    expect sign_in("thief", 0, desk_token) == ["bad_token", "closed"]
+    expect exchange("hoaxer", "login {ann_token}\n") == ["bad_token", "closed"]
+  })
+}
+
+// Signs Ann in to watch for oil, and publishes articles that are too large for her to leave unread.
+fn miss_large_articles(count: Int) {
+  expect sign_in("ann") == ["ok"]
+  watch("ann", "oil", "oil")
+  close("ann")
+  for i in 1..=count { publish("{i}", "Oil", " ".repeat(100_000)) }
+}
+
+// Sends a command, and reads nothing.
+fn send_and_stall(connection: Str, text: Str) {
+  _ = write_bytes(connection, text, 0s)
+  wait(1s)
+}
+
+test "articles and commands that come during a catch-up keep their order" {
+  with_server(() => {
+    miss_large_articles(3)
+    send_and_stall("ann", "reader {ann_token} 0\nwatch gas gas\n")
+    publish("4", "Oil and gas")
+    expect receive("ann") == ["ok", "1: oil", "2: oil", "3: oil", "4: oil", "ok"]
+    publish("5", "Oil and gas")
+    expect receive("ann") == ["5: gas oil"]
+  })
+}
+
+test "a connection that's replaced during its catch-up gets no more of it" {
+  with_server(() => {
+    miss_large_articles(3)
+    send_and_stall("old", "reader {ann_token} 0\nunwatch oil\n")
+    expect sign_in("new", 2) == ["ok", "3: oil"]
+    expect receive("old") == ["ok", "1: oil", "replaced", "closed"]
+    expect listed("new") == ["oil oil"]
+  })
+}
+
+test "a publisher who races with a sign-in is neither missed nor repeated" {
+  with_server(() => {
+    expect exchange("first", "reader {ann_token} 0\nwatch oil oil\n") == ["ok", "ok"]
+    publish("1", "Oil")
+    replies = simulate(only: [], () => tasks.map_index(2, i => {
+      if i == 0 { return sign_in("ann") }
+      exchange("desk", publish_line("2", "Oil") + publish_line("3", "Oil"))
+    }))
+
+    expect replies[0] + receive("ann") == ["ok", "1: oil", "2: oil", "3: oil"]
   })
 }

@@ -21,12 +21,15 @@ pub type Command =
   | reader(token: Text, after: Int?)
   | publish(Article)
 
-pub type Message = ok | error(Problem) | article(Delivery) | searches(Listing)
+pub type Message = ok | error(Problem) | article(Delivery) | searches(Listing) | gap(Gap)
 
 pub Message is Json { tag = :member("type") }
 
 pub data Listing { searches: List<Listed> }
 pub data Listed { name: Text, query: Text }
+
+// Articles that are no longer kept. Both ends are included.
+pub data Gap { from: Int, to: Int }
 
 // Why a command was refused, or a connection was ended. Programs go by the code.
 pub data Problem {

@@ -8,6 +8,7 @@ import server/listener
 import ./accounts { role_of }
 import ./archive { Archive, Retention, database }
 import ./article { Article }
+import ./catch_up { CatchUp }
 import ./feed
 import ./protocol { Command, CutOff, Listed, Listing, Message, Problem }
 import ./room
@@ -30,8 +31,9 @@ pub data Setup { publishers: config.Tokens, readers: config.Tokens, retention: R
 unique type Session {
   reader: ReaderId,
   socket: net.ConnId,
-  publisher: Text? = none,  // who has logged in
-  account: Text? = none,    // who has signed in as a reader
+  publisher: Text? = none,    // who has logged in
+  account: Text? = none,      // who has signed in as a reader
+  catch_up: CatchUp? = none,  // until it has had every article that it missed
 } cleanup leave(reader)
 
 fn leave(reader: ReaderId) {
@@ -50,19 +52,18 @@ pub fn handle_connection(edit connection: listener.Connection, setup: Setup) {
 
 fn converse(edit connection: listener.Connection, edit session: Session, setup: Setup) {
   // No failure to send an article is swallowed.
-  claim before send_articles(_, _, _) { send_articles never failed }
+  claim before send_news(_, _, _) { send_news never failed }
 
   reader = session.reader
   loop {
-    if role_of(reader) is :catching_up(account) { go_live(reader, account) }
-    send_articles(edit connection, reader, newest())
+    send_news(edit connection, edit session, newest())
     connection.idle_timeout = session.idle_timeout()
     if session.account is not none { connection.read_timeout = forever }
     connection.mark_idle()
     line = connection.read_line_or(
       session.max_line_size(),
       wire.signal_for(reader),
-      () => has_notice(reader, newest()) or role_of(reader) is :replaced,
+      () => has_notice(reader, newest()) or role_of(reader) is :catching_up(_) | :replaced,
     ) else continue
     if line.trim().is_empty() { continue }
 
@@ -72,7 +73,7 @@ fn converse(edit connection: listener.Connection, edit session: Session, setup: 
 
     // What was published before the command goes before its reply, so that no article names a
     // search after it's said to be gone.
-    send_articles(edit connection, reader, reply.after)
+    send_news(edit connection, edit session, reply.after)
     send_line(edit connection, reply.message.line())
     if ends_connection(reply.message) { return }
   }
@@ -83,18 +84,50 @@ data Reply { message: Message, after: Int }
 
 fn newest() -> Int { database.state().newest }
 
-fn go_live(reader: ReaderId, account: Str) {
+// This leaves articles numbered above `through`, so that a busy wire doesn't shut out commands.
+fn send_news(edit connection: listener.Connection, edit session: Session, through: Int) {
+  if edit session.catch_up is some(catch_up) {
+    send_missed(edit connection, session.reader, edit catch_up, through)
+    if go_live(session.reader, catch_up) { session.catch_up = none }
+  } else {
+    send_articles(edit connection, session.reader, through)
+  }
+}
+
+fn send_missed(
+  edit connection: listener.Connection,
+  reader: ReaderId,
+  edit catch_up: CatchUp,
+  through: Int,
+) {
+  while catch_up.next <= through {
+    accounts.end_if_replaced(reader)
+    connection.mark_idle()
+    if listener.is_draining() { fail listener.EndReason.draining }
+    match catch_up.advance() {
+      some(:offer(offer)) => send_article(edit connection, offer)
+      some(:gap(gap)) => send_line(edit connection, Message.gap(gap).line())
+      none => {}
+    }
+  }
+}
+
+// Returns false if more articles have come. Nothing here may wait, or one could fall in between.
+fn go_live(reader: ReaderId, catch_up: CatchUp) -> Bool {
+  accounts.end_if_replaced(reader)
+  saved = database.state()
+  if catch_up.next <= saved.newest { return false }
   if not room.make_room() { fail listener.EndReason.full }
   feed.pass_on()
-  searches = database.state().searches_of(account)
+  searches = saved.searches_of(catch_up.account)
   shared_state.change(Shared, (state, _) => state.go_live(reader, searches))
+  true
 }
 
 fn has_notice(reader: ReaderId, through: Int) -> Bool {
   shared_state.read(Shared, state => state.has_notice(reader, through))
 }
 
-// This leaves those numbered above `through`, so that a busy wire doesn't shut out commands.
 fn send_articles(edit connection: listener.Connection, reader: ReaderId, through: Int) {
   // What's taken from the inbox is sent on, or else the connection ends.
   claim if succeeds {
@@ -232,6 +265,7 @@ fn Session.sign_in(edit self, token: Str, handled: Int?, readers: config.Tokens)
 
   accounts.sign_in(@reader, account)
   @account = account
+  @catch_up = CatchUp(account, after)
   after
 }
 
