@@ -1,6 +1,7 @@
 // What's saved on disk. Each change also leaves an event, by which feed.stet brings the wire up to
 // date once the change has been saved.
 import json
+import server/rules
 import server/saved_state
 import server/store { OnDisk, Table, Unsaved }
 import ./article { Article, IndexedArticle }
@@ -83,6 +84,25 @@ pub fn Archive.article(self, number: Int) -> Article? {
   if number < @oldest { return none }
   encoded = @pieces.all().under(number).values().join([])
   json.decode<Article>(encoded) catch _ { panic("a kept article has all of its pieces") }
+}
+
+// Removes the articles that were kept under a higher limit.
+pub fn trim(retention: Retention) {
+  while database.state().has_too_many(retention) {
+    database.change(rules.no_caller(), (saved, tx) => {
+      tx.allow_when_full()
+      saved.remove_batch(retention)
+    })
+  }
+}
+
+// A change holds the rows that it removes in memory, so this stops after a megabyte or two.
+fn Archive.remove_batch(edit self, retention: Retention) {
+  var bytes = 0
+  while @has_too_many(retention) and bytes < 1 << 20 {
+    bytes += @size_of(@oldest) + 1000
+    @remove_oldest()
+  }
 }
 
 fn Archive.has_too_many(self, retention: Retention) -> Bool {

@@ -1,4 +1,5 @@
-// PUBLISHERS=NAME:TOKEN,… [READERS=NAME:TOKEN,…] [DATA=FOLDER] newswire --listen HOST:PORT
+// PUBLISHERS=NAME:TOKEN,… [READERS=NAME:TOKEN,…] [DATA=FOLDER] newswire --listen HOST:PORT [--keep
+// N]
 //
 // Matches each published article against readers' standing searches. README.md has the protocol.
 
@@ -16,12 +17,15 @@ import ./talk
 import ./wire { Shared }
 
 data Options is cli.Cli {
-  listen: net.Address,  // where readers and publishers connect
+  listen: net.Address,   // where readers and publishers connect
+  keep: Keep = 100_000,  // how many of the newest articles to keep for catching up
 }
+
+type Keep = Int where 1 <= it <= 100_000
 
 // The exit code is 2 for a bad option or setting, and 1 for any other failure.
 fn main() {
-  Options { listen: address } = cli.read<Options>("newswire")
+  Options { listen: address, keep } = cli.read<Options>("newswire")
   publishers = config.tokens_from_env("PUBLISHERS")
   readers = if settings.has("READERS") {
     config.tokens_from_env("READERS")
@@ -31,8 +35,9 @@ fn main() {
 
   if readers.overlaps(publishers) { fail config.invalid("READERS", "has a publisher's token") }
 
-  setup = talk.Setup { publishers, readers, retention: Retention {} }
+  setup = talk.Setup { publishers, readers, retention: Retention { articles: keep } }
   with saved_state.Store = saved_state_disk.open(database), Shared = wire.new() {
+    archive.trim(setup.retention)
     has_listened = database.upkeep().run(
       () => listener.serve(
         address.host,

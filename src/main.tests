@@ -639,3 +639,81 @@ test "a publisher who races with a sign-in is neither missed nor repeated" {
     expect replies[0] + receive("ann") == ["ok", "1: oil", "2: oil", "3: oil"]
   })
 }
+
+fn keeping(count: Int) -> List<Text> { ["--listen", "127.0.0.1:8090", "--keep", "{count}"] }
+
+test "a gap comes in place of the articles that are no longer kept" {
+  with_server(() => {
+    expect exchange("ann", "reader {ann_token} 0\nwatch olive olive\n") == ["ok", "ok"]
+    for id in ["a", "b", "c", "d"] {
+      publish(id, if id == "c" { "Oil" } else { "Olive oil" })
+    }
+
+    new_token = "new-0123456789abcdef"
+    restart(keeping(2) + ["READERS=ann:{new_token}"])
+    expect sign_in("early", 0, new_token) == ["ok", "gap 1 to 2", "d: olive"]
+
+    publish("e", "Olive harvest")
+    expect sign_in("old token", 1) == ["bad_token", "closed"]
+    expect send("exact", "reader {new_token} 1\n").lines()[1] == `{"type":"gap","from":2,"to":3}`
+    expect sign_in("from 1", 1, new_token) == ["ok", "gap 2 to 3", "d: olive", "e: olive"]
+    expect sign_in("from 3", 3, new_token) == ["ok", "d: olive", "e: olive"]
+    expect sign_in("from 5", 5, new_token) == ["ok"]
+    expect exchange("desk", publish_line("a", "Again")) == ["duplicate"]
+
+    restart(keeping(100_000))
+    expect sign_in("raised", 2, new_token) == ["ok", "gap 3 to 3", "d: olive", "e: olive"]
+  })
+}
+
+test "a catch-up that's overtaken gets a gap, and goes on with the searches of that time" {
+  with_server(() => {
+    restart(keeping(3))
+    miss_large_articles(3)
+    expect sign_in("edit", 3) == ["ok"]
+    watch("edit", "gas", "gas")
+    send_and_stall("ann", "reader {ann_token} 0\n")
+    for i in 4..=7 { publish("{i}", "Gas") }
+    expect receive("ann") == ["ok", "1: oil", "gap 2 to 4", "5: gas", "6: gas", "7: gas"]
+  })
+}
+
+test "--keep takes 1 to 100,000" {
+  keep = each("0", "100001", "-1", "all")
+  scenarios.run(main, autostart: false, settings: ["PUBLISHERS=desk:{desk_token}"], () => {
+    expect scenarios.start_command("--listen 127.0.0.1:8090 --keep {keep}").wait_for_exit(5s) == 2
+  })
+}
+
+test "whatever fails, what was answered or delivered is still there afterward" {
+  set_time_limit(300s)
+  with_server(() => {
+    expect exchange("ann", "reader {ann_token} 0\nwatch oil oil\n") == ["ok", "ok"]
+    articles = publish_line("a", "Oil and gas") + publish_line("b", "Oil and gas")
+    replies = simulate(() => tasks.map_index(2, i => {
+      if i == 0 { send("desk", articles) } else { send("ann", "watch gas gas\nunwatch oil\n") }
+    }))
+
+    // Her first connection may still be open, with more to read.
+    live = (replies[1] + send("ann", "")).lines().filter(line => line.contains(`"type":"article"`))
+    login("retry")
+    retried = exchange("retry", articles)
+    expect retried.size == 2 and retried.all(reply => reply is "ok" | "duplicate")
+    expect retried.count(reply => reply == "duplicate") >= replies[0].count(`"ok"`)
+
+    power_loss()
+    restart()
+    caught_up = send("again", "reader {ann_token} 0\n").lines()[1..].map(line => copy line)
+    expect caught_up.map(line => json.parse(line).at("number").int()) == [1, 2]
+    expect caught_up.first_items(live.size) == live.map(line => copy line)
+
+    states = ["oil oil", "gas gas, oil oil", "gas gas"]
+    answers = replies[1].lines().filter(line => not line.contains(`"type":"article"`))
+    now = listed("again").join(", ")
+    if answers.all(line => line == `{"type":"ok"}`) {
+      expect states[answers.size..].has(now)
+    } else {
+      expect states.has(now)
+    }
+  })
+}
