@@ -9,23 +9,29 @@ import server/rules
 import server/store
 import ./archive { Archive, database }
 import ./protocol
+import ./room
 import ./wire { Shared }
 
 // Returns once the change is on disk, and the wire has it.
 pub fn save<T: Copy + Owned>(is_removal: Bool = false, change: fn(edit Archive) -> T) -> T {
-  result = database.change(rules.no_caller(), (saved, tx) => {
+  result = room.retry(() => try_to_save(is_removal, change)) else fail protocol.server_is_full()
+  pass_on()
+  result
+}
+
+// Returns none if there isn't the memory.
+fn try_to_save<T: Copy + Owned>(is_removal: Bool, change: fn(edit Archive) -> T) -> T? {
+  some(database.change(rules.no_caller(), (saved, tx) => {
     if is_removal { tx.allow_when_full() }
     change(edit saved)
-  }) catch e {
+  })) catch e {
+    if e.had_no_effect() and e.cause is :no_memory { return none }
     if e.had_no_effect() and e.status == 507 { fail protocol.server_is_full() }
 
     // It may yet be saved, so neither `ok` nor a refusal would be true.
     Log.line("a change may not have been saved: {e}")
     fail listener.EndReason.aborted
   }
-
-  pass_on()
-  result
 }
 
 // Reads tables that are on disk. If they can't be read, the connection ends.

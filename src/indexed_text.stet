@@ -80,6 +80,8 @@ pub fn IndexedText.keys(self) -> List<Text> {
   @positions.keys()
 }
 
+pub fn IndexedText.count(self, key: Str) -> Size { @positions.get(key)?.size else 0 }
+
 fn IndexedText.is_one_paragraph(self, first: Size, last: Size) -> Bool {
   require first <= last < @words.size
   claim result == @is_unbroken(first, last)

@@ -1,5 +1,5 @@
-// PUBLISHERS=NAME:TOKEN,… [READERS=NAME:TOKEN,…] [DATA=FOLDER] newswire --listen HOST:PORT [--keep
-// N]
+// PUBLISHERS=NAME:TOKEN,… [READERS=NAME:TOKEN,…] [DATA=FOLDER]
+//   newswire --listen HOST:PORT [--keep N]
 //
 // Matches each published article against readers' standing searches. README.md has the protocol.
 

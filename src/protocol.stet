@@ -162,6 +162,10 @@ pub fn article_line(take delivery: Delivery, article: IndexedArticle) -> Line {
   var start = json.encode(Message.article(delivery))
   _ = start.pop()  // The object stays open for the article.
   start.add(`,"article":`)
-  if article.encoded.value.size > max_copied_size { return :split(start, article.encoded, "}\n") }
-  :whole(start + article.encoded.value + "}\n")
+  if article.encoded.value.size <= max_copied_size {
+    return :whole(start + article.encoded.value + "}\n")
+  }
+
+  start.shrink_to_fit()
+  :split(start, article.encoded, "}\n")
 }

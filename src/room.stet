@@ -11,10 +11,10 @@ import ./wire { Shared }
 pub const memory_kept_for_articles = 32 << 20
 const memory_per_article_byte = 128  // to index and match an article of one-letter words
 
-// A write that takes longer than this has stalled. A publisher's tries have to outlast it.
-pub const stall_time = 1s
-const tries_to_fit = 5
-pub const time_between_tries = 500ms
+// A client that takes nothing for this long has stalled.
+pub const stall_time = 350ms
+pub const time_between_tries = 25ms
+const max_wait_for_room = 2s
 
 pub fn report_shortage() {
   shared_state.change(Shared, (state, tx) => state.report_shortage(edit tx))
@@ -38,26 +38,40 @@ pub fn make_room(spare: Size = 0) -> Bool {
   config.has_memory_for_growth(spare)
 }
 
-// Returns none if the article doesn't fit, even once the stalled readers have gone.
-pub fn index_with_room(article: Article) -> Frozen<IndexedArticle>? {
-  claim if succeeds and result is some(indexed) { indexed.source == article }
-
-  var tries_left = tries_to_fit
+// Calls `attempt` until it returns a value, and ends stalled connections in between. Returns none
+// if there's no room even once they've gone.
+pub fn retry<T: Owned, E>(attempt: fn() -> T? fails E) -> T? {
+  var deadline = Clock.monotonic() + max_wait_for_room
   loop {
-    // This is only to drop slow readers in time. The estimate is too rough to refuse an article by.
-    _ = make_room(memory_per_article_byte * article.size())
     ended_before = stalls_ended()
-    if index_off_core(article) is some(indexed) and make_room() { return indexed }
-
-    tries_left -= 1
-    if tries_left == 0 { return none }
+    if attempt() is some(value) { return value }
+    if Clock.monotonic() >= deadline { return none }
     report_shortage()
     if tasks.sleep(time_between_tries) is not :woke { fail listener.EndReason.aborted }
 
     // What one stalled reader frees may go to the next, so wait for as long as they keep going.
-    if stalls_ended() > ended_before { tries_left = tries_to_fit }
+    if stalls_ended() > ended_before { deadline = Clock.monotonic() + max_wait_for_room }
   }
 }
+
+// Ends the connection if the state can't grow, even once the stalled readers have gone.
+pub fn wait_for_room() {
+  _ = retry(() => if make_room() { some(true) } else { none }) else fail listener.EndReason.full
+}
+
+// Returns none if the article doesn't fit, even once the stalled readers have gone.
+pub fn index_with_room(article: Article) -> Frozen<IndexedArticle>? {
+  claim if succeeds and result is some(indexed) { indexed.source == article }
+
+  retry(() => {
+    if index_off_core(article) is some(indexed) and make_room() { return indexed }
+    make_room_for(article)
+    none
+  })
+}
+
+// This is only to drop slow readers in time. The estimate is too rough to refuse an article by.
+pub fn make_room_for(article: Article) { _ = make_room(memory_per_article_byte * article.size()) }
 
 // Returns none if the server has no room for the work.
 fn index_off_core(article: Article) -> Frozen<IndexedArticle>? {

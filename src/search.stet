@@ -66,6 +66,15 @@ pub fn Query.matches(self, article: IndexedArticle) -> Bool {
   @required.all(term => term.is_in(article)) and not @excluded.any(term => term.is_in(article))
 }
 
+// How often the query's words are in the fields that they're wanted in. Matching finds no more
+// occurrences than this.
+pub fn Query.count_words_in(self, article: IndexedArticle) -> Int {
+  (@required + @excluded).sum(term => Field.all.sum(field => {
+    if term.only_in is some(allowed) and allowed != field { return 0 }
+    term.pattern.keys().sum(key => article.text(field).count(key))
+  }))
+}
+
 proof fn term_has_words(article: IndexedArticle, term: Term) {
   require term.occurs_in(article)
   claim every key in term.pattern.keys() { article.vocabulary.has(key) }

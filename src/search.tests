@@ -38,3 +38,9 @@ test "an excluded word isn't a required one" {
   query = Query { required: [near, term("d")], excluded: [term("e")] }
   expect query.required_words() == ["a", "b", "c", "d"]
 }
+
+test "a query's words are counted in the fields that they're wanted in" {
+  article = IndexedArticle(Article { id: "1", headline: "Oil", body: "Oil and gas, oil and coal" })
+  expect Query { required: [term("oil", :headline)], excluded: [] }.count_words_in(article) == 1
+  expect Query { required: [term("oil")], excluded: [term("and gas")] }.count_words_in(article) == 6
+}

@@ -8,17 +8,45 @@ import ./protocol { CutOff, Line }
 import ./room
 import ./wire { Offer, Shared }
 
-const memory_per_sent_byte = 8  // to write an ordinary article as JSON
-const max_matching_time = 10s   // for one reader and one article
+const memory_per_sent_byte = 8      // to write an ordinary article as JSON
+const memory_per_occurrence = 1024  // to mark it, with its context
+const max_matching_time = 10s       // for one reader and one article
+const max_unreserved = 64 << 10     // The listener reserves nothing for so little.
+const piece_size = 64 << 10
 
-// Every line goes out through here. A client that doesn't read keeps this line and its waiting
-// articles in memory, so if a new article needs the room, the write fails and the connection ends.
+// Every line goes out through here.
 pub fn send_line(edit connection: listener.Connection, line: Line) {
-  claim write_line.calls.size <= 1
-  claim if succeeds { write_line(line: line) returned _ }
+  claim before send_bytes(_, bytes) { line.parts().get(send_bytes.calls.size) == bytes }
+  claim if succeeds {
+    send_bytes never failed and send_bytes.calls.size == line.parts().size
+  }
+
+  match line {
+    :whole(text) => send_bytes(edit connection, text.bytes)
+    :split(start, article, end) => {
+      send_bytes(edit connection, start.bytes)
+      send_bytes(edit connection, article.value.bytes)
+      send_bytes(edit connection, end.bytes)
+    }
+  }
+}
+
+// Sending in pieces tells a client that has stalled from one that's reading a long line.
+fn send_bytes(edit connection: listener.Connection, bytes: [u8]) {
+  for piece in bytes.chunks(piece_size) { send_piece(edit connection, piece) }
+}
+
+// A client that doesn't read keeps its line and its waiting articles in memory, so if the room is
+// needed, the write fails and the connection ends.
+fn send_piece(edit connection: listener.Connection, piece: [u8]) {
+  claim listener.Connection.send.calls.size <= 1
+  claim if succeeds { listener.Connection.send(bytes: piece) returned _ }
 
   tasks.cancel_when(
-    () => write_line(edit connection, line),
+    () => {
+      connection.send(piece)
+      connection.flush()
+    },
     () => {
       if tasks.sleep(room.stall_time) is :woke and room.wait_for_shortage() {
         shared_state.change(Shared, (state, _) => state.count_ended_stall())
@@ -27,43 +55,36 @@ pub fn send_line(edit connection: listener.Connection, line: Line) {
   )
 }
 
-fn write_line(edit connection: listener.Connection, line: Line) {
-  claim before listener.Connection.send(_, bytes) {
-    line.parts().get(listener.Connection.send.calls.size) == bytes
-  }
-
-  claim if succeeds {
-    listener.Connection.send never failed
-      and listener.Connection.send.calls.size == line.parts().size
-  }
-
-  match line {
-    :whole(text) => connection.send(text)
-    :split(start, article, end) => {
-      connection.send(start)
-      connection.send(article.value)
-      connection.send(end)
-    }
-  }
-
-  connection.flush()
-}
-
 pub fn send_article(edit connection: listener.Connection, offer: Offer) {
   claim send_line.calls.size <= 1
   claim if succeeds {
     any line_for(matched) returned line {
-      identical(matched, offer) and (line is not some(text) or send_line(line: text) returned _)
+      identical(matched, offer)
+        and (line is not some(text) or send_line(line: text.value) returned _)
     }
   }
 
-  wait_for_memory(edit connection, memory_per_sent_byte * offer.article.source.size())
-  if match_off_core(offer) is some(line) { send_line(edit connection, line) }
+  wait_for_memory(edit connection, memory_to_match(offer))
+  if match_off_core(offer) is some(line) { send_line(edit connection, line.value) }
 }
 
-// Each reader has its own copy of an article's line, so when memory is short they take turns.
+// A reader with few marks needs next to nothing, and so never waits behind those with many.
+fn memory_to_match(offer: Offer) -> Int {
+  most = memory_per_sent_byte * offer.article.source.size()
+  if most <= max_unreserved { return most }
+
+  var bytes = 0
+  for search in offer.searches {
+    bytes += memory_per_occurrence * search.query.count_words_in(offer.article.value)
+    if bytes >= most { return most }
+  }
+
+  bytes
+}
+
+// Each reader has excerpts of its own, so when memory is short they take turns.
 fn wait_for_memory(edit connection: listener.Connection, bytes: Int) {
-  if bytes <= 64 << 10 { return }  // The listener reserves nothing for these, so spare the task.
+  if bytes <= max_unreserved { return }
   tasks.cancel_when(
     () => connection.reserve_memory(bytes),
     () => {
@@ -73,28 +94,40 @@ fn wait_for_memory(edit connection: listener.Connection, bytes: Int) {
 }
 
 // Runs `line_for` on a helper thread, while this core serves the other connections.
-fn match_off_core(offer: Offer) -> Line? {
+fn match_off_core(offer: Offer) -> Frozen<Line>? {
   // If matching is cut short, this fails. It never passes that off as an article that didn't match.
   claim if succeeds {
     any line_for(matched) returned line { identical(matched, offer) and line == result }
   }
 
+  matched = room.retry(() => try_to_match(offer)) else fail listener.EndReason.full
+  matched.line
+}
+
+data Matched { line: Frozen<Line>? }
+
+// Returns none if the server has no room for the work.
+fn try_to_match(offer: Offer) -> Matched? {
   tasks.isolated(limits: tasks.Limits { cpu: :total(max_matching_time) }, () => {
-    cores.compute(() => line_for(offer)) else fail listener.EndReason.aborted
+    some(
+      cores.compute(() => Matched { line: line_for(offer) }) else fail listener.EndReason.aborted
+    )
   }) catch tasks.StopReport(report) {
     match report.reason {
       :cpu => fail CutOff.too_costly(offer.number)
-      :memory => fail listener.EndReason.full
+      :memory => none
       :panic | :canceled | :shutdown => fail listener.EndReason.stopped(report.reason)
     }
   }
 }
 
-fn line_for(offer: Offer) -> Line? {
+fn line_for(offer: Offer) -> Frozen<Line>? {
   claim (result is none)
     == every search in offer.searches { not search.query.is_satisfied_by(offer.article.value) }
   claim if result is some(line) { line.ends_with_article(offer.article.encoded.value) }
 
   article = offer.article.value
-  protocol.article_line(try delivery.prepare(offer.number, article, offer.searches), article)
+  Frozen.of(
+    protocol.article_line(try delivery.prepare(offer.number, article, offer.searches), article)
+  )
 }

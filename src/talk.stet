@@ -41,7 +41,7 @@ fn leave(reader: ReaderId) {
 }
 
 pub fn handle_connection(edit connection: listener.Connection, setup: Setup) {
-  if not room.make_room() { fail listener.EndReason.full }
+  room.wait_for_room()
   address = connection.source()
   reader = shared_state.change(Shared, (state, _) => state.join(address))
   var session = Session { reader, socket: connection.socket }
@@ -112,12 +112,14 @@ fn send_missed(
   }
 }
 
-// Returns false if more articles have come. Nothing here may wait, or one could fall in between.
+// Returns false if more articles have come.
 fn go_live(reader: ReaderId, catch_up: CatchUp) -> Bool {
+  room.wait_for_room()
+
+  // Nothing may wait from here on, or an article could fall between the catch-up and the inbox.
   accounts.end_if_replaced(reader)
   saved = database.state()
   if catch_up.next <= saved.newest { return false }
-  if not room.make_room() { fail listener.EndReason.full }
   feed.pass_on()
   searches = saved.searches_of(catch_up.account)
   shared_state.change(Shared, (state, _) => state.go_live(reader, searches))
@@ -295,6 +297,7 @@ fn Session.publish(self, article: Article, retention: Retention) {
 
   publisher = @publisher else fail Problem { code: :not_publisher, message: "log in to publish" }
 
+  room.make_room_for(article)
   indexed = room.index_with_room(article) else fail protocol.server_is_full()
   if not feed.save(saved => saved.accept(publisher, indexed, retention)) {
     fail Problem { code: :duplicate, message: "an article with that id was published already" }

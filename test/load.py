@@ -10,6 +10,8 @@ import select
 import socket
 import subprocess
 import tempfile
+import time
+from concurrent.futures import ThreadPoolExecutor
 
 PORT = int(os.environ["PORT"])
 TOKEN = "0123456789abcdef"
@@ -29,6 +31,10 @@ class Client:
 
     def send(self, *commands):
         self.socket.sendall("".join(command + "\n" for command in commands).encode())
+
+    def close(self):
+        self.lines.close()
+        self.socket.close()
 
     def receive(self):
         return json.loads(self.lines.readline())
@@ -153,12 +159,29 @@ def stalled_readers_cannot_stop_the_news(stall, readers, topics, articles, size)
         stalled = [stall(f"topic{i % topics}") for i in range(readers)]
         awake = Client("watch news news")
         for i in range(articles):
-            desk.run(publish(i, f"News topic{i % topics}", "some more words " * (size // 16)))
-            message = awake.receive()
-            assert "article" in message and message["article"]["id"] == str(i), message
+            expect_prompt_news(desk, awake, i, f"News topic{i % topics}", size)
         for reader in stalled:
-            reader.lines.close()
-            reader.socket.close()
+            reader.close()
+
+
+def expect_prompt_news(desk, awake, article_id, headline="News", size=1_000_000):
+    start = time.monotonic()
+    desk.run(publish(article_id, headline, "some more words " * (size // 16)))
+    message = awake.receive()
+    assert "article" in message and message["article"]["id"] == str(article_id), message
+    assert time.monotonic() - start < 2
+
+
+def a_crowd_that_stalls_holds_up_nobody_who_shares_its_search(prompt_readers):
+    with server(STET_MEMORY="256M") as desk, ThreadPoolExecutor(prompt_readers) as pool:
+        stalled = [stalls_on_an_article("headline:news") for _ in range(600)]
+        awake, *others = [Client("watch s headline:news") for _ in range(prompt_readers)]
+        for i in range(3):
+            lines = [pool.submit(reader.lines.readline) for reader in others]
+            expect_prompt_news(desk, awake, i)
+            assert all(line.result().endswith(b'"}}\n') for line in lines)
+        for reader in stalled:
+            reader.close()
 
 
 def an_article_that_there_is_no_memory_for_is_refused():
@@ -213,6 +236,8 @@ for way in [stalls_on_an_article, stalls_on_replies]:
     stalled_readers_cannot_stop_the_news(way, readers=12, topics=12, articles=480, size=50_000)
 for way in [stalls_on_an_article, stalls_in_mid_line]:
     stalled_readers_cannot_stop_the_news(way, readers=300, topics=1, articles=3, size=1_000_000)
+for count in [1, 100]:
+    a_crowd_that_stalls_holds_up_nobody_who_shares_its_search(prompt_readers=count)
 an_article_that_there_is_no_memory_for_is_refused()
 a_search_that_there_is_no_memory_for_is_refused()
 an_article_that_there_is_no_memory_to_match_ends_the_connection()
