@@ -1,10 +1,9 @@
 // What a signed-in reader does to the searches that are saved under its account.
 import shared_state
-import server/listener
-import server/slots
 import ./archive { database }
 import ./feed
 import ./protocol { CutOff, Problem }
+import ./room
 import ./search { Search }
 import ./search_index { ReaderId }
 import ./wire { Role, Shared }
@@ -20,10 +19,10 @@ pub fn end_if_replaced(reader: ReaderId) {
 // An account's changes and sign-ins take turns, so that a connection that has been replaced changes
 // nothing once the new one has its `ok`.
 fn in_turn<T, E>(reader: ReaderId, account: Str, work: fn() -> T fails E) -> T {
-  slots.run_when_free("account {account}", () => 1, forever, () => {
+  room.in_turn("account {account}", () => {
     end_if_replaced(reader)
     work()
-  }) else fail listener.EndReason.aborted
+  })
 }
 
 pub fn sign_in(reader: ReaderId, account: Str) {

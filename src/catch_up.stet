@@ -1,15 +1,15 @@
 // Works out again, from the archive, the offers that a reader would have had by staying connected.
 //
 // The reader's own task does this an article at a time, so nothing piles up while it's slow.
+import shared_state
 import server/listener
-import server/slots
 import ./archive { database }
 import ./article { IndexedArticle }
 import ./feed
 import ./protocol { Gap }
 import ./room
 import ./search { Search }
-import ./wire { Offer }
+import ./wire { Offer, Recalled, Shared }
 
 pub type CatchUp {
   pub readonly account: Text,
@@ -65,15 +65,26 @@ fn CatchUp.load_searches(edit self) -> Size? {
 
 // Returns none if the article is no longer kept.
 //
-// Catch-ups take turns, so that together they need little more memory than the largest article.
-// Each range of sizes has its own queue, so that small articles don't wait behind large ones.
+// Catch-ups take turns to index, so that together they need little more memory than the largest
+// article. Each range of sizes has its own queue, so that small articles don't wait behind large
+// ones. After a restart many readers want the same article, and only the first of them queues.
 fn recall(number: Int, size: Size) -> Frozen<IndexedArticle>? {
-  slots.run_when_free("size {size_range(size)}", () => 1, forever, () => {
-    article = try feed.read(database.state(), archive => archive.article(number))
-    indexed: Frozen<IndexedArticle>? =
-      room.index_with_room(article) else fail listener.EndReason.full
-    indexed
-  }) else fail listener.EndReason.aborted
+  range = size_range(size)
+  room.in_turn("article {number}", () => {
+    shared_state.read(Shared, state => state.find_recalled(range, number))
+      else room.in_turn("size {range}", () => index_again(number, range))
+  })
+}
+
+fn index_again(number: Int, range: Int) -> Frozen<IndexedArticle>? {
+  source = try feed.read(database.state(), archive => archive.article(number))
+  article = room.index_with_room(source) else fail listener.EndReason.full
+  shared_state.change(Shared, (state, _) => state.keep_recalled(range, Recalled {
+    number,
+    article,
+  }))
+
+  article
 }
 
 fn size_range(size: Size) -> Int {

@@ -4,6 +4,7 @@ import shared_state
 import tasks
 import server/config
 import server/listener
+import server/slots
 import ./article { Article, IndexedArticle }
 import ./wire { Shared }
 
@@ -30,9 +31,11 @@ fn shortages() -> Int { shared_state.read(Shared, state => state.shortages) }
 
 fn stalls_ended() -> Int { shared_state.read(Shared, state => state.stalls_ended) }
 
-// Returns whether the state may grow and still leave `spare` bytes. If it can't, the slow readers
-// go first, since their backlogs are the largest.
+// Returns whether the state may grow and still leave `spare` bytes. If it can't, what catch-ups
+// share goes first, and then the slow readers, since their backlogs are the largest.
 pub fn make_room(spare: Size = 0) -> Bool {
+  if config.has_memory_for_growth(spare) { return true }
+  shared_state.change(Shared, (state, _) => state.drop_recalled())
   if config.has_memory_for_growth(spare) { return true }
   shared_state.change(Shared, (state, _) => state.drop_slow_readers())
   config.has_memory_for_growth(spare)
@@ -52,6 +55,11 @@ pub fn retry<T: Owned, E>(attempt: fn() -> T? fails E) -> T? {
     // What one stalled reader frees may go to the next, so wait for as long as they keep going.
     if stalls_ended() > ended_before { deadline = Clock.monotonic() + max_wait_for_room }
   }
+}
+
+// Runs `work` once the earlier calls with this key have ended.
+pub fn in_turn<T, E>(key: Str, work: fn() -> T fails E) -> T {
+  slots.run_when_free(key, () => 1, forever, work) else fail listener.EndReason.aborted
 }
 
 // Ends the connection if the state can't grow, even once the stalled readers have gone.

@@ -1,76 +1,11 @@
 #!/usr/bin/env python3
-"""Tries the built server on real sockets, at the sizes that a simulation can't show.
-
-PROGRAM is the server's path, and PORT is a free port.
-"""
+"""Tries the built server on real sockets, at the sizes that a simulation can't show."""
 import contextlib
 import json
-import os
 import select
-import socket
-import subprocess
-import tempfile
-import time
 from concurrent.futures import ThreadPoolExecutor
 
-PORT = int(os.environ["PORT"])
-TOKEN = "0123456789abcdef"
-MAX_LINE_SIZE = 1 << 20
-OK = {"type": "ok"}
-
-
-class Client:
-    def __init__(self, *commands, buffer_size=None):
-        self.socket = socket.socket()
-        self.socket.settimeout(120)
-        if buffer_size:
-            self.socket.setsockopt(socket.SOL_SOCKET, socket.SO_RCVBUF, buffer_size)
-        self.socket.connect(("127.0.0.1", PORT))
-        self.lines = self.socket.makefile("rb")
-        self.run(*commands)
-
-    def send(self, *commands):
-        self.socket.sendall("".join(command + "\n" for command in commands).encode())
-
-    def close(self):
-        self.lines.close()
-        self.socket.close()
-
-    def receive(self):
-        return json.loads(self.lines.readline())
-
-    def run(self, *commands):
-        self.send(*commands)
-        for _ in commands:
-            reply = self.receive()
-            assert reply == OK, reply
-
-
-@contextlib.contextmanager
-def server(**settings):
-    """Starts the server, and yields a publisher's connection to it."""
-    command = [os.environ["PROGRAM"], "--listen", f"127.0.0.1:{PORT}"]
-    folder = tempfile.TemporaryDirectory(dir=".")
-    environment = {**os.environ, "PUBLISHERS": f"desk:{TOKEN}", "DATA": folder.name, **settings}
-    with folder, subprocess.Popen(command, env=environment, stdout=subprocess.PIPE) as process:
-        try:
-            assert process.stdout.readline().startswith(b"listening")
-            yield Client(f"login {TOKEN}")
-        finally:
-            process.terminate()
-    assert process.returncode == 0
-
-
-def publish(article_id, headline, body=""):
-    article = {"id": str(article_id), "headline": headline, "body": body}
-    return "publish " + json.dumps(article, ensure_ascii=False)
-
-
-def largest(article_id, headline, unit):
-    """Returns a publish command that repeats `unit` until it fills a line exactly."""
-    room = MAX_LINE_SIZE - len(publish(article_id, headline).encode())
-    count, padding = divmod(room, len(unit.encode()))
-    return publish(article_id, headline, unit * count + " " * padding)
+from helpers import OK, Client, expect_prompt_news, largest, publish, server
 
 
 def marked_texts(message):
@@ -162,14 +97,6 @@ def stalled_readers_cannot_stop_the_news(stall, readers, topics, articles, size)
             expect_prompt_news(desk, awake, i, f"News topic{i % topics}", size)
         for reader in stalled:
             reader.close()
-
-
-def expect_prompt_news(desk, awake, article_id, headline="News", size=1_000_000):
-    start = time.monotonic()
-    desk.run(publish(article_id, headline, "some more words " * (size // 16)))
-    message = awake.receive()
-    assert "article" in message and message["article"]["id"] == str(article_id), message
-    assert time.monotonic() - start < 2
 
 
 def a_crowd_that_stalls_holds_up_nobody_who_shares_its_search(prompt_readers):

@@ -1,0 +1,72 @@
+#!/usr/bin/env python3
+"""Tries catching up on the built server, at the sizes that a simulation can't show."""
+import time
+from concurrent.futures import ThreadPoolExecutor
+
+from helpers import Client, expect_prompt_news, largest, publish, server
+
+
+def token(reader):
+    return f"reader-{reader}-0123456789abcdef"
+
+
+def readers(count):
+    return ",".join(f"r{i}:{token(i)}" for i in range(count))
+
+
+def save_searches(reader, *searches):
+    Client(f"reader {token(reader)} 0", *searches).close()
+
+
+def publish_olive_news(desk, numbers):
+    for first in numbers[::100]:
+        desk.run(*(publish(first + i, "Olive news", "some more words " * 384) for i in range(100)))
+
+
+def a_long_catch_up_runs_into_the_live_articles():
+    with server(READERS=readers(1), STET_MEMORY="256M") as desk, ThreadPoolExecutor() as pool:
+        save_searches(0, "watch olive olive")
+        publish_olive_news(desk, range(1, 5001))
+        ann = Client(f"reader {token(0)} 0")
+        publishing = pool.submit(publish_olive_news, desk, range(5001, 6001))
+        assert [ann.receive()["number"] for _ in range(6000)] == list(range(1, 6001))
+        publishing.result()
+        ann.run("unwatch olive")
+
+
+def the_largest_articles_come_again_just_as_they_did():
+    with server(READERS=readers(1), STET_MEMORY="256M") as desk:
+        ann = Client(f"reader {token(0)} 0", "watch news news", "watch cafe café")
+        live = []
+        for i, unit in enumerate(["a ", "🎉 Große Cafe\u0301, 東京. ", "\u2028"] * 7):
+            desk.run(largest(i, "News", unit))
+            live.append(ann.lines.readline())
+        again = Client(f"reader {token(0)} 0")
+        assert [again.lines.readline() for _ in live] == live
+
+
+def readers_who_stall_in_a_catch_up_hold_up_nobody(places):
+    """They stop at `places` different articles."""
+    with server(READERS=readers(601), STET_MEMORY="256M") as desk:
+        for i in range(601):
+            save_searches(i, "watch s headline:news")
+        awake = Client("watch s headline:news")
+        for i in range(places):
+            expect_prompt_news(desk, awake, f"early{i}")
+
+        stalled = [Client(f"reader {token(i)} {i % places}", buffer_size=4096) for i in range(600)]
+        start = time.monotonic()
+        late = Client(f"reader {token(600)} {places - 1}")
+        assert late.receive()["number"] == places
+        assert places > 1 or time.monotonic() - start < 2, "they should have shared the work"
+        for i in range(3):
+            expect_prompt_news(desk, awake, i)
+            assert late.receive()["number"] == places + i + 1
+        for reader in stalled:
+            reader.close()
+
+
+a_long_catch_up_runs_into_the_live_articles()
+the_largest_articles_come_again_just_as_they_did()
+for count in [1, 150]:
+    readers_who_stall_in_a_catch_up_hold_up_nobody(places=count)
