@@ -55,11 +55,12 @@ fn send_piece(edit connection: listener.Connection, piece: [u8]) {
   )
 }
 
-pub fn send_article(edit connection: listener.Connection, offer: Offer) {
+// The offer is dropped before the write, since its index is many times the size of its line.
+pub fn send_article(edit connection: listener.Connection, take offer: Offer) {
   claim send_line.calls.size <= 1
   claim if succeeds {
     any line_for(matched) returned line {
-      identical(matched, offer)
+      identical(matched, old offer)
         and (line is not some(text) or send_line(line: text.value) returned _)
     }
   }
@@ -94,10 +95,10 @@ fn wait_for_memory(edit connection: listener.Connection, bytes: Int) {
 }
 
 // Runs `line_for` on a helper thread, while this core serves the other connections.
-fn match_off_core(offer: Offer) -> Frozen<Line>? {
+fn match_off_core(take offer: Offer) -> Frozen<Line>? {
   // If matching is cut short, this fails. It never passes that off as an article that didn't match.
   claim if succeeds {
-    any line_for(matched) returned line { identical(matched, offer) and line == result }
+    any line_for(matched) returned line { identical(matched, old offer) and line == result }
   }
 
   matched = room.retry(() => try_to_match(offer)) else fail listener.EndReason.full

@@ -104,7 +104,7 @@ fn send_missed(
     accounts.end_if_replaced(reader)
     connection.mark_idle()
     if listener.is_draining() { fail listener.EndReason.draining }
-    match catch_up.advance() {
+    match take catch_up.advance() {
       some(:offer(offer)) => send_article(edit connection, offer)
       some(:gap(gap)) => send_line(edit connection, Message.gap(gap).line())
       none => {}
@@ -147,8 +147,10 @@ fn send_articles(edit connection: listener.Connection, reader: ReaderId, through
   loop {
     accounts.end_if_replaced(reader)
     if not has_notice(reader, through) { return }
-    :offer(offer) = take_notice(reader) else fail CutOff.fell_behind
-    send_article(edit connection, offer)
+    match take take_notice(reader) {
+      :offer(offer) => send_article(edit connection, offer)
+      :fell_behind => fail CutOff.fell_behind
+    }
   }
 }
 

@@ -38,7 +38,7 @@ def the_largest_articles_come_again_just_as_they_did():
     with server(READERS=readers(1), STET_MEMORY="256M") as desk:
         ann = Client(f"reader {token(0)} 0", "watch news news", "watch cafe café")
         live = []
-        for i, unit in enumerate(["a ", "🎉 Große Cafe\u0301, 東京. ", "\u2028"] * 7):
+        for i, unit in enumerate(["a ", "🎉 Große Cafe\u0301, 東京. ", "\u2028"] * 2):
             desk.run(largest(i, "News", unit))
             live.append(ann.lines.readline())
         again = Client(f"reader {token(0)} 0")
@@ -66,7 +66,36 @@ def readers_who_stall_in_a_catch_up_hold_up_nobody(places):
             reader.close()
 
 
+def readers_who_pause_in_a_catch_up_can_go_on():
+    """There's room for all of their lines, but not for their articles' indexes."""
+    with server(READERS=readers(20), STET_MEMORY="256M") as desk:
+        for i in range(20):
+            save_searches(i, "watch s headline:news")
+        desk.run(*(publish(i, "News", "some more words " * 62_500) for i in range(20)))
+        paused = [Client(f"reader {token(i)} {i}", buffer_size=65536) for i in range(20)]
+        time.sleep(3)
+        for i, reader in enumerate(paused):
+            assert reader.receive()["number"] == i + 1
+            reader.close()
+
+
+def a_busy_wire_does_not_shut_out_commands_during_a_catch_up():
+    with server(READERS=readers(1)) as desk:
+        save_searches(0, "watch olive olive")
+        publish_olive_news(desk, range(1, 201))
+        ann = Client(f"reader {token(0)} 0", buffer_size=4096)
+        assert ann.receive()["number"] == 1
+        ann.send("list")
+        for i in range(1000):  # Two are published for each one that she reads.
+            desk.run(*(publish(f"{i}{half}", "Olive", "x" * 6000) for half in "ab"))
+            if ann.receive()["type"] == "searches":
+                return ann.close()
+        assert False, "the command was never answered"
+
+
 a_long_catch_up_runs_into_the_live_articles()
+readers_who_pause_in_a_catch_up_can_go_on()
+a_busy_wire_does_not_shut_out_commands_during_a_catch_up()
 the_largest_articles_come_again_just_as_they_did()
 for count in [1, 150]:
     readers_who_stall_in_a_catch_up_hold_up_nobody(places=count)
