@@ -1,6 +1,6 @@
 // What a signed-in reader does to the searches that are saved under its account.
 import shared_state
-import ./archive { database }
+import ./archive { Archive, database }
 import ./feed
 import ./protocol { CutOff, Problem }
 import ./room
@@ -33,6 +33,11 @@ pub fn sign_in(reader: ReaderId, account: Str) {
 
 // Returns the number of the last article that the change is too late for, as `unwatch` does.
 pub fn watch(reader: ReaderId, account: Str, search: Frozen<Search>) -> Int {
+  claim if succeeds { Archive.set_search returned _ }
+  claim before Archive.set_search(_, owner, name, saved) {
+    owner == account and name == search.name and saved == search
+  }
+
   in_turn(reader, account, () => {
     is_new = not database.state().has_search(account, search.name)
     _place: Place? = if is_new { hold_place(reader, account) } else { none }
@@ -44,6 +49,11 @@ pub fn watch(reader: ReaderId, account: Str, search: Frozen<Search>) -> Int {
 }
 
 pub fn unwatch(reader: ReaderId, account: Str, name: Str) -> Int {
+  claim if succeeds { Archive.set_search returned _ }
+  claim before Archive.set_search(_, owner, removed, saved) {
+    owner == account and removed == name and saved is none
+  }
+
   in_turn(reader, account, () => {
     if not database.state().has_search(account, name) { fail protocol.no_such_search() }
     feed.save(is_removal: true, saved => {

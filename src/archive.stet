@@ -51,6 +51,25 @@ pub fn Archive.accept(
   article: Frozen<IndexedArticle>,
   retention: Retention,
 ) -> Bool {
+  claim result == ((old @numbers).row((publisher, article.source.id)) is none)
+  claim if not result { identical(self, old self) }
+
+  // It takes the next number, and the wire is to be told once.
+  claim if result {
+    @newest == old @newest + 1 and @event_count == old @event_count + 1
+  }
+
+  claim before Archive.announce(_, event) {
+    event is :published(number, announced)
+      and number == old @newest + 1
+      and identical(announced, article)
+  }
+
+  // An article is only let go to keep within the limit.
+  claim @oldest == old @oldest
+    or (@oldest == old @oldest + 1 and @newest - @oldest + 1 >= retention.articles)
+  claim identical(@queries, old @queries) and identical(@edits, old @edits)
+
   id = article.source.id
   if @numbers.has((publisher, id)) { return false }
 
@@ -116,6 +135,14 @@ fn Archive.remove_oldest(edit self) {
 
 // Adds or replaces one of the account's searches, or with none, removes it.
 pub fn Archive.set_search(edit self, account: Str, name: Str, search: Frozen<Search>?) {
+  claim @queries.row((account, name)) == search?.text
+  claim @queries.differs_only_at(old @queries, (account, name))
+
+  // No other account's catch-up changes.
+  claim every place: (Text, Int, Text) {
+    place.0 == account or identical(@edits.row(place), (old @edits).row(place))
+  }
+
   key: (Text, Int, Text) = (account, @newest + 1, name)
   before = if @edits.get(key) is some(earlier) {
     earlier.before
@@ -127,7 +154,9 @@ pub fn Archive.set_search(edit self, account: Str, name: Str, search: Frozen<Sea
   if before == after { @edits.remove(key) } else { @edits.put(key, Edit { before, after }) }
 
   // A change adds at most one edit, so those that no catch-up can need don't pile up.
-  _ = @edits.remove_range(:between((account, 0), (account, @oldest)), limit: 2)
+  for stale in @edits.all().under(account).before((account, @oldest)).limit(2).keys() {
+    @edits.remove(stale)
+  }
 
   match search {
     some(added) => @queries.put((account, name), added.text)
@@ -145,7 +174,12 @@ pub fn Archive.search_count_of(self, account: Str) -> Size { @queries.count_unde
 
 // Returns the name and the text of each of the account's searches.
 pub fn Archive.queries_of(self, account: Str) -> List<(Text, Text)> {
-  @queries.all().under(account).map(row => (row.key().1, row.value()))
+  claim every query in result { @queries.row((account, query.0)) == query.1 }
+  claim every name: Text {
+    if @queries.row((account, name)) is some(text) { result.has((name, text)) }
+  }
+
+  @queries.all().under(account).to_list().map(((key, text)) => (key.1, text))
 }
 
 pub fn Archive.searches_of(self, account: Str) -> List<Frozen<Search>> {

@@ -25,6 +25,15 @@ pub type Missed = offer(Offer) | gap(Gap)
 
 // Deals with the next article, or with all of those that are no longer kept.
 pub fn CatchUp.advance(edit self) -> Missed? {
+  // No number is repeated, and none is passed over except in a gap.
+  claim if succeeds {
+    match result {
+      some(:gap(gap)) => gap.from == old @next and gap.to == @next - 1
+      some(:offer(offer)) => offer.number == old @next and @next == old @next + 1
+      none => @next == old @next + 1
+    }
+  }
+
   number = @next
   if @load_searches() is some(size) {
     searches = @searches else panic("they were just loaded")
@@ -48,6 +57,8 @@ pub fn CatchUp.advance(edit self) -> Missed? {
 
 // Returns the next article's size, or none if it's no longer kept.
 fn CatchUp.load_searches(edit self) -> Size? {
+  claim @next == old @next and @account == old @account
+
   saved = database.state()
   account = @account
   number = @next

@@ -14,6 +14,8 @@ import ./wire { Shared }
 
 // Returns once the change is on disk, and the wire has it.
 pub fn save<T: Copy + Owned>(is_removal: Bool = false, change: fn(edit Archive) -> T) -> T {
+  claim if succeeds { pass_on returned _ }
+
   result = room.retry(() => try_to_save(is_removal, change)) else fail protocol.server_is_full()
   pass_on()
   result
@@ -44,6 +46,14 @@ pub fn read<T: Copy + Owned>(saved: Frozen<Archive>, look: fn(Archive) -> T) -> 
 
 // Brings the wire up to date. It never waits.
 pub fn pass_on() {
+  claim before wire.Wire.publish(_, _, number, article) {
+    last Archive.events_after returned events and any entry in events {
+      entry.1 is :published(saved_number, saved)
+        and saved_number == number
+        and identical(saved, article)
+    }
+  }
+
   for (place, event) in database.state().events_after(events_seen()) {
     shared_state.change(Shared, (state, tx) => {
       state.see_event(place)

@@ -33,7 +33,18 @@ pub fn send_line(edit connection: listener.Connection, line: Line) {
 
 // Sending in pieces tells a client that has stalled from one that's reading a long line.
 fn send_bytes(edit connection: listener.Connection, bytes: [u8]) {
-  for piece in bytes.chunks(piece_size) { send_piece(edit connection, piece) }
+  // Each byte is sent once, and in order.
+  claim before send_piece(_, piece) {
+    piece == bytes[send_piece.calls.size * piece_size..].first_items(piece_size)
+  }
+
+  claim if succeeds {
+    send_piece never failed and send_piece.calls.size == bytes.size.ceil_div(piece_size)
+  }
+
+  for done in 0..bytes.size.ceil_div(piece_size) {
+    send_piece(edit connection, bytes[done * piece_size..].first_items(piece_size))
+  }
 }
 
 // A client that doesn't read keeps its line and its waiting articles in memory, so if the room is

@@ -100,6 +100,18 @@ fn send_missed(
   edit catch_up: CatchUp,
   through: Int,
 ) {
+  // Each offer and gap is sent on, or else the connection ends.
+  claim after CatchUp.advance(_) returned some(:offer(offer)) { send_article(offer: offer) called }
+  claim after CatchUp.advance(_) returned some(:gap(_)) { send_line called }
+
+  claim before CatchUp.advance(_) {
+    CatchUp.advance never failed and send_article never failed and send_line never failed
+  }
+
+  claim if succeeds {
+    catch_up.next > through and send_article never failed and send_line never failed
+  }
+
   while catch_up.next <= through {
     accounts.end_if_replaced(reader)
     connection.mark_idle()
@@ -114,6 +126,10 @@ fn send_missed(
 
 // Returns false if more articles have come.
 fn go_live(reader: ReaderId, catch_up: CatchUp) -> Bool {
+  claim before Archive.searches_of(saved, account) {
+    account == catch_up.account and catch_up.next > saved.newest
+  }
+
   room.wait_for_room()
 
   // Nothing may wait from here on, or an article could fall between the catch-up and the inbox.
@@ -180,7 +196,12 @@ fn ends_connection(reply: Message) -> Bool {
 
 fn Session.run(edit self, command: Command, setup: Setup) -> Reply {
   claim command is :login(_) or @publisher == old @publisher
-  claim command is :reader(_, _) or @account == old @account
+  claim command is :reader(_, _)
+    or (@account == old @account and identical(@catch_up, old @catch_up))
+
+  // Neither list's tokens are tried for the other.
+  claim before Session.login(_, _, tokens) { identical(tokens, setup.publishers) }
+  claim before Session.sign_in(_, _, _, tokens) { identical(tokens, setup.readers) }
 
   // No command is skipped, and no refusal is passed off as `ok`.
   claim if succeeds {
@@ -247,6 +268,9 @@ fn Session.unwatch(self, name: Str) -> Int {
 }
 
 fn Session.list(self) -> Listing {
+  claim before Archive.queries_of(_, account) { @account == account }
+  claim before wire.Wire.queries_of(_, reader) { reader == @reader }
+
   queries = match @account {
     some(account) => database.state().queries_of(account)
     none => shared_state.read(Shared, state => state.queries_of(@reader))
@@ -257,6 +281,25 @@ fn Session.list(self) -> Listing {
 
 // Returns `handled`, since the reply goes before every later article.
 fn Session.sign_in(edit self, token: Str, handled: Int?, readers: config.Tokens) -> Int {
+  // Only a valid token signs in, and only to its owner's account and catch-up.
+  claim before accounts.sign_in(_, name) {
+    last auth_throttle.verify_token_text(_, tried, tokens) returned outcome
+      and tried == token
+      and identical(tokens, readers)
+      and outcome is :valid(owner)
+      and owner == name
+  }
+
+  claim if succeeds {
+    @account is some(name)
+      and accounts.sign_in(reader: @reader, account: name) returned _
+      and @catch_up is some(missed)
+      and missed.account == name
+      and handled == missed.next - 1
+  } else {
+    identical(self, old self)
+  }
+
   account = @owner_of(token, readers, "reader")
   if @account is not none or shared_state.read(Shared, state => state.has_searches(@reader)) {
     fail Problem { code: :too_late, message: "sign in once, and before you watch anything" }

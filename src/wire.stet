@@ -79,6 +79,7 @@ spec fn Reader.was_offered(self, before: Reader, offer: Offer, max_backlog: Int)
   last = before.inbox.size()
   has_room = before.backlog + offer.weight() <= max_backlog
   identical(@searches, before.searches)
+    and @role == before.role
     and @has_fallen_behind == not has_room
     and (every at: Int {
       at == last or identical(@inbox.get(at), before.inbox.get(at))
@@ -162,6 +163,10 @@ pub type Wire {
   claim every reader: ReaderId {
     if @readers.has(reader) { Int(reader) <= @readers_joined }
   }
+  // An account's changes and sign-ins only reach a connection that signed in under its name.
+  claim every account: Text {
+    if @signed_in.get(account) is some(reader) { @is_signed_in_as(reader, account) }
+  }
   // Nothing else adds to a reader's inbox, or takes from it.
   claim every method except [publish, take_notice, drop_slow_readers] {
     keep_their_news(@readers, old @readers)
@@ -169,6 +174,16 @@ pub type Wire {
 
 spec fn Wire.search_of(self, reader: ReaderId, name: Text) -> Frozen<Search>? {
   search_in(@readers, reader, name)
+}
+
+spec fn Wire.is_signed_in_as(self, reader: ReaderId, account: Text) -> Bool {
+  @readers.get(reader) is some(row)
+    and row.role is :catching_up(name) | :live(name)
+    and name == account
+}
+
+spec fn keep_their_roles(readers: Readers, earlier: Readers) -> Bool {
+  every reader: ReaderId { readers.get(reader)?.role == earlier.get(reader)?.role }
 }
 
 spec fn Reader.has_news_of(self, before: Reader) -> Bool {
@@ -190,7 +205,7 @@ spec fn search_in(readers: Readers, reader: ReaderId, name: Text) -> Frozen<Sear
 }
 
 fn Reader.visit_tables(edit self, edit visitor: Visitor) {
-  claim @has_news_of(old self)
+  claim @has_news_of(old self) and @role == old @role
   claim every name: Text { @searches.get(name) == (old @searches).get(name) }
 
   @searches.visit(edit visitor)
@@ -198,7 +213,7 @@ fn Reader.visit_tables(edit self, edit visitor: Visitor) {
 }
 
 fn visit_readers(edit readers: Readers, edit visitor: Visitor) {
-  claim keep_their_news(readers, old readers)
+  claim keep_their_news(readers, old readers) and keep_their_roles(readers, old readers)
   claim every reader: ReaderId { readers.has(reader) == (old readers).has(reader) }
   claim every reader: ReaderId {
     every name: Text {
@@ -249,6 +264,7 @@ pub fn Wire.leave(edit self, reader: ReaderId) {
 }
 
 fn Wire.unwatch_all(edit self, reader: ReaderId) {
+  claim keep_their_roles(@readers, old @readers) and identical(@signed_in, old @signed_in)
   claim every owner: ReaderId {
     every name: Text {
       @search_of(owner, name)
@@ -263,6 +279,7 @@ fn Wire.unwatch_all(edit self, reader: ReaderId) {
     }
 
     invariant keep_their_news(@readers, old @readers)
+    invariant keep_their_roles(@readers, old @readers) and identical(@signed_in, old @signed_in)
     invariant every owner: ReaderId {
       every other: Text {
         owner == reader or @search_of(owner, other) == (old self).search_of(owner, other)
@@ -278,6 +295,13 @@ pub fn Wire.role_of(self, reader: ReaderId) -> Role { @readers.at(reader).role }
 // Makes the reader the account's connection, in place of any earlier one.
 pub fn Wire.sign_in(edit self, edit tx: Tx, reader: ReaderId, account: Str) {
   require @role_of(reader) is :guest(_) and not @has_searches(reader)
+  claim @signed_in.get(account) == reader
+  claim every owner: ReaderId {
+    every name: Text {
+      @search_of(owner, name) == (old self).search_of(owner, name)
+        or ((old self).is_signed_in_as(owner, account) and @role_of(owner) is :replaced)
+    }
+  }
 
   if @signed_in.get(account) is some(earlier) {
     @unwatch_all(earlier)
@@ -291,13 +315,47 @@ pub fn Wire.sign_in(edit self, edit tx: Tx, reader: ReaderId, account: Str) {
 
 // From here on, the reader is offered articles for its saved searches.
 pub fn Wire.go_live(edit self, reader: ReaderId, searches: [Frozen<Search>]) {
+  claim every search in searches { @search_of(reader, search.name) is not none }
+  claim every owner: ReaderId {
+    every name: Text {
+      @search_of(owner, name) == (old self).search_of(owner, name)
+        or (owner == reader and @search_of(owner, name) is some(added) and searches.has(added))
+    }
+  }
+
   :catching_up(account) = @role_of(reader) else panic("only a reader who's catching up goes live")
   @readers.at_to_edit(reader).role = :live(account)
-  for search in searches { @put_search(reader, search) }
+  for done, search in searches {
+    invariant keep_their_news(@readers, old @readers)
+    invariant every other: ReaderId { @readers.has(other) == (old @readers).has(other) }
+    invariant every seen in searches[..done] { @search_of(reader, seen.name) is not none }
+    invariant every owner: ReaderId {
+      every name: Text {
+        @search_of(owner, name) == (old self).search_of(owner, name)
+          or (owner == reader and @search_of(owner, name) is some(added) and searches.has(added))
+      }
+    }
+
+    @put_search(reader, search)
+  }
 }
 
 // Copies a change that has been saved. With no search, it removes the one of that name.
 pub fn Wire.follow_edit(edit self, account: Str, name: Str, search: Frozen<Search>?) {
+  require search is not some(named) or named.name == name
+  claim every owner: ReaderId {
+    every other: Text {
+      @search_of(owner, other)
+        == if other == name
+            and @signed_in.get(account) == owner
+            and @readers.get(owner)?.role is some(:live(_)) {
+              search
+            } else {
+              (old self).search_of(owner, other)
+            }
+    }
+  }
+
   reader = @signed_in.get(account) else return
   if @role_of(reader) is not :live(_) { return }
   match search {
@@ -334,6 +392,19 @@ pub fn Wire.watch(edit self, reader: ReaderId, search: Frozen<Search>, saved_in_
 }
 
 fn Wire.put_search(edit self, reader: ReaderId, search: Frozen<Search>) {
+  claim every other: ReaderId { @readers.has(other) == (old @readers).has(other) }
+  claim keep_their_roles(@readers, old @readers) and identical(@signed_in, old @signed_in)
+  claim every owner: ReaderId {
+    every name: Text {
+      @search_of(owner, name)
+        == if owner == reader and name == search.name {
+          search
+        } else {
+          (old self).search_of(owner, name)
+        }
+    }
+  }
+
   _ = @unwatch(reader, search.name)
   @readers.at_to_edit(reader).searches.put(search.name, search)
   @index.add(reader, search)
@@ -369,6 +440,7 @@ fn Wire.count_searches(edit self, reader: ReaderId, change: Int) {
 // Returns false if the reader has no such search.
 pub fn Wire.unwatch(edit self, reader: ReaderId, name: Str) -> Bool {
   claim every other: ReaderId { @readers.has(other) == (old @readers).has(other) }
+  claim keep_their_roles(@readers, old @readers) and identical(@signed_in, old @signed_in)
   claim result == ((old self).search_of(reader, name) is not none)
   claim every owner: ReaderId {
     every other: Text {
@@ -459,6 +531,7 @@ fn offer_to(
   max_backlog: Size,
 ) {
   proved require are_due(found, readers, number, article)
+  claim keep_their_roles(readers, old readers)
   claim every reader: ReaderId { readers.has(reader) == (old readers).has(reader) }
   claim every reader: ReaderId {
     every name: Text {
