@@ -3,15 +3,7 @@
 import time
 from concurrent.futures import ThreadPoolExecutor
 
-from helpers import Client, expect_prompt_news, largest, publish, server
-
-
-def token(reader):
-    return f"reader-{reader}-0123456789abcdef"
-
-
-def readers(count):
-    return ",".join(f"r{i}:{token(i)}" for i in range(count))
+from helpers import Client, expect_prompt_news, largest, publish, readers, server, token
 
 
 def save_searches(reader, *searches):

@@ -41,9 +41,9 @@ class Client:
 
 
 @contextlib.contextmanager
-def server(**settings):
+def server(*options, **settings):
     """Starts the server, and yields a publisher's connection to it."""
-    command = [os.environ["PROGRAM"], "--listen", f"127.0.0.1:{PORT}"]
+    command = [os.environ["PROGRAM"], "--listen", f"127.0.0.1:{PORT}", *options]
     folder = tempfile.TemporaryDirectory(dir=".")
     environment = {**os.environ, "PUBLISHERS": f"desk:{TOKEN}", "DATA": folder.name, **settings}
     with folder, subprocess.Popen(command, env=environment, stdout=subprocess.PIPE) as process:
@@ -73,3 +73,11 @@ def expect_prompt_news(desk, awake, article_id, headline="News", size=1_000_000)
     message = awake.receive()
     assert "article" in message and message["article"]["id"] == str(article_id), message
     assert time.monotonic() - start < 2
+
+
+def token(reader):
+    return f"reader-{reader}-0123456789abcdef"
+
+
+def readers(count):
+    return ",".join(f"r{i}:{token(i)}" for i in range(count))

@@ -1,0 +1,62 @@
+#!/usr/bin/env python3
+"""Fills the built server to its limits, and restarts it. This takes some minutes.
+
+    PROGRAM=tmp/main PORT=7070 slow/limits.py
+"""
+import pathlib
+import sys
+import tempfile
+from concurrent.futures import ThreadPoolExecutor
+
+sys.path.append(str(pathlib.Path(__file__).parent.parent / "test"))
+from helpers import OK, Client, publish, readers, server, token
+
+
+def the_newest_100_000_articles_and_ids_are_kept(folder):
+    settings = {"READERS": readers(1), "DATA": folder, "STET_MEMORY": "256M"}
+    with server(**settings) as desk:
+        Client(f"reader {token(0)} 0", *(f"watch s{i} word{i}" for i in range(1000))).close()
+        for first in range(1, 100_101, 100):
+            numbers = range(first, first + 100)
+            desk.run(*(publish(str(i).zfill(128), f"word{i % 1000}", "text " * 200) for i in numbers))
+
+    with server(**settings):
+        ann = Client(f"reader {token(0)} 0")
+        assert ann.receive() == {"type": "gap", "from": 1, "to": 100}
+        for i in range(101, 100_101):
+            message = ann.receive()
+            assert (message["number"], message["searches"]) == (i, [f"s{i % 1000}"])
+
+    with server("--keep", "1", **settings) as desk:
+        ann = Client(f"reader {token(0)} 0")
+        assert ann.receive() == {"type": "gap", "from": 1, "to": 100_099}
+        desk.send(*(publish(str(i).zfill(128), "") for i in [101, 100]))
+        assert desk.receive()["code"] == "duplicate" and desk.receive() == OK
+
+
+def saved_searches_fill_the_server_but_no_address(folder):
+    def fill(reader):
+        Client(f"reader {token(reader)} 0", *(f"watch s{i} word{i}" for i in range(1000))).close()
+
+    with server(READERS=readers(251), DATA=folder), ThreadPoolExecutor(50) as pool:
+        list(pool.map(fill, range(250)))
+
+    with server(READERS=readers(251), DATA=folder) as desk:
+        everyone = [Client(f"reader {token(i)} 0") for i in range(251)]
+        guest = Client()
+        for late in [guest, everyone.pop()]:
+            late.send("watch extra oil")
+            assert late.receive()["code"] == "full"
+
+        everyone[0].run("unwatch s0")
+        guest.run("watch extra oil")
+        desk.run(publish(1, "word1"))
+        assert all(reader.receive()["searches"] == ["s1"] for reader in everyone)
+
+
+for check in [
+    the_newest_100_000_articles_and_ids_are_kept,
+    saved_searches_fill_the_server_but_no_address,
+]:
+    with tempfile.TemporaryDirectory() as data:
+        check(data)
