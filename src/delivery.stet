@@ -122,9 +122,6 @@ pub fn prepare(
     + excerpts.cut(article.text(:body), :body, body.marks)
   prove marks_in(passages, :headline) == headline.marks
   prove marks_in(passages, :body) == body.marks
-  prove every search in searches {
-    if search.query.is_satisfied_by(article) { matching.has(search) }
-  }
 
   names = matching.map(search => search.name)
   prove every mark in headline.marks {

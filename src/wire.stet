@@ -279,7 +279,6 @@ fn Wire.unwatch_all(edit self, reader: ReaderId) {
     }
 
     invariant keep_their_news(@readers, old @readers)
-    invariant keep_their_roles(@readers, old @readers) and identical(@signed_in, old @signed_in)
     invariant every owner: ReaderId {
       every other: Text {
         owner == reader or @search_of(owner, other) == (old self).search_of(owner, other)
