@@ -6,14 +6,10 @@ import ./protocol { CutOff, Problem }
 import ./room
 import ./search { Search }
 import ./search_index { ReaderId }
-import ./wire { Role, Shared }
-
-pub fn role_of(reader: ReaderId) -> Role {
-  shared_state.read(Shared, state => state.role_of(reader))
-}
+import ./wire { Shared }
 
 pub fn end_if_replaced(reader: ReaderId) {
-  if role_of(reader) is :replaced { fail CutOff.replaced }
+  if shared_state.read(Shared, state => state.role_of(reader) is :replaced) { fail CutOff.replaced }
 }
 
 // An account's changes and sign-ins take turns, so that a connection that has been replaced changes

@@ -5,7 +5,7 @@ import tasks
 import server/auth_throttle
 import server/config
 import server/listener
-import ./accounts { role_of }
+import ./accounts
 import ./archive { Archive, Retention, database }
 import ./article { Article }
 import ./catch_up { CatchUp }
@@ -63,7 +63,7 @@ fn converse(edit connection: listener.Connection, edit session: Session, setup: 
     line = connection.read_line_or(
       session.max_line_size(),
       wire.signal_for(reader),
-      () => has_notice(reader, newest()) or role_of(reader) is :catching_up(_) | :replaced,
+      () => shared_state.read(Shared, state => state.has_news(reader)),
     ) else continue
     if line.trim().is_empty() { continue }
 

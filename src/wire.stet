@@ -593,6 +593,12 @@ pub fn Wire.report_shortage(edit self, edit tx: Tx) {
 
 pub fn Wire.count_ended_stall(edit self) { @stalls_ended += 1 }
 
+// Whether the reader has anything to be sent.
+pub fn Wire.has_news(self, reader: ReaderId) -> Bool {
+  row = @readers.at(reader)
+  not row.inbox.is_empty() or row.role is :catching_up(_) | :replaced
+}
+
 // Whether a notice is waiting, other than an offer that's numbered above `through`.
 pub fn Wire.has_notice(self, reader: ReaderId, through: Int) -> Bool {
   notice = @readers.at(reader).inbox.first() else return false
