@@ -46,6 +46,11 @@ pub fn read<T: Copy + Owned>(saved: Frozen<Archive>, look: fn(Archive) -> T) -> 
 
 // Brings the wire up to date. It never waits.
 pub fn pass_on() {
+  // Each article that has been saved is offered, and no other.
+  claim last Archive.events_after returned events and every entry in events {
+    if entry.1 is :published(number, _) { wire.Wire.publish(number: number) returned _ }
+  }
+
   claim before wire.Wire.publish(_, _, number, article) {
     last Archive.events_after returned events and any entry in events {
       entry.1 is :published(saved_number, saved)

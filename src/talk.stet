@@ -319,7 +319,9 @@ fn Session.sign_in(edit self, token: Str, handled: Int?, readers: config.Tokens)
 fn Session.login(edit self, token: Str, publishers: config.Tokens) fails Problem {
   // Only a valid token makes a publisher, and it makes the one whose token it is.
   claim @publisher == old @publisher
-    or (last auth_throttle.verify_token_text(token: token) returned outcome
+    or (last auth_throttle.verify_token_text(_, tried, tokens) returned outcome
+      and tried == token
+      and identical(tokens, publishers)
       and outcome is :valid(name)
       and @publisher == name)
 
