@@ -1,7 +1,12 @@
 # Notes
 
 ## Open questions
-None.
+- **Does rule 6 cover the work that a stalled reader causes before it's seen to stall?** Here that
+  counts as the cost of its searches, which isn't rationed, and README.md gives the two cases under
+  Limits. A crowd's many marks delay a reader who has many too, and a crowd's catch-ups delay mine.
+- **Should the `full` that ends a connection give a `number`, as `too_costly` does?** It doesn't. If
+  the server never has the memory to match some article for a reader, each catch-up ends there, and
+  the reader has to guess a number to get past it.
 
 ## Rules that must always hold
 1. I get every article that satisfies one of my searches, and no other. If the server can't keep
@@ -39,14 +44,16 @@ None.
   the change may or may not have been saved, the connection ends with no answer.
 - The server won't start if a token is in both `READERS` and `PUBLISHERS`. A reader's token can't
   have a space in it. One connection may both log in and sign in.
-- `list` shows a query without the spaces at its ends.
+- `list` shows a query without the spaces at its ends. With an argument, it's a `bad_command`.
+- A command that's sent during a catch-up only takes effect once the catch-up has reached what was
+  the newest article when it began.
 - A catch-up that falls behind what's kept gets a `gap` there too, so it may have several.
 - Lowering `--keep` removes the older articles at once, and raising it doesn't bring them back.
 - Readers with over 1 MiB waiting get `fell_behind` whenever a new article or search might not fit
-  in memory. If an article still has to wait for memory, each connection that has been stuck on one
-  write for a second is reset, with no last message.
-- An article that still doesn't fit two seconds after the last such reset is refused with `full`,
-  and its id stays unused.
+  in memory. If an article, a catch-up or a new connection still has to wait for memory, each
+  connection that has been stuck on 64 KiB of a line for 350 ms is reset, with no last message.
+- What still doesn't fit two seconds after the last such reset gets `full`. A refused article's id
+  stays unused.
 - An id is a duplicate even if the text has changed, so a correction needs a new id.
 - An article with a missing or an unknown field is refused.
 - A refused `watch` leaves any search of that name as it was.

@@ -5,11 +5,13 @@ each matching article at once, with marked excerpts and the names of the searche
 
 ## Running it
     stet build
-    PUBLISHERS=desk:change-this-secret tmp/main --listen 127.0.0.1:7070
+    PUBLISHERS=desk:change-this-secret READERS=ann:and-this-one-as-well \
+      tmp/main --listen 127.0.0.1:7070
 
-`PUBLISHERS` is a list of `name:token` pairs, separated by commas. The server speaks plain TCP, so
-keep it on a trusted network or behind a TLS tunnel. It saves nothing: a search lasts as long as
-its connection.
+`PUBLISHERS` is a list of `name:token` pairs, separated by commas. So is `READERS`, which may be
+unset. Articles and signed-in readers' searches are saved in the folder that `DATA` names, or else
+in `data`. The newest 100,000 articles are kept, or as many as `--keep N` says. The server speaks
+plain TCP, so keep it on a trusted network or behind a TLS tunnel.
 
 Connect a reader with `nc 127.0.0.1 7070`, and type:
 
@@ -22,33 +24,49 @@ Then connect a publisher in the same way:
 
 The reader gets this, on one line:
 
-    {"type":"article","searches":["banks"],
+    {"type":"article","number":1,"searches":["banks"],
      "excerpts":[{"field":"body","start":0,"end":23,"html":"The <mark>Central Bank</mark> acted.",
                   "marks":[{"start":4,"end":16,"searches":["banks"]}]}],
      "has_every_mark":true,
      "article":{"id":"1","headline":"Rates rise","body":"The Central Bank acted.\nStocks fell."}}
 
+Accepted articles are numbered 1, 2, 3 and so on, across publishers and restarts.
 `start` and `end` count Unicode code points from the start of the field, and `end` is exclusive.
 Marks may overlap. `html` is the excerpt's text, escaped, with `<mark>` around what matched.
 
 ## Commands
-Each command is a line of UTF-8. It's answered by `{"type":"ok"}` or by
+Each command is a line of UTF-8. Apart from `list`, it's answered by `{"type":"ok"}` or by
 `{"type":"error","code":…,"message":…}`, and articles may arrive between the answers.
 
 | Command | What it does | Error codes |
 |-|-|-|
 | `watch NAME QUERY` | Adds a search, or replaces yours of that name | `bad_search`, `too_many_searches`, `full` |
-| `unwatch NAME` | Removes a search | `no_such_search` |
+| `unwatch NAME` | Removes a search | `no_such_search`, `full` |
+| `list` | Answers `{"type":"searches","searches":[{"name":"a","query":"oil"}]}`, in ASCII order of name | |
+| `reader TOKEN AFTER` | Signs in, and catches up | `bad_token`, `try_later`, `too_late`, `bad_number` |
 | `login TOKEN` | Lets the connection publish | `bad_token`, `try_later` |
 | `publish JSON` | Publishes an `id`, a `headline` and a `body` | `not_publisher`, `bad_article`, `duplicate`, `full` |
 
 A publisher can safely send an article again, since an `id` that it has already used is a
 `duplicate`. **Every line break in an article ends a paragraph,** so don't wrap lines.
 
-The connection ends after a failed login, and after `bad_command`, `too_long`, `idle`,
+The connection ends after a wrong token, and after `bad_command`, `too_long`, `idle`, `replaced`,
 `shutting_down`, `fell_behind`, `too_costly`, or a `full` that answers no command. A client that
-stops reading may be disconnected without a last message. If memory is short, hundreds of such
-clients can delay everyone's articles by some seconds.
+stops reading may be disconnected without a last message, and very soon if its memory is needed.
+
+## Saved searches and catching up
+Anyone may watch, but such a search ends with its connection. To keep yours, sign in before you
+watch anything, with `reader TOKEN AFTER`. AFTER is the number of the last article that you handled,
+or 0. Your searches are then saved under your name in `READERS`, and stay if your token changes or
+is removed. Signing in ends your earlier connection with `replaced`.
+
+After the `ok` come your deliveries numbered above AFTER, in order, and then live ones. Each is what
+would have been sent live, by the searches that you had then. In place of articles that are no
+longer kept comes `{"type":"gap","from":3,"to":7}`, which includes both ends. `too_costly` has a
+`number` too, so that you can sign in past that article.
+
+An `ok` to `publish`, or to a signed-in `watch` or `unwatch`, means that the change survives a
+crash.
 
 ## Queries
 An article has to satisfy every term. For "or", register two searches.
@@ -64,6 +82,11 @@ An article has to satisfy every term. For "or", register two searches.
 A word is a run of letters and digits, so `covid-19` is a phrase of two, and `fed` finds "Fed's". In
 Chinese, Japanese, Thai, Lao, Khmer and Burmese, each letter is a word.
 
+Some spellings aren't the same word. The dotless ı isn't i, and I is the capital of i alone, so
+`sınır` finds neither "sinir" nor "SINIR". A raised digit is part of its word, so `co2` finds "CO₂",
+but `revenue` misses "revenue¹" and `102` finds "10²". Korean particles, Arabic's tatweel and the
+letter ʼ (U+02BC) are part of a word too, so `서울` misses "서울에서".
+
 ## Limits
 | What | Limit |
 |-|-|
@@ -71,11 +94,25 @@ Chinese, Japanese, Thai, Lao, Khmer and Burmese, each letter is a word.
 | An article | One line, with an id of up to 128 bytes |
 | A query | 1,024 bytes and 64 words, and a distance of up to 1,000 |
 | A search's name | 64 of `A-Z a-z 0-9 - _ .` |
-| Searches | 1,000 for a reader, 50,000 for an address and 250,000 in all |
+| Searches | 1,000 for a reader, 50,000 for an address and 250,000 in all. Saved ones count toward no address |
 | Marks | About 100,000 in a field, shared equally among a reader's matching terms. If any are left out, `has_every_mark` is false |
-| Articles waiting for a reader | 16 MiB, or 1 MiB when memory is short, and then `fell_behind` |
+| Articles waiting for a reader | 16 MiB, or 1 MiB when memory is short, and then `fell_behind`. A catch-up doesn't count |
 | Matching an article for a reader | 10 s of processor time, and then `too_costly` |
-| Ids remembered | The last 100,000 articles' |
+| Ids remembered | The last 100,000 articles', whatever `--keep` is |
+
+**Strangers' searches** are limited by their number, and not by their cost. One address's 50,000
+long searches can take 500 MB, and slow publishing to about 20 articles a second. Forty connections
+with the costliest searches can delay others by seconds after a large article. Readers with many
+marks also take turns at the memory. With 256 MB, if 600 stalled readers each had 7,500 marks in a
+1 MB article, a prompt one with as many waited 9 s, against 2 s with ample memory. A reader with few
+marks isn't in that queue.
+
+**Bursts.** A publisher waits for the disk, but never for readers. With 256 MB, several 1 MB articles
+at once can give `fell_behind` to prompt readers. One who has signed in can then catch up.
+
+**Catch-ups** take turns to index articles again, at about 20 MB a second, and share that work if
+they're at the same article. Live articles don't wait for them, but behind readers at 150 different
+1 MB articles, another catch-up waits about 7 s for its turn at a large one.
 
 ## What's proved, and what's tested
 These are proved, for every call that returns:
@@ -87,12 +124,12 @@ These are proved, for every call that returns:
   between the two parts of a near term.
 - **The index** (src/search_index.stet, src/wire.stet). It holds exactly the readers' searches, and
   puts forward each one that an article satisfies, once. A `watch`, an `unwatch` or a reader's
-  leaving changes just the searches that it should, and nobody else's.
+  leaving changes just the searches that it should, and nobody else's. A sign-in or a saved change
+  only reaches a connection that signed in under the same name.
 - **Offers** (src/wire.stet). Publishing adds at most one notice to a reader's inbox. A reader with
   a satisfied search is offered the article, with all such searches and nobody else's, or gets
-  `fell_behind` if its backlog is full, and after that is offered nothing. A duplicate changes
-  nothing. Notices are taken from the front, and a reader whose inbox is dropped gets `fell_behind`
-  next.
+  `fell_behind` if its backlog is full, and after that is offered nothing. Notices are taken from
+  the front, and a reader whose inbox is dropped gets `fell_behind` next.
 - **Deliveries** (src/delivery.stet). One lists exactly the offered searches that the article
   satisfies, each once, and there's none if it satisfies none. Every mark runs from the first
   character of an occurrence to its last, for each search that it names, and those are all listed.
@@ -100,24 +137,39 @@ These are proved, for every call that returns:
 - **Excerpts** (src/excerpts.stet). Each holds its marks, stays in one paragraph, cuts no word, and
   reaches at most 60 characters past its outermost marks. A field's excerpts don't touch. `html` is
   exactly the characters from `start` to `end`, escaped, with just the marks' characters in `<mark>`.
-- **Sending** (src/talk.stet). An offer that's taken from an inbox is matched to the end, and any
-  delivery is handed to the connection once. If either step is cut short, as by a lack of memory,
-  no later article is sent. `watch`, `unwatch` and `publish` only succeed if the shared state took
-  the change, and nothing is published without a token that the library found valid.
+- **Sending** (src/talk.stet, src/sending.stet). An offer that's taken from an inbox, or that a
+  catch-up comes to, is matched to the end, and any delivery is handed to the connection once, with
+  the offer's article. If either step is cut short, as by a lack of memory, no later article is sent.
+- **Tokens** (src/talk.stet). Nothing is published, and nobody signs in, without a token that the
+  library found valid in the right list. A reader is signed in under that token's name, and `list`,
+  `watch` and `unwatch` go by it. `watch`, `unwatch` and `publish` only succeed if the shared
+  state or the archive took the change, and each article that the archive announces is passed on to
+  be offered.
+- **The archive** (src/archive.stet). An article whose id is remembered changes nothing, and any
+  other takes the next number. A saved `watch` or `unwatch` changes that one search, and no other
+  reader's searches or their history.
+- **Catching up** (src/catch_up.stet). It starts just after AFTER, and each step deals with the next
+  number or gives a gap from there. That it finds the right searches and the right article for each
+  number, and joins up with the live articles, is only tested.
 
 The proofs start from a parsed command, and stop at a delivery before it's written as JSON. They take
-the library's shared state, tasks and sockets on trust, and don't say that anything happens soon or
-fits in memory.
+the library's store, shared state, tasks and sockets on trust, and don't say that anything happens
+soon, fits in memory or survives a crash.
 
 The rest is only tested:
 - A plain model checks matching from the query's text to the HTML, on random searches and articles.
   It also covers that `has_every_mark` is true of an ordinary article, and that a mark names a
-  search once.
+  search once. Another checks which searches a reader had for each kept article.
 - Examples cover each script's letters, which spellings are the same word, which characters are
   line breaks, the query syntax, how much context an excerpt has, the sharing out of marks, the
   quotas, the backlog's size, and which ids are remembered.
 - A simulated network covers the protocol and its JSON, that a waiting reader is woken, logins and
   `try_later`, the timeouts, races and slow readers. It also checks that what others are sent doesn't
   depend on a reader's searches, though a quota that's used up does show that others have some.
+- A simulated disk covers kills, power failures and full or failing disks: that what was answered or
+  delivered was saved, and that a catch-up repeats the live deliveries exactly. It also covers gaps,
+  `replaced`, and publishing during a sign-in.
 - test/load.py runs the built server at its largest article and costliest searches, and with too
   little memory for a search, for an article, for matching one, and for what stalled readers hold.
+  test/catch_up.py runs long catch-ups, and crowds that stall in one. slow/limits.py, which is run
+  by hand, fills the archive with articles and saved searches.
