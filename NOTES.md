@@ -1,16 +1,15 @@
 # Notes
 
 ## Open questions
-- **Does rule 6 cover the work that a stalled reader causes before it's seen to stall?** Here that
-  counts as the cost of its searches, which isn't rationed, and README.md gives the two cases under
-  Limits. A crowd's many marks delay a reader who has many too, and a crowd's catch-ups delay mine.
-- **Should the `full` that ends a connection give a `number`, as `too_costly` does?** It doesn't. If
-  the server never has the memory to match some article for a reader, each catch-up ends there, and
-  the reader has to guess a number to get past it.
+- **Should a reader be told that they missed a withdrawn article?** The ticket doesn't say, and
+  rules 1 and 7 forbid skipping one in silence. So a reader who would have been sent it gets a `gap`
+  for just its number. That goes for a live connection too, even one that hasn't signed in, since
+  ending it would cost the reader other articles.
 
 ## Rules that must always hold
 1. I get every article that satisfies one of my searches, and no other. If the server can't keep
-   that up, it ends my connection, and never skips an article in silence.
+   that up, it ends my connection, and never skips an article in silence. If one is withdrawn
+   before it's sent to me, I get a `gap` in its place.
 2. A phrase never matches across two fields or two paragraphs.
 3. Every marked span points at the exact characters that matched.
 4. I get an article once, with all of my matching searches listed.
@@ -22,6 +21,9 @@
    order, or a `gap` that covers the missing ones.
 8. An `ok` to `publish`, or to a signed-in `watch` or `unwatch`, means that the change survives a
    crash. No article is delivered before it's saved.
+9. Once I have the `ok` to `withdraw`, my article stays withdrawn, even after a crash. The server
+   doesn't begin sending it, or any excerpt of it, to anyone.
+10. Only its publisher can withdraw an article, and every other article goes out as before.
 
 ## Other rules
 - An invisible character inside a word, such as a soft hyphen, neither splits it nor changes it. A
@@ -55,7 +57,9 @@
 - What still doesn't fit two seconds after the last such reset gets `full`. A refused article's id
   stays unused.
 - An id is a duplicate even if the text has changed, so a correction needs a new id.
-- An article with a missing or an unknown field is refused.
+- An article or a withdrawal with a missing or an unknown field is refused.
+- Each withdrawn article has a `gap` of its own. It's still matched, to see who is owed one. If that
+  takes too much time or memory, the reader gets the `gap` anyway, and the connection goes on.
 - A refused `watch` leaves any search of that name as it was.
 - Blank lines are ignored. Unless it has signed in, a connection ends after 60 s of silence if it
   has no search and no login, or is in the middle of a line. Any connection ends if it stops reading
