@@ -62,8 +62,11 @@ is removed. Signing in ends your earlier connection with `replaced`.
 
 After the `ok` come your deliveries numbered above AFTER, in order, and then live ones. Each is what
 would have been sent live, by the searches that you had then. In place of articles that are no
-longer kept comes `{"type":"gap","from":3,"to":7}`, which includes both ends. `too_costly` has a
-`number` too, so that you can sign in past that article.
+longer kept comes `{"type":"gap","from":3,"to":7}`, which includes both ends.
+
+If one article can't be prepared for you, the `too_costly` or `full` that ends your connection gives
+its `number`. Try again with the same AFTER first, since the server may only have been busy. If it
+keeps happening, sign in with that `number` to go on without the article. No other `full` has one.
 
 An `ok` to `publish`, or to a signed-in `watch` or `unwatch`, means that the change survives a
 crash.

@@ -2,11 +2,10 @@
 //
 // The reader's own task does this an article at a time, so nothing piles up while it's slow.
 import shared_state
-import server/listener
 import ./archive { database }
 import ./article { IndexedArticle }
 import ./feed
-import ./protocol { Gap }
+import ./protocol { CutOff, Gap }
 import ./room
 import ./search { Search }
 import ./wire { Offer, Recalled, Shared }
@@ -89,7 +88,7 @@ fn recall(number: Int, size: Size) -> Frozen<IndexedArticle>? {
 
 fn index_again(number: Int, range: Int) -> Frozen<IndexedArticle>? {
   source = try feed.read(database.state(), archive => archive.article(number))
-  article = room.index_with_room(source) else fail listener.EndReason.full
+  article = room.index_with_room(source) else fail CutOff.full(number)
   shared_state.change(Shared, (state, _) => state.keep_recalled(range, Recalled {
     number,
     article,

@@ -35,7 +35,7 @@ pub data Gap { from: Int, to: Int }
 pub data Problem {
   code: Code,
   message: Text,
-  number: Int? = none,  // the article that was too costly
+  number: Int? = none,  // the article that couldn't be prepared for this reader
 }
 
 pub type Code =
@@ -73,7 +73,7 @@ pub fn no_such_search() -> Problem {
 }
 
 // Why a reader can't be sent its next article. Going on without it would hide the loss.
-pub type CutOff = fell_behind | too_costly(number: Int) | replaced
+pub type CutOff = fell_behind | too_costly(number: Int) | full(number: Int) | replaced
 
 pub fn CutOff.problem(self) -> Problem {
   match self {
@@ -83,6 +83,7 @@ pub fn CutOff.problem(self) -> Problem {
       message: "your searches took too long to match",
       number,
     }
+    :full(number) => Problem { ..server_is_full(), number }
     :replaced => Problem { code: :replaced, message: "you signed in on another connection" }
   }
 }

@@ -76,7 +76,10 @@ pub fn send_article(edit connection: listener.Connection, take offer: Offer) {
     }
   }
 
-  wait_for_memory(edit connection, memory_to_match(offer))
+  wait_for_memory(edit connection, memory_to_match(offer)) catch :full {
+    fail CutOff.full(offer.number)
+  }
+
   if match_off_core(offer) is some(line) { send_line(edit connection, line.value) }
 }
 
@@ -112,7 +115,7 @@ fn match_off_core(take offer: Offer) -> Frozen<Line>? {
     any line_for(matched) returned line { identical(matched, old offer) and line == result }
   }
 
-  matched = room.retry(() => try_to_match(offer)) else fail listener.EndReason.full
+  matched = room.retry(() => try_to_match(offer)) else fail CutOff.full(offer.number)
   matched.line
 }
 

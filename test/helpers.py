@@ -11,6 +11,7 @@ PORT = int(os.environ["PORT"])
 TOKEN = "0123456789abcdef"
 MAX_LINE_SIZE = 1 << 20
 OK = {"type": "ok"}
+FULL = {"type": "error", "code": "full", "message": "the server is full"}
 
 
 class Client:

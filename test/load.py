@@ -5,7 +5,7 @@ import json
 import select
 from concurrent.futures import ThreadPoolExecutor
 
-from helpers import OK, Client, expect_prompt_news, largest, publish, server
+from helpers import FULL, OK, Client, expect_prompt_news, largest, publish, server
 
 
 def marked_texts(message):
@@ -115,7 +115,7 @@ def an_article_that_there_is_no_memory_for_is_refused():
     with server(STET_MEMORY="48M") as desk:
         reader = Client("watch news news")
         desk.send(largest(1, "News", "a "))
-        assert desk.receive()["code"] == "full"
+        assert desk.receive() == FULL
         desk.run(publish(1, "News", "Shorter"))
         assert reader.receive()["article"]["body"] == "Shorter"
 
@@ -145,7 +145,7 @@ def an_article_that_there_is_no_memory_to_match_ends_the_connection():
         greedy, modest = Client(f"watch {'x' * 64} a"), Client("watch news news")
         desk.run(largest(1, "News", "a "))
         assert modest.receive()["article"]["id"] == "1"
-        assert greedy.receive()["code"] == "full"
+        assert greedy.receive() == {**FULL, "number": 1}
         assert greedy.lines.read() == b""
 
 

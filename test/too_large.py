@@ -1,0 +1,49 @@
+#!/usr/bin/env python3
+"""Tries articles that the built server accepts, but can't prepare for some reader."""
+import socket
+import tempfile
+import time
+
+from helpers import FULL, Client, largest, publish, readers, server, token
+
+
+def expect_full(reader, number):
+    assert reader.receive() == {**FULL, "number": number}
+    assert reader.lines.read() == b""
+
+
+def an_article_that_there_is_no_memory_to_mark_can_be_passed():
+    with server(READERS=readers(1), STET_MEMORY="96M") as desk:
+        ann = Client(f"reader {token(0)} 0", f"watch {'x' * 64} a")
+        desk.run(largest(1, "", "a "))
+        expect_full(ann, 1)
+        desk.run(publish(2, "A quiet day"))
+        expect_full(Client(f"reader {token(0)} 0"), 1)
+        assert Client(f"reader {token(0)} 1").receive()["number"] == 2
+
+
+def an_article_that_there_is_no_memory_to_index_again_can_be_passed():
+    with tempfile.TemporaryDirectory(dir=".") as folder:
+        with server(READERS=readers(1), DATA=folder) as desk:
+            Client(f"reader {token(0)} 0", "watch news news").close()
+            desk.run(largest(1, "News", "a "), publish(2, "News"))
+
+        with server(READERS=readers(1), DATA=folder, STET_MEMORY="48M") as desk:
+            expect_full(Client(f"reader {token(0)} 0"), 1)
+            assert Client(f"reader {token(0)} 1").receive()["number"] == 2
+
+
+def a_wait_for_memory_that_fails_gives_the_number_too():
+    with server(STET_MEMORY="96M") as desk:
+        crowd = [Client(f"watch {'x' * 64} a") for _ in range(4)]
+        desk.run(largest(1, "", "a "))
+        time.sleep(0.3)
+        for reader in crowd:
+            reader.socket.shutdown(socket.SHUT_WR)  # This ends a wait that could take a minute.
+        for reader in crowd:
+            expect_full(reader, 1)
+
+
+a_wait_for_memory_that_fails_gives_the_number_too()
+an_article_that_there_is_no_memory_to_mark_can_be_passed()
+an_article_that_there_is_no_memory_to_index_again_can_be_passed()
