@@ -46,6 +46,7 @@ Each command is a line of UTF-8. Apart from `list`, it's answered by `{"type":"o
 | `reader TOKEN AFTER` | Signs in, and catches up | `bad_token`, `try_later`, `too_late`, `bad_number` |
 | `login TOKEN` | Lets the connection publish | `bad_token`, `try_later` |
 | `publish JSON` | Publishes an `id`, a `headline` and a `body` | `not_publisher`, `bad_article`, `duplicate`, `full` |
+| `withdraw {"id":"a"}` | Withdraws your article with that `id` | `not_publisher`, `bad_article`, `no_such_article`, `full` |
 
 A publisher can safely send an article again, since an `id` that it has already used is a
 `duplicate`. **Every line break in an article ends a paragraph,** so don't wrap lines.
@@ -68,8 +69,21 @@ If one article can't be prepared for you, the `too_costly` or `full` that ends y
 its `number`. Try again with the same AFTER first, since the server may only have been busy. If it
 keeps happening, sign in with that `number` to go on without the article. No other `full` has one.
 
-An `ok` to `publish`, or to a signed-in `watch` or `unwatch`, means that the change survives a
-crash.
+An `ok` to `publish` or `withdraw`, or to a signed-in `watch` or `unwatch`, means that the change
+survives a crash.
+
+## Withdrawing an article
+Once `withdraw` is answered `ok`, the server doesn't begin sending that article, or any excerpt of
+it, to anyone. A line that it had already handed to a connection still arrives whole. Readers who
+have the article aren't alerted, so publish a correction under a new `id`.
+
+A reader who would have been sent it gets a `gap` for just its number, as in
+`{"type":"gap","from":4,"to":4}`. **So a `gap` can come among live articles too,** even without a
+sign-in.
+
+You can withdraw an article, or safely do so again, for as long as its `id` is remembered, even if
+it's no longer kept. The `id` stays a `duplicate`, the number still counts toward `--keep`, and the
+text isn't scrubbed from the disk.
 
 ## Queries
 An article has to satisfy every term. For "or", register two searches.

@@ -29,6 +29,7 @@ pub type Archive {
   pieces: Table<(Int, Int), List<u8>, OnDisk> = Table(),  // each article's JSON, under its number
   receipts: Table<Int, Receipt, OnDisk> = Table(),  // by number
   numbers: Table<(Text, Text), Int, OnDisk> = Table(),  // by publisher and id
+  withdrawn: Table<Int, Bool> = Table(),  // by number, and in memory so that a look never waits
   queries: Table<(Text, Text), Text> = Table(),  // the saved searches, by account and name
   edits: Table<(Text, Int, Text), Edit, OnDisk> = Table(),  // by account, next article and name
   event_count: Int = 0,
@@ -89,6 +90,16 @@ pub fn Archive.accept(
   @announce(:published(@newest, article))
   true
 }
+
+// Returns false if the publisher hasn't used the id, or it has been forgotten. The text stays,
+// since a catch-up needs it to tell whether its reader would have had the article.
+pub fn Archive.withdraw(edit self, publisher: Str, id: Str) -> Bool {
+  number = @numbers.get((publisher, id)) else return false
+  @withdrawn.put(number, true)
+  true
+}
+
+pub fn Archive.is_withdrawn(self, number: Int) -> Bool { @withdrawn.has(number) }
 
 pub fn Archive.size_of(self, number: Int) -> Size {
   require @oldest <= number <= @newest

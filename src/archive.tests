@@ -13,6 +13,17 @@ test "the oldest id is the first to be forgotten" {
   expect archive.post("1", retention)
 }
 
+test "an article can be withdrawn for as long as its id is remembered" {
+  var archive = Archive {}
+  retention = Retention { articles: 1, ids: 2 }
+  for id in ["a", "b", "c"] { archive.post(id, retention) }
+  expect not archive.withdraw("desk", "a") and archive.withdraw("desk", "b")
+
+  // Once the id is forgotten, it can be a new article's.
+  for id in ["d", "b"] { expect archive.post(id, retention) }
+  expect [1, 2, 3, 4, 5].filter(number => archive.is_withdrawn(number)) == [2]
+}
+
 test "only the newest articles stay on the disk" {
   var archive = Archive {}
   for i in 0..5 { archive.post("{i}", Retention { articles: 2, ids: 3 }) }

@@ -1,7 +1,7 @@
 // What crosses the socket. A client sends a command on each line, and the server sends a JSON
 // object on each line.
 import json { Json }
-import ./article { Article, IndexedArticle }
+import ./article { Article, ArticleId, IndexedArticle }
 import ./delivery { Delivery }
 import ./search { Search }
 import ./syntax
@@ -20,6 +20,11 @@ pub type Command =
   // A bad number is only refused once the token has been checked.
   | reader(token: Text, after: Int?)
   | publish(Article)
+  | withdraw(id: ArticleId)
+
+data Withdrawal { id: ArticleId }
+
+Withdrawal is Json
 
 pub type Message = ok | error(Problem) | article(Delivery) | searches(Listing) | gap(Gap)
 
@@ -28,7 +33,7 @@ pub Message is Json { tag = :member("type") }
 pub data Listing { searches: List<Listed> }
 pub data Listed { name: Text, query: Text }
 
-// Articles that are no longer kept. Both ends are included.
+// Articles that are no longer kept, or one that was withdrawn. Both ends are included.
 pub data Gap { from: Int, to: Int }
 
 // Why a command was refused, or a connection was ended. Programs go by the code.
@@ -51,6 +56,7 @@ pub type Code =
   | not_publisher
   | bad_article
   | duplicate
+  | no_such_article
   | fell_behind
   | too_costly
   | too_long
@@ -99,7 +105,8 @@ pub fn parse_command(line: [u8]) -> Command fails Problem {
       (token, after) = first_word(rest)
       :reader(token, after.bytes.parse_digits(10))
     }
-    "publish" => :publish(parse_article(rest))
+    "publish" => :publish(parse_fields<Article>(rest))
+    "withdraw" => :withdraw(parse_fields<Withdrawal>(rest).id)
     else => fail not_a_command("there is no such command")
   }
 }
@@ -130,8 +137,8 @@ fn parse_search(text: Str) -> Search fails Problem {
 }
 
 // An unknown field is refused, since readers would never see it.
-fn parse_article(text: Str) -> Article fails Problem {
-  json.decode_strict<Article>(text) catch e { fail Problem { code: :bad_article, message: "{e}" } }
+fn parse_fields<T: Json + Owned>(text: Str) -> T fails Problem {
+  json.decode_strict<T>(text) catch e { fail Problem { code: :bad_article, message: "{e}" } }
 }
 
 // A message as it's sent. A large article's JSON is shared by its readers' lines, so however many

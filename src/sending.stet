@@ -3,8 +3,9 @@ import cores
 import shared_state
 import tasks
 import server/listener
+import ./archive { database }
 import ./delivery
-import ./protocol { CutOff, Line }
+import ./protocol { CutOff, Gap, Line, Message }
 import ./room
 import ./wire { Offer, Shared }
 
@@ -76,11 +77,16 @@ pub fn send_article(edit connection: listener.Connection, take offer: Offer) {
     }
   }
 
-  wait_for_memory(edit connection, memory_to_match(offer)) catch :full {
-    fail CutOff.full(offer.number)
-  }
+  number = offer.number
+  wait_for_memory(edit connection, memory_to_match(offer)) catch :full { fail CutOff.full(number) }
+  line = match_off_core(offer) else return
 
-  if match_off_core(offer) is some(line) { send_line(edit connection, line.value) }
+  // It can be withdrawn during any wait, so there must be none between this test and the write.
+  if database.state().is_withdrawn(number) {
+    send_line(edit connection, Message.gap(Gap { from: number, to: number }).line())
+  } else {
+    send_line(edit connection, line.value)
+  }
 }
 
 // A reader with few marks needs next to nothing, and so never waits behind those with many.

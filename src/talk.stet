@@ -212,6 +212,7 @@ fn Session.run(edit self, command: Command, setup: Setup) -> Reply {
       :login(token) => Session.login(token: token) returned _
       :reader(token, _) => Session.sign_in(token: token) returned _
       :publish(article) => Session.publish(article: article) returned _
+      :withdraw(id) => Session.withdraw(id: id) returned _
     }
   }
 
@@ -225,6 +226,7 @@ fn Session.run(edit self, command: Command, setup: Setup) -> Reply {
     }
     :login(token) => @login(token, setup.publishers)
     :publish(article) => @publish(article, setup.retention)
+    :withdraw(id) => @withdraw(id)
   }
 
   Reply { message: :ok, after: newest() }
@@ -348,6 +350,13 @@ fn Session.publish(self, article: Article, retention: Retention) {
   indexed = room.index_with_room(article) else fail protocol.server_is_full()
   if not feed.save(saved => saved.accept(publisher, indexed, retention)) {
     fail Problem { code: :duplicate, message: "an article with that id was published already" }
+  }
+}
+
+fn Session.withdraw(self, id: Str) {
+  publisher = @publisher else fail Problem { code: :not_publisher, message: "log in to withdraw" }
+  if not feed.save(is_removal: true, saved => saved.withdraw(publisher, id)) {
+    fail Problem { code: :no_such_article, message: "you have no article with that id" }
   }
 }
 
