@@ -79,7 +79,8 @@ have the article aren't alerted, so publish a correction under a new `id`.
 
 A reader who would have been sent it gets a `gap` for just its number, as in
 `{"type":"gap","from":4,"to":4}`. **So a `gap` can come among live articles too,** even without a
-sign-in.
+sign-in. A withdrawn article never ends a connection with `too_costly` or `full`, though its `gap`
+can take as long to come as those did.
 
 You can withdraw an article, or safely do so again, for as long as its `id` is remembered, even if
 it's no longer kept. The `id` stays a `duplicate`, the number still counts toward `--keep`, and the

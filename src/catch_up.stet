@@ -41,7 +41,13 @@ pub fn CatchUp.advance(edit self) -> Missed? {
       return none
     }
 
-    if recall(number, size) is some(article) {
+    recalled = recall(number, size) catch CutOff(cut_off) {
+      if not database.state().is_withdrawn(number) { fail cut_off }
+      @next += 1
+      return :gap(Gap { from: number, to: number })
+    }
+
+    if recalled is some(article) {
       @next += 1
       plausible = searches.values().filter(search => search.is_plausible(article.value))
       if plausible.is_empty() { return none }

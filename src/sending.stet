@@ -78,15 +78,31 @@ pub fn send_article(edit connection: listener.Connection, take offer: Offer) {
   }
 
   number = offer.number
-  wait_for_memory(edit connection, memory_to_match(offer)) catch :full { fail CutOff.full(number) }
-  line = match_off_core(offer) else return
+  prepared = prepare(edit connection, offer) catch CutOff(cut_off) {
+    if not is_withdrawn(number) { fail cut_off }
+    return send_gap(edit connection, number)
+  }
+
+  line = prepared else return
 
   // It can be withdrawn during any wait, so there must be none between this test and the write.
-  if database.state().is_withdrawn(number) {
-    send_line(edit connection, Message.gap(Gap { from: number, to: number }).line())
-  } else {
-    send_line(edit connection, line.value)
+  if is_withdrawn(number) { return send_gap(edit connection, number) }
+  send_line(edit connection, line.value)
+}
+
+fn is_withdrawn(number: Int) -> Bool { database.state().is_withdrawn(number) }
+
+fn send_gap(edit connection: listener.Connection, number: Int) {
+  send_line(edit connection, Message.gap(Gap { from: number, to: number }).line())
+}
+
+// Returns none if the article doesn't match.
+fn prepare(edit connection: listener.Connection, take offer: Offer) -> Frozen<Line>? {
+  wait_for_memory(edit connection, memory_to_match(offer)) catch :full {
+    fail CutOff.full(offer.number)
   }
+
+  match_off_core(offer)
 }
 
 // A reader with few marks needs next to nothing, and so never waits behind those with many.

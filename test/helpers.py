@@ -61,6 +61,14 @@ def publish(article_id, headline, body=""):
     return "publish " + json.dumps(article, ensure_ascii=False)
 
 
+def withdraw(article_id):
+    return "withdraw " + json.dumps({"id": str(article_id)})
+
+
+def gap(number):
+    return {"type": "gap", "from": number, "to": number}
+
+
 def largest(article_id, headline, unit):
     """Returns a publish command that repeats `unit` until it fills a line exactly."""
     room = MAX_LINE_SIZE - len(publish(article_id, headline).encode())

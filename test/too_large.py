@@ -4,12 +4,20 @@ import socket
 import tempfile
 import time
 
-from helpers import FULL, Client, largest, publish, readers, server, token
+from helpers import FULL, Client, gap, largest, publish, readers, server, token, withdraw
 
 
 def expect_full(reader, number):
     assert reader.receive() == {**FULL, "number": number}
     assert reader.lines.read() == b""
+
+
+def expect_first_to_be_in_the_way_until_withdrawn(desk):
+    expect_full(Client(f"reader {token(0)} 0"), 1)
+    assert Client(f"reader {token(0)} 1").receive()["number"] == 2
+    desk.run(withdraw(1))
+    ann = Client(f"reader {token(0)} 0")
+    assert ann.receive() == gap(1) and ann.receive()["number"] == 2
 
 
 def an_article_that_there_is_no_memory_to_mark_can_be_passed():
@@ -18,8 +26,7 @@ def an_article_that_there_is_no_memory_to_mark_can_be_passed():
         desk.run(largest(1, "", "a "))
         expect_full(ann, 1)
         desk.run(publish(2, "A quiet day"))
-        expect_full(Client(f"reader {token(0)} 0"), 1)
-        assert Client(f"reader {token(0)} 1").receive()["number"] == 2
+        expect_first_to_be_in_the_way_until_withdrawn(desk)
 
 
 def an_article_that_there_is_no_memory_to_index_again_can_be_passed():
@@ -29,8 +36,7 @@ def an_article_that_there_is_no_memory_to_index_again_can_be_passed():
             desk.run(largest(1, "News", "a "), publish(2, "News"))
 
         with server(READERS=readers(1), DATA=folder, STET_MEMORY="48M") as desk:
-            expect_full(Client(f"reader {token(0)} 0"), 1)
-            assert Client(f"reader {token(0)} 1").receive()["number"] == 2
+            expect_first_to_be_in_the_way_until_withdrawn(desk)
 
 
 def a_wait_for_memory_that_fails_gives_the_number_too():
