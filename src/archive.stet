@@ -19,6 +19,10 @@ data Receipt { publisher: Text, id: Text, size: Size }
 // What a search's query was before and after all of its changes between two articles.
 data Edit { before: Text?, after: Text? }
 
+// The articles that connections may have yet to send, even if they're no longer kept. Those are the
+// ones numbered `from` or higher, and the ones in `taken`.
+pub data Unsent { from: Int, taken: Set<Int> = Set() }
+
 pub type Event =
   | published(number: Int, article: Frozen<IndexedArticle>)
   | edited(account: Text, name: Text, search: Frozen<Search>?)
@@ -93,8 +97,17 @@ pub fn Archive.accept(
 
 // Returns false if the publisher hasn't used the id, or it has been forgotten. The text stays,
 // since a catch-up needs it to tell whether its reader would have had the article.
-pub fn Archive.withdraw(edit self, publisher: Str, id: Str) -> Bool {
+pub fn Archive.withdraw(edit self, publisher: Str, id: Str, unsent: Unsent) -> Bool {
   number = @numbers.get((publisher, id)) else return false
+
+  // Withdrawals with nothing left to stop go a batch at a time, so that they don't pile up.
+  for earlier in @withdrawn.all()
+      .before(min(@oldest, unsent.from))
+      .limit(unsent.taken.size + 16)
+      .keys() {
+    if not unsent.taken.has(earlier) { @withdrawn.remove(earlier) }
+  }
+
   @withdrawn.put(number, true)
   true
 }

@@ -17,11 +17,26 @@ test "an article can be withdrawn for as long as its id is remembered" {
   var archive = Archive {}
   retention = Retention { articles: 1, ids: 2 }
   for id in ["a", "b", "c"] { archive.post(id, retention) }
-  expect not archive.withdraw("desk", "a") and archive.withdraw("desk", "b")
+  expect not archive.withdraw("desk", "a", Unsent { from: 1 })
+  expect archive.withdraw("desk", "b", Unsent { from: 1 })
 
   // Once the id is forgotten, it can be a new article's.
   for id in ["d", "b"] { expect archive.post(id, retention) }
   expect [1, 2, 3, 4, 5].filter(number => archive.is_withdrawn(number)) == [2]
+}
+
+test "a withdrawal is let go once its article is neither kept nor waiting to be sent" {
+  var archive = Archive {}
+  for number in 1..=50 {
+    archive.post("{number}", Retention { articles: 3 })
+    unsent = Unsent { from: if number <= 20 { 5 } else { number }, taken: Set.of([2]) }
+    expect archive.withdraw("desk", "{number}", unsent)
+    if number == 20 {
+      expect archive.withdrawn.all().keys() == [2] + List.filled_by(16, i => 5 + i)
+    }
+  }
+
+  expect archive.withdrawn.all().keys() == [2, 48, 49, 50]
 }
 
 test "only the newest articles stay on the disk" {

@@ -836,6 +836,21 @@ test "neither a withdrawal nor its retry is answered before it's saved" {
   })
 }
 
+test "a withdrawal that the disk has no room for is refused, and can be sent again" {
+  with_server(() => {
+    expect exchange("ann", "reader {ann_token} 0\nwatch oil oil\n") == ["ok", "ok"]
+    publish("1", "Oil")
+    set_disk_fault(:full)
+    expect send("desk", withdraw_line("1"))
+      == `{"type":"error","code":"full","message":"the server is full"}` + "\n"
+    expect sign_in("before") == ["ok", "1: oil"]
+    set_disk_fault(:ok)
+    wait(1m)
+    withdraw("1")
+    expect sign_in("after") == ["ok", "gap 1 to 1"]
+  })
+}
+
 test "whatever fails or races, a withdrawal that was answered holds, and stops no other article" {
   set_time_limit(300s)
   with_server(() => {

@@ -355,7 +355,11 @@ fn Session.publish(self, article: Article, retention: Retention) {
 
 fn Session.withdraw(self, id: Str) {
   publisher = @publisher else fail Problem { code: :not_publisher, message: "log in to withdraw" }
-  if not feed.save(is_removal: true, saved => saved.withdraw(publisher, id)) {
+
+  feed.pass_on()  // The wire can't count an article that it hasn't seen.
+  oldest = database.state().oldest
+  unsent = shared_state.read(Shared, state => state.unsent(oldest))
+  if not feed.save(is_removal: true, saved => saved.withdraw(publisher, id, unsent)) {
     fail Problem { code: :no_such_article, message: "you have no article with that id" }
   }
 }

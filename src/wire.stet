@@ -5,6 +5,7 @@
 // does the costly part, so one reader's heavy searches aren't in the way of the others'.
 import shared_state { Queue, SharedState, Table, Tx, Visitor }
 import tasks
+import ./archive { Unsent }
 import ./article { IndexedArticle }
 import ./search { Search }
 import ./search_index { Found, ReaderId, SearchIndex }
@@ -44,6 +45,7 @@ type Reader {
   inbox: Queue<Notice> = Queue(),
   backlog: Int = 0,  // the weight of the offers in the inbox
   has_fallen_behind: Bool = false,
+  last_taken: Int? = none,  // the number of an offer that its task may still be matching
 }
 
 fn Reader.search_names(self) -> List<Text> {
@@ -125,7 +127,11 @@ fn Reader.drop_backlog(edit self) {
 
 fn Reader.take_notice(edit self) -> Notice? {
   notice = try @inbox.pop_front()
-  if notice is :offer(offer) { @backlog -= offer.weight() }
+  if notice is :offer(offer) {
+    @backlog -= offer.weight()
+    @last_taken = offer.number
+  }
+
   notice
 }
 
@@ -606,6 +612,20 @@ pub fn Wire.has_notice(self, reader: ReaderId, through: Int) -> Bool {
     :offer(offer) => offer.number <= through
     :fell_behind => true
   }
+}
+
+pub fn Wire.unsent(self, oldest_kept: Int) -> Unsent {
+  var unsent = Unsent { from: oldest_kept }
+  for reader in @readers.keys() {
+    row = @readers.at(reader)
+    if row.last_taken is some(number) { unsent.taken.add(number) }
+    if row.inbox.first() is some(:offer(offer)) { unsent.from = min(unsent.from, offer.number) }
+
+    // The wire doesn't know how far a catch-up has got.
+    if row.role is :catching_up(_) | :replaced { return Unsent { from: 1 } }
+  }
+
+  unsent
 }
 
 pub fn Wire.take_notice(edit self, reader: ReaderId) -> Notice? {

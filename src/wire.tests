@@ -38,6 +38,28 @@ test "a reader who fell behind gets nothing more, even once there's room" {
   expect wire.next_id(ann) is none
 }
 
+test "an article counts as unsent while it may be in a reader's inbox, hands or catch-up" {
+  var wire = Wire {}, tx = Tx.for_test()
+  ann = wire.join(address: 1)
+  wire.watch_for(ann, "oil", "oil")
+  for id in ["3", "4"] { wire.post(id) }
+  expect wire.unsent(oldest_kept: 9) == Unsent { from: 3 }
+  expect wire.next_id(ann) == "3"
+  expect wire.unsent(oldest_kept: 9) == Unsent { from: 4, taken: Set.of([3]) }
+  expect wire.next_id(ann) == "4"
+  expect wire.unsent(oldest_kept: 9) == Unsent { from: 9, taken: Set.of([4]) }
+
+  first = wire.join(address: 1)
+  wire.sign_in(edit tx, first, "bo")
+  expect wire.unsent(oldest_kept: 9).from == 1
+  second = wire.join(address: 1)
+  wire.sign_in(edit tx, second, "bo")
+  wire.go_live(second, [])
+  expect wire.unsent(oldest_kept: 9).from == 1
+  for reader in [ann, first] { wire.leave(reader) }
+  expect wire.unsent(oldest_kept: 9) == Unsent { from: 9 }
+}
+
 test "a shortage of memory drops only the readers with a long backlog" {
   var wire = Wire { limits: Limits { backlog_when_short: 300 } }  // room for one
   ann = wire.join(address: 1)
