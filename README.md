@@ -158,6 +158,14 @@ These are proved, for every call that returns:
 - **Sending** (src/talk.stet, src/sending.stet). An offer that's taken from an inbox, or that a
   catch-up comes to, is matched to the end, and any delivery is handed to the connection once, with
   the offer's article. If either step is cut short, as by a lack of memory, no later article is sent.
+  The one exception is an article that the archive says is withdrawn, for which a gap may go instead.
+- **Withdrawals** (src/talk.stet, src/archive.stet, src/sending.stet). `withdraw` only succeeds if
+  the archive took it. It withdraws the logged-in publisher's article with that id and no other, and
+  leaves the ids, numbers and searches alone. An unknown id changes nothing. Publishing, saving a
+  search and lowering `--keep` undo no withdrawal. A delivery is only written if, after it was
+  prepared, the archive said that its article wasn't withdrawn. That nothing waits between that look
+  and the write isn't proved. A withdrawal's record stays while the article is kept, or is found to
+  be waiting for a reader. Finding those is only tested.
 - **Tokens** (src/talk.stet). Nothing is published, and nobody signs in, without a token that the
   library found valid in the right list. A reader is signed in under that token's name, and `list`,
   `watch` and `unwatch` go by it. `watch`, `unwatch` and `publish` only succeed if the shared
@@ -186,8 +194,10 @@ The rest is only tested:
   depend on a reader's searches, though a quota that's used up does show that others have some.
 - A simulated disk covers kills, power failures and full or failing disks: that what was answered or
   delivered was saved, and that a catch-up repeats the live deliveries exactly. It also covers gaps,
-  `replaced`, and publishing during a sign-in.
+  `replaced`, publishing during a sign-in, and that a withdrawal survives a crash and reaches
+  backlogs and catch-ups.
 - test/load.py runs the built server at its largest article and costliest searches, and with too
   little memory for a search, for an article, for matching one, and for what stalled readers hold.
-  test/catch_up.py runs long catch-ups, and crowds that stall in one. slow/limits.py, which is run
-  by hand, fills the archive with articles and saved searches.
+  test/catch_up.py runs long catch-ups, and crowds that stall in one. test/too_large.py checks the
+  `number` in a `full`, and test/withdraw.py withdraws articles while they're being matched.
+  slow/limits.py, which is run by hand, fills the archive with articles and saved searches.

@@ -74,6 +74,7 @@ pub fn Archive.accept(
   claim @oldest == old @oldest
     or (@oldest == old @oldest + 1 and @newest - @oldest + 1 >= retention.articles)
   claim identical(@queries, old @queries) and identical(@edits, old @edits)
+  claim identical(@withdrawn, old @withdrawn)
 
   id = article.source.id
   if @numbers.has((publisher, id)) { return false }
@@ -98,6 +99,27 @@ pub fn Archive.accept(
 // Returns false if the publisher hasn't used the id, or it has been forgotten. The text stays,
 // since a catch-up needs it to tell whether its reader would have had the article.
 pub fn Archive.withdraw(edit self, publisher: Str, id: Str, unsent: Unsent) -> Bool {
+  claim match (old @numbers).row((publisher, id)) {
+    some(own) => result and @is_withdrawn(own)
+    none => not result and identical(self, old self)
+  }
+
+  claim identical(self, Archive { ..old self, withdrawn: @withdrawn })
+
+  // No other article is stopped.
+  claim every other: Int {
+    if @is_withdrawn(other) {
+      (old self).is_withdrawn(other) or @numbers.row((publisher, id)) == other
+    }
+  }
+
+  // None comes back while it could still be sent.
+  claim every other: Int {
+    if other >= @oldest or other >= unsent.from or unsent.taken.has(other) {
+      @is_withdrawn(other) or not (old self).is_withdrawn(other)
+    }
+  }
+
   number = @numbers.get((publisher, id)) else return false
 
   // Withdrawals with nothing left to stop go a batch at a time, so that they don't pile up.
@@ -141,6 +163,8 @@ pub fn trim(retention: Retention) {
 
 // A change holds the rows that it removes in memory, so this stops after a megabyte or two.
 fn Archive.remove_batch(edit self, retention: Retention) {
+  claim identical(@withdrawn, old @withdrawn)
+
   var bytes = 0
   while @has_too_many(retention) and bytes < 1 << 20 {
     bytes += @size_of(@oldest) + 1000
@@ -161,6 +185,7 @@ fn Archive.remove_oldest(edit self) {
 pub fn Archive.set_search(edit self, account: Str, name: Str, search: Frozen<Search>?) {
   claim @queries.row((account, name)) == search?.text
   claim @queries.differs_only_at(old @queries, (account, name))
+  claim identical(@withdrawn, old @withdrawn)
 
   // No other account's catch-up changes.
   claim every place: (Text, Int, Text) {

@@ -71,10 +71,20 @@ fn send_piece(edit connection: listener.Connection, piece: [u8]) {
 pub fn send_article(edit connection: listener.Connection, take offer: Offer) {
   claim send_line.calls.size <= 1
   claim if succeeds {
-    any line_for(matched) returned line {
+    send_gap(number: old offer.number) returned _ or any line_for(matched) returned line {
       identical(matched, old offer)
         and (line is not some(text) or send_line(line: text.value) returned _)
     }
+  }
+
+  // Only a withdrawn article gives way to a gap.
+  claim before send_gap(_, _) { last is_withdrawn(old offer.number) returned true }
+
+  // Nothing else is written unless the article still stood once it had been prepared.
+  claim before send_line(_, line) {
+    line == gap_line(old offer.number)
+      or (prepare returned _
+        and after prepare(_, _) returned _ { is_withdrawn(old offer.number) returned false })
   }
 
   number = offer.number
@@ -90,11 +100,17 @@ pub fn send_article(edit connection: listener.Connection, take offer: Offer) {
   send_line(edit connection, line.value)
 }
 
-fn is_withdrawn(number: Int) -> Bool { database.state().is_withdrawn(number) }
+fn is_withdrawn(number: Int) -> Bool {
+  claim last archive.Archive.is_withdrawn(number: number) returned answer and result == answer
+
+  database.state().is_withdrawn(number)
+}
 
 fn send_gap(edit connection: listener.Connection, number: Int) {
-  send_line(edit connection, Message.gap(Gap { from: number, to: number }).line())
+  send_line(edit connection, gap_line(number))
 }
+
+fn gap_line(number: Int) -> Line { Message.gap(Gap { from: number, to: number }).line() }
 
 // Returns none if the article doesn't match.
 fn prepare(edit connection: listener.Connection, take offer: Offer) -> Frozen<Line>? {

@@ -354,6 +354,10 @@ fn Session.publish(self, article: Article, retention: Retention) {
 }
 
 fn Session.withdraw(self, id: Str) {
+  // The reply is `ok` only if the withdrawal was saved, and it can only be of one's own article.
+  claim if succeeds { Archive.withdraw returned true and feed.save returned _ }
+  claim before Archive.withdraw(_, owner, withdrawn, _) { @publisher == owner and withdrawn == id }
+
   publisher = @publisher else fail Problem { code: :not_publisher, message: "log in to withdraw" }
 
   feed.pass_on()  // The wire can't count an article that it hasn't seen.
