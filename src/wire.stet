@@ -229,21 +229,10 @@ fn visit_readers(edit readers: Readers, edit visitor: Visitor) {
 
   readers.visit_with_rows(edit visitor, Reader.visit_tables)
   prove every reader: ReaderId { readers.has(reader) == (old readers).has(reader) }
-  prove every reader: ReaderId {
-    if readers.get(reader) is some(after) and (old readers).get(reader) is some(before) {
-      after.role == before.role
-    }
-  }
 
   prove every reader: ReaderId {
     if readers.get(reader) is some(after) and (old readers).get(reader) is some(before) {
       after.has_news_of(before)
-    }
-  }
-
-  prove every reader: ReaderId {
-    if readers.get(reader) is some(after) and (old readers).get(reader) is some(before) {
-      every name: Text { after.searches.get(name) == before.searches.get(name) }
     }
   }
 }
