@@ -59,7 +59,8 @@
 - An id is a duplicate even if the text has changed, so a correction needs a new id.
 - An article or a withdrawal with a missing or an unknown field is refused.
 - Each withdrawn article has a `gap` of its own. It's still matched, to see who is owed one. If that
-  takes too much time or memory, the reader gets the `gap` anyway, and the connection goes on.
+  takes too much time or memory, the reader gets the `gap` anyway, and the connection goes on. Until
+  then, it still counts toward the articles that are waiting for that reader.
 - A refused `watch` leaves any search of that name as it was.
 - Blank lines are ignored. Unless it has signed in, a connection ends after 60 s of silence if it
   has no search and no login, or is in the middle of a line. Any connection ends if it stops reading

@@ -200,4 +200,4 @@ The rest is only tested:
   little memory for a search, for an article, for matching one, and for what stalled readers hold.
   test/catch_up.py runs long catch-ups, and crowds that stall in one. test/too_large.py checks the
   `number` in a `full`, and test/withdraw.py withdraws articles while they're being matched.
-  slow/limits.py, which is run by hand, fills the archive with articles and saved searches.
+  slow/limits.py, which is run by hand, fills the archive with articles, withdrawals and searches.

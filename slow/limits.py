@@ -9,7 +9,7 @@ import tempfile
 from concurrent.futures import ThreadPoolExecutor
 
 sys.path.append(str(pathlib.Path(__file__).parent.parent / "test"))
-from helpers import OK, Client, publish, readers, server, token
+from helpers import OK, Client, gap, publish, readers, server, token, withdraw
 
 
 def the_newest_100_000_articles_and_ids_are_kept(folder):
@@ -34,6 +34,23 @@ def the_newest_100_000_articles_and_ids_are_kept(folder):
         assert desk.receive()["code"] == "duplicate" and desk.receive() == OK
 
 
+def every_kept_article_can_be_withdrawn(folder):
+    settings = {"READERS": readers(1), "DATA": folder, "STET_MEMORY": "256M"}
+    with server(**settings) as desk:
+        Client(f"reader {token(0)} 0", "watch oil oil").close()
+        for command in [lambda article_id: publish(article_id, "Oil"), withdraw]:
+            for first in range(1, 100_001, 100):
+                desk.run(*(command(str(i).zfill(128)) for i in range(first, first + 100)))
+
+    with server(**settings) as desk:
+        desk.run(publish("new", "Oil"), withdraw("2".zfill(128)))
+        desk.send(withdraw("1".zfill(128)))
+        assert desk.receive()["code"] == "no_such_article"
+        ann = Client(f"reader {token(0)} 0")
+        assert all(ann.receive() == gap(i) for i in range(1, 100_001))
+        assert ann.receive()["number"] == 100_001
+
+
 def saved_searches_fill_the_server_but_no_address(folder):
     def fill(reader):
         Client(f"reader {token(reader)} 0", *(f"watch s{i} word{i}" for i in range(1000))).close()
@@ -56,6 +73,7 @@ def saved_searches_fill_the_server_but_no_address(folder):
 
 for check in [
     the_newest_100_000_articles_and_ids_are_kept,
+    every_kept_article_can_be_withdrawn,
     saved_searches_fill_the_server_but_no_address,
 ]:
     with tempfile.TemporaryDirectory() as data:
