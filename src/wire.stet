@@ -119,6 +119,9 @@ fn Reader.offer(edit self, take offer: Offer, max_backlog: Size) {
 }
 
 fn Reader.drop_backlog(edit self) {
+  claim @has_fallen_behind and @inbox.get(0) is some(:fell_behind)
+  claim identical(@searches, old @searches) and @role == old @role
+
   @inbox = Queue()
   @inbox.push_back(:fell_behind)
   @backlog = 0
