@@ -60,6 +60,13 @@ fn converse(edit connection: listener.Connection, edit session: Session, setup: 
     connection.idle_timeout = session.idle_timeout()
     if session.account is not none { connection.read_timeout = forever }
     connection.mark_idle()
+
+    // A catch-up always has news, so the read below may return without looking for a command, which
+    // would then wait for a whole further round of articles.
+    if session.catch_up is not none {
+      _ = connection.wait_for_input_or(wire.signal_for(reader), 0s, () => false)
+    }
+
     line = connection.read_line_or(
       session.max_line_size(),
       wire.signal_for(reader),
