@@ -140,14 +140,14 @@ These are proved, for every call that returns:
 - **Matching** (src/indexed_text.stet, src/search.stet). A phrase or a near term is found wherever
   it occurs, and nowhere else. An occurrence is within one field, and has no line break inside it or
   between the two parts of a near term.
-- **The index** (src/search_index.stet, src/wire.stet). It holds exactly the readers' searches, and
-  puts forward each one that an article satisfies, once. A `watch`, an `unwatch` or a reader's
-  leaving changes just the searches that it should, and nobody else's. A sign-in or a saved change
-  only reaches a connection that signed in under the same name.
-- **Offers** (src/wire.stet). Publishing adds at most one notice to a reader's inbox. A reader with
-  a satisfied search is offered the article, with all such searches and nobody else's, or gets
-  `fell_behind` if its backlog is full, and after that is offered nothing. Notices are taken from
-  the front, and a reader whose inbox is dropped gets `fell_behind` next.
+- **The index** (src/search_index.stet, src/wire.stet). It holds exactly the searches that
+  connections have given it, and finds each one that an article satisfies, once. Adding or removing
+  a search, or leaving, changes just the searches that it should, and nobody else's. That a
+  signed-in reader's connection is given their saved searches, and each change, is only tested.
+- **Offers** (src/wire.stet). An offer is an article that's waiting to be matched for one reader. A
+  reader with a satisfied search gets one offer, with all such searches and nobody else's. Offers
+  are taken in order. If there's no room for one, or the waiting ones are dropped, the reader gets
+  `fell_behind` in their place, and is offered nothing more.
 - **Deliveries** (src/delivery.stet). One lists exactly the offered searches that the article
   satisfies, each once, and there's none if it satisfies none. Every mark runs from the first
   character of an occurrence to its last, for each search that it names, and those are all listed.
@@ -155,32 +155,36 @@ These are proved, for every call that returns:
 - **Excerpts** (src/excerpts.stet). Each holds its marks, stays in one paragraph, cuts no word, and
   reaches at most 60 characters past its outermost marks. A field's excerpts don't touch. `html` is
   exactly the characters from `start` to `end`, escaped, with just the marks' characters in `<mark>`.
-- **Sending** (src/talk.stet, src/sending.stet). An offer that's taken from an inbox, or that a
-  catch-up comes to, is matched to the end, and any delivery is handed to the connection once, with
-  the offer's article. If either step is cut short, as by a lack of memory, no later article is sent.
-  The one exception is an article that the archive says is withdrawn, for which a gap may go instead.
+- **Sending** (src/talk.stet, src/sending.stet). Each offer that's taken, live or in a catch-up, is
+  matched to the end. If it matches, one line with that article is handed to the connection. If
+  either step is cut short, as by a lack of memory, no later article is sent. The one exception is a
+  withdrawn article, for which a gap may go instead.
 - **Withdrawals** (src/talk.stet, src/archive.stet, src/sending.stet). `withdraw` only succeeds if
-  the archive took it. It withdraws the logged-in publisher's article with that id and no other, and
-  leaves the ids, numbers and searches alone. An unknown id changes nothing. Publishing, saving a
-  search and lowering `--keep` undo no withdrawal. A delivery is only written if, after it was
-  prepared, the archive said that its article wasn't withdrawn. That nothing waits between that look
-  and the write isn't proved. A withdrawal's record stays while the article is kept, or is found to
-  be waiting for a reader. Finding those is only tested.
+  the archive took it. It withdraws the number that's recorded for the logged-in publisher and that
+  id, and no other. It leaves the ids, numbers and searches alone, and an unknown id changes nothing.
+  Publishing, saving a search and lowering `--keep` undo no withdrawal.
+- **Stopping a withdrawn article** (src/archive.stet, src/sending.stet). Once a delivery is ready,
+  it's only written if the archive then says that the article isn't withdrawn. That nothing waits
+  between that check and the write isn't proved. A withdrawal is remembered while the article is
+  kept, or is found to be waiting for a reader. Finding those is only tested.
 - **Tokens** (src/talk.stet). Nothing is published, and nobody signs in, without a token that the
   library found valid in the right list. A reader is signed in under that token's name, and `list`,
-  `watch` and `unwatch` go by it. `watch`, `unwatch` and `publish` only succeed if the shared
-  state or the archive took the change, and each article that the archive announces is passed on to
-  be offered.
+  `watch` and `unwatch` go by it. `watch`, `unwatch` and `publish` only succeed if the index or the
+  archive took the change.
 - **The archive** (src/archive.stet). An article whose id is remembered changes nothing, and any
   other takes the next number. A saved `watch` or `unwatch` changes that one search, and no other
-  reader's searches or their history.
-- **Catching up** (src/catch_up.stet). It starts just after AFTER, and each step deals with the next
-  number or gives a gap from there. That it finds the right searches and the right article for each
-  number, and joins up with the live articles, is only tested.
+  reader's searches or their history. That an article is recorded under the right publisher, id and
+  number is only tested, and both `duplicate` and `withdraw` rely on it.
+- **Catching up** (src/catch_up.stet). Each step deals with the next number, or gives a gap that
+  starts there. The rest is only tested: that it starts just after AFTER, finds the right searches
+  and article for each number, gives a gap only for articles that are withdrawn or no longer kept,
+  and joins up with the live articles.
 
-The proofs start from a parsed command, and stop at a delivery before it's written as JSON. They take
-the library's store, shared state, tasks and sockets on trust, and don't say that anything happens
-soon, fits in memory or survives a crash.
+The proofs leave out parsing a command, and writing a delivery's number, searches and excerpts into
+its line. They also leave out two handovers: that the search in a `watch` is the one that's added,
+and that each saved article goes on to be offered, once and in order. They take the library's store,
+shared state, tasks and sockets on trust, and don't say that anything happens soon, fits in memory
+or survives a crash.
 
 The rest is only tested:
 - A plain model checks matching from the query's text to the HTML, on random searches and articles.
