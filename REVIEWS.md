@@ -53,3 +53,64 @@ README.md or NOTES.md allows each of these, but they could hurt a user.
 - **A saved file that's cut short is taken for a crash.** With `state.1` cut in half, as by a bad
   copy, the server started with 22 of 50 articles, and logged only that it removed 88 bytes. One of
   the 22 had been withdrawn, and went out again. This is the store library's way of recovering.
+
+## 2027-01-07, again, at 27877ae
+The code hasn't changed since the review above, so all that it found is still open. I ran the built
+server on what it left out:
+- A full, failing or slow disk, by making the server's system calls fail while articles were
+  published and withdrawn, and then killing it. In 24 runs, nothing that got `ok` was lost, nothing
+  that got `full` was saved, no withdrawal was undone, and a live reader missed nothing.
+- Data from the build before `withdraw`, and going back to that build, which refuses to start.
+- A folder that's removed or replaced while in use, a flipped bit in a saved file, and eight
+  handovers by `STET_TAKE_OVER` while busy.
+- Odd lists of tokens, ids with NULs, 1 MB of stacked accents, and 150,000 changes of searches.
+- Crowds of readers who catch up at once, and more saved searches than fit in memory.
+
+### Bug: after a restart, a crowd of readers falls further and further behind, and loses articles
+Nobody here was away, changed a search or stalled, so this isn't the first review's case.
+
+**Input.** Start with 250 readers and `--keep 2000`. Article number N has the headline "News of
+companyM", where M is N mod 1,000, and a body of 850 random words, which is 6 KB.
+1. Reader I, from 0 to 249, signs in, sends `watch c companyK` with K as 4 × I, and stays
+   connected. Desk publishes 2,000 articles, and each reader gets their two at once.
+2. The server is stopped and started. Each reader signs in with the last number that they handled,
+   as README.md says to, which is from 1004 to 2000. They send `list`, and read as fast as they can.
+3. Desk publishes 20 articles a second from now on.
+
+**The right answer** is that they're all live again within seconds, with no `gap`. They missed
+nothing, and only 1,000 articles, or 6 MB, lie past the lowest AFTER. The reader with that AFTER
+caught up alone in 1.2 s. In step 1, the server kept all 250 up to date at over 300 articles a
+second. README.md says that catch-ups take turns, but not that they may never end.
+
+**What it did.** Gaps began within 90 s. After nine minutes, when I stopped it, the readers had been
+sent 117,000 gaps, and more were still coming. Of the 2,700 deliveries that were due since the
+restart, 973 had come, some of them 100 s late, and 1,232 were lost in those gaps.
+
+With the default `--keep` nothing had been lost after seven minutes, but only 506 of 2,100 had come.
+They were up to 145 s late at first, and then 236 s. At 2 articles a second it did recover, after
+147 s. With no publishing it took 67 s at best, and 40 s even if every AFTER was 1000. A reader who
+hadn't signed in got each article within 20 ms throughout.
+
+### Bug: readers who sign in can stop all publishing, and lock everyone else out
+**Input.** Start with `STET_MEMORY=256M` and 200 readers. Desk logs in and publishes one article.
+1. One at a time, each reader I signs in, sends `watch sJ wIxJy0 wIxJy1 wIxJy2` for each J from 0 to
+   999, and disconnects. All 200,000 get `ok`, and they're within README.md's limits.
+2. One at a time, they sign in again with an AFTER of 1, and stay connected. The 167th gets `full`.
+3. Desk publishes an article with the headline "Oil" and an empty body. Another publisher connects.
+
+**The right answer** is `ok` for the article and for the login. If the searches don't all fit, a
+`watch` or a sign-in should have been refused while there was still room for news. That's what
+happens if the readers stay connected in step 1: the 133rd one's `watch` gets `full`, and publishing
+goes on. NOTES.md allows `full` for what doesn't fit, but here no news goes out at all.
+
+**What it did.** The article got `full`, and so did the new connection, so a publisher who wasn't
+connected already couldn't even withdraw an article. It was the same at each try for a minute, with
+the server otherwise idle. The 166 readers stayed connected, and were told nothing. Publishing
+worked again once I disconnected two of them. With searches of 64 words, 15 readers were enough.
+
+### For the owner to decide
+- **One damaged article stops every catch-up that reaches it, with no message.** I flipped one bit
+  in a file in `store/`, with 20,000 articles kept. The server started and took articles, but a
+  catch-up was reset at the same place each time, so that reader never got live articles either.
+  Only the log says why. Signing in past the place works, but the reader isn't told its number, as
+  they are for `too_costly`. Should they get that, or a `gap`?
