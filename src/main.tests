@@ -127,6 +127,33 @@ test "a search can be replaced and removed, by its owner alone" {
   })
 }
 
+test "other engines' syntax is refused, and leaves my search as it was" {
+  with_server(() => {
+    watch("ann", "q", "oil")
+    for query in ["oil~2", "oil~", "oil^2"] {
+      expect exchange("ann", "watch q {query}\n") == ["bad_search"]
+    }
+
+    for query in ["oil w/5 gas", "oil PRE/3 gas"] {
+      reply = send("ann", "watch q {query}\n")
+      expect reply.contains(`"code":"bad_search"`) and reply.contains("near/5(oil price)")
+    }
+
+    for query in ["bank*", `"bank*"`, `near/5(oil "price cap*")`] {
+      reply = send("ann", "watch q {query}\n")
+      expect reply.contains(`"code":"bad_search"`) and reply.contains("no wildcards")
+      expect not reply.contains("quote")
+    }
+
+    expect listed("ann") == ["q oil"]
+    for i, query in [`"oil w/5 gas"`, `"10^2"`, "w/o", "9/11", "S&P/ASX", `"who?"`] {
+      watch("ann", "q", query)
+      publish("{i}", "Who said oil w/5 gas, 10^2, w/o 9/11 and S&P/ASX?")
+      expect receive("ann") == ["{i}: q"]
+    }
+  })
+}
+
 test "list shows my searches in ASCII order, as I typed them" {
   with_server(() => {
     expect send("ann", "list\n") == `{"type":"searches","searches":[]}` + "\n"
