@@ -87,6 +87,11 @@ fn reading_of(text: Str) -> Query? {
   parse(text) catch _ { none }
 }
 
+fn refusal_of(text: Str) -> Text {
+  _ = parse(text) catch e { return e.message }
+  "it was accepted"
+}
+
 // Someone who types one of these means something by it, in some language or some search engine.
 fn may_be_operator(c: Char) -> Bool {
   unicode.category(c).label is "Pd" | "Ps" | "Pe" | "Pi" | "Pf" | "Sm" and c != '+'
@@ -105,6 +110,53 @@ test "no dash, quote, bracket or operator in front of a term is ignored" {
 test "no form of a field's colon, a wildcard or a bar passes for a gap in a phrase" {
   for c in chars_where(c => unicode.nfkc("{c}") is ":" | "*" | "?" | "|") {
     expect reading_of("title{c}oil") is none
+  }
+}
+
+// Returns a query for each place where a word can stand outside quotes.
+fn queries_with(word: Str) -> List<Text> {
+  [
+    "_",
+    "oil _ gas",
+    "oil\u{3000}-_",
+    "Body:_",
+    `“a” -headline:_ "b"`,
+    "near/2(_ a)",
+    "near/2(a _)",
+  ].map(frame => frame.replace("_", word))
+}
+
+fn forms_of(sign: Str) -> List<Char> { chars_where(c => unicode.nfkc("{c}") == sign) }
+
+test "no form of a wildcard is taken anywhere, and its refusal leads to no other" {
+  for c in forms_of("*") {
+    for word in ["{c}", "{c}bank", "b{c}nk", "bank{c}", "title:bank{c}", "OR bank{c}"] {
+      for query in queries_with(word) + queries_with(`"` + word + `"`) {
+        expect refusal_of(query).contains("no wildcards")
+          and not refusal_of(query).contains("quote")
+      }
+    }
+  }
+}
+
+test "no form of a fuzzy or boosted word is taken for a phrase, unless it's in quotes" {
+  for c in forms_of("~") + forms_of("^") {
+    for word in ["{c}oil", "oil{c}", "oil{c}2", "oil{c}0.8"] {
+      expect queries_with(word).all(query => reading_of(query) is none)
+      expect queries_with(`"` + word + `"`).all(query => reading_of(query) is not none)
+    }
+  }
+}
+
+test "a connector is refused wherever it stands, and what only looks like one isn't" (
+  distance: u64,
+) {
+  for start in ["w/", "W/", "pre/", "PRE/", "Pre/"] {
+    connector = "{start}{distance}"
+    expect queries_with(connector).all(query => refusal_of(query).contains("near/5(oil price)"))
+    for word in [`"` + connector + `"`, "{connector}a", "a{connector}", "a-{connector}", start] {
+      expect queries_with(word).all(query => reading_of(query) is not none)
+    }
   }
 }
 
