@@ -1,10 +1,7 @@
 # Notes
 
 ## Open questions
-- **Should a reader be told that they missed a withdrawn article?** The ticket doesn't say, and
-  rules 1 and 7 forbid skipping one in silence. So a reader who would have been sent it gets a `gap`
-  for just its number. That goes for a live connection too, even one that hasn't signed in, since
-  ending it would cost the reader other articles.
+None.
 
 ## Rules that must always hold
 1. I get every article that satisfies one of my searches, and no other. If the server can't keep
@@ -33,9 +30,7 @@
   be in either case.
 - Ligatures, full-width letters and the two ways of encoding an accent don't change a word, ß is ss,
   and İ is i. Words aren't stemmed, so `bank` doesn't find "banks".
-- Outside quotes, a query refuses `AND`, `OR`, `NOT`, `NEAR`, `*`, `?`, `|` and an unknown `field:`.
-  It also refuses any sign in front of a word, such as a long dash or another style of quote, apart
-  from `#`, `@`, `.`, `+` and a currency's.
+- A sign that a query refuses is refused in its full-width and other forms too, such as `＊`.
 - The two parts of a near term can't share a word of the article, so `near/5(oil oil)` takes two.
 - An excerpt has up to 60 characters on each side of its marks, cut between words, and stays in one
   paragraph. Excerpts that would touch are joined. The headline's come first.

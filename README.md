@@ -97,6 +97,15 @@ An article has to satisfy every term. For "or", register two searches.
 | `headline:oil`, `body:"oil price"` | Any of the above, in that field alone |
 | `-olive`, `-body:near/2(palm oil)` | Articles without any of the above. A query needs another term too |
 
+Other engines' syntax would miss in silence if it were read as words, so these get `bad_search`:
+- A `*` anywhere, even in quotes. There are no wildcards.
+- Outside quotes, `AND`, `OR`, `NOT`, `NEAR`, `?`, `|`, `~`, `^` and an unknown `field:`.
+- Outside quotes, `w/` or `pre/` followed by just digits, in either case. Write a near term instead.
+- Outside quotes, any sign in front of a word, such as a long dash or another style of quote, apart
+  from `#`, `@`, `.`, `+` and a currency's.
+
+A search that was saved before its syntax was refused is still listed and matched as it was.
+
 A word is a run of letters and digits, so `covid-19` is a phrase of two, and `fed` finds "Fed's". In
 Chinese, Japanese, Thai, Lao, Khmer and Burmese, each letter is a word.
 

@@ -260,11 +260,7 @@ pub fn Archive.edits_for(self, account: Str, number: Int) -> List<(Text, Frozen<
   })
 }
 
-fn parse_saved(name: Str, text: Str) -> Frozen<Search> {
-  Frozen.of(syntax.parse_search(name, text)) catch _ {
-    panic("the syntax still takes what it took")
-  }
-}
+fn parse_saved(name: Str, text: Str) -> Frozen<Search> { Frozen.of(syntax.parse_saved(name, text)) }
 
 fn Archive.announce(edit self, take event: Event) {
   @event_count += 1

@@ -3,9 +3,12 @@
 import json
 import net
 import tasks
+import server/rules
 import server/scenarios {
   checkpoint, close, kill, power_loss, send_sigterm, set_disk_fault, start, wait, write_bytes,
 }
+import ./search { Search }
+import ./syntax
 
 with scenarios
 
@@ -512,6 +515,38 @@ test "a signed-in reader's searches outlive the connection and the server" {
     publish("2", "Olive oil and gas")
     expect receive("laptop") == ["2: Banks"]
     expect receive("bob").is_empty() and receive("guest").is_empty()
+  })
+}
+
+// Saves two of Ann's searches, as a build that still took them would have.
+fn old_build(_program: Str) -> u8 {
+  with saved_state.Store = saved_state_disk.open_in(database, "data") catch _ { return 1 } {
+    for (name, text, reading) in [("a", "oil~2", `"oil 2"`), ("b", `"bank*"`, "bank")] {
+      search = Frozen.of(Search(name, text, syntax.parse(reading) catch _ { panic("it's valid") }))
+      database.change(
+        rules.no_caller(),
+        (saved, _) => saved.set_search("ann", name, search),
+      ) catch _ {
+        return 1
+      }
+    }
+  }
+
+  0
+}
+
+test "a saved search that would now be refused is still listed and matched" {
+  settings = ["PUBLISHERS=desk:{desk_token}", "READERS=ann:{ann_token}"]
+  scenarios.run(main, autostart: false, settings: settings, other_programs: old_build, () => {
+    expect scenarios.run_command("", program: "old").exit_code == 0
+    start(keeping(100))
+    login("desk")
+    publish("1", "Oil 2 bank")
+    expect sign_in("ann") == ["ok", "1: a b"]
+    expect listed("ann") == ["a oil~2", `b "bank*"`]
+    publish("2", "Bank holiday")
+    expect exchange("ann", "unwatch b\n" + `watch b "bank*"` + "\n") == ["2: b", "ok", "bad_search"]
+    expect sign_in("again") == ["ok", "1: a b", "2: b"]
   })
 }
 

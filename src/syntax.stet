@@ -26,11 +26,53 @@ pub fn parse_search(name: Str, text: Str) -> Search fails BadQuery {
   Search(name, text, parse(text))
 }
 
+// A saved search has to be read as it was when it was accepted, so put any new refusal here, and
+// not in `read_query`.
 pub fn parse(text: Str) -> Query fails BadQuery {
   if text.size > max_query_size { fail bad("a query can be at most {max_query_size} bytes") }
+  if unicode.nfkc(text).has('*') {
+    fail bad("there are no wildcards, so add a search for each form of the word")
+  }
 
-  // Text that's pasted from a document has curly quotes.
-  plain = text.replace("“", `"`).replace("”", `"`)
+  for at, part in straighten_quotes(text).split('"').list() {
+    if at % 2 == 0 { refuse_operators(unquoted: part) }
+  }
+
+  read_query(text)
+}
+
+pub fn parse_saved(name: Str, text: Str) -> Search {
+  Search(name, text, read_query(text)) catch _ { panic("the syntax still takes what it took") }
+}
+
+// Text that's pasted from a document has curly quotes.
+fn straighten_quotes(text: Str) -> Text { text.replace("“", `"`).replace("”", `"`) }
+
+fn refuse_operators(unquoted: Str) fails BadQuery {
+  var scanner = scan.new(unquoted)
+  while not scanner.is_at_end() {
+    _ = scanner.eat("-")
+    _ = read_field(edit scanner)
+    word = scanner.eat_chars_while(is_in_bare_word)
+    plain = unicode.nfkc(word).lower_ascii()
+    if plain.has('~') or plain.has('^') { fail not_an_operator(word) }
+    if is_connector(plain) {
+      fail bad("{word} isn't an operator here, so write a near term, as in near/5(oil price)")
+    }
+
+    _ = scanner.eat_chars_while(c => not is_in_bare_word(c))
+  }
+}
+
+// Such as w/5 or pre/3.
+fn is_connector(word: Str) -> Bool {
+  (start, rest) = word.cut('/')
+  distance = rest else return false
+  start is "w" | "pre" and not distance.is_empty() and distance.bytes.all(byte => byte.is_digit())
+}
+
+fn read_query(text: Str) -> Query fails BadQuery {
+  plain = straighten_quotes(text)
   var scanner = scan.new(plain), required = List<Term>(), excluded = List<Term>()
   skip_spaces(edit scanner)
   while not scanner.is_at_end() {
@@ -110,14 +152,20 @@ fn read_quoted(edit scanner: Scanner) -> Text fails BadQuery {
 }
 
 fn read_bare(edit scanner: Scanner) -> Text fails BadQuery {
-  text = scanner.eat_chars_while(c => not c.is_space() and c is not '"' | '(' | ')')
+  text = scanner.eat_chars_while(is_in_bare_word)
   is_operator = text is "AND" | "OR" | "NOT" | "NEAR"
-  has_sign = unicode.nfkc(text).chars.any(c => c is ':' | '*' | '?' | '|')
+  has_sign = unicode.nfkc(text).chars.any(c => c is ':' | '?' | '|')
   if is_operator or has_sign or not before_first_word(text).all(is_plain_prefix) {
-    fail bad("{text} isn't an operator here, so put it in quotes to search for its words")
+    fail not_an_operator(text)
   }
 
   text
+}
+
+fn is_in_bare_word(c: Char) -> Bool { not c.is_space() and c is not '"' | '(' | ')' }
+
+fn not_an_operator(text: Str) -> BadQuery {
+  bad("{text} isn't an operator here, so put it in quotes to search for its words")
 }
 
 fn before_first_word(text: Str) -> List<Char> {

@@ -74,7 +74,7 @@ def stalls_on_an_article(topic):
 def stalls_on_replies(topic):
     """Each of these commands is refused with a long reply, which is never read."""
     reader = stalls_on_an_article(topic)
-    return send_until_stuck(reader, f"watch s {'*' * 1000}\n".encode() * 10_000)
+    return send_until_stuck(reader, f"watch s {'?' * 1000}\n".encode() * 10_000)
 
 
 def stalls_in_mid_line(topic):
