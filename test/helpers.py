@@ -1,11 +1,14 @@
 """What the scripts share. PROGRAM is the server's path, and PORT is a free port."""
 import contextlib
+import itertools
 import json
 import os
 import socket
 import subprocess
 import tempfile
+import threading
 import time
+from concurrent.futures import ThreadPoolExecutor
 
 PORT = int(os.environ["PORT"])
 TOKEN = "0123456789abcdef"
@@ -90,3 +93,32 @@ def token(reader):
 
 def readers(count):
     return ",".join(f"r{i}:{token(i)}" for i in range(count))
+
+
+def run_in_batches(client, commands):
+    """A long list can't be sent at once, since its replies would fill the socket."""
+    commands = iter(commands)
+    while batch := list(itertools.islice(commands, 100)):
+        client.run(*batch)
+
+
+@contextlib.contextmanager
+def steady_news(desk, commands, per_second):
+    """Runs the commands in the background. Yields a list of when each was sent."""
+    sent, stop = [], threading.Event()
+
+    def run():
+        start = time.monotonic()
+        for i, command in enumerate(commands):
+            if stop.wait(start + i / per_second - time.monotonic()):
+                return
+            sent.append(time.monotonic())
+            desk.run(command)
+
+    with ThreadPoolExecutor(1) as pool:
+        running = pool.submit(run)
+        try:
+            yield sent
+        finally:
+            stop.set()
+        running.result()
