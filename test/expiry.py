@@ -1,6 +1,7 @@
 #!/usr/bin/env python3
 """Tries catching up from the oldest kept article, while publishing makes articles expire."""
 import itertools
+import random
 import tempfile
 import time
 
@@ -48,4 +49,31 @@ def many_changes_of_searches_cost_no_articles():
             assert 200 <= lost <= 300, lost
 
 
+def random_changes(rng, names, words):
+    for name in rng.sample(range(999), names):
+        padding = " ".join(f"-w{rng.randrange(10**12)}" for _ in range(words))
+        yield f"watch s{name} {rng.choice(['news'] + ['gas'] * 99)} {padding}"
+        if rng.random() < 0.1:
+            yield f"unwatch s{name}"
+
+
+def whatever_her_history_a_catch_up_outruns_expiry_and_repeats_the_live_articles(seed):
+    rng = random.Random(seed)
+    names, words = rng.choice([100, 300, 999]), rng.choice([20, 40, 63])
+    with server("--keep", "1000", READERS=readers(1)) as desk:
+        ann, live = Client(f"reader {token(0)} 0", "watch oil oil"), []
+        changes_after = {1, *rng.sample(range(2, 1000), 3000 // names)}
+        for number in range(1, 1001):
+            desk.run(*oil_news([number]))
+            live.append(ann.receive())
+            if number in changes_after:
+                run_in_batches(ann, random_changes(rng, names, words))
+
+        # She has to start among articles that are expiring, with her own changes among those.
+        lost, deliveries = catch_up_from_0(desk, first_new=1001, per_second=200)
+        assert lost <= 200 and deliveries[:1000 - lost] == live[lost:], (seed, lost)
+
+
 many_changes_of_searches_cost_no_articles()
+for seed in range(3):
+    whatever_her_history_a_catch_up_outruns_expiry_and_repeats_the_live_articles(seed)
