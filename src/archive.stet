@@ -250,10 +250,14 @@ pub fn Archive.searches_for(self, account: Str, number: Int) -> Map<Text, Frozen
   Map.of_pairs(queries.map((name, text) => (copy name, parse_saved(name, text))))
 }
 
-// Returns how those differ from its searches for the article before, with none for a removal.
-pub fn Archive.edits_for(self, account: Str, number: Int) -> List<(Text, Frozen<Search>?)> {
-  require number >= @oldest
+// Returns the first number after this one for which the account's searches were different.
+pub fn Archive.next_edit(self, account: Str, number: Int) -> Int? {
+  @edits.all().under(account).after((account, number)).limit(1).keys().first()?.1
+}
 
+// Returns how its searches differ from those for the article before, with none for a removal. If
+// the article is no longer kept, the account's next edit may clear this away.
+pub fn Archive.edits_for(self, account: Str, number: Int) -> List<(Text, Frozen<Search>?)> {
   @edits.all().under((account, number)).map(row => {
     name = row.key().2
     (name, row.value().after.map(text => parse_saved(name, text)))

@@ -87,6 +87,9 @@ test "the searches for each kept article are those of its moment" (seed: u64) {
       }
 
       expect edited == then[number][who]
+
+      later = (then + [now])[number..].find_where(searches => searches[who] != then[number][who])
+      expect archive.next_edit(account, number) == later.map(distance => number + distance)
     }
   }
 }

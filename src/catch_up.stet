@@ -5,19 +5,19 @@ import shared_state
 import ./archive { database }
 import ./article { IndexedArticle }
 import ./feed
+import ./history { History }
 import ./protocol { CutOff, Gap }
 import ./room
-import ./search { Search }
 import ./wire { Offer, Recalled, Shared }
 
 pub type CatchUp {
   pub readonly account: Text,
   pub readonly next: Int,  // the number of the first article that hasn't been dealt with
-  searches: Map<Text, Frozen<Search>>? = none,  // those for the article before it, if they're known
+  history: History,
 }
 
 pub fn CatchUp.new(take account: Text, handled: Int) -> CatchUp {
-  CatchUp { account, next: handled + 1 }
+  CatchUp { account, next: handled + 1, history: History(account) }
 }
 
 pub type Missed = offer(Offer) | gap(Gap)
@@ -34,13 +34,15 @@ pub fn CatchUp.advance(edit self) -> Missed? {
   }
 
   number = @next
-  if @load_searches() is some(size) {
-    searches = @searches else panic("they were just loaded")
-    if searches.is_empty() {
+  @history.move_to(number)
+  saved = database.state()
+  if number >= saved.oldest {
+    if not @history.has_searches() {
       @next += 1
       return none
     }
 
+    size = feed.read(saved, archive => archive.size_of(number))
     recalled = recall(number, size) catch CutOff(cut_off) {
       if not database.state().is_withdrawn(number) { fail cut_off }
       @next += 1
@@ -49,34 +51,14 @@ pub fn CatchUp.advance(edit self) -> Missed? {
 
     if recalled is some(article) {
       @next += 1
-      plausible = searches.values().filter(search => search.is_plausible(article.value))
+      plausible = @history.plausible_searches(article.value)
       if plausible.is_empty() { return none }
       return :offer(Offer { number, article, searches: plausible })
     }
   }
 
   @next = database.state().oldest
-  @searches = none
   :gap(Gap { from: number, to: @next - 1 })
-}
-
-// Returns the next article's size, or none if it's no longer kept.
-fn CatchUp.load_searches(edit self) -> Size? {
-  claim @next == old @next and @account == old @account
-
-  saved = database.state()
-  account = @account
-  number = @next
-  if number < saved.oldest { return none }
-  if edit @searches is some(searches) {
-    for (name, search) in feed.read(saved, archive => archive.edits_for(account, number)) {
-      if search is some(added) { searches[name] = added } else { _ = searches.swap_remove(name) }
-    }
-  } else {
-    @searches = feed.read(saved, archive => archive.searches_for(account, number))
-  }
-
-  feed.read(saved, archive => archive.size_of(number))
 }
 
 // Returns none if the article is no longer kept.

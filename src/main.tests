@@ -679,6 +679,30 @@ test "articles and commands that come during a catch-up keep their order" {
   })
 }
 
+test "a search that I change during a catch-up applies to the rest of it" {
+  with_server(() => {
+    miss_large_articles(1)
+    ann = "reader {ann_token} 0\nwatch gas gas\nunwatch oil\n"
+    articles = List.filled_by(6, i => publish_line("new {i}", "Oil and gas")).join("")
+    replies = simulate(only: [], () => tasks.map_index(2, i => {
+      if i == 0 { exchange("ann", ann) } else { exchange("desk", articles) }
+    }))
+
+    // Each `ok` after the sign-in's changes which searches the articles name.
+    var answered = 0, received = 0
+    for message in replies[0] + receive("ann") {
+      if message == "ok" {
+        answered += 1
+      } else {
+        received += 1
+        expect message.cut(':').1 == [" oil", " gas oil", " gas"][answered - 1]
+      }
+    }
+
+    expect answered == 3 and received == 7
+  })
+}
+
 test "a connection that's replaced during its catch-up gets no more of it" {
   with_server(() => {
     miss_large_articles(3)

@@ -148,6 +148,7 @@ pub type Wire {
   readers: Readers = Table(),
   readers_joined: Int = 0,
   signed_in: Table<Text, ReaderId> = Table(),    // each account's connection
+  edit_counts: Table<Text, Int> = Table(),       // how often each account's searches have changed
   search_count: Size = 0,                        // of the guests' searches
   places_held: Table<ReaderId, Bool> = Table(),  // by those who are saving a new search
   search_counts_by_address: Table<u64, Size> = Table(),
@@ -243,6 +244,7 @@ fn visit_readers(edit readers: Readers, edit visitor: Visitor) {
 fn Wire.visit_tables(edit self, edit visitor: Visitor) {
   visit_readers(edit @readers, edit visitor)
   @signed_in.visit(edit visitor)
+  @edit_counts.visit(edit visitor)
   @places_held.visit(edit visitor)
   @search_counts_by_address.visit(edit visitor)
   @recalled.visit(edit visitor)
@@ -371,6 +373,7 @@ pub fn Wire.follow_edit(edit self, account: Str, name: Str, search: Frozen<Searc
     }
   }
 
+  @edit_counts.put(account, @edit_count(account) + 1)
   reader = @signed_in.get(account) else return
   if @role_of(reader) is not :live(_) { return }
   match search {
@@ -378,6 +381,8 @@ pub fn Wire.follow_edit(edit self, account: Str, name: Str, search: Frozen<Searc
     none => _ = @unwatch(reader, name)
   }
 }
+
+pub fn Wire.edit_count(self, account: Str) -> Int { @edit_counts.get(account) else 0 }
 
 pub type NoRoom = for_reader | for_address | on_server
 

@@ -1,0 +1,54 @@
+// Follows an account's searches through the past, for a catch-up.
+//
+// Finding where to begin means undoing every later edit, which can take longer than an article
+// stays in the archive. So that's done once, and from then on the edits are replayed.
+import shared_state
+import ./archive { database }
+import ./article { IndexedArticle }
+import ./feed
+import ./search { Search }
+import ./wire { Shared }
+
+pub type History {
+  account: Text,
+  searches: Map<Text, Frozen<Search>> = Map(),
+  next_edit: Int? = none,   // the number of the first article that those searches aren't right for
+  edit_count: Int? = none,  // the wire's count for the account, when they were found
+}
+
+pub fn History.new(take account: Text) -> History { History { account } }
+
+// Brings the searches up to this article, unless it's no longer kept. Numbers may not go down.
+pub fn History.move_to(edit self, number: Int) {
+  feed.pass_on()
+  saved = database.state()
+  account = @account
+  if number < saved.oldest { return }
+
+  // A new edit may come before `next_edit`, and may clear away some that are yet to be replayed.
+  edit_count = shared_state.read(Shared, state => state.edit_count(account))
+  if @edit_count != edit_count {
+    (searches, next_edit) = feed.read(saved, archive => {
+      (archive.searches_for(account, number), archive.next_edit(account, number))
+    })
+
+    self = History { account, searches, next_edit, edit_count }
+  }
+
+  while @next_edit is some(edited) and edited <= number {
+    (edits, next_edit) = feed.read(saved, archive => {
+      (archive.edits_for(account, edited), archive.next_edit(account, edited))
+    })
+
+    @next_edit = next_edit
+    for (name, search) in edits {
+      if search is some(added) { @searches[name] = added } else { _ = @searches.swap_remove(name) }
+    }
+  }
+}
+
+pub fn History.has_searches(self) -> Bool { not @searches.is_empty() }
+
+pub fn History.plausible_searches(self, article: IndexedArticle) -> List<Frozen<Search>> {
+  @searches.filter_map((_, search) => if search.is_plausible(article) { search } else { none })
+}
