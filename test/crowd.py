@@ -74,5 +74,35 @@ def after_a_restart_everyone_is_soon_live(sign_in_time, stalled):
                 reader.close()
 
 
+def every_catch_up_ends_with_just_what_was_due(size, searches, topics, per_second):
+    """Reader I wants every article whose number is I, modulo `topics`. Each starts anywhere."""
+    def news(numbers):
+        return (publish(i, f"Topic{i % topics}", BODIES[i % 100]) for i in numbers)
+
+    def save_searches(i):
+        others = (f"watch s{j} nothing{i}x{j}" for j in range(searches - 1))
+        Client(f"reader {token(i)} 0", f"watch topic topic{i % topics}", *others).close()
+
+    def catch_up(i, after):
+        time.sleep(rng.uniform(0, 2))
+        reader = Client(f"reader {token(i)} {after}")
+        for due in itertools.count(after + 1 + (i - after - 1) % topics, topics):
+            line = reader.lines.readline()
+            assert line.startswith(b'{"type":"article","number":%d,' % due), (i, due, line[:80])
+            assert time.monotonic() < deadline, f"{i} is {1500 + len(sent) - due} behind"
+            if due > 1500 and time.monotonic() - sent[due - 1501] < 0.5:
+                return reader.close()
+
+    with ThreadPoolExecutor(size) as pool, server(READERS=readers(size)) as desk:
+        list(pool.map(save_searches, range(size)))
+        run_in_batches(desk, news(range(1, 1501)))
+        with steady_news(desk, news(itertools.count(1501)), per_second) as sent:
+            deadline = time.monotonic() + 40
+            list(pool.map(catch_up, range(size), [rng.randrange(1500) for _ in range(size)]))
+
+
+# The server keeps each of these crowds live at several times the rate.
+for crowd in [(400, 1, 200, 200), (100, 200, 50, 100), (100, 1, 5, 100), (30, 1, 1, 50)]:
+    every_catch_up_ends_with_just_what_was_due(*crowd)
 after_a_restart_everyone_is_soon_live(sign_in_time=0, stalled=None)
 after_a_restart_everyone_is_soon_live(sign_in_time=10, stalled=100)
