@@ -1,14 +1,13 @@
 // Works out again, from the archive, the offers that a reader would have had by staying connected.
 //
 // The reader's own task does this an article at a time, so nothing piles up while it's slow.
-import shared_state
+import tasks
+import server/listener
 import ./archive { database }
-import ./article { IndexedArticle }
-import ./feed
 import ./history { History }
 import ./protocol { CutOff, Gap }
-import ./room
-import ./wire { Offer, Recalled, Shared }
+import ./recall { recall }
+import ./wire { Offer }
 
 pub type CatchUp {
   pub readonly account: Text,
@@ -33,6 +32,7 @@ pub fn CatchUp.advance(edit self) -> Missed? {
     }
   }
 
+  if not tasks.yield_now() { fail listener.EndReason.aborted }
   number = @next
   @history.move_to(number)
   saved = database.state()
@@ -42,8 +42,7 @@ pub fn CatchUp.advance(edit self) -> Missed? {
       return none
     }
 
-    size = feed.read(saved, archive => archive.size_of(number))
-    recalled = recall(number, size) catch CutOff(cut_off) {
+    recalled = recall(number, saved.newest) catch CutOff(cut_off) {
       if not database.state().is_withdrawn(number) { fail cut_off }
       @next += 1
       return :gap(Gap { from: number, to: number })
@@ -59,32 +58,4 @@ pub fn CatchUp.advance(edit self) -> Missed? {
 
   @next = database.state().oldest
   :gap(Gap { from: number, to: @next - 1 })
-}
-
-// Returns none if the article is no longer kept.
-//
-// Catch-ups take turns to index, so that together they need little more memory than the largest
-// article. Each range of sizes has its own queue, so that small articles don't wait behind large
-// ones. After a restart many readers want the same article, and only the first of them queues.
-fn recall(number: Int, size: Size) -> Frozen<IndexedArticle>? {
-  range = size_range(size)
-  room.in_turn("article {number}", () => {
-    shared_state.read(Shared, state => state.find_recalled(range, number))
-      else room.in_turn("size {range}", () => index_again(number, range))
-  })
-}
-
-fn index_again(number: Int, range: Int) -> Frozen<IndexedArticle>? {
-  source = try feed.read(database.state(), archive => archive.article(number))
-  article = room.index_with_room(source) else fail CutOff.full(number)
-  shared_state.change(Shared, (state, _) => state.keep_recalled(range, Recalled {
-    number,
-    article,
-  }))
-
-  article
-}
-
-fn size_range(size: Size) -> Int {
-  [4 << 10, 16 << 10, 64 << 10, 256 << 10].count(limit => size > limit)
 }

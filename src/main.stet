@@ -13,6 +13,7 @@ import server/saved_state
 import server/saved_state_disk
 import ./archive { Retention, database }
 import ./feed
+import ./recall { Recalls }
 import ./talk
 import ./wire { Shared }
 
@@ -36,7 +37,9 @@ fn main() {
   if readers.overlaps(publishers) { fail config.invalid("READERS", "has a publisher's token") }
 
   setup = talk.Setup { publishers, readers, retention: Retention { articles: keep } }
-  with saved_state.Store = saved_state_disk.open(database), Shared = wire.new() {
+  with saved_state.Store = saved_state_disk.open(database),
+      Shared = wire.new(),
+      Recalls = recall.new() {
     archive.trim(setup.retention)
     has_listened = database.upkeep().run(
       () => listener.serve(

@@ -6,6 +6,7 @@ import server/config
 import server/listener
 import server/slots
 import ./article { Article, IndexedArticle }
+import ./recall
 import ./wire { Shared }
 
 // Anyone can add searches, so they mustn't be able to take the memory that publishing needs.
@@ -35,7 +36,7 @@ fn stalls_ended() -> Int { shared_state.read(Shared, state => state.stalls_ended
 // share goes first, and then the slow readers, since their backlogs are the largest.
 pub fn make_room(spare: Size = 0) -> Bool {
   if config.has_memory_for_growth(spare) { return true }
-  shared_state.change(Shared, (state, _) => state.drop_recalled())
+  recall.clear_shelves()
   if config.has_memory_for_growth(spare) { return true }
   shared_state.change(Shared, (state, _) => state.drop_slow_readers())
   config.has_memory_for_growth(spare)

@@ -140,9 +140,6 @@ fn Reader.take_notice(edit self) -> Notice? {
 
 type Readers = Table<ReaderId, Reader>
 
-// An article that a catch-up has read back from the archive.
-pub data Recalled { number: Int, article: Frozen<IndexedArticle> }
-
 pub type Wire {
   limits: Limits = Limits {},
   readers: Readers = Table(),
@@ -153,9 +150,8 @@ pub type Wire {
   places_held: Table<ReaderId, Bool> = Table(),  // by those who are saving a new search
   search_counts_by_address: Table<u64, Size> = Table(),
   index: SearchIndex = SearchIndex(),
-  recalled: Table<Int, Recalled> = Table(),  // the latest in each range of sizes
-  pub readonly events_seen: Int = 0,  // the place of the archive's last event that has got here
-  pub readonly shortages: Int = 0,  // how often an article has had to wait for memory
+  pub readonly events_seen: Int = 0,   // the place of the archive's last event that has got here
+  pub readonly shortages: Int = 0,     // how often an article has had to wait for memory
   pub readonly stalls_ended: Int = 0,  // how many connections have been ended for that
 }
   // The index holds exactly the readers' searches.
@@ -247,7 +243,6 @@ fn Wire.visit_tables(edit self, edit visitor: Visitor) {
   @edit_counts.visit(edit visitor)
   @places_held.visit(edit visitor)
   @search_counts_by_address.visit(edit visitor)
-  @recalled.visit(edit visitor)
   @index.visit_tables(edit visitor)
 }
 
@@ -595,17 +590,6 @@ pub fn Wire.drop_slow_readers(edit self) {
     @readers.at_to_edit(reader).drop_backlog()
   }
 }
-
-pub fn Wire.find_recalled(self, size_range: Int, number: Int) -> Frozen<IndexedArticle>? {
-  latest = try @recalled.get(size_range)
-  if latest.number == number { latest.article } else { none }
-}
-
-pub fn Wire.keep_recalled(edit self, size_range: Int, take recalled: Recalled) {
-  @recalled.put(size_range, recalled)
-}
-
-pub fn Wire.drop_recalled(edit self) { @recalled = Table() }
 
 pub fn Wire.report_shortage(edit self, edit tx: Tx) {
   @shortages += 1

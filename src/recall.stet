@@ -1,0 +1,180 @@
+// Indexes archived articles again, for all of the catch-ups together.
+//
+// Catch-ups take turns at that, so that together they need little more memory than the largest
+// article. Each range of sizes has its own lane, so that small articles don't wait behind large
+// ones. What one turn has indexed serves every catch-up that comes to it soon.
+import shared_state { SharedState, Table, Tx, Visitor }
+import tasks
+import server/listener
+import ./archive { Archive, database }
+import ./article { IndexedArticle }
+import ./feed
+import ./protocol { CutOff }
+import ./room
+
+const batch_weight = 64 << 10  // Articles of this weight in all are indexed side by side.
+const shelf_weight = 4 * batch_weight
+
+const called = tasks.Notify.new()
+
+pub shared port Recalls = SharedState<Lanes>
+
+type Lane = small | medium | large
+
+// An article's size, and a little for the rest, so that empty ones add up too.
+fn weight_of(size: Size) -> Int { size + 1024 }
+
+fn lane_for(size: Size) -> Lane {
+  if weight_of(size) <= batch_weight {
+    :small
+  } else if size <= 256 << 10 {
+    :medium
+  } else {
+    :large
+  }
+}
+
+data Recalled { number: Int, article: Frozen<IndexedArticle> }
+
+data Request { ticket: Int, lane: Lane, number: Int }
+
+pub type Lanes {
+  shelves: Table<Lane, List<Recalled>> = Table(),  // the latest to be indexed, oldest first
+  tickets_issued: Int = 0,
+  waiting: Table<Int, Request> = Table(),  // by ticket
+  holders: Table<Lane, Int> = Table(),     // the ticket whose turn it is
+  turns_taken: Table<Lane, Int> = Table(),
+}
+
+fn Lanes.visit_tables(edit self, edit visitor: Visitor) {
+  @shelves.visit(edit visitor)
+  @waiting.visit(edit visitor)
+  @holders.visit(edit visitor)
+  @turns_taken.visit(edit visitor)
+}
+
+pub fn new() -> SharedState<Lanes> { shared_state.new(Lanes {}, Lanes.visit_tables) }
+
+fn Lanes.find(self, number: Int) -> Frozen<IndexedArticle>? {
+  for lane in Lane.all {
+    shelf = @shelves.get(lane) else continue
+    if shelf.last_where(recalled => recalled.number == number) is some(found) {
+      return found.article
+    }
+  }
+
+  none
+}
+
+// Those who were waiting for one of these articles no longer need a turn.
+fn Lanes.shelve(edit self, edit tx: Tx, lane: Lane, batch: [Recalled]) {
+  edit shelf = @shelves.get_or_insert(lane, [])
+  shelf.extend(batch)
+  var excess = shelf.sum(recalled => weight_of(recalled.article.source.size())) - shelf_weight
+  while excess > 0 and shelf.size > 1 { excess -= weight_of(shelf.remove(0).article.source.size()) }
+
+  for ticket in @waiting.keys_where((_, it) => batch.any(added => added.number == it.number)) {
+    @call(edit tx, ticket)
+  }
+}
+
+fn Lanes.call(edit self, edit tx: Tx, ticket: Int) {
+  @waiting.remove(ticket)
+  tx.wake_all(called.derive(ticket))
+}
+
+fn Lanes.join(edit self, edit tx: Tx, lane: Lane, number: Int) -> Int {
+  @tickets_issued += 1
+  ticket = @tickets_issued
+  @waiting.put(ticket, Request { ticket, lane, number })
+  if not @holders.has(lane) { @give_turn(edit tx, lane) }
+  ticket
+}
+
+fn Lanes.leave(edit self, edit tx: Tx, lane: Lane, ticket: Int) {
+  @waiting.remove(ticket)
+  if @holders.get(lane) == ticket {
+    @holders.remove(lane)
+    @give_turn(edit tx, lane)
+  }
+}
+
+// If turns just went round, a crowd at many places would index each article once for each place,
+// and could be slower than the publishers. So they go to these three in rotation:
+// - The rearmost, who reaches the others and takes them along.
+// - The foremost, who has the least left to do.
+// - Whoever has waited longest, so that nobody waits for good.
+fn Lanes.give_turn(edit self, edit tx: Tx, lane: Lane) {
+  taken = @turns_taken.get(lane) else 0
+  requests = @waiting.keys_where((_, it) => it.lane == lane).map(ticket => @waiting.at(ticket))
+  chosen = requests.min_by(it => [it.number, -it.number, it.ticket][taken % 3])?.ticket else return
+  @turns_taken.put(lane, taken + 1)
+  @holders.put(lane, chosen)
+  @call(edit tx, chosen)
+}
+
+pub fn clear_shelves() {
+  shared_state.change(Recalls, (lanes, _) => { lanes.shelves = Table() })
+}
+
+fn find(number: Int) -> Frozen<IndexedArticle>? {
+  shared_state.read(Recalls, lanes => lanes.find(number))
+}
+
+// A place in a lane, or its turn.
+unique type Ticket { lane: Lane, id: Int } cleanup leave(lane, id)
+
+fn leave(lane: Lane, ticket: Int) {
+  shared_state.change(Recalls, (lanes, tx) => lanes.leave(edit tx, lane, ticket))
+}
+
+// Returns none if the article is no longer kept. The caller will want those up to `last` next.
+pub fn recall(number: Int, last: Int) -> Frozen<IndexedArticle>? {
+  if find(number) is some(article) { return article }
+  batch = try feed.read(database.state(), archive => plan_batch(archive, number, last))
+  loop {
+    if find(number) is some(article) { return article }
+    id = shared_state.change(Recalls, (lanes, tx) => lanes.join(edit tx, batch.lane, number))
+    _ticket = Ticket { lane: batch.lane, id }
+    is_called = called.derive(id)
+      .wait_until(test: () => shared_state.read(Recalls, lanes => not lanes.waiting.has(id)))
+    if not is_called { fail listener.EndReason.aborted }
+    if shared_state.read(Recalls, lanes => lanes.holders.get(batch.lane) == id) {
+      return index_batch(batch)
+    }
+  }
+}
+
+// The articles that one turn is for, with both ends included.
+data Batch { lane: Lane, first: Int, last: Int }
+
+// Returns none if the first is no longer kept.
+fn plan_batch(archive: Archive, first: Int, last: Int) -> Batch? {
+  if first < archive.oldest { return none }
+  size = archive.size_of(first)
+  var batch = Batch { lane: lane_for(size), first, last: first }, weight = weight_of(size)
+  while batch.last < last {
+    weight += weight_of(archive.size_of(batch.last + 1))
+    if weight > batch_weight { break }
+    batch.last += 1
+  }
+
+  batch
+}
+
+// Returns the first article. Trouble with a later one is left for whoever comes to need it.
+fn index_batch(batch: Batch) -> Frozen<IndexedArticle>? {
+  indexed = tasks.map_index(batch.last - batch.first + 1, at => {
+    if at == 0 { return index_again(batch.first) }
+    index_again(batch.first + at) catch _ { none }
+  })
+
+  recalled = indexed.filter_map(it => it)
+  shared_state.change(Recalls, (lanes, tx) => lanes.shelve(edit tx, batch.lane, recalled))
+  indexed[0]?.article
+}
+
+fn index_again(number: Int) -> Recalled? {
+  source = try feed.read(database.state(), archive => archive.article(number))
+  Recalled { number, article: room.index_with_room(source) else fail CutOff.full(number) }
+}
