@@ -21,9 +21,19 @@ fn in_turn<T, E>(reader: ReaderId, account: Str, work: fn() -> T fails E) -> T {
   })
 }
 
-pub fn sign_in(reader: ReaderId, account: Str) {
+// Returns the number of the last article that the wire saw without the reader's searches.
+pub fn sign_in(reader: ReaderId, account: Str) -> Int {
+  claim before Archive.searches_of(_, owner) { owner == account }
+
   in_turn(reader, account, () => {
-    shared_state.change(Shared, (state, tx) => state.sign_in(edit tx, reader, account))
+    room.wait_for_room()
+
+    // Nothing may wait from here on, so that the wire and the archive agree.
+    feed.pass_on()
+    saved = database.state()
+    searches = saved.searches_of(account)
+    shared_state.change(Shared, (state, tx) => state.sign_in(edit tx, reader, account, searches))
+    saved.newest
   })
 }
 

@@ -232,11 +232,11 @@ pub fn Archive.queries_of(self, account: Str) -> List<(Text, Text)> {
 }
 
 pub fn Archive.searches_of(self, account: Str) -> List<Frozen<Search>> {
-  @queries_of(account).map(((name, text)) => parse_saved(name, text))
+  @queries_of(account).map(((name, text)) => Frozen.of(syntax.parse_saved(name, text)))
 }
 
-// Returns the searches that the account had when this article was accepted.
-pub fn Archive.searches_for(self, account: Str, number: Int) -> Map<Text, Frozen<Search>> {
+// Returns the name and the text of each search that the account had when this article was accepted.
+pub fn Archive.queries_for(self, account: Str, number: Int) -> Map<Text, Text> {
   require number >= @oldest
 
   var queries = Map.of_pairs(@queries_of(account))
@@ -247,7 +247,7 @@ pub fn Archive.searches_for(self, account: Str, number: Int) -> Map<Text, Frozen
     }
   }
 
-  Map.of_pairs(queries.map((name, text) => (copy name, parse_saved(name, text))))
+  queries
 }
 
 // Returns the first number after this one for which the account's searches were different.
@@ -257,14 +257,9 @@ pub fn Archive.next_edit(self, account: Str, number: Int) -> Int? {
 
 // Returns how its searches differ from those for the article before, with none for a removal. If
 // the article is no longer kept, the account's next edit may clear this away.
-pub fn Archive.edits_for(self, account: Str, number: Int) -> List<(Text, Frozen<Search>?)> {
-  @edits.all().under((account, number)).map(row => {
-    name = row.key().2
-    (name, row.value().after.map(text => parse_saved(name, text)))
-  })
+pub fn Archive.edits_for(self, account: Str, number: Int) -> List<(Text, Text?)> {
+  @edits.all().under((account, number)).map(row => (row.key().2, row.value().after))
 }
-
-fn parse_saved(name: Str, text: Str) -> Frozen<Search> { Frozen.of(syntax.parse_saved(name, text)) }
 
 fn Archive.announce(edit self, take event: Event) {
   @event_count += 1

@@ -47,9 +47,7 @@ test "only the newest articles stay on the disk" {
   expect archive.receipts.size() == 3 and archive.numbers.size() == 3
 }
 
-fn texts(searches: Map<Text, Frozen<Search>>) -> Map<Text, Text> {
-  Map.of_pairs(searches.map((name, search) => (copy name, copy search.text)))
-}
+fn parse_saved(name: Str, text: Str) -> Frozen<Search> { Frozen.of(syntax.parse_saved(name, text)) }
 
 test "the searches for each kept article are those of its moment" (seed: u64) {
   var rng = random.new(seed), archive = Archive {}
@@ -79,11 +77,11 @@ test "the searches for each kept article are those of its moment" (seed: u64) {
   for who, account in accounts {
     expect Map.of_pairs(archive.queries_of(account)) == now[who]
     for number in archive.oldest..=archive.newest {
-      expect texts(archive.searches_for(account, number)) == then[number][who]
+      expect archive.queries_for(account, number) == then[number][who]
 
       var edited = copy then[number - 1][who]
-      for (name, search) in archive.edits_for(account, number) {
-        if search is some(added) { edited[name] = added.text } else { _ = edited.swap_remove(name) }
+      for (name, query) in archive.edits_for(account, number) {
+        if query is some(text) { edited[name] = text } else { _ = edited.swap_remove(name) }
       }
 
       expect edited == then[number][who]

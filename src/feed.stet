@@ -9,6 +9,7 @@ import server/rules
 import server/store
 import ./archive { Archive, database }
 import ./protocol
+import ./recall
 import ./room
 import ./wire { Shared }
 
@@ -60,13 +61,18 @@ pub fn pass_on() {
   }
 
   for (place, event) in database.state().events_after(events_seen()) {
-    shared_state.change(Shared, (state, tx) => {
+    is_missed = shared_state.change(Shared, (state, tx) => {
       state.see_event(place)
       match event {
         :published(number, article) => state.publish(edit tx, number, article)
-        :edited(account, name, search) => state.follow_edit(account, name, search)
+        :edited(account, name, search) => {
+          state.follow_edit(account, name, search)
+          false
+        }
       }
     })
+
+    if is_missed and event is :published(number, article) { recall.keep_new(number, article) }
   }
 }
 

@@ -7,16 +7,19 @@ import ./archive { database }
 import ./article { IndexedArticle }
 import ./feed
 import ./search { Search }
+import ./search_index { ReaderId }
+import ./syntax
 import ./wire { Shared }
 
 pub type History {
+  reader: ReaderId,
   account: Text,
   searches: Map<Text, Frozen<Search>> = Map(),
   next_edit: Int? = none,   // the number of the first article that those searches aren't right for
   edit_count: Int? = none,  // the wire's count for the account, when they were found
 }
 
-pub fn History.new(take account: Text) -> History { History { account } }
+pub fn History.new(reader: ReaderId, take account: Text) -> History { History { reader, account } }
 
 // Brings the searches up to this article, unless it's no longer kept. Numbers may not go down.
 pub fn History.move_to(edit self, number: Int) {
@@ -28,11 +31,12 @@ pub fn History.move_to(edit self, number: Int) {
   // A new edit may come before `next_edit`, and may clear away some that are yet to be replayed.
   edit_count = shared_state.read(Shared, state => state.edit_count(account))
   if @edit_count != edit_count {
-    (searches, next_edit) = feed.read(saved, archive => {
-      (archive.searches_for(account, number), archive.next_edit(account, number))
+    (queries, next_edit) = feed.read(saved, archive => {
+      (archive.queries_for(account, number), archive.next_edit(account, number))
     })
 
-    self = History { account, searches, next_edit, edit_count }
+    self = History { reader: @reader, account, next_edit, edit_count }
+    for name, text in queries { @put(name, text) }
   }
 
   while @next_edit is some(edited) and edited <= number {
@@ -41,10 +45,17 @@ pub fn History.move_to(edit self, number: Int) {
     })
 
     @next_edit = next_edit
-    for (name, search) in edits {
-      if search is some(added) { @searches[name] = added } else { _ = @searches.swap_remove(name) }
+    for (name, query) in edits {
+      if query is some(text) { @put(name, text) } else { _ = @searches.swap_remove(name) }
     }
   }
+}
+
+// A search that the reader still has is shared with the wire.
+fn History.put(edit self, name: Str, text: Str) {
+  reader = @reader
+  @searches[name] = shared_state.read(Shared, state => state.find_search(reader, name, text))
+    else Frozen.of(syntax.parse_saved(name, text))
 }
 
 pub fn History.has_searches(self) -> Bool { not @searches.is_empty() }

@@ -764,6 +764,21 @@ test "a catch-up that's overtaken gets a gap, and goes on with the searches of t
   })
 }
 
+test "what's published for others during my catch-up adds nothing to it" {
+  with_server(() => {
+    restart(keeping(2))
+    miss_large_articles(1)
+    send_and_stall("ann", "reader {ann_token} 0\n")
+    for i in 2..=7 {
+      publish("{i}", if i == 6 { "Oil" } else { "Gas" })
+    }
+
+    expect receive("ann") == ["ok", "1: oil", "6: oil"]
+    publish("8", "Oil")
+    expect receive("ann") == ["8: oil"]
+  })
+}
+
 test "--keep takes 1 to 100,000" {
   keep = each("0", "100001", "-1", "all")
   scenarios.run(main, autostart: false, settings: ["PUBLISHERS=desk:{desk_token}"], () => {

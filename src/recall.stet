@@ -117,6 +117,15 @@ pub fn clear_shelves() {
   shared_state.change(Recalls, (lanes, _) => { lanes.shelves = Table() })
 }
 
+// Saves a catch-up that's nearly done from indexing each new article again, which could keep it
+// one step behind for good.
+pub fn keep_new(number: Int, article: Frozen<IndexedArticle>) {
+  lane = lane_for(article.source.size())
+  shared_state.change(Recalls, (lanes, tx) => {
+    lanes.shelve(edit tx, lane, [Recalled { number, article }])
+  })
+}
+
 fn find(number: Int) -> Frozen<IndexedArticle>? {
   shared_state.read(Recalls, lanes => lanes.find(number))
 }
@@ -131,47 +140,45 @@ fn leave(lane: Lane, ticket: Int) {
 // Returns none if the article is no longer kept. The caller will want those up to `last` next.
 pub fn recall(number: Int, last: Int) -> Frozen<IndexedArticle>? {
   if find(number) is some(article) { return article }
-  batch = try feed.read(database.state(), archive => plan_batch(archive, number, last))
+  saved = database.state()
+  if number < saved.oldest { return none }
+  lane = lane_for(feed.read(saved, archive => archive.size_of(number)))
   loop {
     if find(number) is some(article) { return article }
-    id = shared_state.change(Recalls, (lanes, tx) => lanes.join(edit tx, batch.lane, number))
-    _ticket = Ticket { lane: batch.lane, id }
+    id = shared_state.change(Recalls, (lanes, tx) => lanes.join(edit tx, lane, number))
+    _ticket = Ticket { lane, id }
     is_called = called.derive(id)
       .wait_until(test: () => shared_state.read(Recalls, lanes => not lanes.waiting.has(id)))
     if not is_called { fail listener.EndReason.aborted }
-    if shared_state.read(Recalls, lanes => lanes.holders.get(batch.lane) == id) {
-      return index_batch(batch)
+    if shared_state.read(Recalls, lanes => lanes.holders.get(lane) == id) {
+      return index_batch(lane, number, last)
     }
   }
 }
 
-// The articles that one turn is for, with both ends included.
-data Batch { lane: Lane, first: Int, last: Int }
-
-// Returns none if the first is no longer kept.
-fn plan_batch(archive: Archive, first: Int, last: Int) -> Batch? {
-  if first < archive.oldest { return none }
-  size = archive.size_of(first)
-  var batch = Batch { lane: lane_for(size), first, last: first }, weight = weight_of(size)
-  while batch.last < last {
-    weight += weight_of(archive.size_of(batch.last + 1))
-    if weight > batch_weight { break }
-    batch.last += 1
-  }
-
-  batch
-}
-
 // Returns the first article. Trouble with a later one is left for whoever comes to need it.
-fn index_batch(batch: Batch) -> Frozen<IndexedArticle>? {
-  indexed = tasks.map_index(batch.last - batch.first + 1, at => {
-    if at == 0 { return index_again(batch.first) }
-    index_again(batch.first + at) catch _ { none }
+fn index_batch(lane: Lane, first: Int, last: Int) -> Frozen<IndexedArticle>? {
+  count = feed.read(database.state(), archive => count_in_batch(archive, first, last))
+  indexed = tasks.map_index(count, at => {
+    if at == 0 { return index_again(first) }
+    index_again(first + at) catch _ { none }
   })
 
   recalled = indexed.filter_map(it => it)
-  shared_state.change(Recalls, (lanes, tx) => lanes.shelve(edit tx, batch.lane, recalled))
+  shared_state.change(Recalls, (lanes, tx) => lanes.shelve(edit tx, lane, recalled))
   indexed[0]?.article
+}
+
+// Returns how many articles from `first` on fit in one turn, which always takes the first.
+fn count_in_batch(archive: Archive, first: Int, last: Int) -> Int {
+  if first < archive.oldest { return 1 }
+  var weight = 0
+  for number in first..=last {
+    weight += weight_of(archive.size_of(number))
+    if weight > batch_weight { return max(number - first, 1) }
+  }
+
+  last - first + 1
 }
 
 fn index_again(number: Int) -> Recalled? {

@@ -15,7 +15,7 @@ import ./room
 import ./search { Search }
 import ./search_index { ReaderId }
 import ./sending { send_article, send_line }
-import ./wire { Notice, Shared }
+import ./wire { Notice, Run, Shared }
 
 pub const options: listener.Options = listener.Options {
   read_timeout: 60s,
@@ -95,7 +95,7 @@ fn newest() -> Int { database.state().newest }
 fn send_news(edit connection: listener.Connection, edit session: Session, through: Int) {
   if edit session.catch_up is some(catch_up) {
     send_missed(edit connection, session.reader, edit catch_up, through)
-    if go_live(session.reader, catch_up) { session.catch_up = none }
+    if catch_up.go_live() { session.catch_up = none }
   } else {
     send_articles(edit connection, session.reader, through)
   }
@@ -119,7 +119,7 @@ fn send_missed(
     catch_up.next > through and send_article never failed and send_line never failed
   }
 
-  while catch_up.next <= through {
+  while catch_up.has_more(through) {
     accounts.end_if_replaced(reader)
     connection.mark_idle()
     if listener.is_draining() { fail listener.EndReason.draining }
@@ -129,24 +129,6 @@ fn send_missed(
       none => {}
     }
   }
-}
-
-// Returns false if more articles have come.
-fn go_live(reader: ReaderId, catch_up: CatchUp) -> Bool {
-  claim before Archive.searches_of(saved, account) {
-    account == catch_up.account and catch_up.next > saved.newest
-  }
-
-  room.wait_for_room()
-
-  // Nothing may wait from here on, or an article could fall between the catch-up and the inbox.
-  accounts.end_if_replaced(reader)
-  saved = database.state()
-  if catch_up.next <= saved.newest { return false }
-  feed.pass_on()
-  searches = saved.searches_of(catch_up.account)
-  shared_state.change(Shared, (state, _) => state.go_live(reader, searches))
-  true
 }
 
 fn has_notice(reader: ReaderId, through: Int) -> Bool {
@@ -319,9 +301,9 @@ fn Session.sign_in(edit self, token: Str, handled: Int?, readers: config.Tokens)
     fail Problem { code: :bad_number, message }
   }
 
-  accounts.sign_in(@reader, account)
+  newest_missed = accounts.sign_in(@reader, account)
   @account = account
-  @catch_up = CatchUp(account, after)
+  @catch_up = CatchUp(@reader, account, Run { from: after + 1, to: newest_missed })
   after
 }
 

@@ -10,6 +10,8 @@ import ./article { IndexedArticle }
 import ./search { Search }
 import ./search_index { Found, ReaderId, SearchIndex }
 
+const max_runs = 1000  // that are noted for one catch-up
+
 const offer_added = tasks.Notify.new()
 pub const shortage_reported = tasks.Notify.new()
 
@@ -32,12 +34,16 @@ fn Offer.weight(self) -> Int { @article.source.size() + 8 * @searches.size + 256
 // Nothing comes after `fell_behind`, so a reader never gets a later article in place of a lost one.
 pub type Notice = offer(Offer) | fell_behind
 
-// A reader here is one connection. Its account is the name that it signed in under, in READERS.
+// A reader here is one connection. Its account is the name that it signed in under, in READERS, and
+// its searches are then a copy of that account's in the archive.
 pub type Role =
   | guest(address: u64)         // the listener's key for where the reader connects from
-  | catching_up(account: Text)  // It has no searches here yet, so it costs publishing nothing.
-  | live(account: Text)         // Its searches are a copy of its account's in the archive.
+  | catching_up(account: Text)  // In place of an offer, it only gets the article's number.
+  | live(account: Text)
   | replaced
+
+// Consecutive numbers of articles, with both ends included.
+pub data Run { from: Int, to: Int }
 
 type Reader {
   role: Role,
@@ -45,7 +51,34 @@ type Reader {
   inbox: Queue<Notice> = Queue(),
   backlog: Int = 0,  // the weight of the offers in the inbox
   has_fallen_behind: Bool = false,
-  last_taken: Int? = none,  // the number of an offer that its task may still be matching
+  last_taken: Int? = none,       // the number of an offer that its task may still be matching
+  missed: Queue<Run> = Queue(),  // the articles that it would have been offered while catching up
+}
+
+spec fn Reader.has_missed(self, number: Int) -> Bool {
+  any at: Int {
+    @missed.get(at) is some(run) and run.from <= number <= run.to
+  }
+}
+
+// Once there are many runs, the last one grows to take in articles that the reader doesn't want.
+// That only costs its catch-up some time.
+fn Reader.miss(edit self, number: Int) {
+  claim @has_missed(number)
+  claim every earlier: Int {
+    if (old self).has_missed(earlier) { @has_missed(earlier) }
+  }
+
+  claim identical(self, Reader { ..old self, missed: @missed })
+
+  count = @missed.size()
+  if edit @missed.get_to_edit(count - 1) is some(last)
+      and last.to < number
+      and (last.to + 1 == number or count >= max_runs) {
+    last.to = number
+  } else {
+    @missed.push_back(Run { from: number, to: number })
+  }
 }
 
 fn Reader.search_names(self) -> List<Text> {
@@ -75,8 +108,12 @@ spec fn Reader.wants(self, article: IndexedArticle) -> Bool {
 }
 
 // Whether this is `before` with one more notice, which is the offer unless there was no room for
-// it. A reader who had already fallen behind gets nothing.
+// it. A reader who had already fallen behind gets nothing, and one who's catching up gets a number.
 spec fn Reader.was_offered(self, before: Reader, offer: Offer, max_backlog: Int) -> Bool {
+  if before.role is :catching_up(_) {
+    return identical(self, Reader { ..before, missed: @missed }) and @has_missed(offer.number)
+  }
+
   if before.has_fallen_behind { return identical(self, before) }
   last = before.inbox.size()
   has_room = before.backlog + offer.weight() <= max_backlog
@@ -108,6 +145,7 @@ spec fn Reader.is_served(
 fn Reader.offer(edit self, take offer: Offer, max_backlog: Size) {
   claim @was_offered(old self, old offer, max_backlog)
 
+  if @role is :catching_up(_) { return @miss(offer.number) }
   if @has_fallen_behind { return }
   if @backlog + offer.weight() > max_backlog {
     @has_fallen_behind = true
@@ -216,6 +254,7 @@ fn Reader.visit_tables(edit self, edit visitor: Visitor) {
 
   @searches.visit(edit visitor)
   @inbox.visit(edit visitor)
+  @missed.visit(edit visitor)
 }
 
 fn visit_readers(edit readers: Readers, edit visitor: Visitor) {
@@ -304,14 +343,22 @@ fn Wire.unwatch_all(edit self, reader: ReaderId) {
 
 pub fn Wire.role_of(self, reader: ReaderId) -> Role { @readers.at(reader).role }
 
-// Makes the reader the account's connection, in place of any earlier one.
-pub fn Wire.sign_in(edit self, edit tx: Tx, reader: ReaderId, account: Str) {
+// Makes the reader the account's connection, in place of any earlier one, with its saved searches.
+pub fn Wire.sign_in(
+  edit self,
+  edit tx: Tx,
+  reader: ReaderId,
+  account: Str,
+  searches: [Frozen<Search>],
+) {
   require @role_of(reader) is :guest(_) and not @has_searches(reader)
   claim @signed_in.get(account) == reader
+  claim every search in searches { @search_of(reader, search.name) is not none }
   claim every owner: ReaderId {
     every name: Text {
       @search_of(owner, name) == (old self).search_of(owner, name)
         or ((old self).is_signed_in_as(owner, account) and @role_of(owner) is :replaced)
+        or (owner == reader and @search_of(owner, name) is some(added) and searches.has(added))
     }
   }
 
@@ -323,10 +370,12 @@ pub fn Wire.sign_in(edit self, edit tx: Tx, reader: ReaderId, account: Str) {
 
   @signed_in.put(account, reader)
   @readers.at_to_edit(reader).role = :catching_up(account)
+  @put_searches(reader, searches)
 }
 
-// From here on, the reader is offered articles for its saved searches.
-pub fn Wire.go_live(edit self, reader: ReaderId, searches: [Frozen<Search>]) {
+fn Wire.put_searches(edit self, reader: ReaderId, searches: [Frozen<Search>]) {
+  claim every other: ReaderId { @readers.has(other) == (old @readers).has(other) }
+  claim keep_their_roles(@readers, old @readers) and identical(@signed_in, old @signed_in)
   claim every search in searches { @search_of(reader, search.name) is not none }
   claim every owner: ReaderId {
     every name: Text {
@@ -335,8 +384,6 @@ pub fn Wire.go_live(edit self, reader: ReaderId, searches: [Frozen<Search>]) {
     }
   }
 
-  :catching_up(account) = @role_of(reader) else panic("only a reader who's catching up goes live")
-  @readers.at_to_edit(reader).role = :live(account)
   for done, search in searches {
     invariant keep_their_news(@readers, old @readers)
     invariant every other: ReaderId { @readers.has(other) == (old @readers).has(other) }
@@ -352,25 +399,39 @@ pub fn Wire.go_live(edit self, reader: ReaderId, searches: [Frozen<Search>]) {
   }
 }
 
+// Returns the next articles that a reader who's catching up would have been offered.
+pub fn Wire.take_missed(edit self, reader: ReaderId) -> Run? {
+  @readers.at_to_edit(reader).missed.pop_front()
+}
+
+// From here on, the reader is offered articles. Its catch-up must have dealt with every one so far.
+pub fn Wire.go_live(edit self, reader: ReaderId) {
+  claim every owner: ReaderId {
+    every name: Text { @search_of(owner, name) == (old self).search_of(owner, name) }
+  }
+
+  edit row = @readers.at_to_edit(reader)
+  :catching_up(account) = row.role else panic("only a reader who's catching up goes live")
+  row.role = :live(account)
+  row.missed = Queue()
+}
+
 // Copies a change that has been saved. With no search, it removes the one of that name.
 pub fn Wire.follow_edit(edit self, account: Str, name: Str, search: Frozen<Search>?) {
   require search is not some(named) or named.name == name
   claim every owner: ReaderId {
     every other: Text {
       @search_of(owner, other)
-        == if other == name
-            and @signed_in.get(account) == owner
-            and @readers.get(owner)?.role is some(:live(_)) {
-              search
-            } else {
-              (old self).search_of(owner, other)
-            }
+        == if other == name and @signed_in.get(account) == owner {
+          search
+        } else {
+          (old self).search_of(owner, other)
+        }
     }
   }
 
   @edit_counts.put(account, @edit_count(account) + 1)
   reader = @signed_in.get(account) else return
-  if @role_of(reader) is not :live(_) { return }
   match search {
     some(added) => @put_search(reader, added)
     none => _ = @unwatch(reader, name)
@@ -478,6 +539,12 @@ pub fn Wire.queries_of(self, reader: ReaderId) -> List<(Text, Text)> {
   searches.keys().map(name => (name, searches.at(name).text))
 }
 
+// Returns the reader's search of this name, if it has this text.
+pub fn Wire.find_search(self, reader: ReaderId, name: Str, text: Str) -> Frozen<Search>? {
+  search = try @readers.at(reader).searches.get(name)
+  if search.text == text { search } else { none }
+}
+
 pub fn Wire.has_searches(self, reader: ReaderId) -> Bool {
   not @readers.at(reader).searches.is_empty()
 }
@@ -488,7 +555,13 @@ pub fn Wire.see_event(edit self, place: Int) {
   @events_seen = place
 }
 
-pub fn Wire.publish(edit self, edit tx: Tx, number: Int, article: Frozen<IndexedArticle>) {
+// Returns whether a reader who's catching up may want the article.
+pub fn Wire.publish(
+  edit self,
+  edit tx: Tx,
+  number: Int,
+  article: Frozen<IndexedArticle>,
+) -> ignorable Bool {
   // Each reader who wants the article is offered it, and nobody is offered it twice.
   claim every reader: ReaderId {
     if (old @readers).get(reader) is some(before) {
@@ -497,7 +570,9 @@ pub fn Wire.publish(edit self, edit tx: Tx, number: Int, article: Frozen<Indexed
     }
   }
 
-  offer_to(edit @readers, edit tx, number, article, @candidates(article), @limits.backlog)
+  found = @candidates(article)
+  offer_to(edit @readers, edit tx, number, article, found, @limits.backlog)
+  found.any((reader, _) => @role_of(reader) is :catching_up(_))
 }
 
 // Whether `found` has the right offer for each reader who wants the article.

@@ -50,14 +50,33 @@ test "an article counts as unsent while it may be in a reader's inbox, hands or 
   expect wire.unsent(oldest_kept: 9) == Unsent { from: 9, taken: Set.of([4]) }
 
   first = wire.join(address: 1)
-  wire.sign_in(edit tx, first, "bo")
+  wire.sign_in(edit tx, first, "bo", [])
   expect wire.unsent(oldest_kept: 9).from == 1
   second = wire.join(address: 1)
-  wire.sign_in(edit tx, second, "bo")
-  wire.go_live(second, [])
+  wire.sign_in(edit tx, second, "bo", [])
+  wire.go_live(second)
   expect wire.unsent(oldest_kept: 9).from == 1
   for reader in [ann, first] { wire.leave(reader) }
   expect wire.unsent(oldest_kept: 9) == Unsent { from: 9 }
+}
+
+test "a reader who's catching up gets just the numbers of its articles, in a limited space" {
+  var wire = Wire {}, tx = Tx.for_test()
+  ann = wire.join(address: 1)
+  wire.sign_in(edit tx, ann, "ann", [Frozen.of(syntax.parse_search("oil", "oil"))])
+  for number in 1..=3000 {
+    wire.post("{number}", if number % 2 == 0 and number > 2 { "Gas" } else { "Oil" })
+  }
+
+  var runs = List<Run>()
+  while wire.take_missed(ann) is some(run) { runs.push(run) }
+  expect runs[..2] == [Run { from: 1, to: 3 }, Run { from: 5, to: 5 }]
+  expect runs[998..] == [Run { from: 1999, to: 1999 }, Run { from: 2001, to: 2999 }]
+  expect wire.next_id(ann) is none
+
+  wire.go_live(ann)
+  wire.post("3001")
+  expect wire.next_id(ann) == "3001" and wire.take_missed(ann) is none
 }
 
 test "a shortage of memory drops only the readers with a long backlog" {
@@ -117,8 +136,13 @@ test "saved searches count toward the reader's and the server's limits, but no a
   limits = Limits { searches_per_reader: 2, searches_per_address: 1, searches_in_all: 4 }
   var wire = Wire { limits }, tx = Tx.for_test()
   ann = wire.join(address: 1)
-  wire.sign_in(edit tx, ann, "ann")
-  wire.go_live(ann, ["a", "b"].map(name => Frozen.of(syntax.parse_search(name, "oil"))))
+  wire.sign_in(
+    edit tx,
+    ann,
+    "ann",
+    ["a", "b"].map(name => Frozen.of(syntax.parse_search(name, "oil"))),
+  )
+  wire.go_live(ann)
   expect wire.hold_place(ann, saved_for_reader: 2, saved_in_all: 2) fails NoRoom.for_reader
 
   guest = wire.join(address: 1)
