@@ -34,6 +34,12 @@ class Client:
         self.lines.close()
         self.socket.close()
 
+    def leave(self):
+        """Closes, once the server has let go of the connection."""
+        self.socket.shutdown(socket.SHUT_WR)
+        self.lines.read()
+        self.close()
+
     def receive(self):
         return json.loads(self.lines.readline())
 
