@@ -1,7 +1,9 @@
 # Notes
 
 ## Open questions
-None.
+- **Should a catch-up wait for room for the searches that its reader used to have?** Rule 11 says
+  that it ends, and rule 12 limits searches, including those. Where they clash, rule 12 wins: the
+  connection ends with a `full` that has no `number`, and the reader can try again.
 
 ## Rules that must always hold
 1. I get every article that satisfies one of my searches, and no other. If the server can't keep
@@ -21,6 +23,10 @@ None.
 9. Once I have the `ok` to `withdraw`, my article stays withdrawn, even after a crash. The server
    doesn't begin sending it, or any excerpt of it, to anyone.
 10. Only its publisher can withdraw an article, and every other article goes out as before.
+11. If I read promptly, at a rate of publishing that the server could keep me up with live, my
+    catch-up ends, however many others are catching up. It gives me just what I'd have got live, or
+    a `gap` for what's withdrawn, damaged or no longer kept.
+12. With 256 MB or more, the room that searches take never gets a publisher refused.
 
 ## Other rules
 - An invisible character inside a word, such as a soft hyphen, neither splits it nor changes it. A
@@ -44,7 +50,12 @@ None.
 - `list` shows a query without the spaces at its ends. With an argument, it's a `bad_command`.
 - A command that's sent during a catch-up only takes effect once the catch-up has reached what was
   the newest article when it began.
-- A catch-up that falls behind what's kept gets a `gap` there too, so it may have several.
+- A catch-up that falls behind what's kept gets a `gap` there too, so it may have several. It may
+  get none for articles that came after the sign-in and that the reader didn't want.
+- After a sign-in gets `full`, the connection goes on without being signed in, and any earlier one
+  of that reader's stays.
+- Searches that were saved under a higher memory limit are all kept, even if they're over this one.
+  While they fill it, nobody who has any can sign in.
 - Lowering `--keep` removes the older articles at once, and raising it doesn't bring them back.
 - Readers with over 1 MiB waiting get `fell_behind` whenever a new article or search might not fit
   in memory. If an article, a catch-up or a new connection still has to wait for memory, each

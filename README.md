@@ -43,7 +43,7 @@ Each command is a line of UTF-8. Apart from `list`, it's answered by `{"type":"o
 | `watch NAME QUERY` | Adds a search, or replaces yours of that name | `bad_search`, `too_many_searches`, `full` |
 | `unwatch NAME` | Removes a search | `no_such_search`, `full` |
 | `list` | Answers `{"type":"searches","searches":[{"name":"a","query":"oil"}]}`, in ASCII order of name | |
-| `reader TOKEN AFTER` | Signs in, and catches up | `bad_token`, `try_later`, `too_late`, `bad_number` |
+| `reader TOKEN AFTER` | Signs in, and catches up | `bad_token`, `try_later`, `too_late`, `bad_number`, `full` |
 | `login TOKEN` | Lets the connection publish | `bad_token`, `try_later` |
 | `publish JSON` | Publishes an `id`, a `headline` and a `body` | `not_publisher`, `bad_article`, `duplicate`, `full` |
 | `withdraw {"id":"a"}` | Withdraws your article with that `id` | `not_publisher`, `bad_article`, `no_such_article`, `full` |
@@ -60,6 +60,9 @@ Anyone may watch, but such a search ends with its connection. To keep yours, sig
 watch anything, with `reader TOKEN AFTER`. AFTER is the number of the last article that you handled,
 or 0. Your searches are then saved under your name in `READERS`, and stay if your token changes or
 is removed. Signing in ends your earlier connection with `replaced`.
+
+If there's no room in memory for your searches, the sign-in gets `full` and changes nothing, so try
+again later. A catch-up ends the connection with `full` if there's none for those that you had then.
 
 After the `ok` come your deliveries numbered above AFTER, in order, and then live ones. Each is what
 would have been sent live, by the searches that you had then. In place of articles that are no
@@ -122,24 +125,38 @@ letter ʼ (U+02BC) are part of a word too, so `서울` misses "서울에서".
 | A query | 1,024 bytes and 64 words, and a distance of up to 1,000 |
 | A search's name | 64 of `A-Z a-z 0-9 - _ .` |
 | Searches | 1,000 for a reader, 50,000 for an address and 250,000 in all. Saved ones count toward no address |
+| Memory for searches | A quarter of the memory limit, or from 256 MB up, half of it less 64 MB. `watch` can fill three quarters of that, and the rest is for signing in |
 | Marks | About 100,000 in a field, shared equally among a reader's matching terms. If any are left out, `has_every_mark` is false |
 | Articles waiting for a reader | 16 MiB, or 1 MiB when memory is short, and then `fell_behind`. A catch-up doesn't count |
 | Matching an article for a reader | 10 s of processor time, and then `too_costly` |
 | Ids remembered | The last 100,000 articles', whatever `--keep` is |
 
-**Strangers' searches** are limited by their number, and not by their cost. One address's 50,000
-long searches can take 500 MB, and slow publishing to about 20 articles a second. Forty connections
-with the costliest searches can delay others by seconds after a large article. Readers with many
-marks also take turns at the memory. With 256 MB, if 600 stalled readers each had 7,500 marks in a
-1 MB article, a prompt one with as many waited 9 s, against 2 s with ample memory. A reader with few
-marks isn't in that queue.
+**Memory that's set aside.** `STET_MEMORY` sets the memory limit, which is otherwise the machine's.
+Half of it and another 64 MB are kept from searches, which is **192 MB out of 256 MB**. That leaves a
+publisher room to connect, log in, withdraw, and publish 1 MiB of ordinary text, even with a full
+archive. Under 256 MB, three quarters is set aside, which may not be enough.
+
+A search counts about 1 KB if it has one word, and 15 KB if it has 64. So with 256 MB, `watch` takes
+about 50,000 of the one or 3,400 of the other, and then gets `full`. A saved search also counts a
+little more than its text, even while its reader is away. Replacing a search with one that's no
+larger needs no more room.
+
+**Strangers' searches** can take all the room that `watch` has, and their processor time is limited
+only by their number. With ample memory, one address's 50,000 long searches slow publishing to about
+20 articles a second. Forty connections with the costliest searches can delay others by seconds
+after a large article. Readers with many marks also take turns at the memory. With 256 MB, if 600
+stalled readers each had 7,500 marks in a 1 MB article, a prompt one with as many waited 9 s,
+against 2 s with ample memory. A reader with few marks isn't in that queue.
 
 **Bursts.** A publisher waits for the disk, but never for readers. With 256 MB, several 1 MB articles
 at once can give `fell_behind` to prompt readers. One who has signed in can then catch up.
 
-**Catch-ups** take turns to index articles again, at about 20 MB a second, and share that work if
-they're at the same article. Live articles don't wait for them, but behind readers at 150 different
-1 MB articles, another catch-up waits about 7 s for its turn at a large one.
+**Catch-ups** take turns to index articles again, at 10 to 20 MB a second, and share that work. Of
+what's published meanwhile, each only goes back for the articles that its reader may want. A crowd
+of 250 who are up to 1,000 articles of 6 KB behind is live again in about 2 s, or in 15 s if each
+has 1,000 searches. Live articles don't queue behind them, but they share a core, so until then one
+publisher may only get about 100 articles a second through. Behind readers at 150 different 1 MB
+articles, another catch-up can wait several seconds for its turn at a large one.
 
 ## What's proved, and what's tested
 These are proved, for every call that returns:

@@ -4,12 +4,16 @@
     PROGRAM=tmp/main PORT=7070 slow/limits.py
 """
 import pathlib
+import random
+import string
 import sys
 import tempfile
 from concurrent.futures import ThreadPoolExecutor
 
 sys.path.append(str(pathlib.Path(__file__).parent.parent / "test"))
-from helpers import OK, Client, gap, publish, readers, server, token, withdraw
+from helpers import (
+    FULL, OK, TOKEN, Client, gap, publish, readers, run_in_batches, server, token, withdraw,
+)
 
 
 def the_newest_100_000_articles_and_ids_are_kept(folder):
@@ -71,7 +75,47 @@ def saved_searches_fill_the_server_but_no_address(folder):
         assert all(reader.receive()["searches"] == ["s1"] for reader in everyone)
 
 
+def searches_leave_room_for_publishers_beside_a_full_archive(folder):
+    rng = random.Random(1)
+
+    def text(words):
+        return " ".join("".join(rng.choices(string.ascii_lowercase, k=5)) for _ in range(words))
+
+    def watch_all(client, owner):
+        """Returns false once they don't all fit. For their size, these take the most memory."""
+        client.send(*(f"watch s{j} w{owner}x{j}" + " a" * 32 for j in range(1000)))
+        return [client.receive() for _ in range(1000)] == [OK] * 1000
+
+    with server(READERS=readers(9), DATA=folder, STET_MEMORY="256M") as desk:
+        for i in range(8):
+            reader = Client(f"reader {token(i)} 0")
+            assert watch_all(reader, i)
+            reader.leave()
+        Client(f"reader {token(8)} 0", "watch oil oil").leave()
+        bodies = [text(1000) for _ in range(500)]
+        articles = (publish(str(i).zfill(128), "Oil", bodies[i % 500]) for i in range(110_000))
+        run_in_batches(desk, articles)
+
+        # Her catch-up fills the archive's cache, and then everyone takes what room they can.
+        ann = Client(f"reader {token(8)} 90000")
+        assert [ann.receive()["number"] for _ in range(20_000)] == list(range(90_001, 110_001))
+        crowd = [Client()]
+        while watch_all(crowd[-1], len(crowd)):
+            crowd.append(Client())
+        for i in range(8):
+            crowd.append(Client())
+            crowd[-1].send(f"reader {token(i)} 110000")
+            last_reply = crowd[-1].receive()
+        assert last_reply == FULL
+
+        for i in range(10):
+            desk.run(publish(f"large{i}", "Oil", text(174_000)), withdraw(f"large{i}"))
+            assert ann.receive()["type"] in ("article", "gap")
+            Client(f"login {TOKEN}").close()
+
+
 for check in [
+    searches_leave_room_for_publishers_beside_a_full_archive,
     the_newest_100_000_articles_and_ids_are_kept,
     every_kept_article_can_be_withdrawn,
     saved_searches_fill_the_server_but_no_address,

@@ -32,7 +32,13 @@ pub fn sign_in(reader: ReaderId, account: Str) -> Int {
     feed.pass_on()
     saved = database.state()
     searches = saved.searches_of(account)
-    shared_state.change(Shared, (state, tx) => state.sign_in(edit tx, reader, account, searches))
+    shared_state.change(
+      Shared,
+      (state, tx) => state.sign_in(edit tx, reader, account, searches),
+    ) catch no_room {
+      fail protocol.no_room_for_search(no_room)
+    }
+
     saved.newest
   })
 }
@@ -45,8 +51,7 @@ pub fn watch(reader: ReaderId, account: Str, search: Frozen<Search>) -> Int {
   }
 
   in_turn(reader, account, () => {
-    is_new = not database.state().has_search(account, search.name)
-    _place: Place? = if is_new { hold_place(reader, account) } else { none }
+    _place = hold_place(reader, account, search)
     feed.save(saved => {
       saved.set_search(account, search.name, search)
       saved.newest
@@ -69,20 +74,21 @@ pub fn unwatch(reader: ReaderId, account: Str, name: Str) -> Int {
   })
 }
 
-// A place among the server's searches, for one that's being saved.
+// A place among the server's searches, and the memory, for one that's being saved.
 unique type Place { reader: ReaderId } cleanup release_place(reader)
 
 fn release_place(reader: ReaderId) {
   shared_state.change(Shared, (state, _) => state.release_place(reader))
 }
 
-fn hold_place(reader: ReaderId, account: Str) -> Place fails Problem {
+fn hold_place(reader: ReaderId, account: Str, search: Frozen<Search>) -> Place fails Problem {
+  is_new = not database.state().has_search(account, search.name)
   for_reader = database.state().search_count_of(account)
   in_all = database.state().search_count()
-  shared_state.change(
-    Shared,
-    (state, _) => state.hold_place(reader, for_reader, in_all),
-  ) catch no_room {
+  shared_state.change(Shared, (state, _) => {
+    if is_new { state.hold_place(reader, for_reader, in_all) }
+    state.hold_for_saving(reader, account, search.value)
+  }) catch no_room {
     fail protocol.no_room_for_search(no_room)
   }
 

@@ -25,7 +25,7 @@ pub data Unsent { from: Int, taken: Set<Int> = Set() }
 
 pub type Event =
   | published(number: Int, article: Frozen<IndexedArticle>)
-  | edited(account: Text, name: Text, search: Frozen<Search>?)
+  | edited(account: Text, name: Text, search: Frozen<Search>?, weight_added: Int)
 
 pub type Archive {
   pub readonly newest: Int = 0,  // the number of the last article that was accepted
@@ -207,12 +207,29 @@ pub fn Archive.set_search(edit self, account: Str, name: Str, search: Frozen<Sea
     @edits.remove(stale)
   }
 
+  weight_added =
+    saved_weight(account, name, after) - saved_weight(account, name, @queries.get((account, name)))
   match search {
     some(added) => @queries.put((account, name), added.text)
     none => @queries.remove((account, name))
   }
 
-  @announce(:edited(account, name, search))
+  @announce(:edited(account, name, search, weight_added))
+}
+
+// The memory that a saved search takes, even while its reader is away.
+pub fn saved_weight(account: Str, name: Str, query: Str?) -> Int {
+  text = query else return 0
+  40 + (account.size + name.size + text.size) * 5 / 4
+}
+
+pub fn Archive.weight_of_searches(self) -> Int {
+  var weight = 0
+  for row in @queries.all() {
+    weight += saved_weight(row.key().0, row.key().1, row.value())
+  }
+
+  weight
 }
 
 pub fn Archive.has_search(self, account: Str, name: Str) -> Bool { @queries.has((account, name)) }

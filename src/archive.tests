@@ -74,6 +74,11 @@ test "the searches for each kept article are those of its moment" (seed: u64) {
     }
   }
 
+  expect archive.weight_of_searches() == archive.events_after(0).sum(entry => match entry.1 {
+    :edited(_, _, _, weight_added) => weight_added
+    :published(_, _) => 0
+  })
+
   for who, account in accounts {
     expect Map.of_pairs(archive.queries_of(account)) == now[who]
     for number in archive.oldest..=archive.newest {

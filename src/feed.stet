@@ -65,8 +65,8 @@ pub fn pass_on() {
       state.see_event(place)
       match event {
         :published(number, article) => state.publish(edit tx, number, article)
-        :edited(account, name, search) => {
-          state.follow_edit(account, name, search)
+        :edited(account, name, search, weight_added) => {
+          state.follow_edit(account, name, search, weight_added)
           false
         }
       }

@@ -3,6 +3,7 @@
 // Finding where to begin means undoing every later edit, which can take longer than an article
 // stays in the archive. So that's done once, and from then on the edits are replayed.
 import shared_state
+import server/listener
 import ./archive { database }
 import ./article { IndexedArticle }
 import ./feed
@@ -37,6 +38,7 @@ pub fn History.move_to(edit self, number: Int) {
 
     self = History { reader: @reader, account, next_edit, edit_count }
     for name, text in queries { @put(name, text) }
+    @hold_room()
   }
 
   while @next_edit is some(edited) and edited <= number {
@@ -48,6 +50,15 @@ pub fn History.move_to(edit self, number: Int) {
     for (name, query) in edits {
       if query is some(text) { @put(name, text) } else { _ = @searches.swap_remove(name) }
     }
+
+    @hold_room()
+  }
+}
+
+// Ends the connection if searches would take too much of the memory.
+fn History.hold_room(self) {
+  shared_state.change(Shared, (state, _) => state.hold_for_past(@reader, @searches)) catch _ {
+    fail listener.EndReason.full
   }
 }
 

@@ -14,6 +14,7 @@ import server/saved_state_disk
 import ./archive { Retention, database }
 import ./feed
 import ./recall { Recalls }
+import ./room
 import ./talk
 import ./wire { Shared }
 
@@ -38,7 +39,7 @@ fn main() {
 
   setup = talk.Setup { publishers, readers, retention: Retention { articles: keep } }
   with saved_state.Store = saved_state_disk.open(database),
-      Shared = wire.new(),
+      Shared = wire.new(room.for_searches(), database.state().weight_of_searches()),
       Recalls = recall.new() {
     archive.trim(setup.retention)
     has_listened = database.upkeep().run(

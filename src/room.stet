@@ -1,5 +1,6 @@
 // Finds memory for articles, at the cost of the readers who are slow to take theirs.
 import cores
+import runtime
 import shared_state
 import tasks
 import server/config
@@ -9,7 +10,7 @@ import ./article { Article, IndexedArticle }
 import ./recall
 import ./wire { Shared }
 
-// Anyone can add searches, so they mustn't be able to take the memory that publishing needs.
+// Beside their own limit, new searches have to leave this much of what's really free.
 pub const memory_kept_for_articles = 32 << 20
 const memory_per_article_byte = 128  // to index and match an article of one-letter words
 
@@ -17,6 +18,13 @@ const memory_per_article_byte = 128  // to index and match an article of one-let
 pub const stall_time = 350ms
 pub const time_between_tries = 25ms
 const max_wait_for_room = 2s
+
+// Returns how much of the memory limit searches may take. Lasting data can only have 70% of it, and
+// that has to cover the archive's caches and indexes, and 48 MB for an article of the largest size.
+pub fn for_searches() -> Size {
+  limit = runtime.read(:memory_limit) else return Size.largest()
+  max(limit / 2 - (64 << 20), limit / 4)
+}
 
 pub fn report_shortage() {
   shared_state.change(Shared, (state, tx) => state.report_shortage(edit tx))

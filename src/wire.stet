@@ -5,7 +5,7 @@
 // does the costly part, so one reader's heavy searches aren't in the way of the others'.
 import shared_state { Queue, SharedState, Table, Tx, Visitor }
 import tasks
-import ./archive { Unsent }
+import ./archive { Unsent, saved_weight }
 import ./article { IndexedArticle }
 import ./search { Search }
 import ./search_index { Found, ReaderId, SearchIndex }
@@ -19,10 +19,23 @@ pub shared port Shared = SharedState<Wire>
 
 data Limits {
   searches_per_reader: Size = 1000,
-  searches_per_address: Size = 50_000,  // so that one machine can't take them all
-  searches_in_all: Size = 250_000,      // This bounds the time that publishing takes.
-  backlog: Size = 16 << 20,             // the weight of the offers that may wait for one reader
-  backlog_when_short: Size = 1 << 20,   // the same, once the server is short of memory
+  searches_per_address: Size = 50_000,   // so that one machine can't take them all
+  searches_in_all: Size = 250_000,       // This bounds the time that publishing takes.
+  search_weight: Size = Size.largest(),  // the memory that all searches may take
+  backlog: Size = 16 << 20,              // the weight of the offers that may wait for one reader
+  backlog_when_short: Size = 1 << 20,    // the same, once the server is short of memory
+}
+
+// Why searches need more memory.
+type Need = watching | catching_up
+
+// `watch` leaves a quarter, so that neither strangers nor saved searches keep a reader from signing
+// in, which they have to do before they can remove any.
+fn Limits.search_weight_for(self, need: Need) -> Size {
+  match need {
+    :watching => @search_weight - @search_weight / 4
+    :catching_up => @search_weight
+  }
 }
 
 // An article, and those of one reader's searches that were plausible when it was published.
@@ -187,6 +200,8 @@ pub type Wire {
   search_count: Size = 0,                        // of the guests' searches
   places_held: Table<ReaderId, Bool> = Table(),  // by those who are saving a new search
   search_counts_by_address: Table<u64, Size> = Table(),
+  search_weight: Int = 0,  // of the readers' searches, the saved ones, and what's held
+  weights_held: Table<(ReaderId, Need), Int> = Table(),  // for one being saved, or for past ones
   index: SearchIndex = SearchIndex(),
   pub readonly events_seen: Int = 0,   // the place of the archive's last event that has got here
   pub readonly shortages: Int = 0,     // how often an article has had to wait for memory
@@ -281,11 +296,15 @@ fn Wire.visit_tables(edit self, edit visitor: Visitor) {
   @signed_in.visit(edit visitor)
   @edit_counts.visit(edit visitor)
   @places_held.visit(edit visitor)
+  @weights_held.visit(edit visitor)
   @search_counts_by_address.visit(edit visitor)
   @index.visit_tables(edit visitor)
 }
 
-pub fn new() -> SharedState<Wire> { shared_state.new(Wire {}, Wire.visit_tables) }
+pub fn new(room_for_searches: Size, weight_saved: Int) -> SharedState<Wire> {
+  wire = Wire { limits: Limits { search_weight: room_for_searches }, search_weight: weight_saved }
+  shared_state.new(wire, Wire.visit_tables)
+}
 
 // What's woken when the reader is offered an article.
 pub fn signal_for(reader: ReaderId) -> tasks.Notify { offer_added.derive(Int(reader)) }
@@ -311,6 +330,7 @@ pub fn Wire.leave(edit self, reader: ReaderId) {
   }
 
   @unwatch_all(reader)
+  @release_weight(reader, :catching_up)
   if @role_of(reader) is :catching_up(account) | :live(account) { @signed_in.remove(account) }
   @readers.remove(reader)
 }
@@ -350,10 +370,16 @@ pub fn Wire.sign_in(
   reader: ReaderId,
   account: Str,
   searches: [Frozen<Search>],
-) {
+) fails NoRoom {
   require @role_of(reader) is :guest(_) and not @has_searches(reader)
-  claim @signed_in.get(account) == reader
-  claim every search in searches { @search_of(reader, search.name) is not none }
+  claim if succeeds {
+    @signed_in.get(account) == reader and @kept_within(old self, :catching_up)
+  }
+
+  claim if succeeds {
+    every search in searches { @search_of(reader, search.name) is not none }
+  }
+
   claim every owner: ReaderId {
     every name: Text {
       @search_of(owner, name) == (old self).search_of(owner, name)
@@ -362,6 +388,7 @@ pub fn Wire.sign_in(
     }
   }
 
+  weight_before = @search_weight
   if @signed_in.get(account) is some(earlier) {
     @unwatch_all(earlier)
     @readers.at_to_edit(earlier).role = :replaced
@@ -371,6 +398,7 @@ pub fn Wire.sign_in(
   @signed_in.put(account, reader)
   @readers.at_to_edit(reader).role = :catching_up(account)
   @put_searches(reader, searches)
+  @check_weight(weight_before, @search_weight, :catching_up)
 }
 
 fn Wire.put_searches(edit self, reader: ReaderId, searches: [Frozen<Search>]) {
@@ -414,10 +442,17 @@ pub fn Wire.go_live(edit self, reader: ReaderId) {
   :catching_up(account) = row.role else panic("only a reader who's catching up goes live")
   row.role = :live(account)
   row.missed = Queue()
+  @release_weight(reader, :catching_up)
 }
 
 // Copies a change that has been saved. With no search, it removes the one of that name.
-pub fn Wire.follow_edit(edit self, account: Str, name: Str, search: Frozen<Search>?) {
+pub fn Wire.follow_edit(
+  edit self,
+  account: Str,
+  name: Str,
+  search: Frozen<Search>?,
+  weight_saved: Int,
+) {
   require search is not some(named) or named.name == name
   claim every owner: ReaderId {
     every other: Text {
@@ -430,6 +465,7 @@ pub fn Wire.follow_edit(edit self, account: Str, name: Str, search: Frozen<Searc
     }
   }
 
+  @search_weight += weight_saved
   @edit_counts.put(account, @edit_count(account) + 1)
   reader = @signed_in.get(account) else return
   match search {
@@ -445,7 +481,12 @@ pub type NoRoom = for_reader | for_address | on_server
 // A search replaces any of the reader's that has its name. The archive has `saved_in_all` more.
 pub fn Wire.watch(edit self, reader: ReaderId, search: Frozen<Search>, saved_in_all: Size)
     fails NoRoom {
-  claim if (old self).search_of(reader, search.name) is not none { succeeds }
+  claim if (old self).search_of(reader, search.name) is some(earlier)
+      and search.weight <= earlier.weight {
+    succeeds
+  }
+
+  claim @kept_within(old self, :watching)
   claim every owner: ReaderId {
     every name: Text {
       @search_of(owner, name)
@@ -464,6 +505,8 @@ pub fn Wire.watch(edit self, reader: ReaderId, search: Frozen<Search>, saved_in_
     @check_room(row.searches.size(), from_address, saved_in_all)
   }
 
+  growth = search.weight - (row.searches.get(search.name)?.weight else 0)
+  @check_weight(@search_weight, @search_weight + growth, :watching)
   @put_search(reader, search)
 }
 
@@ -485,6 +528,7 @@ fn Wire.put_search(edit self, reader: ReaderId, search: Frozen<Search>) {
   @readers.at_to_edit(reader).searches.put(search.name, search)
   @index.add(reader, search)
   @count_searches(reader, 1)
+  @search_weight += search.weight
 }
 
 fn Wire.check_room(self, of_reader: Size, from_address: Size?, saved_in_all: Size) fails NoRoom {
@@ -502,7 +546,58 @@ pub fn Wire.hold_place(edit self, reader: ReaderId, saved_for_reader: Size, save
   @places_held.put(reader, true)
 }
 
-pub fn Wire.release_place(edit self, reader: ReaderId) { @places_held.remove(reader) }
+pub fn Wire.release_place(edit self, reader: ReaderId) {
+  @places_held.remove(reader)
+  @release_weight(reader, :watching)
+}
+
+// Whether searches take no more memory than they may, or at least no more than they did.
+spec fn Wire.kept_within(self, before: Wire, need: Need) -> Bool {
+  @search_weight <= max(before.search_weight, before.limits.search_weight_for(need))
+}
+
+fn Wire.check_weight(self, before: Int, after: Int, need: Need) fails NoRoom {
+  if after > before and after > @limits.search_weight_for(need) { fail :on_server }
+}
+
+// Holds the memory for a search while it's being saved, until `release_place`.
+pub fn Wire.hold_for_saving(edit self, reader: ReaderId, account: Str, search: Search)
+    fails NoRoom {
+  claim @kept_within(old self, :watching)
+
+  earlier = @readers.at(reader).searches.get(search.name)
+  growth = search.weight
+    + saved_weight(account, search.name, search.text)
+    - (earlier?.weight else 0)
+    - saved_weight(account, search.name, earlier?.text)
+  @hold_weight(reader, :watching, max(growth, 0))
+}
+
+// Holds the memory for those of a catch-up's searches that it doesn't share with the wire.
+pub fn Wire.hold_for_past(edit self, reader: ReaderId, searches: Map<Text, Frozen<Search>>)
+    fails NoRoom {
+  claim @kept_within(old self, :catching_up)
+
+  var weight = 0
+  for name, search in searches {
+    if @find_search(reader, name, search.text) is none { weight += search.weight }
+  }
+
+  @hold_weight(reader, :catching_up, weight)
+}
+
+// This replaces what the reader was holding for that need.
+fn Wire.hold_weight(edit self, reader: ReaderId, need: Need, weight: Int) fails NoRoom {
+  after = @search_weight + weight - (@weights_held.get((reader, need)) else 0)
+  @check_weight(@search_weight, after, need)
+  @weights_held.put((reader, need), weight)
+  @search_weight = after
+}
+
+fn Wire.release_weight(edit self, reader: ReaderId, need: Need) {
+  @search_weight -= @weights_held.get((reader, need)) else 0
+  @weights_held.remove((reader, need))
+}
 
 // The archive counts a signed-in reader's searches.
 fn Wire.count_searches(edit self, reader: ReaderId, change: Int) {
@@ -528,6 +623,7 @@ pub fn Wire.unwatch(edit self, reader: ReaderId, name: Str) -> Bool {
   edit searches = @readers.at_to_edit(reader).searches
   search = searches.get(name) else return false
   @index.remove(reader, search)
+  @search_weight -= search.weight
   searches.remove(name)
   @count_searches(reader, -1)
   true

@@ -158,6 +158,93 @@ test "saved searches count toward the reader's and the server's limits, but no a
   wire.watch_for(other, "a", "oil", saved_in_all: 2)
 }
 
+fn search_with(name: Str, words: Int) -> Frozen<Search> {
+  Frozen.of(syntax.parse_saved(name, "oil ".repeat(words)))
+}
+
+test "searches may weigh exactly their limit, and the last quarter is only for signing in" {
+  weight = search_with("a", 9).weight
+  var wire = Wire { limits: Limits { search_weight: 4 * weight } }, tx = Tx.for_test()
+  guest = wire.join(address: 1)
+  for name in ["a", "b", "c"] { wire.watch(guest, search_with(name, 9), 0) }
+  expect wire.watch(guest, search_with("d", 1), 0) fails NoRoom.on_server
+  expect wire.watch(guest, search_with("a", 10), 0) fails NoRoom.on_server
+
+  // Her second sign-in takes over the room of her first.
+  for _ in 0..2 {
+    wire.sign_in(edit tx, wire.join(address: 2), "ann", [search_with("a", 9)])
+  }
+
+  ann = wire.signed_in.at("ann")
+  expect wire.hold_for_saving(ann, "ann", search_with("a", 10).value) fails NoRoom.on_server
+  wire.hold_for_saving(ann, "ann", search_with("a", 9).value)
+  expect wire.hold_for_past(ann, Map.of_pairs([("a", search_with("a", 1))])) fails NoRoom.on_server
+  wire.hold_for_past(ann, Map.of_pairs([("a", search_with("a", 9))]))
+  wire.watch(guest, search_with("a", 9), 0)
+  wire.sign_in(edit tx, wire.join(address: 2), "cy", [])
+  expect wire.sign_in(edit tx, wire.join(address: 2), "bo", [
+    search_with("a", 1),
+  ]) fails NoRoom.on_server
+}
+
+fn weight_saved(saved: Map<(Text, Text), Frozen<Search>>) -> Int {
+  saved.map((key, search) => saved_weight(key.0, key.1, search.text)).sum()
+}
+
+test "whatever readers do, their searches stay within the limit, and give all of it back" (
+  seed: u64,
+) {
+  limit = 30_000
+  var rng = random.new(seed), tx = Tx.for_test(), saved = Map<(Text, Text), Frozen<Search>>()
+  var wire = Wire { limits: Limits { search_weight: limit } }
+  var readers = List.filled_by(4, _ => wire.join(address: 1))
+  for _ in 0..100 {
+    who = rng.below(4)
+    reader = readers[who]
+    search = search_with("s{rng.below(3)}", 1 + rng.below(40))
+    var draft = copy wire
+    {
+      match (rng.below(5), wire.role_of(reader)) {
+        (0, _) => {
+          draft.leave(reader)
+          readers[who] = draft.join(address: 1)
+        }
+        (1..=2, :guest(_)) if not wire.has_searches(reader) => {
+          account = "r{rng.below(3)}"
+          own = saved.filter_map((key, it) => if key.0 == account { it } else { none })
+          draft.sign_in(edit tx, reader, account, own)
+        }
+        (_, :guest(_)) => draft.watch(reader, search, 0)
+        (1, :catching_up(_)) => draft.go_live(reader)
+        (2, :catching_up(_)) => draft.hold_for_past(reader, Map.of_pairs([(search.name, search)]))
+        (_, :catching_up(account) | :live(account)) => {
+          change = if rng.below(4) == 0 { none } else { some(search) }
+          if change is not none { draft.hold_for_saving(reader, account, search.value) }
+          before = weight_saved(saved)
+          _ = saved.swap_remove((account, search.name))
+          if change is not none { saved[(account, search.name)] = search }
+          draft.follow_edit(account, search.name, change, weight_saved(saved) - before)
+          draft.release_place(reader)
+        }
+        (_, :replaced) => {}
+      }
+    } catch NoRoom(_) {
+      continue
+    }
+
+    wire = draft
+    in_wire = readers.sum(each_reader => {
+      searches = wire.readers.at(each_reader).searches
+      searches.keys().sum(name => searches.at(name).weight)
+    })
+
+    expect in_wire + weight_saved(saved) <= wire.search_weight <= limit
+  }
+
+  for reader in readers { wire.leave(reader) }
+  expect wire.search_weight == weight_saved(saved) and wire.weights_held.is_empty()
+}
+
 // Expects an excerpt's HTML to be its part of the field, with just the marks' characters marked.
 fn expect_faithful_html(sent: Delivery, article: Article) {
   for excerpt in sent.excerpts {
