@@ -51,12 +51,13 @@ class Client:
 
 
 @contextlib.contextmanager
-def server(*options, **settings):
+def server(*options, log=None, **settings):
     """Starts the server, and yields a publisher's connection to it."""
     command = [os.environ["PROGRAM"], "--listen", f"127.0.0.1:{PORT}", *options]
     folder = tempfile.TemporaryDirectory(dir=".")
     environment = {**os.environ, "PUBLISHERS": f"desk:{TOKEN}", "DATA": folder.name, **settings}
-    with folder, subprocess.Popen(command, env=environment, stdout=subprocess.PIPE) as process:
+    process = subprocess.Popen(command, env=environment, stdout=subprocess.PIPE, stderr=log)
+    with folder, process:
         try:
             assert process.stdout.readline().startswith(b"listening")
             yield Client(f"login {TOKEN}")
