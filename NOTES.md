@@ -4,6 +4,9 @@
 - **Should a catch-up wait for room for the searches that its reader used to have?** Rule 11 says
   that it ends, and rule 12 limits searches, including those. Where they clash, rule 12 wins: the
   connection ends with a `full` that has no `number`, and the reader can try again.
+- **How long can a failure last and still be "in passing"?** The store reports an error from the disk
+  just as it does a flipped bit. So one in a single place counts as damage after 3.5 s, and one in
+  many places never does, though that keeps readers from catching up past it until it's mended.
 
 ## Rules that must always hold
 1. I get every article that satisfies one of my searches, and no other. If the server can't keep
@@ -52,6 +55,7 @@
   the newest article when it began.
 - A catch-up that falls behind what's kept gets a `gap` there too, so it may have several. It may
   get none for articles that came after the sign-in and that the reader didn't want.
+- Damage isn't remembered, so once the file is mended, an earlier AFTER gives the lost articles.
 - After a sign-in gets `full`, the connection goes on without being signed in, and any earlier one
   of that reader's stays.
 - Searches that were saved under a higher memory limit are all kept, even if they're over this one.

@@ -68,6 +68,13 @@ After the `ok` come your deliveries numbered above AFTER, in order, and then liv
 would have been sent live, by the searches that you had then. In place of articles that are no
 longer kept comes `{"type":"gap","from":3,"to":7}`, which includes both ends.
 
+**Damage on the disk** gets a `gap` too, for just the articles that can't be read, and the log names
+their numbers. If it's to the record of your past searches, that's every article before that change.
+A read has to fail for 3.5 s, while the rest of the archive can be read, before it counts as damage.
+If reads are failing in several places, the connection is reset with no `gap`, so sign in again.
+**Replace a damaged file from a backup soon,** since the store can't merge it, and will in time stop
+taking articles. Damage to a file's own index keeps the server from starting.
+
 If one article can't be prepared for you, the `too_costly` or `full` that ends your connection gives
 its `number`. Try again with the same AFTER first, since the server may only have been busy. If it
 keeps happening, sign in with that `number` to go on without the article. No other `full` has one.

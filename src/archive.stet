@@ -142,6 +142,12 @@ pub fn Archive.size_of(self, number: Int) -> Size {
   @receipts.get(number)?.size else panic("a kept article has a receipt")
 }
 
+// Whether the article's id is still remembered.
+pub fn Archive.has_id(self, number: Int) -> Bool {
+  receipt = @receipts.get(number) else return false
+  @numbers.has((receipt.publisher, receipt.id))
+}
+
 // Returns none if the article is no longer kept.
 pub fn Archive.article(self, number: Int) -> Article? {
   require number <= @newest

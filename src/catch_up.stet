@@ -8,7 +8,8 @@ import tasks
 import server/listener
 import ./accounts
 import ./archive { database }
-import ./feed
+import ./damage { Damage }
+import ./feed { Unreadable }
 import ./history { History }
 import ./protocol { CutOff, Gap }
 import ./recall { recall }
@@ -21,6 +22,7 @@ pub type CatchUp {
   pub readonly next: Int,  // the number of the first article that hasn't been dealt with
   end_of_run: Int,         // Every article up to this one needs a look.
   history: History,
+  is_in_damage: Bool = false,  // No article has been read since some were lost.
 }
 
 pub fn CatchUp.new(reader: ReaderId, take account: Text, missed: Run) -> CatchUp {
@@ -62,40 +64,85 @@ pub fn CatchUp.go_live(edit self) -> Bool {
 
 pub type Missed = offer(Offer) | gap(Gap)
 
-// Deals with the next article, or with all of those that are no longer kept.
+// Deals with the next article, or with several that are no longer kept or that damage has lost.
 pub fn CatchUp.advance(edit self) -> Missed? {
-  // No number is repeated, and none is passed over except in a gap.
-  claim if succeeds {
-    match result {
-      some(:gap(gap)) => gap.from == old @next and gap.to == @next - 1
-      some(:offer(offer)) => offer.number == old @next and @next == old @next + 1
-      none => @next == old @next + 1
+  claim if succeeds { is_step(result, old @next, @next) }
+
+  // Damage that goes on from the last article has had its time to pass.
+  for pause in damage.pauses {
+    return @try_to_advance() catch Damage(_) {
+      damage.pause(if @is_in_damage { 0s } else { pause })
+      continue
     }
   }
 
+  number = @next
+  damage.end_if_disk_is_failing(number)
+  @try_to_advance() catch Damage(part) { @pass_over(part) }
+}
+
+// Whether no number is repeated, and none is passed over except in a gap.
+spec fn is_step(missed: Missed?, from: Int, next: Int) -> Bool {
+  match missed {
+    some(:gap(gap)) => gap.from == from and gap.to == next - 1
+    some(:offer(offer)) => offer.number == from and next == from + 1
+    none => next == from + 1
+  }
+}
+
+fn CatchUp.try_to_advance(edit self) -> Missed? {
+  claim if succeeds { is_step(result, old @next, @next) } else { @next == old @next }
+
   if not tasks.yield_now() { fail listener.EndReason.aborted }
   number = @next
-  @history.move_to(number)
+  @history.move_to(number) catch Unreadable(_) { fail Damage.searches }
   if number >= database.state().oldest {
     if not @history.has_searches() {
       @next += 1
       return none
     }
 
-    recalled = recall(number, @end_of_run) catch CutOff(cut_off) {
-      if not database.state().is_withdrawn(number) { fail cut_off }
-      @next += 1
-      return :gap(Gap { from: number, to: number })
+    recalled = recall(number, @end_of_run) catch e {
+      match e {
+        Unreadable(_) => fail Damage.article
+        CutOff(_) if database.state().is_withdrawn(number) => return @gap_through(number)
+        else => fail e
+      }
     }
 
     if recalled is some(article) {
       @next += 1
+      @is_in_damage = false
       plausible = @history.plausible_searches(article.value)
       if plausible.is_empty() { return none }
       return :offer(Offer { number, article, searches: plausible })
     }
   }
 
-  @next = database.state().oldest
-  :gap(Gap { from: number, to: @next - 1 })
+  @gap_through(database.state().oldest - 1)
+}
+
+fn CatchUp.pass_over(edit self, part: Damage) -> Missed {
+  first = @next
+  var last = first
+  if part is :searches {
+    @history = History(@reader, @account)
+    last = @history.last_hidden(first, @end_of_run)
+  }
+
+  // The disk has to have been working both before and after the last try.
+  damage.end_if_disk_is_failing(first)
+  match part {
+    :article => Log.line("damage has cost {@account} article {first}")
+    :searches => Log.line("damage to past searches has cost {@account} articles {first} to {last}")
+  }
+
+  @is_in_damage = true
+  @gap_through(last)
+}
+
+fn CatchUp.gap_through(edit self, last: Int) -> Missed {
+  gap = Gap { from: @next, to: last }
+  @next = last + 1
+  :gap(gap)
 }

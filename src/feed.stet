@@ -37,9 +37,13 @@ fn try_to_save<T: Copy + Owned>(is_removal: Bool, change: fn(edit Archive) -> T)
   }
 }
 
-// Reads tables that are on disk. If they can't be read, the connection ends.
+// The rows are damaged, or the disk gave an error.
+pub data Unreadable {}
+
+// Reads tables that are on disk. If that fails in any other way, the connection ends.
 pub fn read<T: Copy + Owned>(saved: Frozen<Archive>, look: fn(Archive) -> T) -> T {
   store.read_state(saved, look) catch e {
+    if e.cause is :damaged { fail Unreadable {} }
     Log.line("the archive couldn't be read: {e}")
     fail listener.EndReason.aborted
   }

@@ -6,7 +6,7 @@ import shared_state
 import server/listener
 import ./archive { database }
 import ./article { IndexedArticle }
-import ./feed
+import ./feed { Unreadable }
 import ./search { Search }
 import ./search_index { ReaderId }
 import ./syntax
@@ -67,6 +67,26 @@ fn History.put(edit self, name: Str, text: Str) {
   reader = @reader
   @searches[name] = shared_state.read(Shared, state => state.find_search(reader, name, text))
     else Frozen.of(syntax.parse_saved(name, text))
+}
+
+// Returns the last article in `first..=last` whose searches can't be found, given that the first's
+// can't. An edit that can't be read hides the searches for every article before it.
+pub fn History.last_hidden(self, first: Int, last: Int) -> Int {
+  claim if succeeds { first <= result <= max(first, last) }
+
+  var hidden = first, known = last + 1
+  while known - hidden > 1 {
+    middle = hidden + (known - hidden) / 2
+    var trial = History(@reader, @account)
+    trial.move_to(middle) catch Unreadable(_) {
+      hidden = middle
+      continue
+    }
+
+    known = middle
+  }
+
+  hidden
 }
 
 pub fn History.has_searches(self) -> Bool { not @searches.is_empty() }

@@ -8,7 +8,7 @@ import tasks
 import server/listener
 import ./archive { Archive, database }
 import ./article { IndexedArticle }
-import ./feed
+import ./feed { Unreadable }
 import ./protocol { CutOff }
 import ./room
 
@@ -142,7 +142,12 @@ pub fn recall(number: Int, last: Int) -> Frozen<IndexedArticle>? {
   if find(number) is some(article) { return article }
   saved = database.state()
   if number < saved.oldest { return none }
-  lane = lane_for(feed.read(saved, archive => archive.size_of(number)))
+
+  // Damage to an article's size needn't cost its text.
+  lane = feed.read(saved, archive => lane_for(archive.size_of(number))) catch Unreadable(_) {
+    Lane.large
+  }
+
   loop {
     if find(number) is some(article) { return article }
     id = shared_state.change(Recalls, (lanes, tx) => lanes.join(edit tx, lane, number))
@@ -158,7 +163,13 @@ pub fn recall(number: Int, last: Int) -> Frozen<IndexedArticle>? {
 
 // Returns the first article. Trouble with a later one is left for whoever comes to need it.
 fn index_batch(lane: Lane, first: Int, last: Int) -> Frozen<IndexedArticle>? {
-  count = feed.read(database.state(), archive => count_in_batch(archive, first, last))
+  count = feed.read(
+    database.state(),
+    archive => count_in_batch(archive, first, last),
+  ) catch Unreadable(_) {
+    1
+  }
+
   indexed = tasks.map_index(count, at => {
     if at == 0 { return index_again(first) }
     index_again(first + at) catch _ { none }
