@@ -6,6 +6,7 @@
 import shared_state
 import tasks
 import server/listener
+import server/saved_state
 import ./accounts
 import ./archive { database }
 import ./damage { Damage }
@@ -14,7 +15,7 @@ import ./history { History }
 import ./protocol { CutOff, Gap }
 import ./recall { recall }
 import ./search_index { ReaderId }
-import ./wire { Offer, Run, Shared }
+import ./wire { Offer, Shared }
 
 pub type CatchUp {
   reader: ReaderId,
@@ -25,9 +26,10 @@ pub type CatchUp {
   is_in_damage: Bool = false,  // No article has been read since some were lost.
 }
 
-pub fn CatchUp.new(reader: ReaderId, take account: Text, missed: Run) -> CatchUp {
+// `newest` is the number of the last article from before the sign-in.
+pub fn CatchUp.new(reader: ReaderId, take account: Text, handled: Int, newest: Int) -> CatchUp {
   history = History(reader, account)
-  CatchUp { reader, account, next: missed.from, end_of_run: missed.to, history }
+  CatchUp { reader, account, next: handled + 1, end_of_run: newest, history }
 }
 
 // Moves on to the next article that needs a look, and returns false if it's numbered above
@@ -53,6 +55,10 @@ pub fn CatchUp.has_more(edit self, through: Int) -> Bool {
 
 // Returns false if there's more to catch up on.
 pub fn CatchUp.go_live(edit self) -> Bool {
+  claim before wire.Wire.go_live(_, reader) { reader == old @reader }
+  claim wire.Wire.go_live never called
+    or any saved_state.Database<archive.Archive>.state returned saved { @next > saved.newest }
+
   // Nothing here may wait, or an article could fall between the catch-up and the inbox.
   reader = @reader
   accounts.end_if_replaced(reader)
@@ -67,6 +73,12 @@ pub type Missed = offer(Offer) | gap(Gap)
 // Deals with the next article, or with several that are no longer kept or that damage has lost.
 pub fn CatchUp.advance(edit self) -> Missed? {
   claim if succeeds { is_step(result, old @next, @next) }
+
+  // One failure is never taken for damage.
+  claim before CatchUp.pass_over(_, _) {
+    CatchUp.try_to_advance.calls.size > damage.pauses.size
+      and damage.end_if_disk_is_failing returned _
+  }
 
   // Damage that goes on from the last article has had its time to pass.
   for pause in damage.pauses {

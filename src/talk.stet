@@ -15,7 +15,7 @@ import ./room
 import ./search { Search }
 import ./search_index { ReaderId }
 import ./sending { send_article, send_line }
-import ./wire { Notice, Run, Shared }
+import ./wire { Notice, Shared }
 
 pub const options: listener.Options = listener.Options {
   read_timeout: 60s,
@@ -303,7 +303,7 @@ fn Session.sign_in(edit self, token: Str, handled: Int?, readers: config.Tokens)
 
   newest_missed = accounts.sign_in(@reader, account)
   @account = account
-  @catch_up = CatchUp(@reader, account, Run { from: after + 1, to: newest_missed })
+  @catch_up = CatchUp(@reader, account, after, newest_missed)
   after
 }
 

@@ -56,7 +56,7 @@ pub type Role =
   | replaced
 
 // Consecutive numbers of articles, with both ends included.
-pub data Run { from: Int, to: Int }
+pub data Run { from: Int, to: Int } where from <= to
 
 type Reader {
   role: Role,
@@ -64,14 +64,12 @@ type Reader {
   inbox: Queue<Notice> = Queue(),
   backlog: Int = 0,  // the weight of the offers in the inbox
   has_fallen_behind: Bool = false,
-  last_taken: Int? = none,       // the number of an offer that its task may still be matching
-  missed: Queue<Run> = Queue(),  // the articles that it would have been offered while catching up
+  last_taken: Int? = none,  // the number of an offer that its task may still be matching
+  missed: List<Run> = [],   // the articles that it would have been offered while catching up
 }
 
 spec fn Reader.has_missed(self, number: Int) -> Bool {
-  any at: Int {
-    @missed.get(at) is some(run) and run.from <= number <= run.to
-  }
+  any run in @missed { run.from <= number <= run.to }
 }
 
 // Once there are many runs, the last one grows to take in articles that the reader doesn't want.
@@ -84,13 +82,12 @@ fn Reader.miss(edit self, number: Int) {
 
   claim identical(self, Reader { ..old self, missed: @missed })
 
-  count = @missed.size()
-  if edit @missed.get_to_edit(count - 1) is some(last)
+  if @missed.last() is some(last)
       and last.to < number
-      and (last.to + 1 == number or count >= max_runs) {
-    last.to = number
+      and (last.to + 1 == number or @missed.size >= max_runs) {
+    @missed[@missed.size - 1] = Run { ..last, to: number }
   } else {
-    @missed.push_back(Run { from: number, to: number })
+    @missed.push(Run { from: number, to: number })
   }
 }
 
@@ -269,7 +266,6 @@ fn Reader.visit_tables(edit self, edit visitor: Visitor) {
 
   @searches.visit(edit visitor)
   @inbox.visit(edit visitor)
-  @missed.visit(edit visitor)
 }
 
 fn visit_readers(edit readers: Readers, edit visitor: Visitor) {
@@ -429,7 +425,8 @@ fn Wire.put_searches(edit self, reader: ReaderId, searches: [Frozen<Search>]) {
 
 // Returns the next articles that a reader who's catching up would have been offered.
 pub fn Wire.take_missed(edit self, reader: ReaderId) -> Run? {
-  @readers.at_to_edit(reader).missed.pop_front()
+  edit missed = @readers.at_to_edit(reader).missed
+  if missed.is_empty() { none } else { missed.remove(0) }
 }
 
 // From here on, the reader is offered articles. Its catch-up must have dealt with every one so far.
@@ -441,7 +438,7 @@ pub fn Wire.go_live(edit self, reader: ReaderId) {
   edit row = @readers.at_to_edit(reader)
   :catching_up(account) = row.role else panic("only a reader who's catching up goes live")
   row.role = :live(account)
-  row.missed = Queue()
+  row.missed = []
   @release_weight(reader, :catching_up)
 }
 
@@ -511,6 +508,10 @@ pub fn Wire.watch(edit self, reader: ReaderId, search: Frozen<Search>, saved_in_
 }
 
 fn Wire.put_search(edit self, reader: ReaderId, search: Frozen<Search>) {
+  claim @search_weight
+    == old @search_weight
+      + search.weight
+      - ((old self).search_of(reader, search.name)?.weight else 0)
   claim every other: ReaderId { @readers.has(other) == (old @readers).has(other) }
   claim keep_their_roles(@readers, old @readers) and identical(@signed_in, old @signed_in)
   claim every owner: ReaderId {
@@ -613,6 +614,7 @@ pub fn Wire.unwatch(edit self, reader: ReaderId, name: Str) -> Bool {
   claim every other: ReaderId { @readers.has(other) == (old @readers).has(other) }
   claim keep_their_roles(@readers, old @readers) and identical(@signed_in, old @signed_in)
   claim result == ((old self).search_of(reader, name) is not none)
+  claim @search_weight == old @search_weight - ((old self).search_of(reader, name)?.weight else 0)
   claim every owner: ReaderId {
     every other: Text {
       @search_of(owner, other)
