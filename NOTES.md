@@ -4,6 +4,10 @@
 - **Should a catch-up wait for room for the searches that its reader used to have?** Rule 11 says
   that it ends, and rule 12 limits searches, including those. Where they clash, rule 12 wins: the
   connection ends with a `full` that has no `number`, and the reader can try again.
+- **Should publishers be slowed for a catch-up?** They aren't, by rule 6. A catch-up has to index its
+  reader's articles again, 16 at a time, or fewer if they're large and memory is short. So if
+  many publishers keep every core busy, a reader who wants nearly every article may not gain on them
+  until they ease off, though the server could keep them up live. That falls short of rule 11.
 - **How long can a failure last and still be "in passing"?** The store reports an error from the disk
   just as it does a flipped bit. So one in a single place counts as damage after 3.5 s, and one in
   many places never does, though that keeps readers from catching up past it until it's mended.

@@ -3,17 +3,23 @@
 
     PROGRAM=tmp/main PORT=7070 slow/limits.py
 """
+import contextlib
+import itertools
 import pathlib
 import random
 import string
 import sys
 import tempfile
+import time
 from concurrent.futures import ThreadPoolExecutor
 
 sys.path.append(str(pathlib.Path(__file__).parent.parent / "test"))
 from helpers import (
-    FULL, OK, TOKEN, Client, gap, publish, readers, run_in_batches, server, token, withdraw,
+    FULL, OK, TOKEN, Client, gap, publish, readers, run_in_batches, server, steady_news, token,
+    withdraw,
 )
+
+rng = random.Random(1)
 
 
 def the_newest_100_000_articles_and_ids_are_kept(folder):
@@ -75,12 +81,27 @@ def saved_searches_fill_the_server_but_no_address(folder):
         assert all(reader.receive()["searches"] == ["s1"] for reader in everyone)
 
 
+def text(words):
+    return " ".join("".join(rng.choices(string.ascii_lowercase, k=5)) for _ in range(words))
+
+
+def a_catch_up_outruns_four_publishers_at_full_speed(words):
+    def news(name):
+        return (publish(f"{name}-{i}", f"Oil {time.monotonic()}", body) for i in itertools.count())
+
+    body = text(words)
+    with server(READERS=readers(1)), contextlib.ExitStack() as publishers:
+        Client(f"reader {token(0)} 0", "watch oil oil").leave()
+        for name in range(4):
+            publishers.enter_context(steady_news(Client(f"login {TOKEN}"), news(name), 10**6))
+        time.sleep(2)
+        ann, deadline = Client(f"reader {token(0)} 0"), time.monotonic() + 30
+        while time.monotonic() - float(ann.receive()["article"]["headline"].split()[1]) > 1:
+            assert time.monotonic() < deadline
+        ann.close()
+
+
 def searches_leave_room_for_publishers_beside_a_full_archive(folder):
-    rng = random.Random(1)
-
-    def text(words):
-        return " ".join("".join(rng.choices(string.ascii_lowercase, k=5)) for _ in range(words))
-
     def watch_all(client, owner):
         """Returns false once they don't all fit. For their size, these take the most memory."""
         client.send(*(f"watch s{j} w{owner}x{j}" + " a" * 32 for j in range(1000)))
@@ -114,6 +135,8 @@ def searches_leave_room_for_publishers_beside_a_full_archive(folder):
             Client(f"login {TOKEN}").close()
 
 
+for length in [1000, 6000, 30_000, 170_000]:
+    a_catch_up_outruns_four_publishers_at_full_speed(length)
 for check in [
     searches_leave_room_for_publishers_beside_a_full_archive,
     the_newest_100_000_articles_and_ids_are_kept,

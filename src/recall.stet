@@ -12,7 +12,11 @@ import ./feed { Unreadable }
 import ./protocol { CutOff }
 import ./room
 
-const batch_weight = 64 << 10  // Articles of this weight in all are indexed side by side.
+// A turn indexes this weight of articles side by side, or this many if there's the memory. One at a
+// time would be slower than several publishers are.
+const batch_weight = 64 << 10
+const batch_size = 16
+
 const shelf_weight = 4 * batch_weight
 
 const called = tasks.Notify.new()
@@ -38,8 +42,11 @@ data Recalled { number: Int, article: Frozen<IndexedArticle> }
 
 data Request { ticket: Int, lane: Lane, number: Int }
 
+// New articles have their own, so that they don't push out what a turn has just indexed.
+type Shelf = of_lane(Lane) | published
+
 pub type Lanes {
-  shelves: Table<Lane, List<Recalled>> = Table(),  // the latest to be indexed, oldest first
+  shelves: Table<Shelf, List<Recalled>> = Table(),  // the latest to be indexed, oldest first
   tickets_issued: Int = 0,
   waiting: Table<Int, Request> = Table(),  // by ticket
   holders: Table<Lane, Int> = Table(),     // the ticket whose turn it is
@@ -56,8 +63,8 @@ fn Lanes.visit_tables(edit self, edit visitor: Visitor) {
 pub fn new() -> SharedState<Lanes> { shared_state.new(Lanes {}, Lanes.visit_tables) }
 
 fn Lanes.find(self, number: Int) -> Frozen<IndexedArticle>? {
-  for lane in Lane.all {
-    shelf = @shelves.get(lane) else continue
+  for name in [Shelf.of_lane(:small), :of_lane(:medium), :of_lane(:large), :published] {
+    shelf = @shelves.get(name) else continue
     if shelf.last_where(recalled => recalled.number == number) is some(found) {
       return found.article
     }
@@ -67,11 +74,13 @@ fn Lanes.find(self, number: Int) -> Frozen<IndexedArticle>? {
 }
 
 // Those who were waiting for one of these articles no longer need a turn.
-fn Lanes.shelve(edit self, edit tx: Tx, lane: Lane, batch: [Recalled]) {
-  edit shelf = @shelves.get_or_insert(lane, [])
+fn Lanes.shelve(edit self, edit tx: Tx, name: Shelf, batch: [Recalled]) {
+  edit shelf = @shelves.get_or_insert(name, [])
   shelf.extend(batch)
   var excess = shelf.sum(recalled => weight_of(recalled.article.source.size())) - shelf_weight
-  while excess > 0 and shelf.size > 1 { excess -= weight_of(shelf.remove(0).article.source.size()) }
+  while excess > 0 and shelf.size > batch.size {
+    excess -= weight_of(shelf.remove(0).article.source.size())
+  }
 
   for ticket in @waiting.keys_where((_, it) => batch.any(added => added.number == it.number)) {
     @call(edit tx, ticket)
@@ -120,9 +129,8 @@ pub fn clear_shelves() {
 // Saves a catch-up that's nearly done from indexing each new article again, which could keep it
 // one step behind for good.
 pub fn keep_new(number: Int, article: Frozen<IndexedArticle>) {
-  lane = lane_for(article.source.size())
   shared_state.change(Recalls, (lanes, tx) => {
-    lanes.shelve(edit tx, lane, [Recalled { number, article }])
+    lanes.shelve(edit tx, :published, [Recalled { number, article }])
   })
 }
 
@@ -163,9 +171,10 @@ pub fn recall(number: Int, last: Int) -> Frozen<IndexedArticle>? {
 
 // Returns the first article. Trouble with a later one is left for whoever comes to need it.
 fn index_batch(lane: Lane, first: Int, last: Int) -> Frozen<IndexedArticle>? {
+  most_weight = room.for_batch()
   count = feed.read(
     database.state(),
-    archive => count_in_batch(archive, first, last),
+    archive => count_in_batch(archive, first, last, most_weight),
   ) catch Unreadable(_) {
     1
   }
@@ -176,20 +185,24 @@ fn index_batch(lane: Lane, first: Int, last: Int) -> Frozen<IndexedArticle>? {
   })
 
   recalled = indexed.filter_map(it => it)
-  shared_state.change(Recalls, (lanes, tx) => lanes.shelve(edit tx, lane, recalled))
+  shared_state.change(Recalls, (lanes, tx) => lanes.shelve(edit tx, :of_lane(lane), recalled))
   indexed[0]?.article
 }
 
 // Returns how many articles from `first` on fit in one turn, which always takes the first.
-fn count_in_batch(archive: Archive, first: Int, last: Int) -> Int {
+fn count_in_batch(archive: Archive, first: Int, last: Int, most_weight: Int) -> Int {
   if first < archive.oldest { return 1 }
-  var weight = 0
-  for number in first..=last {
-    weight += weight_of(archive.size_of(number))
-    if weight > batch_weight { return max(number - first, 1) }
+  size = archive.size_of(first)
+  var count = 1, weight = weight_of(size)
+  while first + count <= last {
+    next_size = archive.size_of(first + count)
+    weight += weight_of(next_size)
+    fits = weight <= batch_weight or (count < batch_size and weight <= most_weight)
+    if not fits or Int(lane_for(next_size)) > Int(lane_for(size)) { break }
+    count += 1
   }
 
-  last - first + 1
+  count
 }
 
 fn index_again(number: Int) -> Recalled? {

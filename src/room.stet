@@ -21,10 +21,12 @@ const max_wait_for_room = 2s
 
 // Returns how much of the memory limit searches may take. Lasting data can only have 70% of it, and
 // that has to cover the archive's caches and indexes, and 48 MB for an article of the largest size.
-pub fn for_searches() -> Size {
-  limit = runtime.read(:memory_limit) else return Size.largest()
-  max(limit / 2 - (64 << 20), limit / 4)
-}
+pub fn for_searches() -> Size { max(memory_limit() / 2 - (64 << 20), memory_limit() / 4) }
+
+// Returns how much text a catch-up may index at once. That takes about a twentieth of the memory.
+pub fn for_batch() -> Size { memory_limit() / 1024 }
+
+fn memory_limit() -> Size { runtime.read(:memory_limit) else Size.largest() }
 
 pub fn report_shortage() {
   shared_state.change(Shared, (state, tx) => state.report_shortage(edit tx))
