@@ -140,11 +140,11 @@ letter ʼ (U+02BC) are part of a word too, so `서울` misses "서울에서".
 
 **Memory that's set aside.** `STET_MEMORY` sets the memory limit, which is otherwise the machine's.
 Half of it and another 64 MB are kept from searches, which is **192 MB out of 256 MB**. That leaves a
-publisher room to connect, log in, withdraw, and publish 1 MiB of ordinary text, even with a full
-archive. Under 256 MB, three quarters is set aside, which may not be enough.
+publisher room to connect, log in, withdraw, and publish 1 MiB of ordinary text, even with 100,000
+articles of 6 KB kept. Under 256 MB, three quarters is set aside, which may not be enough.
 
 A search counts about 1 KB if it has one word, and 15 KB if it has 64. So with 256 MB, `watch` takes
-about 50,000 of the one or 3,400 of the other, and then gets `full`. A saved search also counts a
+about 55,000 of the one or 3,400 of the other, and then gets `full`. A saved search also counts a
 little more than its text, even while its reader is away. Replacing a search with one that's no
 larger needs no more room.
 
@@ -158,7 +158,7 @@ against 2 s with ample memory. A reader with few marks isn't in that queue.
 **Bursts.** A publisher waits for the disk, but never for readers. With 256 MB, several 1 MB articles
 at once can give `fell_behind` to prompt readers. One who has signed in can then catch up.
 
-**Catch-ups** take turns to index articles again, at 10 to 20 MB a second, and share that work. Of
+**Catch-ups** take turns to index articles again, at 10 to 25 MB a second, and share that work. Of
 what's published meanwhile, each only goes back for the articles that its reader may want. A crowd
 of 250 who are up to 1,000 articles of 6 KB behind is live again in about 2 s, or in 15 s if each
 has 1,000 searches. Live articles don't queue behind them, but they share a core, so until then one
@@ -180,7 +180,12 @@ These are proved, for every call that returns:
 - **Offers** (src/wire.stet). An offer is an article that's waiting to be matched for one reader. A
   reader with a satisfied search gets one offer, with all such searches and nobody else's. Offers
   are taken in order. If there's no room for one, or the waiting ones are dropped, the reader gets
-  `fell_behind` in their place, and is offered nothing more.
+  `fell_behind` in their place, and is offered nothing more. A reader who's catching up has the
+  article's number noted instead.
+- **Room for searches** (src/wire.stet). Adding a search, signing in, and holding room for a search
+  that's being saved or for a catch-up's, are each checked against the limit on every call. None
+  takes the counted weight past it, or further past it. That every search is counted, that its
+  weight covers its memory, and that the rest is enough for publishers, is only tested.
 - **Deliveries** (src/delivery.stet). One lists exactly the offered searches that the article
   satisfies, each once, and there's none if it satisfies none. Every mark runs from the first
   character of an occurrence to its last, for each search that it names, and those are all listed.
@@ -209,9 +214,11 @@ These are proved, for every call that returns:
   reader's searches or their history. That an article is recorded under the right publisher, id and
   number is only tested, and both `duplicate` and `withdraw` rely on it.
 - **Catching up** (src/catch_up.stet). Each step deals with the next number, or gives a gap that
-  starts there. The rest is only tested: that it starts just after AFTER, finds the right searches
-  and article for each number, gives a gap only for articles that are withdrawn or no longer kept,
-  and joins up with the live articles.
+  starts there. A gap for damage only follows four tries and a check of the disk. The rest is
+  only tested: that it starts just after AFTER, skips between steps only the new articles that
+  weren't noted for its reader, finds the right searches and article for each number, gives a gap
+  only for articles that are withdrawn, damaged or no longer kept, joins up with the live articles,
+  and ends.
 
 The proofs leave out parsing a command, and writing a delivery's number, searches and excerpts into
 its line. They also leave out two handovers: that the search in a `watch` is the one that's added,
@@ -222,7 +229,8 @@ or survives a crash.
 The rest is only tested:
 - A plain model checks matching from the query's text to the HTML, on random searches and articles.
   It also covers that `has_every_mark` is true of an ordinary article, and that a mark names a
-  search once. Another checks which searches a reader had for each kept article.
+  search once. Others check which searches a reader had for each kept article, the count of
+  searches' weight, and how many turns a crowd of catch-ups takes.
 - Examples cover each script's letters, which spellings are the same word, which characters are
   line breaks, the query syntax, how much context an excerpt has, the sharing out of marks, the
   quotas, the backlog's size, and which ids are remembered.
@@ -237,4 +245,9 @@ The rest is only tested:
   little memory for a search, for an article, for matching one, and for what stalled readers hold.
   test/catch_up.py runs long catch-ups, and crowds that stall in one. test/too_large.py checks the
   `number` in a `full`, and test/withdraw.py withdraws articles while they're being matched.
-  slow/limits.py, which is run by hand, fills the archive with articles, withdrawals and searches.
+- test/crowd.py has crowds catch up while publishing goes on, and test/expiry.py one reader while
+  articles expire. test/search_room.py fills 256 MB with searches in each way, and then publishes.
+  test/damage.py flips bits in each kind of saved row, and makes reads fail in passing.
+- slow/limits.py, which is run by hand, fills the archive with articles, withdrawals and searches,
+  publishes beside a full archive and all the searches that fit, and races a catch-up against four
+  publishers.
