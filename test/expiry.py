@@ -4,6 +4,7 @@ import itertools
 import random
 import tempfile
 import time
+from concurrent.futures import ThreadPoolExecutor
 
 from helpers import Client, publish, readers, run_in_batches, server, steady_news, token
 
@@ -74,6 +75,26 @@ def whatever_her_history_a_catch_up_outruns_expiry_and_repeats_the_live_articles
         assert lost <= 200 and deliveries[:1000 - lost] == live[lost:], (seed, lost)
 
 
+def a_crowd_at_the_oldest_article_outruns_expiry_too():
+    def catch_up(i):
+        reader, lost = Client(f"reader {token(i)} 0"), 0
+        while (message := reader.receive()).get("number", 0) <= 1000:
+            lost = message.get("to", lost)
+        reader.close()
+        return lost
+
+    body = " ".join(f"word{i}" for i in range(850))
+    news = (publish(i, f"Topic{i % 50}", body) for i in itertools.count(1))
+    with ThreadPoolExecutor(250) as pool, server("--keep", "1000", READERS=readers(250)) as desk:
+        for i in range(250):
+            Client(f"reader {token(i)} 0", f"watch topic topic{i % 50}").close()
+        run_in_batches(desk, itertools.islice(news, 1100))
+        with steady_news(desk, news, per_second=50):
+            lost = max(pool.map(catch_up, range(250)))
+        assert lost <= 300, lost
+
+
+a_crowd_at_the_oldest_article_outruns_expiry_too()
 many_changes_of_searches_cost_no_articles()
 for seed in range(3):
     whatever_her_history_a_catch_up_outruns_expiry_and_repeats_the_live_articles(seed)
