@@ -4,10 +4,10 @@
 - **Should a catch-up wait for room for the searches that its reader used to have?** Rule 11 says
   that it ends, and rule 12 limits searches, including those. Where they clash, rule 12 wins: the
   connection ends with a `full` that has no `number`, and the reader can try again.
-- **Should publishers be slowed for a catch-up?** They aren't, by rule 6. A catch-up has to index its
-  reader's articles again, 16 at a time, or fewer if they're large and memory is short. So if
-  many publishers keep every core busy, a reader who wants nearly every article may not gain on them
-  until they ease off, though the server could keep them up live. That falls short of rule 11.
+- **Should publishers be slowed for a catch-up?** They aren't made to wait, by rule 6. A catch-up
+  indexes its reader's articles again, about 16 at a time, or fewer if they're large and memory is
+  short. So while many publishers keep every core busy, a reader who wants nearly every article may
+  not gain on them, though the server could keep that reader up live. That falls short of rule 11.
 - **How long can a failure last and still be "in passing"?** The store reports an error from the disk
   just as it does a flipped bit. So one in a single place counts as damage after 3.5 s, and one in
   many places never does, though that keeps readers from catching up past it until it's mended.
@@ -15,7 +15,7 @@
 ## Rules that must always hold
 1. I get every article that satisfies one of my searches, and no other. If the server can't keep
    that up, it ends my connection, and never skips an article in silence. If one is withdrawn
-   before it's sent to me, I get a `gap` in its place.
+   before it's sent to me, I get a `gap` in its place, whether or not I've signed in.
 2. A phrase never matches across two fields or two paragraphs.
 3. Every marked span points at the exact characters that matched.
 4. I get an article once, with all of my matching searches listed.

@@ -245,9 +245,9 @@ The rest is only tested:
   little memory for a search, for an article, for matching one, and for what stalled readers hold.
   test/catch_up.py runs long catch-ups, and crowds that stall in one. test/too_large.py checks the
   `number` in a `full`, and test/withdraw.py withdraws articles while they're being matched.
-- test/crowd.py has crowds catch up while publishing goes on, and test/expiry.py one reader while
-  articles expire. test/search_room.py fills 256 MB with searches in each way, and then publishes.
-  test/damage.py flips bits in each kind of saved row, and makes reads fail in passing.
+- test/crowd.py has crowds catch up while publishing goes on, and test/expiry.py starts catch-ups
+  among articles that are expiring. test/search_room.py fills 256 MB with searches in each way, and
+  then publishes. test/damage.py flips bits in each kind of saved row, and fails reads in passing.
 - slow/limits.py, which is run by hand, fills the archive with articles, withdrawals and searches,
   publishes beside a full archive and all the searches that fit, and races a catch-up against four
   publishers.

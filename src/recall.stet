@@ -87,6 +87,10 @@ fn Lanes.shelve(edit self, edit tx: Tx, name: Shelf, batch: [Recalled]) {
   }
 }
 
+fn Lanes.call_expired(edit self, edit tx: Tx, oldest: Int) {
+  for ticket in @waiting.keys_where((_, it) => it.number < oldest) { @call(edit tx, ticket) }
+}
+
 fn Lanes.call(edit self, edit tx: Tx, ticket: Int) {
   @waiting.remove(ticket)
   tx.wake_all(called.derive(ticket))
@@ -166,32 +170,44 @@ pub fn recall(number: Int, last: Int) -> Frozen<IndexedArticle>? {
     if shared_state.read(Recalls, lanes => lanes.holders.get(lane) == id) {
       return index_batch(lane, number, last)
     }
+
+    if number < database.state().oldest { return none }
   }
 }
 
-// Returns the first article. Trouble with a later one is left for whoever comes to need it.
-fn index_batch(lane: Lane, first: Int, last: Int) -> Frozen<IndexedArticle>? {
+// Returns the wanted article. Trouble with another is left for whoever comes to need it.
+//
+// If it expired during the wait, the turn goes to the oldest ones that are left, and everyone who's
+// behind those is called. Otherwise they could each go on queuing for the next article to expire.
+fn index_batch(lane: Lane, wanted: Int, last: Int) -> Frozen<IndexedArticle>? {
+  saved = database.state()
+  first = max(wanted, saved.oldest)
   most_weight = room.for_batch()
   count = feed.read(
-    database.state(),
+    saved,
     archive => count_in_batch(archive, first, last, most_weight),
   ) catch Unreadable(_) {
     1
   }
 
-  indexed = tasks.map_index(count, at => {
-    if at == 0 { return index_again(first) }
-    index_again(first + at) catch _ { none }
+  recalled = tasks
+    .map_index(count, at => {
+      if first + at == wanted { return index_again(wanted) }
+      index_again(first + at) catch _ { none }
+    })
+    .filter_map(it => it)
+
+  oldest = database.state().oldest
+  shared_state.change(Recalls, (lanes, tx) => {
+    lanes.shelve(edit tx, :of_lane(lane), recalled)
+    lanes.call_expired(edit tx, oldest)
   })
 
-  recalled = indexed.filter_map(it => it)
-  shared_state.change(Recalls, (lanes, tx) => lanes.shelve(edit tx, :of_lane(lane), recalled))
-  indexed[0]?.article
+  recalled.first_where(it => it.number == wanted)?.article
 }
 
 // Returns how many articles from `first` on fit in one turn, which always takes the first.
 fn count_in_batch(archive: Archive, first: Int, last: Int, most_weight: Int) -> Int {
-  if first < archive.oldest { return 1 }
   size = archive.size_of(first)
   var count = 1, weight = weight_of(size)
   while first + count <= last {
