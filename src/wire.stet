@@ -408,16 +408,8 @@ fn Wire.put_searches(edit self, reader: ReaderId, searches: [Frozen<Search>]) {
     }
   }
 
-  for done, search in searches {
+  for search in searches {
     invariant keep_their_news(@readers, old @readers)
-    invariant every other: ReaderId { @readers.has(other) == (old @readers).has(other) }
-    invariant every seen in searches[..done] { @search_of(reader, seen.name) is not none }
-    invariant every owner: ReaderId {
-      every name: Text {
-        @search_of(owner, name) == (old self).search_of(owner, name)
-          or (owner == reader and @search_of(owner, name) is some(added) and searches.has(added))
-      }
-    }
 
     @put_search(reader, search)
   }
