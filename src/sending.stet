@@ -12,7 +12,8 @@ import ./wire { Offer, Shared }
 const memory_per_sent_byte = 8      // to write an ordinary article as JSON
 const memory_per_occurrence = 1024  // to mark it, with its context
 const max_matching_time = 10s       // for one reader and one article
-const max_unreserved = 64 << 10     // The listener reserves nothing for so little.
+const max_matching_memory = 256 << 20
+const max_unreserved = 64 << 10  // The listener reserves nothing for so little.
 const piece_size = 64 << 10
 
 // Every line goes out through here.
@@ -161,7 +162,8 @@ data Matched { line: Frozen<Line>? }
 
 // Returns none if the server has no room for the work.
 fn try_to_match(offer: Offer) -> Matched? {
-  tasks.isolated(limits: tasks.Limits { cpu: :total(max_matching_time) }, () => {
+  limits = tasks.Limits { cpu: :total(max_matching_time), memory: max_matching_memory }
+  tasks.isolated(limits: limits, () => {
     some(
       cores.compute(() => Matched { line: line_for(offer) }) else fail listener.EndReason.aborted
     )

@@ -20,7 +20,8 @@ import ./wire { Notice, Shared }
 pub const options: listener.Options = listener.Options {
   read_timeout: 60s,
   shutdown_timeout: 4s,
-  limits: tasks.Limits { cpu: :per_slice(10s), memory: 256 << 20 },
+  // A limit on memory here would count the articles that a catch-up has indexed for everyone.
+  limits: tasks.Limits { cpu: :per_slice(10s) },
   files_per_connection: 0,
 }
 

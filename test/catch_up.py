@@ -37,6 +37,19 @@ def the_largest_articles_come_again_just_as_they_did():
         assert [again.lines.readline() for _ in live] == live
 
 
+def indexing_the_costliest_articles_side_by_side_causes_no_shortage():
+    """A shortage would end the connection of the reader who has paused."""
+    with server(READERS=readers(1)) as desk:
+        save_searches(0, "watch news news")
+        paused = Client("watch first first", buffer_size=4096)
+        body = " ".join(f"{i:x}" for i in range(180_000))
+        desk.run(*(publish(i, "News" if i else "First", body) for i in range(17)))
+        time.sleep(0.5)
+        ann = Client(f"reader {token(0)} 1")
+        assert [ann.receive()["number"] for _ in range(16)] == list(range(2, 18))
+        assert paused.receive()["number"] == 1
+
+
 def readers_who_stall_in_a_catch_up_hold_up_nobody(places):
     """They stop at `places` different articles."""
     with server(READERS=readers(601), STET_MEMORY="256M") as desk:
@@ -89,5 +102,6 @@ a_long_catch_up_runs_into_the_live_articles()
 readers_who_pause_in_a_catch_up_can_go_on()
 a_busy_wire_does_not_shut_out_commands_during_a_catch_up()
 the_largest_articles_come_again_just_as_they_did()
+indexing_the_costliest_articles_side_by_side_causes_no_shortage()
 for count in [1, 150]:
     readers_who_stall_in_a_catch_up_hold_up_nobody(places=count)
