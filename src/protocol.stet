@@ -33,7 +33,8 @@ pub Message is Json { tag = :member("type") }
 pub data Listing { searches: List<Listed> }
 pub data Listed { name: Text, query: Text }
 
-// Articles that are no longer kept, or one that was withdrawn. Both ends are included.
+// Articles that are no longer kept or that damage has lost, or one that was withdrawn. Both ends
+// are included.
 pub data Gap { from: Int, to: Int }
 
 // Why a command was refused, or a connection was ended. Programs go by the code.

@@ -105,7 +105,7 @@ test "a reader who leaves takes its searches out of the index" {
   expect wire.search_counts_by_address.is_empty()
 }
 
-test "searches are limited for each reader and in all, but one can always be replaced" {
+test "searches are limited for each reader and in all, but replacing one needs no new place" {
   var wire = Wire { limits: Limits { searches_per_reader: 2, searches_in_all: 3 } }
   ann = wire.join(address: 1)
   bo = wire.join(address: 1)

@@ -26,7 +26,7 @@ test "İ is a capital i" {
   expect keys("İstanbul") == keys("istanbul")
 }
 
-// The dotless ı is left out, since its capital is also i's. See NOTES.md's open questions.
+// The dotless ı is left out, since its capital is also i's, and README.md gives I to i alone.
 test "every letter is the same word in each case, and however its accents are encoded" {
   for point in 0..0x20000 {
     c = Char.of(u32(point)) else continue
