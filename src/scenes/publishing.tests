@@ -50,6 +50,28 @@ test "a malformed article is refused, and the connection goes on" {
   })
 }
 
+test "an article's JSON is read strictly, but may have escapes and its fields in any order" {
+  with_server(() => {
+    watch("ann", "oil", "oil")
+    for article in [
+      `{"id":"a","id":"b","headline":"Oil","body":""}`,
+      `{"id":"a","headline":"Oil \ud83c","body":""}`,
+      `{"id":"a","headline":"Oil","body":null}`,
+      `{"id":"a","headline":"Oil","body":""} x`,
+    ] {
+      expect exchange("desk", "publish {article}\n") == ["bad_article"]
+    }
+
+    escaped = `{"body":"","headline":"\ud83c\udf89 \u004fil","id":"a"}`
+    expect exchange("desk", "publish {escaped}\n") == ["ok"]
+    received = send("ann", "")
+    expect json.parse(received).at("number").int() == 1
+    expect received.contains(
+      `"html":"🎉 <mark>Oil</mark>","marks":[{"start":2,"end":5,"searches":["oil"]}]`
+    )
+  })
+}
+
 test "an article is accepted once" {
   with_server(() => {
     expect send("desk", publish_line("1", "Rates rise")) == `{"type":"ok"}` + "\n"

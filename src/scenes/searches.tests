@@ -21,6 +21,21 @@ test "a search can be replaced and removed, by its owner alone" {
   })
 }
 
+test "a search's name is 1 to 64 ASCII characters, and case matters in it as in a command" {
+  with_server(() => {
+    longest = "x".repeat(64)
+    for name in ["oil", "Oil", longest] { watch("ann", name, "oil") }
+    for line in ["watch {longest}x oil", "watch é oil", "watch", "watch oil"] {
+      expect exchange("ann", "{line}\n") == ["bad_search"]
+    }
+
+    expect exchange("ann", "unwatch\nunwatch OIL\n") == ["no_such_search", "no_such_search"]
+    publish("1", "Oil")
+    expect receive("ann") == ["1: Oil oil {longest}"]
+    expect exchange("ann", "WATCH gas gas\n") == ["bad_command", "closed"]
+  })
+}
+
 test "other engines' syntax is refused, and leaves my search as it was" {
   with_server(() => {
     watch("ann", "q", "oil")

@@ -2,8 +2,8 @@
 import tasks
 import server/scenarios { power_loss }
 import ../main {
-  ann_token, bob_token, exchange, listed, publish, receive, restart, send, sign_in, watch,
-  with_server,
+  ann_token, bob_token, exchange, listed, publish, publish_line, receive, restart, send, sign_in,
+  watch, with_server,
 }
 
 with scenarios
@@ -72,5 +72,16 @@ test "signing in replaces my earlier connection, which changes nothing afterward
     expect (replies[0] + send("old", "")).count(`"code":"replaced"`) == 1
     expect replies[1] == `{"type":"ok"}` + "\n" + send("new", "list\n")
     expect listed("new").size >= replies[0].count(`"ok"`)
+  })
+}
+
+test "one connection can both publish and read, and its replacement doesn't inherit the login" {
+  with_server(() => {
+    expect sign_in("desk") == ["ok"]
+    watch("desk", "oil", "oil")
+    expect exchange("desk", publish_line("a", "Oil")) == ["a: oil", "ok"]
+    expect sign_in("second") == ["ok", "a: oil"]
+    expect exchange("second", publish_line("b", "Oil")) == ["not_publisher"]
+    expect receive("desk") == ["replaced", "closed"]
   })
 }

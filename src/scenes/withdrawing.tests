@@ -68,6 +68,19 @@ test "a refused withdrawal changes nothing, and the connection goes on" {
   })
 }
 
+test "a second login takes the place of the first, and can only withdraw its own articles" {
+  with_server(() => {
+    expect exchange("ann", "reader {ann_token} 0\nwatch oil oil\n") == ["ok", "ok"]
+    close("ann")
+    publish("a", "Oil")
+    login("desk", bureau_token)
+    expect exchange("desk", withdraw_line("a")) == ["no_such_article"]
+    publish("a", "Oil")
+    withdraw("a")
+    expect sign_in("ann") == ["ok", "a: oil", "gap 2 to 2"]
+  })
+}
+
 test "a withdrawal stops an article that's waiting for a reader, but not one that's on its way" {
   with_server(() => {
     restart(keeping(each(1, 100)))
@@ -91,6 +104,19 @@ test "a withdrawal stops an article in a catch-up that has begun, though another
     expect sign_in("before", 2) == ["ok", "3: oil"]
     withdraw("3")
     expect sign_in("after", 2) == ["ok", "gap 3 to 3"]
+  })
+}
+
+test "each withdrawn article has a gap of its own, unless it's unwanted or no longer kept" {
+  with_server(() => {
+    restart(keeping(3))
+    expect exchange("ann", "reader {ann_token} 0\nwatch oil oil\n") == ["ok", "ok"]
+    close("ann")
+    for id in ["a", "b", "c", "d"] { publish(id, "Oil") }
+    publish("e", "Gas")
+    for id in ["b", "c", "d", "e"] { withdraw(id) }
+    expect exchange("ann", "reader {ann_token} 0\nlist\n")
+      == ["ok", "gap 1 to 2", "gap 3 to 3", "gap 4 to 4", "searches"]
   })
 }
 
