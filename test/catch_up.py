@@ -3,11 +3,9 @@
 import time
 from concurrent.futures import ThreadPoolExecutor
 
-from helpers import Client, expect_prompt_news, largest, publish, readers, server, token
-
-
-def save_searches(reader, *searches):
-    Client(f"reader {token(reader)} 0", *searches).close()
+from helpers import (
+    Client, expect_prompt_news, largest, publish, readers, save_searches, server, sign_in,
+)
 
 
 def publish_olive_news(desk, numbers):
@@ -19,7 +17,7 @@ def a_long_catch_up_runs_into_the_live_articles():
     with server(READERS=readers(1), STET_MEMORY="256M") as desk, ThreadPoolExecutor() as pool:
         save_searches(0, "watch olive olive")
         publish_olive_news(desk, range(1, 5001))
-        ann = Client(f"reader {token(0)} 0")
+        ann = sign_in(0)
         publishing = pool.submit(publish_olive_news, desk, range(5001, 6001))
         assert [ann.receive()["number"] for _ in range(6000)] == list(range(1, 6001))
         publishing.result()
@@ -28,12 +26,12 @@ def a_long_catch_up_runs_into_the_live_articles():
 
 def the_largest_articles_come_again_just_as_they_did():
     with server(READERS=readers(1), STET_MEMORY="256M") as desk:
-        ann = Client(f"reader {token(0)} 0", "watch news news", "watch cafe café")
+        ann = sign_in(0, "watch news news", "watch cafe café")
         live = []
         for i, unit in enumerate(["a ", "🎉 Große Cafe\u0301, 東京. ", "\u2028"] * 2):
             desk.run(largest(i, "News", unit))
             live.append(ann.lines.readline())
-        again = Client(f"reader {token(0)} 0")
+        again = sign_in(0)
         assert [again.lines.readline() for _ in live] == live
 
 
@@ -45,7 +43,7 @@ def indexing_the_costliest_articles_side_by_side_causes_no_shortage():
         body = " ".join(f"{i:x}" for i in range(180_000))
         desk.run(*(publish(i, "News" if i else "First", body) for i in range(17)))
         time.sleep(0.5)
-        ann = Client(f"reader {token(0)} 1")
+        ann = sign_in(0, after=1)
         assert [ann.receive()["number"] for _ in range(16)] == list(range(2, 18))
         assert paused.receive()["number"] == 1
 
@@ -59,9 +57,9 @@ def readers_who_stall_in_a_catch_up_hold_up_nobody(places):
         for i in range(places):
             expect_prompt_news(desk, awake, f"early{i}")
 
-        stalled = [Client(f"reader {token(i)} {i % places}", buffer_size=4096) for i in range(600)]
+        stalled = [sign_in(i, after=i % places, buffer_size=4096) for i in range(600)]
         start = time.monotonic()
-        late = Client(f"reader {token(600)} {places - 1}")
+        late = sign_in(600, after=places - 1)
         assert late.receive()["number"] == places
         assert places > 1 or time.monotonic() - start < 2, "they should have shared the work"
         for i in range(3):
@@ -77,7 +75,7 @@ def readers_who_pause_in_a_catch_up_can_go_on():
         for i in range(20):
             save_searches(i, "watch s headline:news")
         desk.run(*(publish(i, "News", "some more words " * 62_500) for i in range(20)))
-        paused = [Client(f"reader {token(i)} {i}", buffer_size=65536) for i in range(20)]
+        paused = [sign_in(i, after=i, buffer_size=65536) for i in range(20)]
         time.sleep(3)
         for i, reader in enumerate(paused):
             assert reader.receive()["number"] == i + 1
@@ -88,7 +86,7 @@ def a_busy_wire_does_not_shut_out_commands_during_a_catch_up():
     with server(READERS=readers(1)) as desk:
         save_searches(0, "watch olive olive")
         publish_olive_news(desk, range(1, 201))
-        ann = Client(f"reader {token(0)} 0", buffer_size=4096)
+        ann = sign_in(0, buffer_size=4096)
         assert ann.receive()["number"] == 1
         ann.send("list")
         for i in range(1000):  # Two are published for each one that she reads.

@@ -1,19 +1,16 @@
 #!/usr/bin/env python3
 """Tries a crowd of readers who all catch up after a restart, while publishing goes on."""
 import itertools
-import random
-import string
 import tempfile
 import time
 from concurrent.futures import ThreadPoolExecutor
 
-from helpers import Client, publish, readers, run_in_batches, server, steady_news, token
+from helpers import (
+    Client, publish, random_text, readers, rng, run_in_batches, save_searches, server, sign_in,
+    steady_news,
+)
 
-rng = random.Random(1)
-BODIES = [
-    " ".join("".join(rng.choices(string.ascii_lowercase, k=6)) for _ in range(850))
-    for _ in range(100)
-]
+BODIES = [random_text(850, letters=6) for _ in range(100)]
 
 
 def company_news(numbers):
@@ -24,7 +21,7 @@ def after_a_restart_everyone_is_soon_live(sign_in_time, stalled):
     """Reader I watches company 4 × I, and has missed nothing."""
     def catch_up(i):
         time.sleep(max(start + delays[i] - time.monotonic(), 0))
-        reader = Client(f"reader {token(i)} {1000 + (4 * i or 1000)}")
+        reader = sign_in(i, after=1000 + (4 * i or 1000))
         reader.send("list")
         if i == stalled:
             return reader, []
@@ -45,7 +42,7 @@ def after_a_restart_everyone_is_soon_live(sign_in_time, stalled):
     with tempfile.TemporaryDirectory(dir=".") as folder:
         settings = {"READERS": readers(250), "DATA": folder}
         with server("--keep", "2000", **settings) as desk:
-            crowd = [Client(f"reader {token(i)} 0", f"watch c company{4 * i}") for i in range(250)]
+            crowd = [sign_in(i, f"watch c company{4 * i}") for i in range(250)]
             run_in_batches(desk, company_news(range(1, 2001)))
             for i, reader in enumerate(crowd):
                 first = 4 * i or 1000
@@ -79,13 +76,13 @@ def every_catch_up_ends_with_just_what_was_due(size, searches, topics, per_secon
     def news(numbers):
         return (publish(i, f"Topic{i % topics}", BODIES[i % 100]) for i in numbers)
 
-    def save_searches(i):
+    def watch_topic(i):
         others = (f"watch s{j} nothing{i}x{j}" for j in range(searches - 1))
-        Client(f"reader {token(i)} 0", f"watch topic topic{i % topics}", *others).close()
+        save_searches(i, f"watch topic topic{i % topics}", *others)
 
     def catch_up(i, after):
         time.sleep(rng.uniform(0, 2))
-        reader = Client(f"reader {token(i)} {after}")
+        reader = sign_in(i, after=after)
         for due in itertools.count(after + 1 + (i - after - 1) % topics, topics):
             line = reader.lines.readline()
             assert line.startswith(b'{"type":"article","number":%d,' % due), (i, due, line[:80])
@@ -94,7 +91,7 @@ def every_catch_up_ends_with_just_what_was_due(size, searches, topics, per_secon
                 return reader.close()
 
     with ThreadPoolExecutor(size) as pool, server(READERS=readers(size)) as desk:
-        list(pool.map(save_searches, range(size)))
+        list(pool.map(watch_topic, range(size)))
         run_in_batches(desk, news(range(1, 1501)))
         with steady_news(desk, news(itertools.count(1501)), per_second) as sent:
             deadline = time.monotonic() + 40

@@ -8,7 +8,7 @@ import shutil
 import tempfile
 import time
 
-from helpers import Client, publish, readers, run_in_batches, server, token
+from helpers import publish, readers, run_in_batches, save_searches, server, sign_in
 
 
 def oldest_file(folder):
@@ -47,13 +47,13 @@ def numbers_logged(log):
 def one_flipped_bit_costs_only_the_articles_beside_it():
     with tempfile.TemporaryDirectory(dir=".") as folder, tempfile.TemporaryFile("a+") as log:
         with server(READERS=readers(1), DATA=folder) as desk:
-            Client(f"reader {token(0)} 0", "watch oil oil").close()
+            save_searches(0, "watch oil oil")
             texts = ((i, f"text{i:05} " * 100) for i in range(1, 40_001))
             run_in_batches(desk, (publish(i, "Oil news", text) for i, text in texts))
 
         flip_bit(oldest_file(folder), 0.35)
         with server(READERS=readers(1), DATA=folder, log=log) as desk:
-            ann = Client(f"reader {token(0)} 0")
+            ann = sign_in(0)
             _, lost = catch_up(ann, 0, 40_000)
             assert 1 <= len(lost) <= 2 and numbers_logged(log) == lost, lost
             desk.run(publish(40_001, "Oil news"))
@@ -68,7 +68,7 @@ def make_history(folder):
     """Returns what came live. Texts, ids and edits each make up a good part of the oldest file."""
     rng, live = random.Random(1), {}
     with server(DATA=folder, **SMALL) as desk:
-        ann = Client(f"reader {token(0)} 0")
+        ann = sign_in(0)
         for i in range(1, COUNT + 1):
             ann.run(f"watch s{i % 3} oil{i % 5} -{rng.randbytes(30).hex()}", "watch oil oil")
             text = rng.randbytes(40).hex() + " and more" * 300
@@ -88,7 +88,7 @@ def wherever_the_damage_is_a_catch_up_gives_the_rest(original, live, share):
     with copy_of(original) as folder, tempfile.TemporaryFile("a+") as log:
         flip_bit(oldest_file(folder), share)
         with server(DATA=folder, log=log, **SMALL) as desk:
-            ann = Client(f"reader {token(0)} 0")
+            ann = sign_in(0)
             deliveries, lost = catch_up(ann, 0, COUNT)
             assert deliveries == {i: live[i] for i in live if i not in lost}
             assert numbers_logged(log) == lost
@@ -100,7 +100,7 @@ def wherever_the_damage_is_a_catch_up_gives_the_rest(original, live, share):
 def a_read_that_fails_for_a_moment_costs_nothing(original, live, share):
     with copy_of(original) as folder, server(DATA=folder, **SMALL):
         flip_bit(oldest_file(folder), share)
-        ann = Client(f"reader {token(0)} 0")
+        ann = sign_in(0)
         time.sleep(1.5)
         flip_bit(oldest_file(folder), share)
         assert catch_up(ann, 0, COUNT) == (live, [])
@@ -112,9 +112,9 @@ def a_file_that_fails_for_longer_ends_the_connection_with_no_gap(original, live)
         contents = path.read_bytes()
         path.write_bytes(b"")
         with contextlib.suppress(ConnectionResetError):
-            assert Client(f"reader {token(0)} 0").lines.read() == b""
+            assert sign_in(0).lines.read() == b""
         path.write_bytes(contents)
-        assert catch_up(Client(f"reader {token(0)} 0"), 0, COUNT) == (live, [])
+        assert catch_up(sign_in(0), 0, COUNT) == (live, [])
 
 
 one_flipped_bit_costs_only_the_articles_beside_it()

@@ -6,7 +6,7 @@ import tempfile
 import time
 from concurrent.futures import ThreadPoolExecutor
 
-from helpers import Client, publish, readers, run_in_batches, server, steady_news, token
+from helpers import publish, readers, run_in_batches, save_searches, server, sign_in, steady_news
 
 
 def oil_news(numbers):
@@ -17,7 +17,7 @@ def catch_up_from_0(desk, first_new, per_second):
     """Returns the last number that came in a gap, and the deliveries, which must all follow it."""
     with steady_news(desk, oil_news(itertools.count(first_new)), per_second):
         deadline = time.monotonic() + 5
-        ann = Client(f"reader {token(0)} 0")
+        ann = sign_in(0)
         ann.send("list")
         lost, deliveries = 0, []
         while (message := ann.receive())["type"] != "searches":
@@ -37,9 +37,9 @@ def many_changes_of_searches_cost_no_articles():
     with tempfile.TemporaryDirectory(dir=".") as folder:
         settings = {"READERS": readers(1), "DATA": folder}
         with server("--keep", "5000", **settings) as desk:
-            Client(f"reader {token(0)} 0", "watch oil oil").close()
+            save_searches(0, "watch oil oil")
             run_in_batches(desk, oil_news(range(1, 5101)))
-            ann = Client(f"reader {token(0)} 5100")
+            ann = sign_in(0, after=5100)
             for day in range(1, 101):
                 ann.run(*(f"watch s{i} company{i} day{day}" for i in range(999)))
                 desk.run(*oil_news([5100 + day]))
@@ -62,7 +62,7 @@ def whatever_her_history_a_catch_up_outruns_expiry_and_repeats_the_live_articles
     rng = random.Random(seed)
     names, words = rng.choice([100, 300, 999]), rng.choice([20, 40, 63])
     with server("--keep", "1000", READERS=readers(1)) as desk:
-        ann, live = Client(f"reader {token(0)} 0", "watch oil oil"), []
+        ann, live = sign_in(0, "watch oil oil"), []
         changes_after = {1, *rng.sample(range(2, 1000), 3000 // names)}
         for number in range(1, 1001):
             desk.run(*oil_news([number]))
@@ -77,7 +77,7 @@ def whatever_her_history_a_catch_up_outruns_expiry_and_repeats_the_live_articles
 
 def a_crowd_at_the_oldest_article_outruns_expiry_too():
     def catch_up(i):
-        reader, lost = Client(f"reader {token(i)} 0"), 0
+        reader, lost = sign_in(i), 0
         while (message := reader.receive()).get("number", 0) <= 1000:
             lost = message.get("to", lost)
         reader.close()
@@ -87,7 +87,7 @@ def a_crowd_at_the_oldest_article_outruns_expiry_too():
     news = (publish(i, f"Topic{i % 50}", body) for i in itertools.count(1))
     with ThreadPoolExecutor(250) as pool, server("--keep", "1000", READERS=readers(250)) as desk:
         for i in range(250):
-            Client(f"reader {token(i)} 0", f"watch topic topic{i % 50}").close()
+            save_searches(i, f"watch topic topic{i % 50}")
         run_in_batches(desk, itertools.islice(news, 1100))
         with steady_news(desk, news, per_second=50):
             lost = max(pool.map(catch_up, range(250)))

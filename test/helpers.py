@@ -3,7 +3,9 @@ import contextlib
 import itertools
 import json
 import os
+import random
 import socket
+import string
 import subprocess
 import tempfile
 import threading
@@ -15,6 +17,8 @@ TOKEN = "0123456789abcdef"
 MAX_LINE_SIZE = 1 << 20
 OK = {"type": "ok"}
 FULL = {"type": "error", "code": "full", "message": "the server is full"}
+
+rng = random.Random(1)
 
 
 class Client:
@@ -86,6 +90,10 @@ def largest(article_id, headline, unit):
     return publish(article_id, headline, unit * count + " " * padding)
 
 
+def random_text(words, letters=5):
+    return " ".join("".join(rng.choices(string.ascii_lowercase, k=letters)) for _ in range(words))
+
+
 def expect_prompt_news(desk, awake, article_id, headline="News", size=1_000_000):
     start = time.monotonic()
     desk.run(publish(article_id, headline, "some more words " * (size // 16)))
@@ -100,6 +108,19 @@ def token(reader):
 
 def readers(count):
     return ",".join(f"r{i}:{token(i)}" for i in range(count))
+
+
+def sign_in_command(reader, after=0):
+    return f"reader {token(reader)} {after}"
+
+
+def sign_in(reader, *commands, after=0, buffer_size=None):
+    """Returns a new connection of the reader with that index, once the commands have had `ok`."""
+    return Client(sign_in_command(reader, after), *commands, buffer_size=buffer_size)
+
+
+def save_searches(reader, *commands):
+    sign_in(reader, *commands).leave()
 
 
 def run_in_batches(client, commands):

@@ -1,15 +1,15 @@
 #!/usr/bin/env python3
 """Fills the built server's memory with searches, and checks that publishers still have room."""
 import json
-import random
-import string
 from concurrent.futures import ThreadPoolExecutor
 
-from helpers import FULL, OK, TOKEN, Client, publish, readers, server, token, withdraw
+from helpers import (
+    FULL, OK, TOKEN, Client, publish, random_text, readers, server, sign_in, sign_in_command,
+    withdraw,
+)
 
 NIGHT = "night-0123456789abcdef"
-rng = random.Random(1)
-LONG_TEXT = " ".join("".join(rng.choices(string.ascii_lowercase, k=5)) for _ in range(174_000))
+LONG_TEXT = random_text(174_000)
 
 
 def small_server(reader_count):
@@ -29,6 +29,11 @@ def try_to_run(client, *commands):
     return [reply == OK for reply in replies]
 
 
+def try_to_sign_in(client, reader):
+    [is_taken] = try_to_run(client, sign_in_command(reader, after=1))
+    return is_taken
+
+
 def try_to_watch(client, searches):
     """Returns the searches that were taken."""
     taken = try_to_run(client, *(f"watch {name} {query}" for name, query in searches.items()))
@@ -41,24 +46,23 @@ def expect_room_for_publishers(desk):
 
 
 def sign_ins_leave_room(count, words, at_once):
-    def save_searches(i):
+    def save_what_fits(i):
         reader = Client()
-        [is_signed_in] = try_to_run(reader, f"reader {token(i)} 1")
-        saved = try_to_watch(reader, searches_of(i, words)) if is_signed_in else {}
+        saved = try_to_watch(reader, searches_of(i, words)) if try_to_sign_in(reader, i) else {}
         reader.leave()
         return saved
 
     with small_server(count) as desk, ThreadPoolExecutor(at_once) as pool:
         desk.run(publish(1, "First"))
-        saved = list(pool.map(save_searches, range(count)))
+        saved = list(pool.map(save_what_fits, range(count)))
         crowd = [Client() for _ in range(count)]
-        taken = [try_to_run(reader, f"reader {token(i)} 1")[0] for i, reader in enumerate(crowd)]
+        taken = [try_to_sign_in(client, i) for i, client in enumerate(crowd)]
         expect_room_for_publishers(desk)
         for reader in crowd:
             reader.leave()
 
         refused = taken.index(False)
-        reader = Client(f"reader {token(refused)} 1")
+        reader = sign_in(refused, after=1)
         reader.send("list")
         listed = {search["name"]: search["query"] for search in reader.receive()["searches"]}
         assert listed == saved[refused] and len(listed) == 1000
@@ -66,7 +70,7 @@ def sign_ins_leave_room(count, words, at_once):
 
 def strangers_leave_room():
     with small_server(1) as desk:
-        ann = Client(f"reader {token(0)} 0", "watch oil oil")
+        ann = sign_in(0, "watch oil oil")
         strangers = [Client()]
         while len(try_to_watch(strangers[-1], searches_of(len(strangers), words=64))) == 1000:
             strangers.append(Client())
@@ -106,14 +110,14 @@ def fill_by_replacing(_desk, crowd, shape):
 def fill_by_catching_up(desk, crowd, shape):
     """Each reader pauses at an article for which they had searches that they've since dropped."""
     for i in range(6):
-        ann = Client(f"reader {token(i)} {i + 1}")
+        ann = sign_in(i, after=i + 1)
         names = try_to_watch(ann, {**costly_searches(i, shape), "s0".ljust(64, "_"): f"topic{i}"})
         desk.run(publish(f"topic{i}", f"Topic{i}", " " * 900_000))
         assert ann.receive()["number"] == i + 2
         ann.run(*(f"unwatch {name}" for name in names))
         ann.leave()
     fill_by_adding(desk, crowd, shape)
-    crowd += [Client(f"reader {token(i)} {i + 1}", buffer_size=4096) for i in range(6)]
+    crowd += [sign_in(i, after=i + 1, buffer_size=4096) for i in range(6)]
 
     # If there isn't the room, a catch-up says so, and names no article.
     for reader in crowd[-6:]:

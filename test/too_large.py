@@ -4,7 +4,9 @@ import socket
 import tempfile
 import time
 
-from helpers import FULL, Client, gap, largest, publish, readers, server, token, withdraw
+from helpers import (
+    FULL, Client, gap, largest, publish, readers, save_searches, server, sign_in, withdraw,
+)
 
 
 def expect_full(reader, number):
@@ -13,16 +15,16 @@ def expect_full(reader, number):
 
 
 def expect_first_to_be_in_the_way_until_withdrawn(desk):
-    expect_full(Client(f"reader {token(0)} 0"), 1)
-    assert Client(f"reader {token(0)} 1").receive()["number"] == 2
+    expect_full(sign_in(0), 1)
+    assert sign_in(0, after=1).receive()["number"] == 2
     desk.run(withdraw(1))
-    ann = Client(f"reader {token(0)} 0")
+    ann = sign_in(0)
     assert ann.receive() == gap(1) and ann.receive()["number"] == 2
 
 
 def an_article_that_there_is_no_memory_to_mark_can_be_passed():
     with server(READERS=readers(1), STET_MEMORY="96M") as desk:
-        ann = Client(f"reader {token(0)} 0", f"watch {'x' * 64} a")
+        ann = sign_in(0, f"watch {'x' * 64} a")
         desk.run(largest(1, "", "a "))
         expect_full(ann, 1)
         desk.run(publish(2, "A quiet day"))
@@ -32,7 +34,7 @@ def an_article_that_there_is_no_memory_to_mark_can_be_passed():
 def an_article_that_there_is_no_memory_to_index_again_can_be_passed():
     with tempfile.TemporaryDirectory(dir=".") as folder:
         with server(READERS=readers(1), DATA=folder) as desk:
-            Client(f"reader {token(0)} 0", "watch news news").close()
+            save_searches(0, "watch news news")
             desk.run(largest(1, "News", "a "), publish(2, "News"))
 
         with server(READERS=readers(1), DATA=folder, STET_MEMORY="48M") as desk:

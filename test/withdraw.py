@@ -2,19 +2,19 @@
 """Tries withdrawing on the built server, where matching takes time, as it doesn't in a simulation."""
 import select
 
-from helpers import MAX_LINE_SIZE, Client, gap, largest, publish, readers, server, token, withdraw
+from helpers import MAX_LINE_SIZE, gap, largest, publish, readers, server, sign_in, withdraw
 
 
 def an_article_can_be_withdrawn_while_it_is_being_matched(terms, is_catching_up):
     """By then it isn't kept, and a later withdrawal has had the chance to clear this one away."""
     with server("--keep", "1", READERS=readers(1)) as desk:
         searches = [f"watch s{i} " + "near/9(a a) " * terms for i in range(8)]
-        reader = Client(f"reader {token(0)} 0", *searches)
+        reader = sign_in(0, *searches)
         if is_catching_up:
             reader.close()
         desk.run(largest(1, "", "a "))
         if is_catching_up:
-            reader = Client(f"reader {token(0)} 0")
+            reader = sign_in(0)
         assert not select.select([reader.socket], [], [], 0.2)[0], "matching was too quick"
         desk.run(publish(2, "Other news"), withdraw(1), withdraw(2))
         assert reader.receive() == gap(1)
