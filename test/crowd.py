@@ -1,73 +1,114 @@
 #!/usr/bin/env python3
 """Tries a crowd of readers who all catch up after a restart, while publishing goes on."""
+import contextlib
 import itertools
 import tempfile
 import time
 from concurrent.futures import ThreadPoolExecutor
 
 from helpers import (
-    Client, publish, random_text, readers, rng, run_in_batches, save_searches, server, sign_in,
-    steady_news,
+    Client, publish, random_text, read_catch_up, readers, rng, run_in_batches, save_searches,
+    server, sign_in, steady_news,
 )
 
 BODIES = [random_text(850, letters=6) for _ in range(100)]
 
 
+def numbers_about(topic, topics, after):
+    """Yields the numbers of a topic's articles. Article N is about topic N, modulo `topics`."""
+    return (number for number in itertools.count(after + 1) if number % topics == topic)
+
+
+# In the restart, each reader watches a company of their own, which has two articles before it.
+CROWD_SIZE = 250
+COMPANIES = 1000
+BEFORE_RESTART = 2 * COMPANIES
+
+
 def company_news(numbers):
-    return (publish(i, f"News of company{i % 1000}", BODIES[i % 100]) for i in numbers)
+    return (publish(i, f"News of company{i % COMPANIES}", BODIES[i % 100]) for i in numbers)
+
+
+def company_of(reader):
+    return reader * COMPANIES // CROWD_SIZE
+
+
+def next_due(reader, after):
+    return next(numbers_about(company_of(reader), COMPANIES, after))
+
+
+def serve_crowd_live(desk):
+    """Returns the last number that each reader handled. Nobody misses anything."""
+    crowd = [sign_in(i, f"watch c company{company_of(i)}") for i in range(CROWD_SIZE)]
+    run_in_batches(desk, company_news(range(1, BEFORE_RESTART + 1)))
+    handled = [0] * CROWD_SIZE
+    for i, reader in enumerate(crowd):
+        while (due := next_due(i, handled[i])) <= BEFORE_RESTART:
+            assert reader.receive()["number"] == due
+            handled[i] = due
+        reader.close()
+    return handled
+
+
+@contextlib.contextmanager
+def prompt_news_for_a_guest(desk):
+    """Publishes 20 articles a second, and expects a guest to get each within a second."""
+    def watch(guest):
+        for i in itertools.count():
+            assert guest.receive()["number"] == BEFORE_RESTART + 1 + i
+            assert time.monotonic() - sent[i] < 1
+            if is_done:
+                return guest.close()
+
+    guest, is_done = Client("watch news news"), False
+    news = company_news(itertools.count(BEFORE_RESTART + 1))
+    with ThreadPoolExecutor(1) as pool, steady_news(desk, news, per_second=20) as sent:
+        watching = pool.submit(watch, guest)
+        try:
+            yield sent
+        finally:
+            is_done = True
+        watching.result()
+
+
+def expect_next_article_for_everyone(desk, newest, caught_up):
+    """Each has either had just that one in their catch-up, or gets it as soon as it's published."""
+    for i in sorted(caught_up, key=lambda i: next_due(i, BEFORE_RESTART)):
+        reader, numbers = caught_up[i]
+        due = next_due(i, BEFORE_RESTART)
+        desk.run(*company_news(range(newest + 1, due + 1)))
+        newest, published = max(newest, due), time.monotonic()
+        assert (numbers or [reader.receive()["number"]]) == [due], (i, numbers)
+        assert time.monotonic() - published < 1
 
 
 def after_a_restart_everyone_is_soon_live(sign_in_time, stalled):
-    """Reader I watches company 4 × I, and has missed nothing."""
-    def catch_up(i):
-        time.sleep(max(start + delays[i] - time.monotonic(), 0))
-        reader = sign_in(i, after=1000 + (4 * i or 1000))
+    """They sign in over `sign_in_time` seconds, and then have 20 more to catch up, with no gap."""
+    def come_back(i, delay):
+        time.sleep(max(start + delay - time.monotonic(), 0))
+        reader = sign_in(i, after=handled[i])
         reader.send("list")
         if i == stalled:
             return reader, []
-        numbers = []
-        while (message := reader.receive())["type"] != "searches":
-            assert time.monotonic() < start + sign_in_time + 20
-            numbers.append(message.get("number", message))
-        assert time.monotonic() < start + sign_in_time + 20
-        return reader, numbers
+        deliveries, lost = read_catch_up(reader, handled[i], deadline=start + sign_in_time + 20)
+        assert not lost, (i, lost)
+        return reader, list(deliveries)
 
-    def watch_live(client):
-        for number in itertools.count(2001):
-            assert client.receive()["number"] == number
-            assert time.monotonic() - sent[number - 2001] < 1
-            if is_done:
-                return
+    with tempfile.TemporaryDirectory(dir=".") as folder, ThreadPoolExecutor(CROWD_SIZE) as pool:
+        options = ["--keep", str(BEFORE_RESTART)]
+        settings = {"READERS": readers(CROWD_SIZE), "DATA": folder}
+        with server(*options, **settings) as desk:
+            handled = serve_crowd_live(desk)
 
-    with tempfile.TemporaryDirectory(dir=".") as folder:
-        settings = {"READERS": readers(250), "DATA": folder}
-        with server("--keep", "2000", **settings) as desk:
-            crowd = [sign_in(i, f"watch c company{4 * i}") for i in range(250)]
-            run_in_batches(desk, company_news(range(1, 2001)))
-            for i, reader in enumerate(crowd):
-                first = 4 * i or 1000
-                assert [reader.receive()["number"] for _ in "12"] == [first, first + 1000]
-                reader.close()
-
-        delays = [rng.uniform(0, sign_in_time) for _ in range(250)]
-        with ThreadPoolExecutor(251) as pool, server("--keep", "2000", **settings) as desk:
-            guest, is_done = Client("watch news news"), False
-            with steady_news(desk, company_news(itertools.count(2001)), per_second=20) as sent:
-                watching = pool.submit(watch_live, guest)
+        delays = [rng.uniform(0, sign_in_time) for _ in range(CROWD_SIZE)]
+        with server(*options, **settings) as desk:
+            with prompt_news_for_a_guest(desk) as sent:
                 start = time.monotonic()
-                crowd = list(pool.map(catch_up, range(250)))
-                is_done = True
-                watching.result()
+                crowd = list(pool.map(come_back, range(CROWD_SIZE), delays))
 
-            # Everyone has had what was due, and gets the rest of a round of companies at once.
-            guest.close()
-            for i, (reader, numbers) in sorted(enumerate(crowd), key=lambda each: each[0] or 250):
-                due = 2000 + (4 * i or 1000)
-                desk.run(*company_news(range(max(due - 3, 2001 + len(sent)), due + 1)))
-                published = time.monotonic()
-                if i != stalled:
-                    assert (numbers or [reader.receive()["number"]]) == [due], (i, numbers)
-                    assert time.monotonic() - published < 1
+            caught_up = {i: each for i, each in enumerate(crowd) if i != stalled}
+            expect_next_article_for_everyone(desk, BEFORE_RESTART + len(sent), caught_up)
+            for reader, _ in crowd:
                 reader.close()
 
 
@@ -80,15 +121,16 @@ def every_catch_up_ends_with_just_what_was_due(size, searches, topics, per_secon
         others = (f"watch s{j} nothing{i}x{j}" for j in range(searches - 1))
         save_searches(i, f"watch topic topic{i % topics}", *others)
 
+    def is_live_at(number):
+        return number > 1500 and time.monotonic() - sent[number - 1501] < 0.5
+
     def catch_up(i, after):
         time.sleep(rng.uniform(0, 2))
         reader = sign_in(i, after=after)
-        for due in itertools.count(after + 1 + (i - after - 1) % topics, topics):
-            line = reader.lines.readline()
-            assert line.startswith(b'{"type":"article","number":%d,' % due), (i, due, line[:80])
-            assert time.monotonic() < deadline, f"{i} is {1500 + len(sent) - due} behind"
-            if due > 1500 and time.monotonic() - sent[due - 1501] < 0.5:
-                return reader.close()
+        deliveries, lost = read_catch_up(reader, after, until=is_live_at, deadline=deadline)
+        reader.close()
+        due = itertools.islice(numbers_about(i % topics, topics, after), len(deliveries))
+        assert list(deliveries) == list(due) and not lost, (i, after)
 
     with ThreadPoolExecutor(size) as pool, server(READERS=readers(size)) as desk:
         list(pool.map(watch_topic, range(size)))

@@ -8,7 +8,7 @@ import shutil
 import tempfile
 import time
 
-from helpers import publish, readers, run_in_batches, save_searches, server, sign_in
+from helpers import publish, read_catch_up, readers, run_in_batches, save_searches, server, sign_in
 
 
 def oldest_file(folder):
@@ -24,17 +24,10 @@ def flip_bit(path, share):
         file.write(bytes([byte ^ 4]))
 
 
-def catch_up(reader, after, newest):
-    """Returns the deliveries by their numbers, and the numbers that came in gaps."""
-    deliveries, lost = {}, []
-    while after < newest:
-        message = reader.receive()
-        assert message.get("from", message.get("number")) == after + 1, (after, message)
-        after = message.get("to", after + 1)
-        if message["type"] == "gap":
-            lost += range(message["from"], after + 1)
-        else:
-            deliveries[after] = message
+def expect_every_number(reader, newest):
+    """Each has to come as a delivery or in a gap. Returns them as `read_catch_up` does."""
+    deliveries, lost = read_catch_up(reader, until=lambda number: number >= newest)
+    assert sorted([*deliveries, *lost]) == list(range(1, newest + 1))
     return deliveries, lost
 
 
@@ -54,7 +47,7 @@ def one_flipped_bit_costs_only_the_articles_beside_it():
         flip_bit(oldest_file(folder), 0.35)
         with server(READERS=readers(1), DATA=folder, log=log) as desk:
             ann = sign_in(0)
-            _, lost = catch_up(ann, 0, 40_000)
+            _, lost = expect_every_number(ann, 40_000)
             assert 1 <= len(lost) <= 2 and numbers_logged(log) == lost, lost
             desk.run(publish(40_001, "Oil news"))
             assert ann.receive()["number"] == 40_001
@@ -89,7 +82,7 @@ def wherever_the_damage_is_a_catch_up_gives_the_rest(original, live, share):
         flip_bit(oldest_file(folder), share)
         with server(DATA=folder, log=log, **SMALL) as desk:
             ann = sign_in(0)
-            deliveries, lost = catch_up(ann, 0, COUNT)
+            deliveries, lost = expect_every_number(ann, COUNT)
             assert deliveries == {i: live[i] for i in live if i not in lost}
             assert numbers_logged(log) == lost
             desk.run(publish("new", "Oil"))
@@ -103,7 +96,7 @@ def a_read_that_fails_for_a_moment_costs_nothing(original, live, share):
         ann = sign_in(0)
         time.sleep(1.5)
         flip_bit(oldest_file(folder), share)
-        assert catch_up(ann, 0, COUNT) == (live, [])
+        assert expect_every_number(ann, COUNT) == (live, [])
 
 
 def a_file_that_fails_for_longer_ends_the_connection_with_no_gap(original, live):
@@ -114,7 +107,7 @@ def a_file_that_fails_for_longer_ends_the_connection_with_no_gap(original, live)
         with contextlib.suppress(ConnectionResetError):
             assert sign_in(0).lines.read() == b""
         path.write_bytes(contents)
-        assert catch_up(sign_in(0), 0, COUNT) == (live, [])
+        assert expect_every_number(sign_in(0), COUNT) == (live, [])
 
 
 one_flipped_bit_costs_only_the_articles_beside_it()

@@ -6,7 +6,9 @@ import tempfile
 import time
 from concurrent.futures import ThreadPoolExecutor
 
-from helpers import publish, readers, run_in_batches, save_searches, server, sign_in, steady_news
+from helpers import (
+    publish, read_catch_up, readers, run_in_batches, save_searches, server, sign_in, steady_news,
+)
 
 
 def oil_news(numbers):
@@ -19,18 +21,11 @@ def catch_up_from_0(desk, first_new, per_second):
         deadline = time.monotonic() + 5
         ann = sign_in(0)
         ann.send("list")
-        lost, deliveries = 0, []
-        while (message := ann.receive())["type"] != "searches":
-            assert time.monotonic() < deadline, f"{lost} lost, {len(deliveries)} delivered"
-            if message["type"] == "gap" and not deliveries:
-                assert message["from"] == lost + 1
-                lost = message["to"]
-            else:
-                assert message.get("number") == lost + len(deliveries) + 1, message
-                deliveries.append(message)
+        deliveries, lost = read_catch_up(ann, deadline=deadline)
         ann.close()
-    assert lost + len(deliveries) >= first_new - 1
-    return lost, deliveries
+    numbers = [*lost, *deliveries]
+    assert numbers == list(range(1, len(numbers) + 1)) and len(numbers) >= first_new - 1
+    return len(lost), list(deliveries.values())
 
 
 def many_changes_of_searches_cost_no_articles():
@@ -76,12 +71,11 @@ def whatever_her_history_a_catch_up_outruns_expiry_and_repeats_the_live_articles
 
 
 def a_crowd_at_the_oldest_article_outruns_expiry_too():
-    def catch_up(i):
-        reader, lost = sign_in(i), 0
-        while (message := reader.receive()).get("number", 0) <= 1000:
-            lost = message.get("to", lost)
+    def last_number_lost(i):
+        reader = sign_in(i)
+        _, lost = read_catch_up(reader, until=lambda number: number > 1000)
         reader.close()
-        return lost
+        return max(lost, default=0)
 
     body = " ".join(f"word{i}" for i in range(850))
     news = (publish(i, f"Topic{i % 50}", body) for i in itertools.count(1))
@@ -90,7 +84,7 @@ def a_crowd_at_the_oldest_article_outruns_expiry_too():
             save_searches(i, f"watch topic topic{i % 50}")
         run_in_batches(desk, itertools.islice(news, 1100))
         with steady_news(desk, news, per_second=50):
-            lost = max(pool.map(catch_up, range(250)))
+            lost = max(pool.map(last_number_lost, range(250)))
         assert lost <= 300, lost
 
 

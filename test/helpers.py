@@ -2,6 +2,7 @@
 import contextlib
 import itertools
 import json
+import math
 import os
 import random
 import socket
@@ -121,6 +122,28 @@ def sign_in(reader, *commands, after=0, buffer_size=None):
 
 def save_searches(reader, *commands):
     sign_in(reader, *commands).leave()
+
+
+def read_catch_up(reader, after=0, until=lambda number: False, deadline=math.inf):
+    """Returns the deliveries by their numbers, and the numbers that came in gaps.
+
+    It stops at the answer to a `list`, or once `until` is true of the number that it has reached.
+    """
+    deliveries, lost = {}, []
+    while not until(after):
+        message = reader.receive()
+        assert time.monotonic() < deadline, f"it's only at {after}, with {len(lost)} lost"
+        if message["type"] == "searches":
+            break
+        if message["type"] == "gap":
+            assert after < message["from"] <= message["to"], (after, message)
+            after = message["to"]
+            lost += range(message["from"], after + 1)
+        else:
+            assert message["type"] == "article" and after < message["number"], (after, message)
+            after = message["number"]
+            deliveries[after] = message
+    return deliveries, lost
 
 
 def run_in_batches(client, commands):
