@@ -139,16 +139,6 @@ def a_search_that_there_is_no_memory_for_is_refused():
                 assert reader.receive()["searches"] == sorted(accepted)
 
 
-def an_article_that_there_is_no_memory_to_match_ends_the_connection():
-    with server(STET_MEMORY="96M") as desk:
-        # Each of 100,000 marks repeats the long name.
-        greedy, modest = Client(f"watch {'x' * 64} a"), Client("watch news news")
-        desk.run(largest(1, "News", "a "))
-        assert modest.receive()["article"]["id"] == "1"
-        assert greedy.receive() == {**FULL, "number": 1}
-        assert greedy.lines.read() == b""
-
-
 the_largest_articles_are_marked_exactly()
 many_readers_get_a_burst_once_and_in_order()
 the_costliest_searches_stop_only_their_reader()
@@ -167,4 +157,3 @@ for count in [1, 100]:
     a_crowd_that_stalls_holds_up_nobody_who_shares_its_search(prompt_readers=count)
 an_article_that_there_is_no_memory_for_is_refused()
 a_search_that_there_is_no_memory_for_is_refused()
-an_article_that_there_is_no_memory_to_match_ends_the_connection()

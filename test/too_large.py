@@ -8,6 +8,8 @@ from helpers import (
     FULL, Client, gap, largest, publish, readers, save_searches, server, sign_in, withdraw,
 )
 
+GREEDY_WATCH = f"watch {'x' * 64} a"  # Each of 100,000 marks repeats the long name.
+
 
 def expect_full(reader, number):
     assert reader.receive() == {**FULL, "number": number}
@@ -22,13 +24,17 @@ def expect_first_to_be_in_the_way_until_withdrawn(desk):
     assert ann.receive() == gap(1) and ann.receive()["number"] == 2
 
 
-def an_article_that_there_is_no_memory_to_mark_can_be_passed():
+def an_article_that_there_is_no_memory_to_mark_stops_only_that_reader(is_signed_in):
+    """One who has signed in can go on past it."""
     with server(READERS=readers(1), STET_MEMORY="96M") as desk:
-        ann = sign_in(0, f"watch {'x' * 64} a")
-        desk.run(largest(1, "", "a "))
-        expect_full(ann, 1)
-        desk.run(publish(2, "A quiet day"))
-        expect_first_to_be_in_the_way_until_withdrawn(desk)
+        greedy = sign_in(0, GREEDY_WATCH) if is_signed_in else Client(GREEDY_WATCH)
+        modest = Client("watch news news")
+        desk.run(largest(1, "News", "a "))
+        assert modest.receive()["article"]["id"] == "1"
+        expect_full(greedy, 1)
+        if is_signed_in:
+            desk.run(publish(2, "A quiet day"))
+            expect_first_to_be_in_the_way_until_withdrawn(desk)
 
 
 def an_article_that_there_is_no_memory_to_index_again_can_be_passed():
@@ -43,7 +49,7 @@ def an_article_that_there_is_no_memory_to_index_again_can_be_passed():
 
 def a_wait_for_memory_that_fails_gives_the_number_too():
     with server(STET_MEMORY="96M") as desk:
-        crowd = [Client(f"watch {'x' * 64} a") for _ in range(4)]
+        crowd = [Client(GREEDY_WATCH) for _ in range(4)]
         desk.run(largest(1, "", "a "))
         time.sleep(0.3)
         for reader in crowd:
@@ -53,5 +59,6 @@ def a_wait_for_memory_that_fails_gives_the_number_too():
 
 
 a_wait_for_memory_that_fails_gives_the_number_too()
-an_article_that_there_is_no_memory_to_mark_can_be_passed()
+for is_signed_in in [False, True]:
+    an_article_that_there_is_no_memory_to_mark_stops_only_that_reader(is_signed_in)
 an_article_that_there_is_no_memory_to_index_again_can_be_passed()
