@@ -1,11 +1,12 @@
 #!/usr/bin/env python3
 """Fills the built server's memory with searches, and checks that publishers still have room."""
 import json
+import tempfile
 from concurrent.futures import ThreadPoolExecutor
 
 from helpers import (
-    FULL, OK, TOKEN, Client, publish, random_text, readers, server, sign_in, sign_in_command,
-    withdraw,
+    FULL, OK, TOKEN, Client, publish, random_text, readers, save_searches, server, sign_in,
+    sign_in_command, withdraw,
 )
 
 NIGHT = "night-0123456789abcdef"
@@ -19,6 +20,15 @@ def small_server(reader_count):
 
 def searches_of(reader, words):
     return {f"s{j}": " ".join(f"w{reader}x{j}y{k}" for k in range(words)) for j in range(1000)}
+
+
+def watch_commands(searches):
+    return (f"watch {name} {query}" for name, query in searches.items())
+
+
+def listed(client):
+    client.send("list")
+    return {search["name"]: search["query"] for search in client.receive()["searches"]}
 
 
 def try_to_run(client, *commands):
@@ -36,7 +46,7 @@ def try_to_sign_in(client, reader):
 
 def try_to_watch(client, searches):
     """Returns the searches that were taken."""
-    taken = try_to_run(client, *(f"watch {name} {query}" for name, query in searches.items()))
+    taken = try_to_run(client, *watch_commands(searches))
     return dict(search for search, is_taken in zip(searches.items(), taken) if is_taken)
 
 
@@ -63,9 +73,24 @@ def sign_ins_leave_room(count, words, at_once):
 
         refused = taken.index(False)
         reader = sign_in(refused, after=1)
-        reader.send("list")
-        listed = {search["name"]: search["query"] for search in reader.receive()["searches"]}
-        assert listed == saved[refused] and len(listed) == 1000
+        assert listed(reader) == saved[refused] and len(saved[refused]) == 1000
+
+
+def searches_saved_under_a_higher_limit_are_kept_until_there_is_room():
+    searches = {f"s{j}": "z" * 1000 for j in range(1000)}
+    with tempfile.TemporaryDirectory(dir=".") as folder:
+        settings = {"READERS": readers(21), "DATA": folder}
+        with server(**settings), ThreadPoolExecutor(20) as pool:
+            list(pool.map(lambda i: save_searches(i, *watch_commands(searches)), range(20)))
+
+        with server(STET_MEMORY="96M", **settings) as desk:
+            first = Client()
+            assert try_to_run(first, sign_in_command(0)) == [False] and listed(first) == {}
+            assert try_to_run(sign_in(20), "watch oil oil") == [False]
+            desk.run(publish(1, "Oil"))
+
+        with server(**settings):
+            assert listed(sign_in(0)) == searches
 
 
 def strangers_leave_room():
@@ -142,3 +167,4 @@ however_searches_take_the_room_publishers_have_theirs(fill_by_catching_up, SHAPE
 strangers_leave_room()
 sign_ins_leave_room(count=20, words=64, at_once=1)
 sign_ins_leave_room(count=200, words=3, at_once=10)
+searches_saved_under_a_higher_limit_are_kept_until_there_is_room()
