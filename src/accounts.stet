@@ -1,9 +1,12 @@
 // What a signed-in reader does to the searches that are saved under its account.
 import shared_state
+import server/listener
+import server/slots
 import ./archive { Archive, database }
 import ./feed
 import ./protocol { CutOff, Problem }
 import ./room
+import ./saving
 import ./search { Search }
 import ./search_index { ReaderId }
 import ./wire { Shared }
@@ -15,10 +18,10 @@ pub fn end_if_replaced(reader: ReaderId) {
 // An account's changes and sign-ins take turns, so that a connection that has been replaced changes
 // nothing once the new one has its `ok`.
 fn in_turn<T, E>(reader: ReaderId, account: Str, work: fn() -> T fails E) -> T {
-  room.in_turn("account {account}", () => {
+  slots.run_when_free("account {account}", () => 1, forever, () => {
     end_if_replaced(reader)
     work()
-  })
+  }) else fail listener.EndReason.aborted
 }
 
 // Returns the number of the last article that the wire saw without the reader's searches.
@@ -52,7 +55,7 @@ pub fn watch(reader: ReaderId, account: Str, search: Frozen<Search>) -> Int {
 
   in_turn(reader, account, () => {
     _place = hold_place(reader, account, search)
-    feed.save(saved => {
+    saving.save(saved => {
       saved.set_search(account, search.name, search)
       saved.newest
     })
@@ -67,7 +70,7 @@ pub fn unwatch(reader: ReaderId, account: Str, name: Str) -> Int {
 
   in_turn(reader, account, () => {
     if not database.state().has_search(account, name) { fail protocol.no_such_search() }
-    feed.save(is_removal: true, saved => {
+    saving.save(is_removal: true, saved => {
       saved.set_search(account, name, none)
       saved.newest
     })

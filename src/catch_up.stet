@@ -10,7 +10,8 @@ import server/saved_state
 import ./accounts
 import ./archive { database }
 import ./damage { Damage }
-import ./feed { Unreadable }
+import ./disk { Unreadable }
+import ./feed
 import ./history { History }
 import ./protocol { CutOff, Gap }
 import ./recall { recall }

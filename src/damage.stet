@@ -5,7 +5,7 @@
 import tasks
 import server/listener
 import ./archive { database }
-import ./feed { Unreadable }
+import ./disk { Unreadable }
 
 // What a catch-up couldn't read: an article, or the searches that its reader had for it.
 pub type Damage = article | searches
@@ -31,7 +31,7 @@ pub fn end_if_disk_is_failing(number: Int) {
 
   var failures = 0
   for tried in numbers {
-    _ = feed.read(saved, archive => archive.has_id(tried)) catch Unreadable(_) { failures += 1 }
+    _ = disk.read(saved, archive => archive.has_id(tried)) catch Unreadable(_) { failures += 1 }
     if failures > 1 {
       Log.line("the archive couldn't be read in several places, so a catch-up was ended")
       fail listener.EndReason.aborted

@@ -6,7 +6,8 @@ import shared_state
 import server/listener
 import ./archive { database }
 import ./article { IndexedArticle }
-import ./feed { Unreadable }
+import ./disk { Unreadable }
+import ./feed
 import ./search { Search }
 import ./search_index { ReaderId }
 import ./syntax
@@ -32,7 +33,7 @@ pub fn History.move_to(edit self, number: Int) {
   // A new edit may come before `next_edit`, and may clear away some that are yet to be replayed.
   edit_count = shared_state.read(Shared, state => state.edit_count(account))
   if @edit_count != edit_count {
-    (queries, next_edit) = feed.read(saved, archive => {
+    (queries, next_edit) = disk.read(saved, archive => {
       (archive.queries_for(account, number), archive.next_edit(account, number))
     })
 
@@ -42,7 +43,7 @@ pub fn History.move_to(edit self, number: Int) {
   }
 
   while @next_edit is some(edited) and edited <= number {
-    (edits, next_edit) = feed.read(saved, archive => {
+    (edits, next_edit) = disk.read(saved, archive => {
       (archive.edits_for(account, edited), archive.next_edit(account, edited))
     })
 

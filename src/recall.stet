@@ -8,7 +8,7 @@ import tasks
 import server/listener
 import ./archive { Archive, database }
 import ./article { IndexedArticle }
-import ./feed { Unreadable }
+import ./disk { Unreadable }
 import ./protocol { CutOff }
 import ./room
 
@@ -156,7 +156,7 @@ pub fn recall(number: Int, last: Int) -> Frozen<IndexedArticle>? {
   if number < saved.oldest { return none }
 
   // Damage to an article's size needn't cost its text.
-  lane = feed.read(saved, archive => lane_for(archive.size_of(number))) catch Unreadable(_) {
+  lane = disk.read(saved, archive => lane_for(archive.size_of(number))) catch Unreadable(_) {
     Lane.large
   }
 
@@ -183,7 +183,7 @@ fn index_batch(lane: Lane, wanted: Int, last: Int) -> Frozen<IndexedArticle>? {
   saved = database.state()
   first = max(wanted, saved.oldest)
   most_weight = room.for_batch()
-  count = feed.read(
+  count = disk.read(
     saved,
     archive => count_in_batch(archive, first, last, most_weight),
   ) catch Unreadable(_) {
@@ -222,6 +222,6 @@ fn count_in_batch(archive: Archive, first: Int, last: Int, most_weight: Int) -> 
 }
 
 fn index_again(number: Int) -> Recalled? {
-  source = try feed.read(database.state(), archive => archive.article(number))
+  source = try disk.read(database.state(), archive => archive.article(number))
   Recalled { number, article: room.index_with_room(source) else fail CutOff.full(number) }
 }

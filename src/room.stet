@@ -5,7 +5,6 @@ import shared_state
 import tasks
 import server/config
 import server/listener
-import server/slots
 import ./article { Article, IndexedArticle }
 import ./recall
 import ./wire { Shared }
@@ -66,11 +65,6 @@ pub fn retry<T: Owned, E>(attempt: fn() -> T? fails E) -> T? {
     // What one stalled reader frees may go to the next, so wait for as long as they keep going.
     if stalls_ended() > ended_before { deadline = Clock.monotonic() + max_wait_for_room }
   }
-}
-
-// Runs `work` once the earlier calls with this key have ended.
-pub fn in_turn<T, E>(key: Str, work: fn() -> T fails E) -> T {
-  slots.run_when_free(key, () => 1, forever, work) else fail listener.EndReason.aborted
 }
 
 // Ends the connection if the state can't grow, even once the stalled readers have gone.

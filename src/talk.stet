@@ -12,6 +12,7 @@ import ./catch_up { CatchUp }
 import ./feed
 import ./protocol { Command, CutOff, Listed, Listing, Message, Problem }
 import ./room
+import ./saving
 import ./search { Search }
 import ./search_index { ReaderId }
 import ./sending { send_article, send_line }
@@ -338,14 +339,14 @@ fn Session.publish(self, article: Article, retention: Retention) {
 
   room.make_room_for(article)
   indexed = room.index_with_room(article) else fail protocol.server_is_full()
-  if not feed.save(saved => saved.accept(publisher, indexed, retention)) {
+  if not saving.save(saved => saved.accept(publisher, indexed, retention)) {
     fail Problem { code: :duplicate, message: "an article with that id was published already" }
   }
 }
 
 fn Session.withdraw(self, id: Str) {
   // The reply is `ok` only if the withdrawal was saved, and it can only be of one's own article.
-  claim if succeeds { Archive.withdraw returned true and feed.save returned _ }
+  claim if succeeds { Archive.withdraw returned true and saving.save returned _ }
   claim before Archive.withdraw(_, owner, withdrawn, _) { @publisher == owner and withdrawn == id }
 
   publisher = @publisher else fail Problem { code: :not_publisher, message: "log in to withdraw" }
@@ -353,7 +354,7 @@ fn Session.withdraw(self, id: Str) {
   feed.pass_on()  // The wire can't count an article that it hasn't seen.
   oldest = database.state().oldest
   unsent = shared_state.read(Shared, state => state.unsent(oldest))
-  if not feed.save(is_removal: true, saved => saved.withdraw(publisher, id, unsent)) {
+  if not saving.save(is_removal: true, saved => saved.withdraw(publisher, id, unsent)) {
     fail Problem { code: :no_such_article, message: "you have no article with that id" }
   }
 }
