@@ -1,4 +1,4 @@
-// Passes the changes that have been saved in the archive on to the wire.
+// Passes the changes that have been saved in the archive on to those who are connected.
 //
 // The wire only ever learns of a change from the state that's on disk. So it gets changes in the
 // order that they were saved, and never one that a crash could undo.
@@ -7,7 +7,8 @@ import tasks
 import server/rules
 import server/store
 import ./archive { Archive, database }
-import ./recall
+import ./article { IndexedArticle }
+import ./shelves { Recalled }
 import ./wire { Shared }
 
 // Brings the wire up to date. It never waits.
@@ -26,19 +27,25 @@ pub fn pass_on() {
   }
 
   for (place, event) in database.state().events_after(events_seen()) {
-    is_missed = shared_state.change(Shared, (state, tx) => {
-      state.see_event(place)
-      match event {
-        :published(number, article) => state.publish(edit tx, number, article)
-        :edited(account, name, search, weight_added) => {
-          state.follow_edit(account, name, search, weight_added)
-          false
-        }
-      }
-    })
-
-    if is_missed and event is :published(number, article) { recall.keep_new(number, article) }
+    match event {
+      :published(number, article) => pass_on_article(place, number, article)
+      :edited(account, name, search, weight_added) => shared_state.change(Shared, (state, _) => {
+        state.see_event(place)
+        state.follow_edit(account, name, search, weight_added)
+      })
+    }
   }
+}
+
+// A live reader is offered the article itself. A catch-up only has its number noted, so the article
+// is shelved for it. Indexing each new one again could keep it one step behind for good.
+fn pass_on_article(place: Int, number: Int, article: Frozen<IndexedArticle>) {
+  audience = shared_state.change(Shared, (state, tx) => {
+    state.see_event(place)
+    state.publish(edit tx, number, article)
+  })
+
+  if audience is :with_catch_ups { shelves.add(:published, [Recalled { number, article }]) }
 }
 
 fn events_seen() -> Int { shared_state.read(Shared, state => state.events_seen) }

@@ -15,6 +15,7 @@ import ./archive { Retention, database }
 import ./feed
 import ./recall { Recalls }
 import ./room
+import ./shelves { Shelved }
 import ./talk
 import ./wire { Shared }
 
@@ -40,7 +41,8 @@ fn main() {
   setup = talk.Setup { publishers, readers, retention: Retention { articles: keep } }
   with saved_state.Store = saved_state_disk.open(database),
       Shared = wire.new(room.for_searches(), database.state().weight_of_searches()),
-      Recalls = recall.new() {
+      Recalls = recall.new(),
+      Shelved = shelves.new() {
     archive.trim(setup.retention)
     has_listened = database.upkeep().run(
       () => listener.serve(

@@ -2,7 +2,7 @@
 //
 // Catch-ups take turns at that, so that together they need little more memory than the largest
 // article. Each range of sizes has its own lane, so that small articles don't wait behind large
-// ones. What one turn has indexed serves every catch-up that comes to it soon.
+// ones. What one turn has indexed is shelved for every catch-up that comes to it soon.
 import shared_state { SharedState, Table, Tx, Visitor }
 import tasks
 import server/listener
@@ -11,25 +11,25 @@ import ./article { IndexedArticle }
 import ./disk { Unreadable }
 import ./protocol { CutOff }
 import ./room
+import ./shelves { Recalled, Shelf, indexing_cost }
 
-// A turn indexes this weight of articles side by side, or this many if there's the memory. One at a
-// time would be slower than several publishers are.
-const batch_weight = 64 << 10
+// A turn indexes articles side by side up to this cost, or this many if there's the memory. One at
+// a time would be slower than several publishers are.
+const batch_cost = 64 << 10
 const batch_size = 16
-
-const shelf_weight = 4 * batch_weight
 
 const called = tasks.Notify.new()
 
 pub shared port Recalls = SharedState<Lanes>
 
-type Lane = small | medium | large
-
-// An article's size, and a little for the rest, so that empty ones add up too.
-fn weight_of(size: Size) -> Int { size + 1024 }
+table Lane | shelf: Shelf {
+  small    | :small
+  medium   | :medium
+  large    | :large
+}
 
 fn lane_for(size: Size) -> Lane {
-  if weight_of(size) <= batch_weight {
+  if indexing_cost(size) <= batch_cost {
     :small
   } else if size <= 256 << 10 {
     :medium
@@ -38,15 +38,9 @@ fn lane_for(size: Size) -> Lane {
   }
 }
 
-data Recalled { number: Int, article: Frozen<IndexedArticle> }
-
 data Request { ticket: Int, lane: Lane, number: Int }
 
-// New articles have their own, so that they don't push out what a turn has just indexed.
-type Shelf = of_lane(Lane) | published
-
 pub type Lanes {
-  shelves: Table<Shelf, List<Recalled>> = Table(),  // the latest to be indexed, oldest first
   tickets_issued: Int = 0,
   waiting: Table<Int, Request> = Table(),  // by ticket
   holders: Table<Lane, Int> = Table(),     // the ticket whose turn it is
@@ -54,7 +48,6 @@ pub type Lanes {
 }
 
 fn Lanes.visit_tables(edit self, edit visitor: Visitor) {
-  @shelves.visit(edit visitor)
   @waiting.visit(edit visitor)
   @holders.visit(edit visitor)
   @turns_taken.visit(edit visitor)
@@ -62,29 +55,9 @@ fn Lanes.visit_tables(edit self, edit visitor: Visitor) {
 
 pub fn new() -> SharedState<Lanes> { shared_state.new(Lanes {}, Lanes.visit_tables) }
 
-fn Lanes.find(self, number: Int) -> Frozen<IndexedArticle>? {
-  for name in [Shelf.of_lane(:small), :of_lane(:medium), :of_lane(:large), :published] {
-    shelf = @shelves.get(name) else continue
-    if shelf.last_where(recalled => recalled.number == number) is some(found) {
-      return found.article
-    }
-  }
-
-  none
-}
-
 // Those who were waiting for one of these articles no longer need a turn.
-fn Lanes.shelve(edit self, edit tx: Tx, name: Shelf, batch: [Recalled]) {
-  edit shelf = @shelves.get_or_insert(name, [])
-  shelf.extend(batch)
-  var excess = shelf.sum(recalled => weight_of(recalled.article.source.size())) - shelf_weight
-  while excess > 0 and shelf.size > batch.size {
-    excess -= weight_of(shelf.remove(0).article.source.size())
-  }
-
-  for ticket in @waiting.keys_where((_, it) => batch.any(added => added.number == it.number)) {
-    @call(edit tx, ticket)
-  }
+fn Lanes.call_served(edit self, edit tx: Tx, numbers: [Int]) {
+  for ticket in @waiting.keys_where((_, it) => numbers.has(it.number)) { @call(edit tx, ticket) }
 }
 
 fn Lanes.call_expired(edit self, edit tx: Tx, oldest: Int) {
@@ -126,22 +99,6 @@ fn Lanes.give_turn(edit self, edit tx: Tx, lane: Lane) {
   @call(edit tx, chosen)
 }
 
-pub fn clear_shelves() {
-  shared_state.change(Recalls, (lanes, _) => { lanes.shelves = Table() })
-}
-
-// Saves a catch-up that's nearly done from indexing each new article again, which could keep it
-// one step behind for good.
-pub fn keep_new(number: Int, article: Frozen<IndexedArticle>) {
-  shared_state.change(Recalls, (lanes, tx) => {
-    lanes.shelve(edit tx, :published, [Recalled { number, article }])
-  })
-}
-
-fn find(number: Int) -> Frozen<IndexedArticle>? {
-  shared_state.read(Recalls, lanes => lanes.find(number))
-}
-
 // A place in a lane, or its turn.
 unique type Ticket { lane: Lane, id: Int } cleanup leave(lane, id)
 
@@ -151,7 +108,7 @@ fn leave(lane: Lane, ticket: Int) {
 
 // Returns none if the article is no longer kept. The caller will want those up to `last` next.
 pub fn recall(number: Int, last: Int) -> Frozen<IndexedArticle>? {
-  if find(number) is some(article) { return article }
+  if shelves.find(number) is some(article) { return article }
   saved = database.state()
   if number < saved.oldest { return none }
 
@@ -161,7 +118,7 @@ pub fn recall(number: Int, last: Int) -> Frozen<IndexedArticle>? {
   }
 
   loop {
-    if find(number) is some(article) { return article }
+    if shelves.find(number) is some(article) { return article }
     id = shared_state.change(Recalls, (lanes, tx) => lanes.join(edit tx, lane, number))
     _ticket = Ticket { lane, id }
     is_called = called.derive(id)
@@ -182,10 +139,10 @@ pub fn recall(number: Int, last: Int) -> Frozen<IndexedArticle>? {
 fn index_batch(lane: Lane, wanted: Int, last: Int) -> Frozen<IndexedArticle>? {
   saved = database.state()
   first = max(wanted, saved.oldest)
-  most_weight = room.for_batch()
+  max_cost = room.for_batch()
   count = disk.read(
     saved,
-    archive => count_in_batch(archive, first, last, most_weight),
+    archive => count_in_batch(archive, first, last, max_cost),
   ) catch Unreadable(_) {
     1
   }
@@ -197,9 +154,11 @@ fn index_batch(lane: Lane, wanted: Int, last: Int) -> Frozen<IndexedArticle>? {
     })
     .filter_map(it => it)
 
+  shelves.add(lane.shelf, recalled)
+  numbers = recalled.map(it => it.number)
   oldest = database.state().oldest
   shared_state.change(Recalls, (lanes, tx) => {
-    lanes.shelve(edit tx, :of_lane(lane), recalled)
+    lanes.call_served(edit tx, numbers)
     lanes.call_expired(edit tx, oldest)
   })
 
@@ -207,13 +166,13 @@ fn index_batch(lane: Lane, wanted: Int, last: Int) -> Frozen<IndexedArticle>? {
 }
 
 // Returns how many articles from `first` on fit in one turn, which always takes the first.
-fn count_in_batch(archive: Archive, first: Int, last: Int, most_weight: Int) -> Int {
+fn count_in_batch(archive: Archive, first: Int, last: Int, max_cost: Int) -> Int {
   size = archive.size_of(first)
-  var count = 1, weight = weight_of(size)
+  var count = 1, cost = indexing_cost(size)
   while first + count <= last {
     next_size = archive.size_of(first + count)
-    weight += weight_of(next_size)
-    fits = weight <= batch_weight or (count < batch_size and weight <= most_weight)
+    cost += indexing_cost(next_size)
+    fits = cost <= batch_cost or (count < batch_size and cost <= max_cost)
     if not fits or Int(lane_for(next_size)) > Int(lane_for(size)) { break }
     count += 1
   }

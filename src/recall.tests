@@ -1,25 +1,4 @@
 import random
-import ./article { Article }
-
-fn recalled(number: Int, size: Size = 0) -> Recalled {
-  article = Article { id: "{number}", headline: "", body: " ".repeat(size) }
-  Recalled { number, article: Frozen.of(IndexedArticle(article)) }
-}
-
-test "a shelf holds only the latest articles, but all of the last batch" {
-  var lanes = Lanes {}, tx = Tx.for_test()
-  for number in 1..=300 { lanes.shelve(edit tx, :of_lane(:small), [recalled(number)]) }
-  for first in [301, 303] {
-    lanes.shelve(edit tx, :of_lane(:large), [first, first + 1].map(it => recalled(it, 300_000)))
-  }
-
-  for number in 305..=306 {
-    lanes.shelve(edit tx, :published, [recalled(number, 300_000)])
-  }
-
-  expect [44, 45, 300, 302, 303, 304, 305, 306].filter_map(number => lanes.find(number)?.source.id)
-    == ["45", "300", "303", "304", "306"]
-}
 
 test "a turn in one lane holds up no other, and passes on even if it's given up" {
   var lanes = Lanes {}, tx = Tx.for_test()
@@ -44,7 +23,7 @@ test "a crowd takes at most three turns for each article, wherever they start" (
   while lanes.holders.get(:small) is some(holder) {
     turns += 1
     number = places.get(holder) else panic("it joined")
-    lanes.shelve(edit tx, :of_lane(:small), [recalled(number)])
+    lanes.call_served(edit tx, [number])
     for ticket in places.keys().filter(ticket => not lanes.waiting.has(ticket)) {
       expect places.swap_remove(ticket) == number
       if number < newest { places[lanes.join(edit tx, :small, number + 1)] = number + 1 }

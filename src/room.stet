@@ -6,7 +6,7 @@ import tasks
 import server/config
 import server/listener
 import ./article { Article, IndexedArticle }
-import ./recall
+import ./shelves
 import ./wire { Shared }
 
 // Beside their own limit, new searches have to leave this much of what's really free.
@@ -45,7 +45,7 @@ fn stalls_ended() -> Int { shared_state.read(Shared, state => state.stalls_ended
 // share goes first, and then the slow readers, since their backlogs are the largest.
 pub fn make_room(spare: Size = 0) -> Bool {
   if config.has_memory_for_growth(spare) { return true }
-  recall.clear_shelves()
+  shelves.clear()
   if config.has_memory_for_growth(spare) { return true }
   shared_state.change(Shared, (state, _) => state.drop_slow_readers())
   config.has_memory_for_growth(spare)

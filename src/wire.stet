@@ -645,13 +645,15 @@ pub fn Wire.see_event(edit self, place: Int) {
   @events_seen = place
 }
 
-// Returns whether a reader who's catching up may want the article.
+// Who may want a new article.
+pub type Audience = live_only | with_catch_ups
+
 pub fn Wire.publish(
   edit self,
   edit tx: Tx,
   number: Int,
   article: Frozen<IndexedArticle>,
-) -> ignorable Bool {
+) -> ignorable Audience {
   // Each reader who wants the article is offered it, and nobody is offered it twice.
   claim every reader: ReaderId {
     if (old @readers).get(reader) is some(before) {
@@ -662,7 +664,8 @@ pub fn Wire.publish(
 
   found = @candidates(article)
   offer_to(edit @readers, edit tx, number, article, found, @limits.backlog)
-  found.any((reader, _) => @role_of(reader) is :catching_up(_))
+  is_noted = found.any((reader, _) => @role_of(reader) is :catching_up(_))
+  if is_noted { :with_catch_ups } else { :live_only }
 }
 
 // Whether `found` has the right offer for each reader who wants the article.
