@@ -14,7 +14,7 @@ import server/saved_state_disk
 import ./archive { Retention, database }
 import ./feed
 import ./recall { Recalls }
-import ./room
+import ./room { Pressure }
 import ./shelves { Shelved }
 import ./talk
 import ./wire { Shared }
@@ -41,6 +41,7 @@ fn main() {
   setup = talk.Setup { publishers, readers, retention: Retention { articles: keep } }
   with saved_state.Store = saved_state_disk.open(database),
       Shared = wire.new(room.for_searches(), database.state().weight_of_searches()),
+      Pressure = room.new(),
       Recalls = recall.new(),
       Shelved = shelves.new() {
     archive.trim(setup.retention)

@@ -1,7 +1,7 @@
 // Finds memory for articles, at the cost of the readers who are slow to take theirs.
 import cores
 import runtime
-import shared_state
+import shared_state { SharedState }
 import tasks
 import server/config
 import server/listener
@@ -14,7 +14,7 @@ pub const memory_kept_for_articles = 32 << 20
 const memory_per_article_byte = 128  // to index and match an article of one-letter words
 
 // A client that takes nothing for this long has stalled.
-pub const stall_time = 350ms
+const stall_time = 350ms
 pub const time_between_tries = 25ms
 const max_wait_for_room = 2s
 
@@ -27,19 +27,36 @@ pub fn for_batch() -> Size { memory_limit() / 1024 }
 
 fn memory_limit() -> Size { runtime.read(:memory_limit) else Size.largest() }
 
+// Work that's waiting for memory reports a shortage, which ends the connections that have stalled.
+pub type Shortages { reported: Int = 0, stalls_ended: Int = 0 }
+
+pub shared port Pressure = SharedState<Shortages>
+
+const shortage_reported = tasks.Notify.new()
+
+pub fn new() -> SharedState<Shortages> { shared_state.new(Shortages {}) }
+
 pub fn report_shortage() {
-  shared_state.change(Shared, (state, tx) => state.report_shortage(edit tx))
+  shared_state.change(Pressure, (shortages, tx) => {
+    shortages.reported += 1
+    tx.wake_all(shortage_reported)
+  })
 }
 
-// Returns false if the wait is canceled.
-pub fn wait_for_shortage() -> Bool {
-  earlier = shortages()
-  wire.shortage_reported.wait_until(test: () => shortages() > earlier)
+// Returns once a write has stalled and its memory is needed, or else once it's canceled.
+pub fn wait_to_end_stall() {
+  if tasks.sleep(stall_time) is not :woke { return }
+  earlier = shortages_reported()
+  if shortage_reported.wait_until(test: () => shortages_reported() > earlier) {
+    shared_state.change(Pressure, (shortages, _) => { shortages.stalls_ended += 1 })
+  }
 }
 
-fn shortages() -> Int { shared_state.read(Shared, state => state.shortages) }
+fn shortages_reported() -> Int { shared_state.read(Pressure, shortages => shortages.reported) }
 
-fn stalls_ended() -> Int { shared_state.read(Shared, state => state.stalls_ended) }
+fn stalls_ended() -> Int {
+  shared_state.read(Pressure, shortages => shortages.stalls_ended)
+}
 
 // Returns whether the state may grow and still leave `spare` bytes. If it can't, what catch-ups
 // share goes first, and then the slow readers, since their backlogs are the largest.

@@ -1,13 +1,12 @@
 // Turns an offer into a line, and writes lines to a connection.
 import cores
-import shared_state
 import tasks
 import server/listener
 import ./archive { database }
 import ./delivery
 import ./protocol { CutOff, Gap, Line, Message }
 import ./room
-import ./wire { Offer, Shared }
+import ./wire { Offer }
 
 const memory_per_sent_byte = 8      // to write an ordinary article as JSON
 const memory_per_occurrence = 1024  // to mark it, with its context
@@ -55,17 +54,10 @@ fn send_piece(edit connection: listener.Connection, piece: [u8]) {
   claim listener.Connection.send.calls.size <= 1
   claim if succeeds { listener.Connection.send(bytes: piece) returned _ }
 
-  tasks.cancel_when(
-    () => {
-      connection.send(piece)
-      connection.flush()
-    },
-    () => {
-      if tasks.sleep(room.stall_time) is :woke and room.wait_for_shortage() {
-        shared_state.change(Shared, (state, _) => state.count_ended_stall())
-      }
-    },
-  )
+  tasks.cancel_when(() => {
+    connection.send(piece)
+    connection.flush()
+  }, room.wait_to_end_stall)
 }
 
 // The offer is dropped before the write, since its index is many times the size of its line.

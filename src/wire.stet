@@ -13,7 +13,6 @@ import ./search_index { Found, ReaderId, SearchIndex }
 const max_runs = 1000  // that are noted for one catch-up
 
 const offer_added = tasks.Notify.new()
-pub const shortage_reported = tasks.Notify.new()
 
 pub shared port Shared = SharedState<Wire>
 
@@ -200,9 +199,7 @@ pub type Wire {
   search_weight: Int = 0,  // of the readers' searches, the saved ones, and what's held
   weights_held: Table<(ReaderId, Need), Int> = Table(),  // for one being saved, or for past ones
   index: SearchIndex = SearchIndex(),
-  pub readonly events_seen: Int = 0,   // the place of the archive's last event that has got here
-  pub readonly shortages: Int = 0,     // how often an article has had to wait for memory
-  pub readonly stalls_ended: Int = 0,  // how many connections have been ended for that
+  pub readonly events_seen: Int = 0,  // the place of the archive's last event that has got here
 }
   // The index holds exactly the readers' searches.
   claim every reader: ReaderId {
@@ -758,13 +755,6 @@ pub fn Wire.drop_slow_readers(edit self) {
     @readers.at_to_edit(reader).drop_backlog()
   }
 }
-
-pub fn Wire.report_shortage(edit self, edit tx: Tx) {
-  @shortages += 1
-  tx.wake_all(shortage_reported)
-}
-
-pub fn Wire.count_ended_stall(edit self) { @stalls_ended += 1 }
 
 // Whether the reader has anything to be sent.
 pub fn Wire.has_news(self, reader: ReaderId) -> Bool {
