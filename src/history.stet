@@ -3,11 +3,11 @@
 // Finding where to begin means undoing every later edit, which can take longer than an article
 // stays in the archive. So that's done once, and from then on the edits are replayed.
 import shared_state
-import server/listener
 import ./archive { database }
 import ./article { IndexedArticle }
 import ./disk { Unreadable }
 import ./feed
+import ./protocol
 import ./search { Search }
 import ./search_index { ReaderId }
 import ./syntax
@@ -59,7 +59,7 @@ pub fn History.move_to(edit self, number: Int) {
 // Ends the connection if searches would take too much of the memory.
 fn History.hold_room(self) {
   shared_state.change(Shared, (state, _) => state.hold_for_past(@reader, @searches)) catch _ {
-    fail listener.EndReason.full
+    fail protocol.full_for_connection()
   }
 }
 

@@ -1,6 +1,7 @@
 // What crosses the socket. A client sends a command on each line, and the server sends a JSON
 // object on each line.
 import json { Json }
+import server/listener
 import ./article { Article, ArticleId, IndexedArticle }
 import ./delivery { Delivery }
 import ./search { Search }
@@ -65,13 +66,25 @@ pub type Code =
   | idle
   | shutting_down
 
-pub fn server_is_full() -> Problem { Problem { code: :full, message: "the server is full" } }
+// A client is told `full` in one of three ways. Fail with the one for what there's no room for.
+//
+// A command's change. It's refused, and the connection goes on.
+pub fn full_for_command() -> Problem { full_problem() }
+
+// One article that a reader is due. The connection ends, and the reader is told the number, so
+// that they can go on without it. If it has been withdrawn, they get a gap instead.
+pub fn full_for_article(number: Int) -> CutOff { :no_room_for_article(number) }
+
+// Anything else that a connection can't go on without. It ends, with no number.
+pub fn full_for_connection() -> listener.EndReason { :full }
+
+fn full_problem() -> Problem { Problem { code: :full, message: "the server is full" } }
 
 pub fn no_room_for_search(no_room: NoRoom) -> Problem {
   match no_room {
     :for_reader => Problem { code: :too_many_searches, message: "unwatch another search first" }
     :for_address => Problem { code: :too_many_searches, message: "your address has too many" }
-    :on_server => server_is_full()
+    :on_server => full_for_command()
   }
 }
 
@@ -80,7 +93,11 @@ pub fn no_such_search() -> Problem {
 }
 
 // Why a reader can't be sent its next article. Going on without it would hide the loss.
-pub type CutOff = fell_behind | too_costly(number: Int) | full(number: Int) | replaced
+pub type CutOff =
+  | fell_behind
+  | too_costly(number: Int)
+  | no_room_for_article(number: Int)
+  | replaced
 
 pub fn CutOff.problem(self) -> Problem {
   match self {
@@ -90,8 +107,22 @@ pub fn CutOff.problem(self) -> Problem {
       message: "your searches took too long to match",
       number,
     }
-    :full(number) => Problem { ..server_is_full(), number }
+    :no_room_for_article(number) => Problem { ..full_problem(), number }
     :replaced => Problem { code: :replaced, message: "you signed in on another connection" }
+  }
+}
+
+// What a client is told when the listener ends its connection, if anything.
+pub fn goodbye(reason: listener.EndReason) -> Problem? {
+  match reason {
+    :full => full_problem()
+    :idle => Problem { code: :idle, message: "you were silent for too long" }
+    :too_long => Problem {
+      code: :too_long,
+      message: "a line can be 16 KiB, or 1 MiB after a login",
+    }
+    :draining => Problem { code: :shutting_down, message: "the server is shutting down" }
+    :stopped(_) | :closed | :aborted => none
   }
 }
 

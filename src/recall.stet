@@ -9,7 +9,7 @@ import server/listener
 import ./archive { Archive, database }
 import ./article { IndexedArticle }
 import ./disk { Unreadable }
-import ./protocol { CutOff }
+import ./protocol
 import ./room
 import ./shelves { Recalled, Shelf, indexing_cost }
 
@@ -182,5 +182,8 @@ fn count_in_batch(archive: Archive, first: Int, last: Int, max_cost: Int) -> Int
 
 fn index_again(number: Int) -> Recalled? {
   source = try disk.read(database.state(), archive => archive.article(number))
-  Recalled { number, article: room.index_with_room(source) else fail CutOff.full(number) }
+  Recalled {
+    number,
+    article: room.index_with_room(source) else fail protocol.full_for_article(number),
+  }
 }

@@ -6,6 +6,7 @@ import tasks
 import server/config
 import server/listener
 import ./article { Article, IndexedArticle }
+import ./protocol
 import ./shelves
 import ./wire { Shared }
 
@@ -86,7 +87,8 @@ pub fn retry<T: Owned, E>(attempt: fn() -> T? fails E) -> T? {
 
 // Ends the connection if the state can't grow, even once the stalled readers have gone.
 pub fn wait_for_room() {
-  _ = retry(() => if make_room() { some(true) } else { none }) else fail listener.EndReason.full
+  _ = retry(() => if make_room() { some(true) } else { none })
+    else fail protocol.full_for_connection()
 }
 
 // Returns none if the article doesn't fit, even once the stalled readers have gone.

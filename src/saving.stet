@@ -10,7 +10,7 @@ import ./room
 pub fn save<T: Copy + Owned>(is_removal: Bool = false, change: fn(edit Archive) -> T) -> T {
   claim if succeeds { feed.pass_on returned _ }
 
-  result = room.retry(() => try_to_save(is_removal, change)) else fail protocol.server_is_full()
+  result = room.retry(() => try_to_save(is_removal, change)) else fail protocol.full_for_command()
   feed.pass_on()
   result
 }
@@ -22,7 +22,7 @@ fn try_to_save<T: Copy + Owned>(is_removal: Bool, change: fn(edit Archive) -> T)
     change(edit saved)
   })) catch e {
     if e.had_no_effect() and e.cause is :no_memory { return none }
-    if e.had_no_effect() and e.status == 507 { fail protocol.server_is_full() }
+    if e.had_no_effect() and e.status == 507 { fail protocol.full_for_command() }
 
     // It may yet be saved, so neither `ok` nor a refusal would be true.
     Log.line("a change may not have been saved: {e}")

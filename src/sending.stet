@@ -108,7 +108,7 @@ fn gap_line(number: Int) -> Line { Message.gap(Gap { from: number, to: number })
 // Returns none if the article doesn't match.
 fn prepare(edit connection: listener.Connection, take offer: Offer) -> Frozen<Line>? {
   wait_for_memory(edit connection, memory_to_match(offer)) catch :full {
-    fail CutOff.full(offer.number)
+    fail protocol.full_for_article(offer.number)
   }
 
   match_off_core(offer)
@@ -146,7 +146,7 @@ fn match_off_core(take offer: Offer) -> Frozen<Line>? {
     any line_for(matched) returned line { identical(matched, old offer) and line == result }
   }
 
-  matched = room.retry(() => try_to_match(offer)) else fail CutOff.full(offer.number)
+  matched = room.retry(() => try_to_match(offer)) else fail protocol.full_for_article(offer.number)
   matched.line
 }
 

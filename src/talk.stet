@@ -233,7 +233,7 @@ fn Session.watch(self, search: Frozen<Search>) -> Int {
     }
   }
 
-  if not room.make_room(room.memory_kept_for_articles) { fail protocol.server_is_full() }
+  if not room.make_room(room.memory_kept_for_articles) { fail protocol.full_for_command() }
   if @account is some(account) { return accounts.watch(@reader, account, search) }
 
   saved = database.state().search_count()
@@ -338,7 +338,7 @@ fn Session.publish(self, article: Article, retention: Retention) {
   publisher = @publisher else fail Problem { code: :not_publisher, message: "log in to publish" }
 
   room.make_room_for(article)
-  indexed = room.index_with_room(article) else fail protocol.server_is_full()
+  indexed = room.index_with_room(article) else fail protocol.full_for_command()
   if not saving.save(saved => saved.accept(publisher, indexed, retention)) {
     fail Problem { code: :duplicate, message: "an article with that id was published already" }
   }
@@ -361,16 +361,6 @@ fn Session.withdraw(self, id: Str) {
 
 // The listener calls this whenever a connection ends, unless handle_connection returned normally.
 pub fn send_goodbye(socket: net.Conn, reason: listener.EndReason) {
-  problem = match reason {
-    :full => protocol.server_is_full()
-    :idle => Problem { code: :idle, message: "you were silent for too long" }
-    :too_long => Problem {
-      code: :too_long,
-      message: "a line can be 16 KiB, or 1 MiB after a login",
-    }
-    :draining => Problem { code: :shutting_down, message: "the server is shutting down" }
-    :stopped(_) | :closed | :aborted => return
-  }
-
+  problem = protocol.goodbye(reason) else return
   _ = Net.write(socket, Message.error(problem).text())
 }
