@@ -11,6 +11,12 @@ import ./syntax
 // The store merges many rows at a time, so rows of a megabyte would take all of the memory.
 const piece_size = 32 << 10
 
+const max_bytes_removed = 1 << 20  // by one change, which is about the largest article
+
+// An allowance for an article's id, JSON and keys, which its size leaves out. Without it, one
+// change could remove every article in an archive of empty ones.
+const removal_overhead = 1000
+
 // How many of the newest articles are kept, and how many of their ids.
 pub data Retention { articles: Int = 100_000, ids: Int = 100_000 } where 1 <= articles <= ids
 
@@ -25,7 +31,7 @@ pub data Unsent { from: Int, taken: Set<Int> = Set() }
 
 pub type Event =
   | published(number: Int, article: Frozen<IndexedArticle>)
-  | edited(account: Text, name: Text, search: Frozen<Search>?, weight_added: Int)
+  | edited(account: Text, name: Text, search: Frozen<Search>?, memory_added: Int)
 
 pub type Archive {
   pub readonly newest: Int = 0,  // the number of the last article that was accepted
@@ -167,13 +173,14 @@ pub fn trim(retention: Retention) {
   }
 }
 
-// A change holds the rows that it removes in memory, so this stops after a megabyte or two.
+// A change holds the rows that it removes in memory, so this stops after a megabyte or two: the
+// limit, and one more article.
 fn Archive.remove_batch(edit self, retention: Retention) {
   claim identical(@withdrawn, old @withdrawn)
 
   var bytes = 0
-  while @has_too_many(retention) and bytes < 1 << 20 {
-    bytes += @size_of(@oldest) + 1000
+  while @has_too_many(retention) and bytes < max_bytes_removed {
+    bytes += @size_of(@oldest) + removal_overhead
     @remove_oldest()
   }
 }
@@ -213,29 +220,33 @@ pub fn Archive.set_search(edit self, account: Str, name: Str, search: Frozen<Sea
     @edits.remove(stale)
   }
 
-  weight_added =
-    saved_weight(account, name, after) - saved_weight(account, name, @queries.get((account, name)))
+  memory_added = memory_when_saved(account, name, after)
+    - memory_when_saved(account, name, @queries.get((account, name)))
   match search {
     some(added) => @queries.put((account, name), added.text)
     none => @queries.remove((account, name))
   }
 
-  @announce(:edited(account, name, search, weight_added))
+  @announce(:edited(account, name, search, memory_added))
 }
 
-// The memory that a saved search takes, even while its reader is away.
-pub fn saved_weight(account: Str, name: Str, query: Str?) -> Int {
+// Estimates the bytes that a search's row takes in memory, even while its reader is away. That's
+// its text, a quarter more for the table's spare space, and a little for the row itself. Rows of
+// 1,000 bytes were measured at about 1,230, which this puts at 1,290.
+pub fn memory_when_saved(account: Str, name: Str, query: Str?) -> Int {
   text = query else return 0
-  40 + (account.size + name.size + text.size) * 5 / 4
+  row_overhead = 40
+  size = account.size + name.size + text.size
+  row_overhead + size + size / 4
 }
 
-pub fn Archive.weight_of_searches(self) -> Int {
-  var weight = 0
+pub fn Archive.memory_of_searches(self) -> Int {
+  var memory = 0
   for row in @queries.all() {
-    weight += saved_weight(row.key().0, row.key().1, row.value())
+    memory += memory_when_saved(row.key().0, row.key().1, row.value())
   }
 
-  weight
+  memory
 }
 
 pub fn Archive.has_search(self, account: Str, name: Str) -> Bool { @queries.has((account, name)) }

@@ -74,8 +74,8 @@ test "the searches for each kept article are those of its moment" (seed: u64) {
     }
   }
 
-  expect archive.weight_of_searches() == archive.events_after(0).sum(entry => match entry.1 {
-    :edited(_, _, _, weight_added) => weight_added
+  expect archive.memory_of_searches() == archive.events_after(0).sum(entry => match entry.1 {
+    :edited(_, _, _, memory_added) => memory_added
     :published(_, _) => 0
   })
 

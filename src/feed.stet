@@ -29,9 +29,9 @@ pub fn pass_on() {
   for (place, event) in database.state().events_after(events_seen()) {
     match event {
       :published(number, article) => pass_on_article(place, number, article)
-      :edited(account, name, search, weight_added) => shared_state.change(Shared, (state, _) => {
+      :edited(account, name, search, memory_added) => shared_state.change(Shared, (state, _) => {
         state.see_event(place)
-        state.follow_edit(account, name, search, weight_added)
+        state.follow_edit(account, name, search, memory_added)
       })
     }
   }

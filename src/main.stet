@@ -40,7 +40,7 @@ fn main() {
 
   setup = talk.Setup { publishers, readers, retention: Retention { articles: keep } }
   with saved_state.Store = saved_state_disk.open(database),
-      Shared = wire.new(room.for_searches(), database.state().weight_of_searches()),
+      Shared = wire.new(room.for_searches(), database.state().memory_of_searches()),
       Pressure = room.new(),
       Recalls = recall.new(),
       Shelved = shelves.new() {

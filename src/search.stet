@@ -89,7 +89,7 @@ pub type Search {
   pub readonly text: Text,  // the query as it was typed
   pub readonly query: Query,
   pub readonly required_words: List<Text>,
-  pub readonly weight: Size,  // the memory that it takes, with its place in the index
+  pub readonly memory: Size,  // the bytes that it takes, with its place in the index
   longest_word: Size,         // an index into `required_words`
 }
   claim @required_words == @query.required_words()
@@ -98,12 +98,12 @@ pub type Search {
 pub fn Search.new(take name: Text, take text: Text, take query: Query) -> Search {
   required_words = query.required_words()
   longest_word = required_words.find_max_by(key => key.size) else panic("a query requires a word")
-  weight = weight_of(name, text, query)
-  Search { name, text, query, required_words, weight, longest_word }
+  memory = estimate_memory(name, text, query)
+  Search { name, text, query, required_words, memory, longest_word }
 }
 
 // These figures were measured, and err on the high side. A key can be many times its word's size.
-fn weight_of(name: Str, text: Str, query: Query) -> Size {
+fn estimate_memory(name: Str, text: Str, query: Query) -> Size {
   keys = (query.required + query.excluded).flat_map(term => term.pattern.keys())
   600 + 4 * name.size + text.size + keys.sum(key => 176 + 4 * key.size)
 }

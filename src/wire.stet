@@ -5,7 +5,7 @@
 // does the costly part, so one reader's heavy searches aren't in the way of the others'.
 import shared_state { Queue, SharedState, Table, Tx, Visitor }
 import tasks
-import ./archive { Unsent, saved_weight }
+import ./archive { Unsent, memory_when_saved }
 import ./article { IndexedArticle }
 import ./search { Search }
 import ./search_index { Found, ReaderId, SearchIndex }
@@ -20,8 +20,8 @@ data Limits {
   searches_per_reader: Size = 1000,
   searches_per_address: Size = 50_000,   // so that one machine can't take them all
   searches_in_all: Size = 250_000,       // This bounds the time that publishing takes.
-  search_weight: Size = Size.largest(),  // the memory that all searches may take
-  backlog: Size = 16 << 20,              // the weight of the offers that may wait for one reader
+  search_memory: Size = Size.largest(),  // the memory that all searches may take
+  backlog: Size = 16 << 20,              // the size of the offers that may wait for one reader
   backlog_when_short: Size = 1 << 20,    // the same, once the server is short of memory
 }
 
@@ -30,10 +30,10 @@ type Need = watching | catching_up
 
 // `watch` leaves a quarter, so that neither strangers nor saved searches keep a reader from signing
 // in, which they have to do before they can remove any.
-fn Limits.search_weight_for(self, need: Need) -> Size {
+fn Limits.search_memory_for(self, need: Need) -> Size {
   match need {
-    :watching => @search_weight - @search_weight / 4
-    :catching_up => @search_weight
+    :watching => @search_memory - @search_memory / 4
+    :catching_up => @search_memory
   }
 }
 
@@ -41,7 +41,7 @@ fn Limits.search_weight_for(self, need: Need) -> Size {
 pub data Offer { number: Int, article: Frozen<IndexedArticle>, searches: List<Frozen<Search>> }
 
 // The text's size, and a little for the rest, so that empty articles can't pile up forever.
-fn Offer.weight(self) -> Int { @article.source.size() + 8 * @searches.size + 256 }
+fn Offer.size_in_backlog(self) -> Int { @article.source.size() + 8 * @searches.size + 256 }
 
 // Nothing comes after `fell_behind`, so a reader never gets a later article in place of a lost one.
 pub type Notice = offer(Offer) | fell_behind
@@ -61,7 +61,7 @@ type Reader {
   role: Role,
   searches: Table<Text, Frozen<Search>> = Table(),
   inbox: Queue<Notice> = Queue(),
-  backlog: Int = 0,  // the weight of the offers in the inbox
+  backlog: Int = 0,  // the size of the offers in the inbox
   has_fallen_behind: Bool = false,
   last_taken: Int? = none,  // the number of an offer that its task may still be matching
   missed: List<Run> = [],   // the articles that it would have been offered while catching up
@@ -125,7 +125,7 @@ spec fn Reader.was_offered(self, before: Reader, offer: Offer, max_backlog: Int)
 
   if before.has_fallen_behind { return identical(self, before) }
   last = before.inbox.size()
-  has_room = before.backlog + offer.weight() <= max_backlog
+  has_room = before.backlog + offer.size_in_backlog() <= max_backlog
   identical(@searches, before.searches)
     and @role == before.role
     and @has_fallen_behind == not has_room
@@ -156,11 +156,11 @@ fn Reader.offer(edit self, take offer: Offer, max_backlog: Size) {
 
   if @role is :catching_up(_) { return @miss(offer.number) }
   if @has_fallen_behind { return }
-  if @backlog + offer.weight() > max_backlog {
+  if @backlog + offer.size_in_backlog() > max_backlog {
     @has_fallen_behind = true
     @inbox.push_back(:fell_behind)
   } else {
-    @backlog += offer.weight()
+    @backlog += offer.size_in_backlog()
     @inbox.push_back(:offer(offer))
   }
 }
@@ -178,7 +178,7 @@ fn Reader.drop_backlog(edit self) {
 fn Reader.take_notice(edit self) -> Notice? {
   notice = try @inbox.pop_front()
   if notice is :offer(offer) {
-    @backlog -= offer.weight()
+    @backlog -= offer.size_in_backlog()
     @last_taken = offer.number
   }
 
@@ -196,8 +196,8 @@ pub type Wire {
   search_count: Size = 0,                        // of the guests' searches
   places_held: Table<ReaderId, Bool> = Table(),  // by those who are saving a new search
   search_counts_by_address: Table<u64, Size> = Table(),
-  search_weight: Int = 0,  // of the readers' searches, the saved ones, and what's held
-  weights_held: Table<(ReaderId, Need), Int> = Table(),  // for one being saved, or for past ones
+  search_memory: Int = 0,  // of the readers' searches, the saved ones, and what's held
+  memory_held: Table<(ReaderId, Need), Int> = Table(),  // for one being saved, or for past ones
   index: SearchIndex = SearchIndex(),
   pub readonly events_seen: Int = 0,  // the place of the archive's last event that has got here
 }
@@ -289,13 +289,13 @@ fn Wire.visit_tables(edit self, edit visitor: Visitor) {
   @signed_in.visit(edit visitor)
   @edit_counts.visit(edit visitor)
   @places_held.visit(edit visitor)
-  @weights_held.visit(edit visitor)
+  @memory_held.visit(edit visitor)
   @search_counts_by_address.visit(edit visitor)
   @index.visit_tables(edit visitor)
 }
 
-pub fn new(room_for_searches: Size, weight_saved: Int) -> SharedState<Wire> {
-  wire = Wire { limits: Limits { search_weight: room_for_searches }, search_weight: weight_saved }
+pub fn new(room_for_searches: Size, memory_saved: Int) -> SharedState<Wire> {
+  wire = Wire { limits: Limits { search_memory: room_for_searches }, search_memory: memory_saved }
   shared_state.new(wire, Wire.visit_tables)
 }
 
@@ -323,7 +323,7 @@ pub fn Wire.leave(edit self, reader: ReaderId) {
   }
 
   @unwatch_all(reader)
-  @release_weight(reader, :catching_up)
+  @release_memory(reader, :catching_up)
   if @role_of(reader) is :catching_up(account) | :live(account) { @signed_in.remove(account) }
   @readers.remove(reader)
 }
@@ -381,7 +381,7 @@ pub fn Wire.sign_in(
     }
   }
 
-  weight_before = @search_weight
+  memory_before = @search_memory
   if @signed_in.get(account) is some(earlier) {
     @unwatch_all(earlier)
     @readers.at_to_edit(earlier).role = :replaced
@@ -391,7 +391,7 @@ pub fn Wire.sign_in(
   @signed_in.put(account, reader)
   @readers.at_to_edit(reader).role = :catching_up(account)
   @put_searches(reader, searches)
-  @check_weight(weight_before, @search_weight, :catching_up)
+  @check_memory(memory_before, @search_memory, :catching_up)
 }
 
 fn Wire.put_searches(edit self, reader: ReaderId, searches: [Frozen<Search>]) {
@@ -428,7 +428,7 @@ pub fn Wire.go_live(edit self, reader: ReaderId) {
   :catching_up(account) = row.role else panic("only a reader who's catching up goes live")
   row.role = :live(account)
   row.missed = []
-  @release_weight(reader, :catching_up)
+  @release_memory(reader, :catching_up)
 }
 
 // Copies a change that has been saved. With no search, it removes the one of that name.
@@ -437,7 +437,7 @@ pub fn Wire.follow_edit(
   account: Str,
   name: Str,
   search: Frozen<Search>?,
-  weight_saved: Int,
+  memory_saved: Int,
 ) {
   require search is not some(named) or named.name == name
   claim every owner: ReaderId {
@@ -451,7 +451,7 @@ pub fn Wire.follow_edit(
     }
   }
 
-  @search_weight += weight_saved
+  @search_memory += memory_saved
   @edit_counts.put(account, @edit_count(account) + 1)
   reader = @signed_in.get(account) else return
   match search {
@@ -468,7 +468,7 @@ pub type NoRoom = for_reader | for_address | on_server
 pub fn Wire.watch(edit self, reader: ReaderId, search: Frozen<Search>, saved_in_all: Size)
     fails NoRoom {
   claim if (old self).search_of(reader, search.name) is some(earlier)
-      and search.weight <= earlier.weight {
+      and search.memory <= earlier.memory {
     succeeds
   }
 
@@ -491,16 +491,16 @@ pub fn Wire.watch(edit self, reader: ReaderId, search: Frozen<Search>, saved_in_
     @check_room(row.searches.size(), from_address, saved_in_all)
   }
 
-  growth = search.weight - (row.searches.get(search.name)?.weight else 0)
-  @check_weight(@search_weight, @search_weight + growth, :watching)
+  growth = search.memory - (row.searches.get(search.name)?.memory else 0)
+  @check_memory(@search_memory, @search_memory + growth, :watching)
   @put_search(reader, search)
 }
 
 fn Wire.put_search(edit self, reader: ReaderId, search: Frozen<Search>) {
-  claim @search_weight
-    == old @search_weight
-      + search.weight
-      - ((old self).search_of(reader, search.name)?.weight else 0)
+  claim @search_memory
+    == old @search_memory
+      + search.memory
+      - ((old self).search_of(reader, search.name)?.memory else 0)
   claim every other: ReaderId { @readers.has(other) == (old @readers).has(other) }
   claim keep_their_roles(@readers, old @readers) and identical(@signed_in, old @signed_in)
   claim every owner: ReaderId {
@@ -518,7 +518,7 @@ fn Wire.put_search(edit self, reader: ReaderId, search: Frozen<Search>) {
   @readers.at_to_edit(reader).searches.put(search.name, search)
   @index.add(reader, search)
   @count_searches(reader, 1)
-  @search_weight += search.weight
+  @search_memory += search.memory
 }
 
 fn Wire.check_room(self, of_reader: Size, from_address: Size?, saved_in_all: Size) fails NoRoom {
@@ -538,16 +538,16 @@ pub fn Wire.hold_place(edit self, reader: ReaderId, saved_for_reader: Size, save
 
 pub fn Wire.release_place(edit self, reader: ReaderId) {
   @places_held.remove(reader)
-  @release_weight(reader, :watching)
+  @release_memory(reader, :watching)
 }
 
 // Whether searches take no more memory than they may, or at least no more than they did.
 spec fn Wire.kept_within(self, before: Wire, need: Need) -> Bool {
-  @search_weight <= max(before.search_weight, before.limits.search_weight_for(need))
+  @search_memory <= max(before.search_memory, before.limits.search_memory_for(need))
 }
 
-fn Wire.check_weight(self, before: Int, after: Int, need: Need) fails NoRoom {
-  if after > before and after > @limits.search_weight_for(need) { fail :on_server }
+fn Wire.check_memory(self, before: Int, after: Int, need: Need) fails NoRoom {
+  if after > before and after > @limits.search_memory_for(need) { fail :on_server }
 }
 
 // Holds the memory for a search while it's being saved, until `release_place`.
@@ -556,11 +556,11 @@ pub fn Wire.hold_for_saving(edit self, reader: ReaderId, account: Str, search: S
   claim @kept_within(old self, :watching)
 
   earlier = @readers.at(reader).searches.get(search.name)
-  growth = search.weight
-    + saved_weight(account, search.name, search.text)
-    - (earlier?.weight else 0)
-    - saved_weight(account, search.name, earlier?.text)
-  @hold_weight(reader, :watching, max(growth, 0))
+  growth = search.memory
+    + memory_when_saved(account, search.name, search.text)
+    - (earlier?.memory else 0)
+    - memory_when_saved(account, search.name, earlier?.text)
+  @hold_memory(reader, :watching, max(growth, 0))
 }
 
 // Holds the memory for those of a catch-up's searches that it doesn't share with the wire.
@@ -568,25 +568,25 @@ pub fn Wire.hold_for_past(edit self, reader: ReaderId, searches: Map<Text, Froze
     fails NoRoom {
   claim @kept_within(old self, :catching_up)
 
-  var weight = 0
+  var memory = 0
   for name, search in searches {
-    if @find_search(reader, name, search.text) is none { weight += search.weight }
+    if @find_search(reader, name, search.text) is none { memory += search.memory }
   }
 
-  @hold_weight(reader, :catching_up, weight)
+  @hold_memory(reader, :catching_up, memory)
 }
 
 // This replaces what the reader was holding for that need.
-fn Wire.hold_weight(edit self, reader: ReaderId, need: Need, weight: Int) fails NoRoom {
-  after = @search_weight + weight - (@weights_held.get((reader, need)) else 0)
-  @check_weight(@search_weight, after, need)
-  @weights_held.put((reader, need), weight)
-  @search_weight = after
+fn Wire.hold_memory(edit self, reader: ReaderId, need: Need, memory: Int) fails NoRoom {
+  after = @search_memory + memory - (@memory_held.get((reader, need)) else 0)
+  @check_memory(@search_memory, after, need)
+  @memory_held.put((reader, need), memory)
+  @search_memory = after
 }
 
-fn Wire.release_weight(edit self, reader: ReaderId, need: Need) {
-  @search_weight -= @weights_held.get((reader, need)) else 0
-  @weights_held.remove((reader, need))
+fn Wire.release_memory(edit self, reader: ReaderId, need: Need) {
+  @search_memory -= @memory_held.get((reader, need)) else 0
+  @memory_held.remove((reader, need))
 }
 
 // The archive counts a signed-in reader's searches.
@@ -603,7 +603,7 @@ pub fn Wire.unwatch(edit self, reader: ReaderId, name: Str) -> Bool {
   claim every other: ReaderId { @readers.has(other) == (old @readers).has(other) }
   claim keep_their_roles(@readers, old @readers) and identical(@signed_in, old @signed_in)
   claim result == ((old self).search_of(reader, name) is not none)
-  claim @search_weight == old @search_weight - ((old self).search_of(reader, name)?.weight else 0)
+  claim @search_memory == old @search_memory - ((old self).search_of(reader, name)?.memory else 0)
   claim every owner: ReaderId {
     every other: Text {
       @search_of(owner, other)
@@ -614,7 +614,7 @@ pub fn Wire.unwatch(edit self, reader: ReaderId, name: Str) -> Bool {
   edit searches = @readers.at_to_edit(reader).searches
   search = searches.get(name) else return false
   @index.remove(reader, search)
-  @search_weight -= search.weight
+  @search_memory -= search.memory
   searches.remove(name)
   @count_searches(reader, -1)
   true

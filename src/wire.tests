@@ -162,9 +162,9 @@ fn search_with(name: Str, words: Int) -> Frozen<Search> {
   Frozen.of(syntax.parse_saved(name, "oil ".repeat(words)))
 }
 
-test "searches may weigh exactly their limit, and the last quarter is only for signing in" {
-  weight = search_with("a", 9).weight
-  var wire = Wire { limits: Limits { search_weight: 4 * weight } }, tx = Tx.for_test()
+test "searches may take exactly their limit, and the last quarter is only for signing in" {
+  memory = search_with("a", 9).memory
+  var wire = Wire { limits: Limits { search_memory: 4 * memory } }, tx = Tx.for_test()
   guest = wire.join(address: 1)
   for name in ["a", "b", "c"] { wire.watch(guest, search_with(name, 9), 0) }
   expect wire.watch(guest, search_with("d", 1), 0) fails NoRoom.on_server
@@ -187,8 +187,8 @@ test "searches may weigh exactly their limit, and the last quarter is only for s
   ]) fails NoRoom.on_server
 }
 
-fn weight_saved(saved: Map<(Text, Text), Frozen<Search>>) -> Int {
-  saved.map((key, search) => saved_weight(key.0, key.1, search.text)).sum()
+fn memory_saved(saved: Map<(Text, Text), Frozen<Search>>) -> Int {
+  saved.map((key, search) => memory_when_saved(key.0, key.1, search.text)).sum()
 }
 
 test "whatever readers do, their searches stay within the limit, and give all of it back" (
@@ -196,7 +196,7 @@ test "whatever readers do, their searches stay within the limit, and give all of
 ) {
   limit = 30_000
   var rng = random.new(seed), tx = Tx.for_test(), saved = Map<(Text, Text), Frozen<Search>>()
-  var wire = Wire { limits: Limits { search_weight: limit } }
+  var wire = Wire { limits: Limits { search_memory: limit } }
   var readers = List.filled_by(4, _ => wire.join(address: 1))
   for _ in 0..100 {
     who = rng.below(4)
@@ -220,10 +220,10 @@ test "whatever readers do, their searches stay within the limit, and give all of
         (_, :catching_up(account) | :live(account)) => {
           change = if rng.below(4) == 0 { none } else { some(search) }
           if change is not none { draft.hold_for_saving(reader, account, search.value) }
-          before = weight_saved(saved)
+          before = memory_saved(saved)
           _ = saved.swap_remove((account, search.name))
           if change is not none { saved[(account, search.name)] = search }
-          draft.follow_edit(account, search.name, change, weight_saved(saved) - before)
+          draft.follow_edit(account, search.name, change, memory_saved(saved) - before)
           draft.release_place(reader)
         }
         (_, :replaced) => {}
@@ -235,14 +235,14 @@ test "whatever readers do, their searches stay within the limit, and give all of
     wire = draft
     in_wire = readers.sum(each_reader => {
       searches = wire.readers.at(each_reader).searches
-      searches.keys().sum(name => searches.at(name).weight)
+      searches.keys().sum(name => searches.at(name).memory)
     })
 
-    expect in_wire + weight_saved(saved) <= wire.search_weight <= limit
+    expect in_wire + memory_saved(saved) <= wire.search_memory <= limit
   }
 
   for reader in readers { wire.leave(reader) }
-  expect wire.search_weight == weight_saved(saved) and wire.weights_held.is_empty()
+  expect wire.search_memory == memory_saved(saved) and wire.memory_held.is_empty()
 }
 
 // Expects an excerpt's HTML to be its part of the field, with just the marks' characters marked.
