@@ -13,7 +13,8 @@ import ./damage { Damage }
 import ./disk { Unreadable }
 import ./feed
 import ./history { History }
-import ./protocol { CutOff, Gap }
+import ./numbers { NumberRange }
+import ./protocol { CutOff }
 import ./recall { recall }
 import ./search_index { ReaderId }
 import ./wire { Offer, Shared }
@@ -22,7 +23,7 @@ pub type CatchUp {
   reader: ReaderId,
   pub readonly account: Text,
   pub readonly next: Int,  // the number of the first article that hasn't been dealt with
-  end_of_run: Int,         // Every article up to this one needs a look.
+  last_due: Int,           // Every article up to this one needs a look.
   history: History,
   is_in_damage: Bool = false,  // No article has been read since some were lost.
 }
@@ -30,25 +31,25 @@ pub type CatchUp {
 // `newest` is the number of the last article from before the sign-in.
 pub fn CatchUp.new(reader: ReaderId, take account: Text, handled: Int, newest: Int) -> CatchUp {
   history = History(reader, account)
-  CatchUp { reader, account, next: handled + 1, end_of_run: newest, history }
+  CatchUp { reader, account, next: handled + 1, last_due: newest, history }
 }
 
 // Moves on to the next article that needs a look, and returns false if it's numbered above
 // `through`. It never waits.
 pub fn CatchUp.has_more(edit self, through: Int) -> Bool {
   claim result == (@next <= through)
-  claim @next >= old @next and (@next == old @next or old @next > old @end_of_run)
+  claim @next >= old @next and (@next == old @next or old @next > old @last_due)
 
-  while @next > @end_of_run {
+  while @next > @last_due {
     feed.pass_on()
     reader = @reader
-    run = shared_state.change(Shared, (state, _) => state.take_missed(reader)) else {
+    range = shared_state.change(Shared, (state, _) => state.take_noted(reader)) else {
       @next = max(@next, database.state().newest + 1)
       break
     }
 
-    @next = max(@next, run.from)
-    @end_of_run = run.to
+    @next = max(@next, range.from)
+    @last_due = range.to
   }
 
   @next <= through
@@ -69,10 +70,11 @@ pub fn CatchUp.go_live(edit self) -> Bool {
   true
 }
 
-pub type Missed = offer(Offer) | gap(Gap)
+// What a catch-up has for its reader next.
+pub type Due = offer(Offer) | gap(NumberRange)
 
 // Deals with the next article, or with several that are no longer kept or that damage has lost.
-pub fn CatchUp.advance(edit self) -> Missed? {
+pub fn CatchUp.advance(edit self) -> Due? {
   claim if succeeds { is_step(result, old @next, @next) }
 
   // One failure is never taken for damage.
@@ -95,15 +97,15 @@ pub fn CatchUp.advance(edit self) -> Missed? {
 }
 
 // Whether no number is repeated, and none is passed over except in a gap.
-spec fn is_step(missed: Missed?, from: Int, next: Int) -> Bool {
-  match missed {
+spec fn is_step(due: Due?, from: Int, next: Int) -> Bool {
+  match due {
     some(:gap(gap)) => gap.from == from and gap.to == next - 1
     some(:offer(offer)) => offer.number == from and next == from + 1
     none => next == from + 1
   }
 }
 
-fn CatchUp.try_to_advance(edit self) -> Missed? {
+fn CatchUp.try_to_advance(edit self) -> Due? {
   claim if succeeds { is_step(result, old @next, @next) } else { @next == old @next }
 
   if not tasks.yield_now() { fail listener.EndReason.aborted }
@@ -115,7 +117,7 @@ fn CatchUp.try_to_advance(edit self) -> Missed? {
       return none
     }
 
-    recalled = recall(number, @end_of_run) catch e {
+    recalled = recall(number, @last_due) catch e {
       match e {
         Unreadable(_) => fail Damage.article
         CutOff(_) if database.state().is_withdrawn(number) => return @gap_through(number)
@@ -135,12 +137,12 @@ fn CatchUp.try_to_advance(edit self) -> Missed? {
   @gap_through(database.state().oldest - 1)
 }
 
-fn CatchUp.pass_over(edit self, part: Damage) -> Missed {
+fn CatchUp.pass_over(edit self, part: Damage) -> Due {
   first = @next
   var last = first
   if part is :searches {
     @history = History(@reader, @account)
-    last = @history.last_hidden(first, @end_of_run)
+    last = @history.last_hidden(first, @last_due)
   }
 
   // The disk has to have been working both before and after the last try.
@@ -154,8 +156,8 @@ fn CatchUp.pass_over(edit self, part: Damage) -> Missed {
   @gap_through(last)
 }
 
-fn CatchUp.gap_through(edit self, last: Int) -> Missed {
-  gap = Gap { from: @next, to: last }
+fn CatchUp.gap_through(edit self, last: Int) -> Due {
+  gap = NumberRange { from: @next, to: last }
   @next = last + 1
   :gap(gap)
 }

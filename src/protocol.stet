@@ -4,6 +4,7 @@ import json { Json }
 import server/listener
 import ./article { Article, ArticleId, IndexedArticle }
 import ./delivery { Delivery }
+import ./numbers { NumberRange }
 import ./search { Search }
 import ./syntax
 import ./wire { NoRoom }
@@ -27,16 +28,18 @@ data Withdrawal { id: ArticleId }
 
 Withdrawal is Json
 
-pub type Message = ok | error(Problem) | article(Delivery) | searches(Listing) | gap(Gap)
+pub type Message =
+  | ok
+  | error(Problem)
+  | article(Delivery)
+  | searches(Listing)
+  // Articles that are no longer kept or that damage has lost, or one that was withdrawn.
+  | gap(NumberRange)
 
 pub Message is Json { tag = :member("type") }
 
 pub data Listing { searches: List<Listed> }
 pub data Listed { name: Text, query: Text }
-
-// Articles that are no longer kept or that damage has lost, or one that was withdrawn. Both ends
-// are included.
-pub data Gap { from: Int, to: Int }
 
 // Why a command was refused, or a connection was ended. Programs go by the code.
 pub data Problem {

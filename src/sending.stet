@@ -4,7 +4,8 @@ import tasks
 import server/listener
 import ./archive { database }
 import ./delivery
-import ./protocol { CutOff, Gap, Line, Message }
+import ./numbers { NumberRange }
+import ./protocol { CutOff, Line, Message }
 import ./room
 import ./wire { Offer }
 
@@ -103,7 +104,7 @@ fn send_gap(edit connection: listener.Connection, number: Int) {
   send_line(edit connection, gap_line(number))
 }
 
-fn gap_line(number: Int) -> Line { Message.gap(Gap { from: number, to: number }).line() }
+fn gap_line(number: Int) -> Line { Message.gap(NumberRange { from: number, to: number }).line() }
 
 // Returns none if the article doesn't match.
 fn prepare(edit connection: listener.Connection, take offer: Offer) -> Frozen<Line>? {

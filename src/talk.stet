@@ -96,14 +96,14 @@ fn newest() -> Int { database.state().newest }
 // This leaves articles numbered above `through`, so that a busy wire doesn't shut out commands.
 fn send_news(edit connection: listener.Connection, edit session: Session, through: Int) {
   if edit session.catch_up is some(catch_up) {
-    send_missed(edit connection, session.reader, edit catch_up, through)
+    send_catch_up(edit connection, session.reader, edit catch_up, through)
     if catch_up.go_live() { session.catch_up = none }
   } else {
     send_articles(edit connection, session.reader, through)
   }
 }
 
-fn send_missed(
+fn send_catch_up(
   edit connection: listener.Connection,
   reader: ReaderId,
   edit catch_up: CatchUp,
@@ -286,9 +286,9 @@ fn Session.sign_in(edit self, token: Str, handled: Int?, readers: config.Tokens)
   claim if succeeds {
     @account is some(name)
       and accounts.sign_in(reader: @reader, account: name) returned _
-      and @catch_up is some(missed)
-      and missed.account == name
-      and handled == missed.next - 1
+      and @catch_up is some(started)
+      and started.account == name
+      and handled == started.next - 1
   } else {
     identical(self, old self)
   }
@@ -303,9 +303,9 @@ fn Session.sign_in(edit self, token: Str, handled: Int?, readers: config.Tokens)
     fail Problem { code: :bad_number, message }
   }
 
-  newest_missed = accounts.sign_in(@reader, account)
+  newest_before = accounts.sign_in(@reader, account)
   @account = account
-  @catch_up = CatchUp(@reader, account, after, newest_missed)
+  @catch_up = CatchUp(@reader, account, after, newest_before)
   after
 }
 

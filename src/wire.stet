@@ -7,10 +7,9 @@ import shared_state { Queue, SharedState, Table, Tx, Visitor }
 import tasks
 import ./archive { Unsent, memory_when_saved }
 import ./article { IndexedArticle }
+import ./numbers { NotedNumbers, NumberRange }
 import ./search { Search }
 import ./search_index { Found, ReaderId, SearchIndex }
-
-const max_runs = 1000  // that are noted for one catch-up
 
 const offer_added = tasks.Notify.new()
 
@@ -54,9 +53,6 @@ pub type Role =
   | live(account: Text)
   | replaced
 
-// Consecutive numbers of articles, with both ends included.
-pub data Run { from: Int, to: Int } where from <= to
-
 type Reader {
   role: Role,
   searches: Table<Text, Frozen<Search>> = Table(),
@@ -64,30 +60,7 @@ type Reader {
   backlog: Int = 0,  // the size of the offers in the inbox
   has_fallen_behind: Bool = false,
   last_taken: Int? = none,  // the number of an offer that its task may still be matching
-  missed: List<Run> = [],   // the articles that it would have been offered while catching up
-}
-
-spec fn Reader.has_missed(self, number: Int) -> Bool {
-  any run in @missed { run.from <= number <= run.to }
-}
-
-// Once there are many runs, the last one grows to take in articles that the reader doesn't want.
-// That only costs its catch-up some time.
-fn Reader.miss(edit self, number: Int) {
-  claim @has_missed(number)
-  claim every earlier: Int {
-    if (old self).has_missed(earlier) { @has_missed(earlier) }
-  }
-
-  claim identical(self, Reader { ..old self, missed: @missed })
-
-  if @missed.last() is some(last)
-      and last.to < number
-      and (last.to + 1 == number or @missed.size >= max_runs) {
-    @missed[@missed.size - 1] = Run { ..last, to: number }
-  } else {
-    @missed.push(Run { from: number, to: number })
-  }
+  noted: NotedNumbers = NotedNumbers(),  // in place of offers, while it's catching up
 }
 
 fn Reader.search_names(self) -> List<Text> {
@@ -120,7 +93,7 @@ spec fn Reader.wants(self, article: IndexedArticle) -> Bool {
 // it. A reader who had already fallen behind gets nothing, and one who's catching up gets a number.
 spec fn Reader.was_offered(self, before: Reader, offer: Offer, max_backlog: Int) -> Bool {
   if before.role is :catching_up(_) {
-    return identical(self, Reader { ..before, missed: @missed }) and @has_missed(offer.number)
+    return identical(self, Reader { ..before, noted: @noted }) and @noted.has(offer.number)
   }
 
   if before.has_fallen_behind { return identical(self, before) }
@@ -154,7 +127,7 @@ spec fn Reader.is_served(
 fn Reader.offer(edit self, take offer: Offer, max_backlog: Size) {
   claim @was_offered(old self, old offer, max_backlog)
 
-  if @role is :catching_up(_) { return @miss(offer.number) }
+  if @role is :catching_up(_) { return @noted.add(offer.number) }
   if @has_fallen_behind { return }
   if @backlog + offer.size_in_backlog() > max_backlog {
     @has_fallen_behind = true
@@ -413,9 +386,8 @@ fn Wire.put_searches(edit self, reader: ReaderId, searches: [Frozen<Search>]) {
 }
 
 // Returns the next articles that a reader who's catching up would have been offered.
-pub fn Wire.take_missed(edit self, reader: ReaderId) -> Run? {
-  edit missed = @readers.at_to_edit(reader).missed
-  if missed.is_empty() { none } else { missed.remove(0) }
+pub fn Wire.take_noted(edit self, reader: ReaderId) -> NumberRange? {
+  @readers.at_to_edit(reader).noted.take_first()
 }
 
 // From here on, the reader is offered articles. Its catch-up must have dealt with every one so far.
@@ -427,7 +399,7 @@ pub fn Wire.go_live(edit self, reader: ReaderId) {
   edit row = @readers.at_to_edit(reader)
   :catching_up(account) = row.role else panic("only a reader who's catching up goes live")
   row.role = :live(account)
-  row.missed = []
+  row.noted = NotedNumbers()
   @release_memory(reader, :catching_up)
 }
 

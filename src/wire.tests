@@ -68,15 +68,16 @@ test "a reader who's catching up gets just the numbers of its articles, in a lim
     wire.post("{number}", if number % 2 == 0 and number > 2 { "Gas" } else { "Oil" })
   }
 
-  var runs = List<Run>()
-  while wire.take_missed(ann) is some(run) { runs.push(run) }
-  expect runs[..2] == [Run { from: 1, to: 3 }, Run { from: 5, to: 5 }]
-  expect runs[998..] == [Run { from: 1999, to: 1999 }, Run { from: 2001, to: 2999 }]
+  var ranges = List<NumberRange>()
+  while wire.take_noted(ann) is some(range) { ranges.push(range) }
+  expect ranges[..2] == [NumberRange { from: 1, to: 3 }, NumberRange { from: 5, to: 5 }]
+  expect ranges[998..]
+    == [NumberRange { from: 1999, to: 1999 }, NumberRange { from: 2001, to: 2999 }]
   expect wire.next_id(ann) is none
 
   wire.go_live(ann)
   wire.post("3001")
-  expect wire.next_id(ann) == "3001" and wire.take_missed(ann) is none
+  expect wire.next_id(ann) == "3001" and wire.take_noted(ann) is none
 }
 
 test "a shortage of memory drops only the readers with a long backlog" {
@@ -152,7 +153,7 @@ test "saved searches count toward the reader's and the server's limits, but no a
 
   other = wire.join(address: 2)
   expect wire.watch_for(other, "a", "oil", saved_in_all: 2) fails NoRoom.on_server
-  for _ in 0..2 { wire.release_place(ann) }  // A cleanup may run twice.
+  for _ in 0..2 { wire.release_place(ann) }  // A cleanup may range twice.
   wire.leave(ann)
   expect wire.watch_for(other, "a", "oil", saved_in_all: 3) fails NoRoom.on_server
   wire.watch_for(other, "a", "oil", saved_in_all: 2)
