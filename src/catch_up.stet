@@ -13,11 +13,12 @@ import ./damage { Damage }
 import ./disk { Unreadable }
 import ./feed
 import ./history { History }
+import ./inbox { Offer }
 import ./numbers { NumberRange }
 import ./protocol { CutOff }
 import ./recall { recall }
 import ./search_index { ReaderId }
-import ./wire { Offer, Shared }
+import ./wire { Shared }
 
 pub type CatchUp {
   reader: ReaderId,

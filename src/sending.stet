@@ -4,10 +4,10 @@ import tasks
 import server/listener
 import ./archive { database }
 import ./delivery
+import ./inbox { Offer }
 import ./numbers { NumberRange }
 import ./protocol { CutOff, Line, Message }
 import ./room
-import ./wire { Offer }
 
 const memory_per_sent_byte = 8      // to write an ordinary article as JSON
 const memory_per_occurrence = 1024  // to mark it, with its context

@@ -10,13 +10,14 @@ import ./archive { Archive, Retention, database }
 import ./article { Article }
 import ./catch_up { CatchUp }
 import ./feed
+import ./inbox { Notice }
 import ./protocol { Command, CutOff, Listed, Listing, Message, Problem }
 import ./room
 import ./saving
 import ./search { Search }
 import ./search_index { ReaderId }
 import ./sending { send_article, send_line }
-import ./wire { Notice, Shared }
+import ./wire { Shared }
 
 pub const options: listener.Options = listener.Options {
   read_timeout: 60s,

@@ -3,10 +3,11 @@
 //
 // Publishing only offers an article to the readers with a plausible search. Each reader's own task
 // does the costly part, so one reader's heavy searches aren't in the way of the others'.
-import shared_state { Queue, SharedState, Table, Tx, Visitor }
+import shared_state { SharedState, Table, Tx, Visitor }
 import tasks
 import ./archive { Unsent, memory_when_saved }
 import ./article { IndexedArticle }
+import ./inbox { Inbox, Notice, Offer }
 import ./numbers { NotedNumbers, NumberRange }
 import ./search { Search }
 import ./search_index { Found, ReaderId, SearchIndex }
@@ -36,15 +37,6 @@ fn Limits.search_memory_for(self, need: Need) -> Size {
   }
 }
 
-// An article, and those of one reader's searches that were plausible when it was published.
-pub data Offer { number: Int, article: Frozen<IndexedArticle>, searches: List<Frozen<Search>> }
-
-// The text's size, and a little for the rest, so that empty articles can't pile up forever.
-fn Offer.size_in_backlog(self) -> Int { @article.source.size() + 8 * @searches.size + 256 }
-
-// Nothing comes after `fell_behind`, so a reader never gets a later article in place of a lost one.
-pub type Notice = offer(Offer) | fell_behind
-
 // A reader here is one connection. Its account is the name that it signed in under, in READERS, and
 // its searches are then a copy of that account's in the archive.
 pub type Role =
@@ -56,10 +48,7 @@ pub type Role =
 type Reader {
   role: Role,
   searches: Table<Text, Frozen<Search>> = Table(),
-  inbox: Queue<Notice> = Queue(),
-  backlog: Int = 0,  // the size of the offers in the inbox
-  has_fallen_behind: Bool = false,
-  last_taken: Int? = none,  // the number of an offer that its task may still be matching
+  inbox: Inbox = Inbox(),
   noted: NotedNumbers = NotedNumbers(),  // in place of offers, while it's catching up
 }
 
@@ -89,27 +78,14 @@ spec fn Reader.wants(self, article: IndexedArticle) -> Bool {
   }
 }
 
-// Whether this is `before` with one more notice, which is the offer unless there was no room for
-// it. A reader who had already fallen behind gets nothing, and one who's catching up gets a number.
+// A reader who's catching up gets the offer's number, and any other the offer itself.
 spec fn Reader.was_offered(self, before: Reader, offer: Offer, max_backlog: Int) -> Bool {
   if before.role is :catching_up(_) {
-    return identical(self, Reader { ..before, noted: @noted }) and @noted.has(offer.number)
+    identical(self, Reader { ..before, noted: @noted }) and @noted.has(offer.number)
+  } else {
+    identical(self, Reader { ..before, inbox: @inbox })
+      and @inbox.was_offered(before.inbox, offer, max_backlog)
   }
-
-  if before.has_fallen_behind { return identical(self, before) }
-  last = before.inbox.size()
-  has_room = before.backlog + offer.size_in_backlog() <= max_backlog
-  identical(@searches, before.searches)
-    and @role == before.role
-    and @has_fallen_behind == not has_room
-    and (every at: Int {
-      at == last or identical(@inbox.get(at), before.inbox.get(at))
-    })
-    and match @inbox.get(last) {
-      some(:offer(added)) => has_room and identical(added, offer)
-      some(:fell_behind) => not has_room
-      none => false
-    }
 }
 
 spec fn Reader.is_served(
@@ -127,35 +103,7 @@ spec fn Reader.is_served(
 fn Reader.offer(edit self, take offer: Offer, max_backlog: Size) {
   claim @was_offered(old self, old offer, max_backlog)
 
-  if @role is :catching_up(_) { return @noted.add(offer.number) }
-  if @has_fallen_behind { return }
-  if @backlog + offer.size_in_backlog() > max_backlog {
-    @has_fallen_behind = true
-    @inbox.push_back(:fell_behind)
-  } else {
-    @backlog += offer.size_in_backlog()
-    @inbox.push_back(:offer(offer))
-  }
-}
-
-fn Reader.drop_backlog(edit self) {
-  claim @has_fallen_behind and @inbox.get(0) is some(:fell_behind)
-  claim identical(@searches, old @searches) and @role == old @role
-
-  @inbox = Queue()
-  @inbox.push_back(:fell_behind)
-  @backlog = 0
-  @has_fallen_behind = true
-}
-
-fn Reader.take_notice(edit self) -> Notice? {
-  notice = try @inbox.pop_front()
-  if notice is :offer(offer) {
-    @backlog -= offer.size_in_backlog()
-    @last_taken = offer.number
-  }
-
-  notice
+  if @role is :catching_up(_) { @noted.add(offer.number) } else { @inbox.offer(offer, max_backlog) }
 }
 
 type Readers = Table<ReaderId, Reader>
@@ -212,11 +160,7 @@ spec fn keep_their_roles(readers: Readers, earlier: Readers) -> Bool {
   every reader: ReaderId { readers.get(reader)?.role == earlier.get(reader)?.role }
 }
 
-spec fn Reader.has_news_of(self, before: Reader) -> Bool {
-  @has_fallen_behind == before.has_fallen_behind
-    and @inbox.size() == before.inbox.size()
-    and every at: Int { identical(@inbox.get(at), before.inbox.get(at)) }
-}
+spec fn Reader.has_news_of(self, before: Reader) -> Bool { @inbox.has_news_of(before.inbox) }
 
 spec fn keep_their_news(readers: Readers, earlier: Readers) -> Bool {
   every reader: ReaderId {
@@ -235,7 +179,7 @@ fn Reader.visit_tables(edit self, edit visitor: Visitor) {
   claim every name: Text { @searches.get(name) == (old @searches).get(name) }
 
   @searches.visit(edit visitor)
-  @inbox.visit(edit visitor)
+  @inbox.visit_tables(edit visitor)
 }
 
 fn visit_readers(edit readers: Readers, edit visitor: Visitor) {
@@ -719,36 +663,33 @@ pub fn Wire.drop_slow_readers(edit self) {
   claim every reader: ReaderId {
     identical(@readers.get(reader), (old @readers).get(reader))
       or (@readers.get(reader) is some(row)
-        and row.has_fallen_behind
-        and row.inbox.get(0) is some(:fell_behind))
+        and row.inbox.has_fallen_behind
+        and row.inbox.notices.get(0) is some(:fell_behind))
   }
 
-  for reader in @readers.keys_where((_, row) => row.backlog > @limits.backlog_when_short) {
-    @readers.at_to_edit(reader).drop_backlog()
+  for reader in @readers.keys_where((_, row) => row.inbox.backlog > @limits.backlog_when_short) {
+    @readers.at_to_edit(reader).inbox.drop_backlog()
   }
 }
 
 // Whether the reader has anything to be sent.
 pub fn Wire.has_news(self, reader: ReaderId) -> Bool {
   row = @readers.at(reader)
-  not row.inbox.is_empty() or row.role is :catching_up(_) | :replaced
+  not row.inbox.notices.is_empty() or row.role is :catching_up(_) | :replaced
 }
 
-// Whether a notice is waiting, other than an offer that's numbered above `through`.
 pub fn Wire.has_notice(self, reader: ReaderId, through: Int) -> Bool {
-  notice = @readers.at(reader).inbox.first() else return false
-  match notice {
-    :offer(offer) => offer.number <= through
-    :fell_behind => true
-  }
+  @readers.at(reader).inbox.has_notice(through)
 }
 
 pub fn Wire.unsent(self, oldest_kept: Int) -> Unsent {
   var unsent = Unsent { from: oldest_kept }
   for reader in @readers.keys() {
     row = @readers.at(reader)
-    if row.last_taken is some(number) { unsent.taken.add(number) }
-    if row.inbox.first() is some(:offer(offer)) { unsent.from = min(unsent.from, offer.number) }
+    if row.inbox.last_taken is some(number) { unsent.taken.add(number) }
+    if row.inbox.notices.first() is some(:offer(offer)) {
+      unsent.from = min(unsent.from, offer.number)
+    }
 
     // The wire doesn't know how far a catch-up has got.
     if row.role is :catching_up(_) | :replaced { return Unsent { from: 1 } }
@@ -761,15 +702,15 @@ pub fn Wire.take_notice(edit self, reader: ReaderId) -> Notice? {
   // It takes the reader's first notice and no other, so that none is lost or seen twice.
   claim (old @readers).get(reader) is some(before)
     and @readers.get(reader) is some(after)
-    and identical(result, before.inbox.get(0))
-    and after.has_fallen_behind == before.has_fallen_behind
-    and (result is none or every at in 0..after.inbox.size() {
-      identical(after.inbox.get(at), before.inbox.get(at + 1))
+    and identical(result, before.inbox.notices.get(0))
+    and after.inbox.has_fallen_behind == before.inbox.has_fallen_behind
+    and (result is none or every at in 0..after.inbox.notices.size() {
+      identical(after.inbox.notices.get(at), before.inbox.notices.get(at + 1))
     })
 
   claim every other: ReaderId {
     other == reader or identical(@readers.get(other), (old @readers).get(other))
   }
 
-  @readers.at_to_edit(reader).take_notice()
+  @readers.at_to_edit(reader).inbox.take_notice()
 }
