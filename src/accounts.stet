@@ -9,7 +9,7 @@ import ./room
 import ./saving
 import ./search { Search }
 import ./search_index { ReaderId }
-import ./wire { Shared }
+import ./wire { SavedCounts, Shared }
 
 pub fn end_if_replaced(reader: ReaderId) {
   if shared_state.read(Shared, state => state.role_of(reader) is :replaced) { fail CutOff.replaced }
@@ -54,7 +54,7 @@ pub fn watch(reader: ReaderId, account: Str, search: Frozen<Search>) -> Int {
   }
 
   in_turn(reader, account, () => {
-    _place = hold_place(reader, account, search)
+    _reservation = reserve(reader, account, search.value)
     saving.save(saved => {
       saved.set_search(account, search.name, search)
       saved.newest
@@ -77,23 +77,27 @@ pub fn unwatch(reader: ReaderId, account: Str, name: Str) -> Int {
   })
 }
 
-// A place among the server's searches, and the memory, for one that's being saved.
-unique type Place { reader: ReaderId } cleanup release_place(reader)
+// Room for a search that's being saved. By the time it's released, a saved one counts by itself.
+unique type Reservation { reader: ReaderId } cleanup release_reservation(reader)
 
-fn release_place(reader: ReaderId) {
-  shared_state.change(Shared, (state, _) => state.release_place(reader))
+fn release_reservation(reader: ReaderId) {
+  shared_state.change(Shared, (state, _) => state.release_reservation(reader))
 }
 
-fn hold_place(reader: ReaderId, account: Str, search: Frozen<Search>) -> Place fails Problem {
-  is_new = not database.state().has_search(account, search.name)
-  for_reader = database.state().search_count_of(account)
-  in_all = database.state().search_count()
-  shared_state.change(Shared, (state, _) => {
-    if is_new { state.hold_place(reader, for_reader, in_all) }
-    state.hold_for_saving(reader, account, search.value)
-  }) catch no_room {
+fn reserve(reader: ReaderId, account: Str, search: Search) -> Reservation fails Problem {
+  saved = database.state()
+  counts = SavedCounts {
+    is_new: not saved.has_search(account, search.name),
+    of_account: saved.search_count_of(account),
+    in_all: saved.search_count(),
+  }
+
+  shared_state.change(
+    Shared,
+    (state, _) => state.reserve(reader, account, search, counts),
+  ) catch no_room {
     fail protocol.no_room_for_search(no_room)
   }
 
-  Place { reader }
+  Reservation { reader }
 }

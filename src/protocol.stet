@@ -5,9 +5,9 @@ import server/listener
 import ./article { Article, ArticleId, IndexedArticle }
 import ./delivery { Delivery }
 import ./numbers { NumberRange }
+import ./quotas { NoRoom }
 import ./search { Search }
 import ./syntax
-import ./wire { NoRoom }
 
 pub const max_publisher_line_size = 1 << 20
 pub const max_reader_line_size = 16 << 10  // Anyone can send these, and needn't finish them.

@@ -9,6 +9,7 @@ import ./archive { Unsent, memory_when_saved }
 import ./article { IndexedArticle }
 import ./inbox { Inbox, Notice, Offer }
 import ./numbers { NotedNumbers, NumberRange }
+import ./quotas { NoRoom, Quotas }
 import ./search { Search }
 import ./search_index { Found, ReaderId, SearchIndex }
 
@@ -17,9 +18,6 @@ const offer_added = tasks.Notify.new()
 pub shared port Shared = SharedState<Wire>
 
 data Limits {
-  searches_per_reader: Size = 1000,
-  searches_per_address: Size = 50_000,   // so that one machine can't take them all
-  searches_in_all: Size = 250_000,       // This bounds the time that publishing takes.
   search_memory: Size = Size.largest(),  // the memory that all searches may take
   backlog: Size = 16 << 20,              // the size of the offers that may wait for one reader
   backlog_when_short: Size = 1 << 20,    // the same, once the server is short of memory
@@ -112,11 +110,9 @@ pub type Wire {
   limits: Limits = Limits {},
   readers: Readers = Table(),
   readers_joined: Int = 0,
-  signed_in: Table<Text, ReaderId> = Table(),    // each account's connection
-  edit_counts: Table<Text, Int> = Table(),       // how often each account's searches have changed
-  search_count: Size = 0,                        // of the guests' searches
-  places_held: Table<ReaderId, Bool> = Table(),  // by those who are saving a new search
-  search_counts_by_address: Table<u64, Size> = Table(),
+  signed_in: Table<Text, ReaderId> = Table(),  // each account's connection
+  edit_counts: Table<Text, Int> = Table(),     // how often each account's searches have changed
+  quotas: Quotas = Quotas(),
   search_memory: Int = 0,  // of the readers' searches, the saved ones, and what's held
   memory_held: Table<(ReaderId, Need), Int> = Table(),  // for one being saved, or for past ones
   index: SearchIndex = SearchIndex(),
@@ -205,9 +201,8 @@ fn Wire.visit_tables(edit self, edit visitor: Visitor) {
   visit_readers(edit @readers, edit visitor)
   @signed_in.visit(edit visitor)
   @edit_counts.visit(edit visitor)
-  @places_held.visit(edit visitor)
+  @quotas.visit_tables(edit visitor)
   @memory_held.visit(edit visitor)
-  @search_counts_by_address.visit(edit visitor)
   @index.visit_tables(edit visitor)
 }
 
@@ -378,8 +373,6 @@ pub fn Wire.follow_edit(
 
 pub fn Wire.edit_count(self, account: Str) -> Int { @edit_counts.get(account) else 0 }
 
-pub type NoRoom = for_reader | for_address | on_server
-
 // A search replaces any of the reader's that has its name. The archive has `saved_in_all` more.
 pub fn Wire.watch(edit self, reader: ReaderId, search: Frozen<Search>, saved_in_all: Size)
     fails NoRoom {
@@ -402,10 +395,7 @@ pub fn Wire.watch(edit self, reader: ReaderId, search: Frozen<Search>, saved_in_
 
   row = @readers.at(reader)
   :guest(address) = row.role else panic("a signed-in reader's searches are saved first")
-  if not row.searches.has(search.name) {
-    from_address = @search_counts_by_address.get(address) else 0
-    @check_room(row.searches.size(), from_address, saved_in_all)
-  }
+  if not row.searches.has(search.name) { @quotas.check(row.searches.size(), address, saved_in_all) }
 
   growth = search.memory - (row.searches.get(search.name)?.memory else 0)
   @check_memory(@search_memory, @search_memory + growth, :watching)
@@ -437,26 +427,6 @@ fn Wire.put_search(edit self, reader: ReaderId, search: Frozen<Search>) {
   @search_memory += search.memory
 }
 
-fn Wire.check_room(self, of_reader: Size, from_address: Size?, saved_in_all: Size) fails NoRoom {
-  if of_reader >= @limits.searches_per_reader { fail :for_reader }
-  if from_address is some(count) and count >= @limits.searches_per_address { fail :for_address }
-  if @search_count + @places_held.size() + saved_in_all >= @limits.searches_in_all {
-    fail :on_server
-  }
-}
-
-// Counts a new search while it's being saved, so that nobody takes the last place meanwhile.
-pub fn Wire.hold_place(edit self, reader: ReaderId, saved_for_reader: Size, saved_in_all: Size)
-    fails NoRoom {
-  @check_room(saved_for_reader, from_address: none, saved_in_all)
-  @places_held.put(reader, true)
-}
-
-pub fn Wire.release_place(edit self, reader: ReaderId) {
-  @places_held.remove(reader)
-  @release_memory(reader, :watching)
-}
-
 // Whether searches take no more memory than they may, or at least no more than they did.
 spec fn Wire.kept_within(self, before: Wire, need: Need) -> Bool {
   @search_memory <= max(before.search_memory, before.limits.search_memory_for(need))
@@ -466,17 +436,26 @@ fn Wire.check_memory(self, before: Int, after: Int, need: Need) fails NoRoom {
   if after > before and after > @limits.search_memory_for(need) { fail :on_server }
 }
 
-// Holds the memory for a search while it's being saved, until `release_place`.
-pub fn Wire.hold_for_saving(edit self, reader: ReaderId, account: Str, search: Search)
+// What the archive says of a search that's about to be saved.
+pub data SavedCounts { is_new: Bool, of_account: Size, in_all: Size }
+
+// Takes a search's place and its memory while it's being saved, so that nobody else does meanwhile.
+pub fn Wire.reserve(edit self, reader: ReaderId, account: Str, search: Search, saved: SavedCounts)
     fails NoRoom {
   claim @kept_within(old self, :watching)
 
+  if saved.is_new { @quotas.reserve(reader, saved.of_account, saved.in_all) }
   earlier = @readers.at(reader).searches.get(search.name)
   growth = search.memory
     + memory_when_saved(account, search.name, search.text)
     - (earlier?.memory else 0)
     - memory_when_saved(account, search.name, earlier?.text)
   @hold_memory(reader, :watching, max(growth, 0))
+}
+
+pub fn Wire.release_reservation(edit self, reader: ReaderId) {
+  @quotas.release(reader)
+  @release_memory(reader, :watching)
 }
 
 // Holds the memory for those of a catch-up's searches that it doesn't share with the wire.
@@ -507,11 +486,7 @@ fn Wire.release_memory(edit self, reader: ReaderId, need: Need) {
 
 // The archive counts a signed-in reader's searches.
 fn Wire.count_searches(edit self, reader: ReaderId, change: Int) {
-  :guest(address) = @role_of(reader) else return
-  @search_count += change
-  edit from_address = @search_counts_by_address.get_or_insert(address, 0)
-  from_address += change
-  if from_address == 0 { @search_counts_by_address.remove(address) }
+  if @role_of(reader) is :guest(address) { @quotas.count(address, change) }
 }
 
 // Returns false if the reader has no such search.

@@ -2,10 +2,27 @@ import random
 import ./article { Article }
 import ./delivery { Delivery }
 import ./model { Passage, Wish }
+import ./quotas { SearchLimits }
 import ./syntax
 
 fn Wire.watch_for(edit self, reader: ReaderId, name: Str, query: Str, saved_in_all: Size = 0) {
   @watch(reader, Frozen.of(syntax.parse_search(name, query)), saved_in_all)
+}
+
+fn search_with(name: Str, words: Int) -> Frozen<Search> {
+  Frozen.of(syntax.parse_saved(name, "oil ".repeat(words)))
+}
+
+fn Wire.reserve_for(
+  edit self,
+  reader: ReaderId,
+  account: Str,
+  search: Frozen<Search>,
+  of_account: Size = 0,
+  in_all: Size = 0,
+) {
+  is_new = not @readers.at(reader).searches.has(search.name)
+  @reserve(reader, account, search.value, SavedCounts { is_new, of_account, in_all })
 }
 
 fn Wire.post(edit self, id: Str, headline: Str = "Oil", body: Str = "") {
@@ -103,11 +120,11 @@ test "a reader who leaves takes its searches out of the index" {
   wire.watch_for(ann, "other", "coal")
   wire.leave(ann)
   expect wire.index.is_empty() and wire.readers.is_empty()
-  expect wire.search_counts_by_address.is_empty()
+  expect wire.quotas.by_address.is_empty()
 }
 
 test "searches are limited for each reader and in all, but replacing one needs no new place" {
-  var wire = Wire { limits: Limits { searches_per_reader: 2, searches_in_all: 3 } }
+  var wire = Wire { quotas: Quotas(SearchLimits { per_reader: 2, in_all: 3 }) }
   ann = wire.join(address: 1)
   bo = wire.join(address: 1)
   for name in ["a", "b"] { wire.watch_for(ann, name, "oil") }
@@ -118,11 +135,11 @@ test "searches are limited for each reader and in all, but replacing one needs n
   wire.watch_for(ann, "b", "gas")
   wire.leave(ann)
   wire.watch_for(bo, "b", "oil")
-  expect wire.search_count == 2
+  expect wire.quotas.of_guests == 2
 }
 
 test "an address can't get more searches by opening more connections" {
-  var wire = Wire { limits: Limits { searches_per_address: 1 } }
+  var wire = Wire { quotas: Quotas(SearchLimits { per_address: 1 }) }
   first = wire.join(address: 1)
   second = wire.join(address: 1)
   elsewhere = wire.join(address: 2)
@@ -134,8 +151,8 @@ test "an address can't get more searches by opening more connections" {
 }
 
 test "saved searches count toward the reader's and the server's limits, but no address's" {
-  limits = Limits { searches_per_reader: 2, searches_per_address: 1, searches_in_all: 4 }
-  var wire = Wire { limits }, tx = Tx.for_test()
+  limits = SearchLimits { per_reader: 2, per_address: 1, in_all: 4 }
+  var wire = Wire { quotas: Quotas(limits) }, tx = Tx.for_test()
   ann = wire.join(address: 1)
   wire.sign_in(
     edit tx,
@@ -144,23 +161,20 @@ test "saved searches count toward the reader's and the server's limits, but no a
     ["a", "b"].map(name => Frozen.of(syntax.parse_search(name, "oil"))),
   )
   wire.go_live(ann)
-  expect wire.hold_place(ann, saved_for_reader: 2, saved_in_all: 2) fails NoRoom.for_reader
+  added = search_with("c", 1)
+  expect wire.reserve_for(ann, "ann", added, of_account: 2, in_all: 2) fails NoRoom.for_reader
 
   guest = wire.join(address: 1)
   wire.watch_for(guest, "a", "oil", saved_in_all: 2)
-  wire.hold_place(ann, saved_for_reader: 0, saved_in_all: 2)
-  expect wire.hold_place(ann, saved_for_reader: 0, saved_in_all: 2) fails NoRoom.on_server
+  wire.reserve_for(ann, "ann", added, of_account: 0, in_all: 2)
+  expect wire.reserve_for(ann, "ann", added, of_account: 0, in_all: 2) fails NoRoom.on_server
 
   other = wire.join(address: 2)
   expect wire.watch_for(other, "a", "oil", saved_in_all: 2) fails NoRoom.on_server
-  for _ in 0..2 { wire.release_place(ann) }  // A cleanup may range twice.
+  for _ in 0..2 { wire.release_reservation(ann) }  // A cleanup may range twice.
   wire.leave(ann)
   expect wire.watch_for(other, "a", "oil", saved_in_all: 3) fails NoRoom.on_server
   wire.watch_for(other, "a", "oil", saved_in_all: 2)
-}
-
-fn search_with(name: Str, words: Int) -> Frozen<Search> {
-  Frozen.of(syntax.parse_saved(name, "oil ".repeat(words)))
 }
 
 test "searches may take exactly their limit, and the last quarter is only for signing in" {
@@ -177,8 +191,8 @@ test "searches may take exactly their limit, and the last quarter is only for si
   }
 
   ann = wire.signed_in.at("ann")
-  expect wire.hold_for_saving(ann, "ann", search_with("a", 10).value) fails NoRoom.on_server
-  wire.hold_for_saving(ann, "ann", search_with("a", 9).value)
+  expect wire.reserve_for(ann, "ann", search_with("a", 10)) fails NoRoom.on_server
+  wire.reserve_for(ann, "ann", search_with("a", 9))
   expect wire.hold_for_past(ann, Map.of_pairs([("a", search_with("a", 1))])) fails NoRoom.on_server
   wire.hold_for_past(ann, Map.of_pairs([("a", search_with("a", 9))]))
   wire.watch(guest, search_with("a", 9), 0)
@@ -220,12 +234,12 @@ test "whatever readers do, their searches stay within the limit, and give all of
         (2, :catching_up(_)) => draft.hold_for_past(reader, Map.of_pairs([(search.name, search)]))
         (_, :catching_up(account) | :live(account)) => {
           change = if rng.below(4) == 0 { none } else { some(search) }
-          if change is not none { draft.hold_for_saving(reader, account, search.value) }
+          if change is not none { draft.reserve_for(reader, account, search) }
           before = memory_saved(saved)
           _ = saved.swap_remove((account, search.name))
           if change is not none { saved[(account, search.name)] = search }
           draft.follow_edit(account, search.name, change, memory_saved(saved) - before)
-          draft.release_place(reader)
+          draft.release_reservation(reader)
         }
         (_, :replaced) => {}
       }
