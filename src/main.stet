@@ -15,6 +15,7 @@ import ./archive { Retention, database }
 import ./feed
 import ./recall { Recalls }
 import ./room { Pressure }
+import ./search_budget { SearchBudget }
 import ./shelves { Shelved }
 import ./talk
 import ./wire { Shared }
@@ -40,7 +41,7 @@ fn main() {
 
   setup = talk.Setup { publishers, readers, retention: Retention { articles: keep } }
   with saved_state.Store = saved_state_disk.open(database),
-      Shared = wire.new(room.for_searches(), database.state().memory_of_searches()),
+      Shared = wire.new(SearchBudget(room.for_searches(), database.state().memory_of_searches())),
       Pressure = room.new(),
       Recalls = recall.new(),
       Shelved = shelves.new() {

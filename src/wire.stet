@@ -11,29 +11,15 @@ import ./inbox { Inbox, Notice, Offer }
 import ./numbers { NotedNumbers, NumberRange }
 import ./quotas { NoRoom, Quotas }
 import ./search { Search }
+import ./search_budget { SearchBudget }
 import ./search_index { Found, ReaderId, SearchIndex }
 
 const offer_added = tasks.Notify.new()
 
 pub shared port Shared = SharedState<Wire>
 
-data Limits {
-  search_memory: Size = Size.largest(),  // the memory that all searches may take
-  backlog: Size = 16 << 20,              // the size of the offers that may wait for one reader
-  backlog_when_short: Size = 1 << 20,    // the same, once the server is short of memory
-}
-
-// Why searches need more memory.
-type Need = watching | catching_up
-
-// `watch` leaves a quarter, so that neither strangers nor saved searches keep a reader from signing
-// in, which they have to do before they can remove any.
-fn Limits.search_memory_for(self, need: Need) -> Size {
-  match need {
-    :watching => @search_memory - @search_memory / 4
-    :catching_up => @search_memory
-  }
-}
+// The size of the offers that may wait for one reader, and the same once memory is short.
+data Limits { backlog: Size = 16 << 20, backlog_when_short: Size = 1 << 20 }
 
 // A reader here is one connection. Its account is the name that it signed in under, in READERS, and
 // its searches are then a copy of that account's in the archive.
@@ -113,8 +99,7 @@ pub type Wire {
   signed_in: Table<Text, ReaderId> = Table(),  // each account's connection
   edit_counts: Table<Text, Int> = Table(),     // how often each account's searches have changed
   quotas: Quotas = Quotas(),
-  search_memory: Int = 0,  // of the readers' searches, the saved ones, and what's held
-  memory_held: Table<(ReaderId, Need), Int> = Table(),  // for one being saved, or for past ones
+  budget: SearchBudget = SearchBudget(),
   index: SearchIndex = SearchIndex(),
   pub readonly events_seen: Int = 0,  // the place of the archive's last event that has got here
 }
@@ -202,13 +187,12 @@ fn Wire.visit_tables(edit self, edit visitor: Visitor) {
   @signed_in.visit(edit visitor)
   @edit_counts.visit(edit visitor)
   @quotas.visit_tables(edit visitor)
-  @memory_held.visit(edit visitor)
+  @budget.visit_tables(edit visitor)
   @index.visit_tables(edit visitor)
 }
 
-pub fn new(room_for_searches: Size, memory_saved: Int) -> SharedState<Wire> {
-  wire = Wire { limits: Limits { search_memory: room_for_searches }, search_memory: memory_saved }
-  shared_state.new(wire, Wire.visit_tables)
+pub fn new(take budget: SearchBudget) -> SharedState<Wire> {
+  shared_state.new(Wire { budget }, Wire.visit_tables)
 }
 
 // What's woken when the reader is offered an article.
@@ -235,7 +219,7 @@ pub fn Wire.leave(edit self, reader: ReaderId) {
   }
 
   @unwatch_all(reader)
-  @release_memory(reader, :catching_up)
+  @budget.release(reader, :catching_up)
   if @role_of(reader) is :catching_up(account) | :live(account) { @signed_in.remove(account) }
   @readers.remove(reader)
 }
@@ -278,7 +262,7 @@ pub fn Wire.sign_in(
 ) fails NoRoom {
   require @role_of(reader) is :guest(_) and not @has_searches(reader)
   claim if succeeds {
-    @signed_in.get(account) == reader and @kept_within(old self, :catching_up)
+    @signed_in.get(account) == reader and @budget.kept_within(old @budget, :catching_up)
   }
 
   claim if succeeds {
@@ -293,7 +277,7 @@ pub fn Wire.sign_in(
     }
   }
 
-  memory_before = @search_memory
+  used_before = @budget.used
   if @signed_in.get(account) is some(earlier) {
     @unwatch_all(earlier)
     @readers.at_to_edit(earlier).role = :replaced
@@ -303,7 +287,7 @@ pub fn Wire.sign_in(
   @signed_in.put(account, reader)
   @readers.at_to_edit(reader).role = :catching_up(account)
   @put_searches(reader, searches)
-  @check_memory(memory_before, @search_memory, :catching_up)
+  @budget.check(used_before, @budget.used, :catching_up)
 }
 
 fn Wire.put_searches(edit self, reader: ReaderId, searches: [Frozen<Search>]) {
@@ -339,7 +323,7 @@ pub fn Wire.go_live(edit self, reader: ReaderId) {
   :catching_up(account) = row.role else panic("only a reader who's catching up goes live")
   row.role = :live(account)
   row.noted = NotedNumbers()
-  @release_memory(reader, :catching_up)
+  @budget.release(reader, :catching_up)
 }
 
 // Copies a change that has been saved. With no search, it removes the one of that name.
@@ -348,7 +332,7 @@ pub fn Wire.follow_edit(
   account: Str,
   name: Str,
   search: Frozen<Search>?,
-  memory_saved: Int,
+  memory_added: Int,
 ) {
   require search is not some(named) or named.name == name
   claim every owner: ReaderId {
@@ -362,7 +346,7 @@ pub fn Wire.follow_edit(
     }
   }
 
-  @search_memory += memory_saved
+  @budget.count(memory_added)
   @edit_counts.put(account, @edit_count(account) + 1)
   reader = @signed_in.get(account) else return
   match search {
@@ -381,7 +365,7 @@ pub fn Wire.watch(edit self, reader: ReaderId, search: Frozen<Search>, saved_in_
     succeeds
   }
 
-  claim @kept_within(old self, :watching)
+  claim @budget.kept_within(old @budget, :watching)
   claim every owner: ReaderId {
     every name: Text {
       @search_of(owner, name)
@@ -398,15 +382,13 @@ pub fn Wire.watch(edit self, reader: ReaderId, search: Frozen<Search>, saved_in_
   if not row.searches.has(search.name) { @quotas.check(row.searches.size(), address, saved_in_all) }
 
   growth = search.memory - (row.searches.get(search.name)?.memory else 0)
-  @check_memory(@search_memory, @search_memory + growth, :watching)
+  @budget.check(@budget.used, @budget.used + growth, :watching)
   @put_search(reader, search)
 }
 
 fn Wire.put_search(edit self, reader: ReaderId, search: Frozen<Search>) {
-  claim @search_memory
-    == old @search_memory
-      + search.memory
-      - ((old self).search_of(reader, search.name)?.memory else 0)
+  claim @budget.used
+    == old @budget.used + search.memory - ((old self).search_of(reader, search.name)?.memory else 0)
   claim every other: ReaderId { @readers.has(other) == (old @readers).has(other) }
   claim keep_their_roles(@readers, old @readers) and identical(@signed_in, old @signed_in)
   claim every owner: ReaderId {
@@ -423,17 +405,7 @@ fn Wire.put_search(edit self, reader: ReaderId, search: Frozen<Search>) {
   _ = @unwatch(reader, search.name)
   @readers.at_to_edit(reader).searches.put(search.name, search)
   @index.add(reader, search)
-  @count_searches(reader, 1)
-  @search_memory += search.memory
-}
-
-// Whether searches take no more memory than they may, or at least no more than they did.
-spec fn Wire.kept_within(self, before: Wire, need: Need) -> Bool {
-  @search_memory <= max(before.search_memory, before.limits.search_memory_for(need))
-}
-
-fn Wire.check_memory(self, before: Int, after: Int, need: Need) fails NoRoom {
-  if after > before and after > @limits.search_memory_for(need) { fail :on_server }
+  @count_search(reader, search.memory, 1)
 }
 
 // What the archive says of a search that's about to be saved.
@@ -442,7 +414,7 @@ pub data SavedCounts { is_new: Bool, of_account: Size, in_all: Size }
 // Takes a search's place and its memory while it's being saved, so that nobody else does meanwhile.
 pub fn Wire.reserve(edit self, reader: ReaderId, account: Str, search: Search, saved: SavedCounts)
     fails NoRoom {
-  claim @kept_within(old self, :watching)
+  claim @budget.kept_within(old @budget, :watching)
 
   if saved.is_new { @quotas.reserve(reader, saved.of_account, saved.in_all) }
   earlier = @readers.at(reader).searches.get(search.name)
@@ -450,42 +422,30 @@ pub fn Wire.reserve(edit self, reader: ReaderId, account: Str, search: Search, s
     + memory_when_saved(account, search.name, search.text)
     - (earlier?.memory else 0)
     - memory_when_saved(account, search.name, earlier?.text)
-  @hold_memory(reader, :watching, max(growth, 0))
+  @budget.hold(reader, :watching, max(growth, 0))
 }
 
 pub fn Wire.release_reservation(edit self, reader: ReaderId) {
   @quotas.release(reader)
-  @release_memory(reader, :watching)
+  @budget.release(reader, :watching)
 }
 
 // Holds the memory for those of a catch-up's searches that it doesn't share with the wire.
 pub fn Wire.hold_for_past(edit self, reader: ReaderId, searches: Map<Text, Frozen<Search>>)
     fails NoRoom {
-  claim @kept_within(old self, :catching_up)
+  claim @budget.kept_within(old @budget, :catching_up)
 
   var memory = 0
   for name, search in searches {
     if @find_search(reader, name, search.text) is none { memory += search.memory }
   }
 
-  @hold_memory(reader, :catching_up, memory)
+  @budget.hold(reader, :catching_up, memory)
 }
 
-// This replaces what the reader was holding for that need.
-fn Wire.hold_memory(edit self, reader: ReaderId, need: Need, memory: Int) fails NoRoom {
-  after = @search_memory + memory - (@memory_held.get((reader, need)) else 0)
-  @check_memory(@search_memory, after, need)
-  @memory_held.put((reader, need), memory)
-  @search_memory = after
-}
-
-fn Wire.release_memory(edit self, reader: ReaderId, need: Need) {
-  @search_memory -= @memory_held.get((reader, need)) else 0
-  @memory_held.remove((reader, need))
-}
-
-// The archive counts a signed-in reader's searches.
-fn Wire.count_searches(edit self, reader: ReaderId, change: Int) {
+// Every search that enters or leaves the index goes through here, with a change of 1 or -1.
+fn Wire.count_search(edit self, reader: ReaderId, memory: Size, change: Int) {
+  @budget.count(change * memory)
   if @role_of(reader) is :guest(address) { @quotas.count(address, change) }
 }
 
@@ -494,7 +454,7 @@ pub fn Wire.unwatch(edit self, reader: ReaderId, name: Str) -> Bool {
   claim every other: ReaderId { @readers.has(other) == (old @readers).has(other) }
   claim keep_their_roles(@readers, old @readers) and identical(@signed_in, old @signed_in)
   claim result == ((old self).search_of(reader, name) is not none)
-  claim @search_memory == old @search_memory - ((old self).search_of(reader, name)?.memory else 0)
+  claim @budget.used == old @budget.used - ((old self).search_of(reader, name)?.memory else 0)
   claim every owner: ReaderId {
     every other: Text {
       @search_of(owner, other)
@@ -505,9 +465,9 @@ pub fn Wire.unwatch(edit self, reader: ReaderId, name: Str) -> Bool {
   edit searches = @readers.at_to_edit(reader).searches
   search = searches.get(name) else return false
   @index.remove(reader, search)
-  @search_memory -= search.memory
+  memory = search.memory
   searches.remove(name)
-  @count_searches(reader, -1)
+  @count_search(reader, memory, -1)
   true
 }
 

@@ -179,7 +179,7 @@ test "saved searches count toward the reader's and the server's limits, but no a
 
 test "searches may take exactly their limit, and the last quarter is only for signing in" {
   memory = search_with("a", 9).memory
-  var wire = Wire { limits: Limits { search_memory: 4 * memory } }, tx = Tx.for_test()
+  var wire = Wire { budget: SearchBudget(4 * memory) }, tx = Tx.for_test()
   guest = wire.join(address: 1)
   for name in ["a", "b", "c"] { wire.watch(guest, search_with(name, 9), 0) }
   expect wire.watch(guest, search_with("d", 1), 0) fails NoRoom.on_server
@@ -211,7 +211,7 @@ test "whatever readers do, their searches stay within the limit, and give all of
 ) {
   limit = 30_000
   var rng = random.new(seed), tx = Tx.for_test(), saved = Map<(Text, Text), Frozen<Search>>()
-  var wire = Wire { limits: Limits { search_memory: limit } }
+  var wire = Wire { budget: SearchBudget(limit) }
   var readers = List.filled_by(4, _ => wire.join(address: 1))
   for _ in 0..100 {
     who = rng.below(4)
@@ -253,11 +253,11 @@ test "whatever readers do, their searches stay within the limit, and give all of
       searches.keys().sum(name => searches.at(name).memory)
     })
 
-    expect in_wire + memory_saved(saved) <= wire.search_memory <= limit
+    expect in_wire + memory_saved(saved) <= wire.budget.used <= limit
   }
 
   for reader in readers { wire.leave(reader) }
-  expect wire.search_memory == memory_saved(saved) and wire.memory_held.is_empty()
+  expect wire.budget.used == memory_saved(saved) and wire.budget.held.is_empty()
 }
 
 // Expects an excerpt's HTML to be its part of the field, with just the marks' characters marked.
