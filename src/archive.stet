@@ -148,10 +148,11 @@ pub fn Archive.size_of(self, number: Int) -> Size {
   @receipts.get(number)?.size else panic("a kept article has a receipt")
 }
 
-// Whether the article's id is still remembered.
-pub fn Archive.has_id(self, number: Int) -> Bool {
-  receipt = @receipts.get(number) else return false
-  @numbers.has((receipt.publisher, receipt.id))
+// Reads the rows for an article's id, only to see whether `disk.read` fails. Catch-ups don't read
+// ids, so those are unlikely to be in the store's cache.
+pub fn Archive.probe_disk(self, number: Int) {
+  receipt = @receipts.get(number) else return
+  _ = @numbers.has((receipt.publisher, receipt.id))
 }
 
 // Returns none if the article is no longer kept.

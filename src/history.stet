@@ -5,7 +5,7 @@
 import shared_state
 import ./archive { database }
 import ./article { IndexedArticle }
-import ./disk { Unreadable }
+import ./disk
 import ./feed
 import ./protocol
 import ./search { Search }
@@ -15,13 +15,16 @@ import ./wire { Shared }
 
 pub type History {
   reader: ReaderId,
-  account: Text,
+  pub readonly account: Text,
   searches: Map<Text, Frozen<Search>> = Map(),
   next_edit: Int? = none,   // the number of the first article that those searches aren't right for
   edit_count: Int? = none,  // the wire's count for the account, when they were found
 }
 
 pub fn History.new(reader: ReaderId, take account: Text) -> History { History { reader, account } }
+
+// Returns a history for the same reader that has read nothing yet.
+pub fn History.restarted(self) -> History { History(@reader, @account) }
 
 // Brings the searches up to this article, unless it's no longer kept. Numbers may not go down.
 pub fn History.move_to(edit self, number: Int) {
@@ -68,26 +71,6 @@ fn History.put(edit self, name: Str, text: Str) {
   reader = @reader
   @searches[name] = shared_state.read(Shared, state => state.find_search(reader, name, text))
     else Frozen.of(syntax.parse_saved(name, text))
-}
-
-// Returns the last article in `first..=last` whose searches can't be found, given that the first's
-// can't. An edit that can't be read hides the searches for every article before it.
-pub fn History.last_hidden(self, first: Int, last: Int) -> Int {
-  claim if succeeds { first <= result <= max(first, last) }
-
-  var hidden = first, known = last + 1
-  while known - hidden > 1 {
-    middle = hidden + (known - hidden) / 2
-    var trial = History(@reader, @account)
-    trial.move_to(middle) catch Unreadable(_) {
-      hidden = middle
-      continue
-    }
-
-    known = middle
-  }
-
-  hidden
 }
 
 pub fn History.has_searches(self) -> Bool { not @searches.is_empty() }
