@@ -12,6 +12,7 @@ import server/listener
 import server/saved_state
 import server/saved_state_disk
 import ./archive { Retention, database }
+import ./catch_up
 import ./feed
 import ./recall { Recalls }
 import ./room { Pressure }
@@ -19,6 +20,9 @@ import ./search_budget { SearchBudget }
 import ./shelves { Shelved }
 import ./talk
 import ./wire { Shared }
+
+// The numbers that are noted for a catch-up are only taken by the step that's proved to skip none.
+claim never uses wire.Wire.take_noted except [catch_up.Progress.skip_unwanted]
 
 data Options is cli.Cli {
   listen: net.Address,   // where readers and publishers connect

@@ -119,7 +119,7 @@ fn send_catch_up(
   }
 
   claim if succeeds {
-    catch_up.next > through and send_article never failed and send_line never failed
+    catch_up.progress.next > through and send_article never failed and send_line never failed
   }
 
   while catch_up.has_more(through) {
@@ -289,7 +289,7 @@ fn Session.sign_in(edit self, token: Str, handled: Int?, readers: config.Tokens)
       and accounts.sign_in(reader: @reader, account: name) returned _
       and @catch_up is some(started)
       and started.account == name
-      and handled == started.next - 1
+      and handled == started.progress.next - 1
   } else {
     identical(self, old self)
   }

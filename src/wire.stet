@@ -48,6 +48,7 @@ pub type Wire {
   quotas: Quotas = Quotas(),
   budget: SearchBudget = SearchBudget(),
   index: SearchIndex = SearchIndex(),
+  pub readonly newest: Int = 0,  // the number of the last article that has got here, if any has
   pub readonly events_seen: Int = 0,  // the place of the archive's last event that has got here
 }
   // The index holds exactly the readers' searches.
@@ -69,9 +70,17 @@ pub type Wire {
   claim every account: Text {
     if @signed_in.get(account) is some(reader) { @is_signed_in_as(reader, account) }
   }
+  // Each new number is beyond all of those that have been noted.
+  claim every reader: ReaderId {
+    if @readers.get(reader) is some(row) { row.noted.ends_by(@newest) }
+  }
   // Nothing else adds to a reader's inbox, or takes from it.
   claim every method except [publish, take_notice, drop_slow_readers] {
     keep_their_news(@readers, old @readers)
+  }
+  // Nothing else changes the numbers that are noted for a catch-up.
+  claim every method except [publish, take_noted] {
+    keep_their_notes(@readers, old @readers) and @newest == old @newest
   }
 
 spec fn Wire.search_of(self, reader: ReaderId, name: Text) -> Frozen<Search>? {
@@ -98,12 +107,20 @@ spec fn keep_their_news(readers: Readers, earlier: Readers) -> Bool {
   }
 }
 
+spec fn keep_their_notes(readers: Readers, earlier: Readers) -> Bool {
+  every reader: ReaderId {
+    if readers.get(reader) is some(after) and earlier.get(reader) is some(before) {
+      identical(after.noted, before.noted)
+    }
+  }
+}
+
 spec fn search_in(readers: Readers, reader: ReaderId, name: Text) -> Frozen<Search>? {
   if readers.get(reader) is some(row) { row.searches.get(name) } else { none }
 }
 
 fn Reader.visit_tables(edit self, edit visitor: Visitor) {
-  claim @has_news_of(old self) and @role == old @role
+  claim @has_news_of(old self) and @role == old @role and identical(@noted, old @noted)
   claim every name: Text { @searches.get(name) == (old @searches).get(name) }
 
   @searches.visit(edit visitor)
@@ -112,6 +129,7 @@ fn Reader.visit_tables(edit self, edit visitor: Visitor) {
 
 fn visit_readers(edit readers: Readers, edit visitor: Visitor) {
   claim keep_their_news(readers, old readers) and keep_their_roles(readers, old readers)
+  claim keep_their_notes(readers, old readers)
   claim every reader: ReaderId { readers.has(reader) == (old readers).has(reader) }
   claim every reader: ReaderId {
     every name: Text {

@@ -86,7 +86,7 @@ test "a reader who's catching up gets just the numbers of its articles, in a lim
   }
 
   var ranges = List<NumberRange>()
-  while wire.take_noted(ann) is some(range) { ranges.push(range) }
+  while wire.take_noted(ann, from: 1) is some(range) { ranges.push(range) }
   expect ranges[..2] == [NumberRange { from: 1, to: 3 }, NumberRange { from: 5, to: 5 }]
   expect ranges[998..]
     == [NumberRange { from: 1999, to: 1999 }, NumberRange { from: 2001, to: 2999 }]
@@ -94,7 +94,7 @@ test "a reader who's catching up gets just the numbers of its articles, in a lim
 
   wire.go_live(ann)
   wire.post("3001")
-  expect wire.next_id(ann) == "3001" and wire.take_noted(ann) is none
+  expect wire.next_id(ann) == "3001" and wire.take_noted(ann, from: 1) is none
 }
 
 test "a shortage of memory drops only the readers with a long backlog" {
@@ -319,7 +319,7 @@ test "the wire agrees with a plain model" (seed: u64) {
   var rng = random.new(seed), wire = Wire {}
   var readers = List.filled_by(3, _ => wire.join(address: 1))
   var wishes = List.filled(3, Map<Text, Wish>())
-  for step in 0..60 {
+  for step in 1..=60 {
     who = rng.below(3)
     name = "s{rng.below(4)}"
     match rng.below(20) {

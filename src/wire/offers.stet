@@ -13,6 +13,9 @@ pub fn Wire.publish(
   number: Int,
   article: Frozen<IndexedArticle>,
 ) -> ignorable Audience {
+  require number > @newest
+  claim @newest == number
+
   // Each reader who wants the article is offered it, and nobody is offered it twice.
   claim every reader: ReaderId {
     if (old @readers).get(reader) is some(before) {
@@ -21,6 +24,7 @@ pub fn Wire.publish(
     }
   }
 
+  @newest = number
   found = @candidates(article)
   offer_to(edit @readers, edit tx, number, article, found, @limits.backlog)
   is_noted = found.any((reader, _) => @role_of(reader) is :catching_up(_))
@@ -144,7 +148,12 @@ spec fn Reader.is_served(
 // A reader who's catching up gets the offer's number, and any other the offer itself.
 spec fn Reader.was_offered(self, before: Reader, offer: Offer, max_backlog: Int) -> Bool {
   if before.role is :catching_up(_) {
-    identical(self, Reader { ..before, noted: @noted }) and @noted.has(offer.number)
+    identical(self, Reader { ..before, noted: @noted })
+      and @noted.has(offer.number)
+      and @noted.ends_by(offer.number)
+      and every earlier: Int {
+        if before.noted.has(earlier) { @noted.has(earlier) }
+      }
   } else {
     identical(self, Reader { ..before, inbox: @inbox })
       and @inbox.was_offered(before.inbox, offer, max_backlog)

@@ -86,7 +86,7 @@ fn Wire.put_searches(edit self, reader: ReaderId, searches: [Frozen<Search>]) {
   }
 
   for search in searches {
-    invariant keep_their_news(@readers, old @readers)
+    invariant keep_their_news(@readers, old @readers) and keep_their_notes(@readers, old @readers)
 
     @put_search(reader, search)
   }
@@ -107,7 +107,7 @@ fn Wire.unwatch_all(edit self, reader: ReaderId) {
       if @search_of(reader, other) is not none { names[done..].has(other) }
     }
 
-    invariant keep_their_news(@readers, old @readers)
+    invariant keep_their_news(@readers, old @readers) and keep_their_notes(@readers, old @readers)
     invariant every owner: ReaderId {
       every other: Text {
         owner == reader or @search_of(owner, other) == (old self).search_of(owner, other)

@@ -52,13 +52,24 @@ pub fn Wire.hold_for_past(edit self, reader: ReaderId, searches: Map<Text, Froze
   @budget.hold(reader, :catching_up, memory)
 }
 
-// Returns the next articles that a reader who's catching up would have been offered.
-pub fn Wire.take_noted(edit self, reader: ReaderId) -> NumberRange? {
-  @readers.at_to_edit(reader).noted.take_first()
+// Whether the number is noted for the reader, or is new enough that it still could be.
+pub spec fn Wire.may_owe(self, reader: ReaderId, number: Int) -> Bool {
+  number > @newest or (@readers.get(reader) is some(row) and row.noted.has(number))
+}
+
+// Returns the next articles, from `from` on, that a catch-up's reader would have been offered.
+pub fn Wire.take_noted(edit self, reader: ReaderId, from: Int) -> NumberRange? {
+  claim @newest == old @newest
+  claim every other: ReaderId {
+    other == reader or identical(@readers.get(other), (old @readers).get(other))
+  }
+
+  @readers.at_to_edit(reader).noted.take_from(from)
 }
 
 // From here on, the reader is offered articles. Its catch-up must have dealt with every one so far.
 pub fn Wire.go_live(edit self, reader: ReaderId) {
+  require @readers.at(reader).noted.is_empty()
   claim every owner: ReaderId {
     every name: Text { @search_of(owner, name) == (old self).search_of(owner, name) }
   }
@@ -66,7 +77,6 @@ pub fn Wire.go_live(edit self, reader: ReaderId) {
   edit row = @readers.at_to_edit(reader)
   :catching_up(account) = row.role else panic("only a reader who's catching up goes live")
   row.role = :live(account)
-  row.noted = NotedNumbers()
   @budget.release(reader, :catching_up)
 }
 
