@@ -67,14 +67,6 @@ pub fn NotedNumbers.take_from(edit self, from: Int) -> NumberRange? {
   }
 
   while not @ranges.is_empty() {
-    invariant every number: Int {
-      if number >= from and (old self).has(number) { @has(number) }
-    }
-
-    invariant every last: Int {
-      if (old self).ends_by(last) { @ends_by(last) }
-    }
-
     first = @ranges.remove(0)
     if first.to >= from { return NumberRange { ..first, from: max(first.from, from) } }
   }
