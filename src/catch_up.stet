@@ -101,10 +101,8 @@ pub fn CatchUp.go_live(edit self) -> Bool {
   reader = @reader
   accounts.end_if_replaced(reader)
   feed.pass_on()
-  if @has_more(through: database.state().newest) or @progress.next <= @progress.last_due {
-    return false
-  }
-
+  if @has_more(through: database.state().newest) { return false }
+  if @progress.next <= @progress.last_due { panic("no number is due beyond the newest article") }
   shared_state.change(Shared, (state, _) => state.go_live(reader))
   true
 }

@@ -35,6 +35,9 @@ pub fn Wire.sign_in(
 
   @signed_in.put(account, reader)
   @readers.at_to_edit(reader).role = :catching_up(account)
+
+  // Without this step, the proof takes a long search.
+  prove keep_their_news(@readers, old @readers) and keep_their_notes(@readers, old @readers)
   @put_searches(reader, searches)
   @budget.check(used_before, @budget.used, :catching_up)
 }
