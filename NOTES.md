@@ -81,4 +81,3 @@ There are none.
   in memory. If an article, a catch-up or a new connection still has to wait for memory, each
   connection that has been stuck on 64 KiB of a line for 350 ms is reset, with no last message. What
   still doesn't fit two seconds after the last such reset gets `full`.
-- Lowering `--keep` removes the older articles at once, and raising it doesn't bring them back.

@@ -1,38 +1,60 @@
 # Standing Search Newswire
 
-A TCP server that matches each published article against readers' standing searches. A reader gets
-each matching article at once, with marked excerpts and the names of the searches that it satisfied.
+This server is for people who want to see news on their subjects the moment that it's published.
+Readers connect over TCP and leave searches running, for words, phrases or words near one another.
+Publishers connect and send articles. Each reader gets every article that matches one of their
+searches, with excerpts that mark what matched. A reader who signs in can go away, and get what they
+missed when they come back.
 
-## Running it
+## Try it
+Build the server and start it, with one publisher and one reader who may sign in:
+
     stet build
     PUBLISHERS=desk:change-this-secret READERS=ann:and-this-one-as-well \
       tmp/main --listen 127.0.0.1:7070
 
-`PUBLISHERS` is a list of `name:token` pairs, separated by commas. So is `READERS`, which may be
-unset. Articles and signed-in readers' searches are saved in the folder that `DATA` names, or else
-in `data`. The newest 100,000 articles are kept, or as many as `--keep N` says. The server speaks
-plain TCP, so keep it on a trusted network or behind a TLS tunnel.
+Once it says that it's listening, run this in bash, in another terminal. It opens connection 3 for a
+reader, who adds a search named `banks`, and connection 4 for a publisher, who sends an article.
 
-Connect a reader with `nc 127.0.0.1 7070`, and type:
+    exec 3<>/dev/tcp/127.0.0.1/7070 4<>/dev/tcp/127.0.0.1/7070
+    echo 'watch banks "central bank" -headline:opinion' >&3
+    head -n 1 <&3
+    echo 'login change-this-secret' >&4
+    echo 'publish {"id":"1","headline":"Rates rise","body":"The Central Bank acted.\nStocks fell."}' >&4
+    head -n 1 <&3
 
-    watch banks "central bank" -headline:opinion
+That prints the two lines that the reader gets. The second is wrapped here to fit the page.
 
-Then connect a publisher in the same way:
-
-    login change-this-secret
-    publish {"id":"1","headline":"Rates rise","body":"The Central Bank acted.\nStocks fell."}
-
-The reader gets this, on one line:
-
+    {"type":"ok"}
     {"type":"article","number":1,"searches":["banks"],
      "excerpts":[{"field":"body","start":0,"end":23,"html":"The <mark>Central Bank</mark> acted.",
                   "marks":[{"start":4,"end":16,"searches":["banks"]}]}],
      "has_every_mark":true,
      "article":{"id":"1","headline":"Rates rise","body":"The Central Bank acted.\nStocks fell."}}
 
-Accepted articles are numbered 1, 2, 3 and so on, across publishers and restarts.
-`start` and `end` count Unicode code points from the start of the field, and `end` is exclusive.
-Marks may overlap. `html` is the excerpt's text, escaped, with `<mark>` around what matched.
+To run it again, give the article a new `id`, since the server remembers the first one. You can also
+type the same commands into any TCP client, such as `nc 127.0.0.1 7070`.
+
+Accepted articles are numbered 1, 2, 3 and so on, across publishers and restarts, and readers get
+them in that order. An excerpt has up to 60 characters on each side of its marks, is cut between
+words, and stays in one paragraph. `start` and `end` count Unicode code points from the start of the
+field, and `end` is exclusive. Marks may overlap. `html` is the excerpt's text, escaped, with
+`<mark>` around what matched.
+
+## Settings
+| Setting | What it does |
+|-|-|
+| `--listen HOST:PORT` | It's where readers and publishers connect. |
+| `--keep N` | The newest N articles are kept for catching up. The default, and the most, is 100,000. |
+| `PUBLISHERS` | It lists those who may publish, as `name:token` pairs that are separated by commas. |
+| `READERS` | It lists those who may sign in, in the same way. It may be unset. |
+| `DATA` | It names the folder for articles and saved searches, which is otherwise `data`. |
+| `STET_MEMORY` | It sets the memory limit, as in `256M`, which is otherwise the machine's. |
+
+Lowering `--keep` removes the older articles at once, and raising it doesn't bring them back. **A
+start that fails, as on a port that's in use, still applies a lower `--keep`.**
+
+The server speaks plain TCP, so keep it on a trusted network or behind a TLS tunnel.
 
 ## Commands
 Each command is a line of UTF-8. Apart from `list`, it's answered by `{"type":"ok"}` or by
@@ -49,7 +71,8 @@ Each command is a line of UTF-8. Apart from `list`, it's answered by `{"type":"o
 | `withdraw {"id":"a"}` | Withdraws your article with that `id` | `not_publisher`, `bad_article`, `no_such_article`, `full` |
 
 A publisher can safely send an article again, since an `id` that it has already used is a
-`duplicate`. **Every line break in an article ends a paragraph,** so don't wrap lines.
+`duplicate`, even if the text has changed. **Every line break in an article ends a paragraph,** so
+don't wrap lines.
 
 The connection ends after a wrong token, and after `bad_command`, `too_long`, `idle`, `replaced`,
 `shutting_down`, `fell_behind`, `too_costly`, or a `full` that answers no command. A client that
@@ -61,8 +84,9 @@ watch anything, with `reader TOKEN AFTER`. AFTER is the number of the last artic
 or 0. Your searches are then saved under your name in `READERS`, and stay if your token changes or
 is removed. Signing in ends your earlier connection with `replaced`.
 
-If there's no room in memory for your searches, the sign-in gets `full` and changes nothing, so try
-again later. A catch-up ends the connection with `full` if there's none for those that you had then.
+If there's no room in memory for your searches, the sign-in gets `full`, so try again later. This
+connection goes on without being signed in, and any earlier one of yours stays. A catch-up ends the
+connection with `full` if there's no room for the searches that you used to have.
 
 After the `ok` come your deliveries numbered above AFTER, in order, and then live ones. Each is what
 would have been sent live, by the searches that you had then. In place of articles that are no
@@ -84,8 +108,9 @@ survives a crash.
 
 ## Withdrawing an article
 Once `withdraw` is answered `ok`, the server doesn't begin sending that article, or any excerpt of
-it, to anyone. A line that it had already handed to a connection still arrives whole. Readers who
-have the article aren't alerted, so publish a correction under a new `id`.
+it, to anyone. A line that it had already handed to a connection still arrives whole. **So a reader
+who has paused can get withdrawn articles from the socket's buffers long after the `ok`.** Readers
+who have the article aren't alerted, so publish a correction under a new `id`.
 
 A reader who would have been sent it gets a `gap` for just its number, as in
 `{"type":"gap","from":4,"to":4}`. **So a `gap` can come among live articles too,** even without a
@@ -138,10 +163,10 @@ letter ʼ (U+02BC) are part of a word too, so `서울` misses "서울에서".
 | Matching an article for a reader | 10 s of processor time, and then `too_costly` |
 | Ids remembered | The last 100,000 articles', whatever `--keep` is |
 
-**Memory that's set aside.** `STET_MEMORY` sets the memory limit, which is otherwise the machine's.
-Half of it and another 64 MB are kept from searches, which is **192 MB out of 256 MB**. That leaves a
-publisher room to connect, log in, withdraw, and publish 1 MiB of ordinary text, even with 100,000
-articles of 6 KB kept. Under 256 MB, three quarters is set aside, which may not be enough.
+**Memory that's set aside.** Half of the memory limit and another 64 MB are kept from searches,
+which is **192 MB out of 256 MB**. That leaves a publisher room to connect, log in, withdraw, and
+publish 1 MiB of ordinary text, even with 100,000 articles of 6 KB kept. Under 256 MB, three
+quarters is set aside, which may not be enough.
 
 A search counts about 1 KB if it has one word, and 15 KB if it has 64. So with 256 MB, `watch` takes
 about 55,000 of the one or 3,400 of the other, and then gets `full`. A saved search also counts a
@@ -150,13 +175,15 @@ larger needs no more room.
 
 **Strangers' searches** can take all the room that `watch` has, and their processor time is limited
 only by their number. With ample memory, one address's 50,000 long searches slow publishing to about
-20 articles a second. Forty connections with the costliest searches can delay others by seconds
-after a large article. Readers with many marks also take turns at the memory. With 256 MB, if 600
-stalled readers each had 7,500 marks in a 1 MB article, a prompt one with as many waited 9 s,
-against 2 s with ample memory. A reader with few marks isn't in that queue.
+20 articles a second. Forty strangers' connections with the costliest searches delayed another
+reader's 1 MB article by 13 s in one run, and by 60 s in another.
 
-**Bursts.** A publisher waits for the disk, but never for readers. With 256 MB, several 1 MB articles
-at once can give `fell_behind` to prompt readers. One who has signed in can then catch up.
+**Readers with many marks** take turns at the memory. With 256 MB, when 600 stalled readers each had
+7,500 marks in a 1 MB article, a prompt one with as many waited 9 s, against 2 s with ample memory.
+A reader with few marks isn't in that queue.
+
+**Bursts.** A publisher waits for the disk, but never for readers. With 256 MB, several 1 MB
+articles at once can give `fell_behind` to prompt readers. One who has signed in can then catch up.
 
 **Catch-ups** take turns to index articles again, at 10 to 25 MB a second, and share that work. Of
 what's published meanwhile, each only goes back for the articles that its reader may want. A crowd
@@ -165,89 +192,75 @@ has 1,000 searches. Live articles don't queue behind them, but they share a core
 publisher may only get about 100 articles a second through. Behind readers at 150 different 1 MB
 articles, another catch-up can wait several seconds for its turn at a large one.
 
-## What's proved, and what's tested
-These are proved, for every call that returns:
-- **Words** (src/words.stet). Every letter of a field is in a word, no word is cut short or run into
-  the next, and each word's place holds that word. Which characters are letters is only tested,
-  apart from ASCII's.
-- **Matching** (src/indexed_text.stet, src/search.stet). A phrase or a near term is found wherever
-  it occurs, and nowhere else. An occurrence is within one field, and has no line break inside it or
-  between the two parts of a near term.
-- **The index** (src/search_index.stet, src/wire.stet). It holds exactly the searches that
-  connections have given it, and finds each one that an article satisfies, once. Adding or removing
-  a search, or leaving, changes just the searches that it should, and nobody else's. That a
-  signed-in reader's connection is given their saved searches, and each change, is only tested.
-- **Offers** (src/wire.stet). An offer is an article that's waiting to be matched for one reader. A
-  reader with a satisfied search gets one offer, with all such searches and nobody else's. Offers
-  are taken in order. If there's no room for one, or the waiting ones are dropped, the reader gets
-  `fell_behind` in their place, and is offered nothing more. A reader who's catching up has the
-  article's number noted instead.
-- **Room for searches** (src/wire.stet). Adding a search, signing in, and holding room for a search
-  that's being saved or for a catch-up's, are each checked against the limit on every call. None
-  takes the counted weight past it, or further past it. That every search is counted, that its
-  weight covers its memory, and that the rest is enough for publishers, is only tested.
-- **Deliveries** (src/delivery.stet). One lists exactly the offered searches that the article
-  satisfies, each once, and there's none if it satisfies none. Every mark runs from the first
-  character of an occurrence to its last, for each search that it names, and those are all listed.
-  If `has_every_mark` is true, every occurrence of a listed search's required terms is marked.
-- **Excerpts** (src/excerpts.stet). Each holds its marks, stays in one paragraph, cuts no word, and
-  reaches at most 60 characters past its outermost marks. A field's excerpts don't touch. `html` is
-  exactly the characters from `start` to `end`, escaped, with just the marks' characters in `<mark>`.
-- **Sending** (src/talk.stet, src/sending.stet). Each offer that's taken, live or in a catch-up, is
-  matched to the end. If it matches, one line with that article is handed to the connection. If
-  either step is cut short, as by a lack of memory, no later article is sent. The one exception is a
-  withdrawn article, for which a gap may go instead.
-- **Withdrawals** (src/talk.stet, src/archive.stet, src/sending.stet). `withdraw` only succeeds if
-  the archive took it. It withdraws the number that's recorded for the logged-in publisher and that
-  id, and no other. It leaves the ids, numbers and searches alone, and an unknown id changes nothing.
-  Publishing, saving a search and lowering `--keep` undo no withdrawal.
-- **Stopping a withdrawn article** (src/archive.stet, src/sending.stet). Once a delivery is ready,
-  it's only written if the archive then says that the article isn't withdrawn. That nothing waits
-  between that check and the write isn't proved. A withdrawal is remembered while the article is
-  kept, or is found to be waiting for a reader. Finding those is only tested.
-- **Tokens** (src/talk.stet). Nothing is published, and nobody signs in, without a token that the
-  library found valid in the right list. A reader is signed in under that token's name, and `list`,
-  `watch` and `unwatch` go by it. `watch`, `unwatch` and `publish` only succeed if the index or the
-  archive took the change.
-- **The archive** (src/archive.stet). An article whose id is remembered changes nothing, and any
-  other takes the next number. A saved `watch` or `unwatch` changes that one search, and no other
-  reader's searches or their history. That an article is recorded under the right publisher, id and
-  number is only tested, and both `duplicate` and `withdraw` rely on it.
-- **Catching up** (src/catch_up.stet). Each step deals with the next number, or gives a gap that
-  starts there. A gap for damage only follows four tries and a check of the disk. The rest is
-  only tested: that it starts just after AFTER, skips between steps only the new articles that
-  weren't noted for its reader, finds the right searches and article for each number, gives a gap
-  only for articles that are withdrawn, damaged or no longer kept, joins up with the live articles,
-  and ends.
+**A catch-up can be outrun,** since publishers are never slowed for one. On four cores, a reader who
+wanted every article caught up against eight publishers at full speed, but fell further behind
+against sixteen.
 
-The proofs leave out parsing a command, and writing a delivery's number, searches and excerpts into
-its line. They also leave out two handovers: that the search in a `watch` is the one that's added,
-and that each saved article goes on to be offered, once and in order. They take the library's store,
-shared state, tasks and sockets on trust, and don't say that anything happens soon, fits in memory
-or survives a crash.
+## What's proved, and what's only tested
+Stet's prover has checked the statements under "Proved" for every possible input. A test only tries
+some inputs. The proofs are about steps that finish, and they trust Stet's libraries for storage,
+shared state, tasks and sockets. None says that anything happens soon, fits in memory or survives a
+crash.
 
-The rest is only tested:
-- A plain model checks matching from the query's text to the HTML, on random searches and articles.
-  It also covers that `has_every_mark` is true of an ordinary article, and that a mark names a
-  search once. Others check which searches a reader had for each kept article, the count of
-  searches' weight, and how many turns a crowd of catch-ups takes.
-- Examples cover each script's letters, which spellings are the same word, which characters are
-  line breaks, the query syntax, how much context an excerpt has, the sharing out of marks, the
-  quotas, the backlog's size, and which ids are remembered.
-- A simulated network covers the protocol and its JSON, that a waiting reader is woken, logins and
-  `try_later`, the timeouts, races and slow readers. It also checks that what others are sent doesn't
-  depend on a reader's searches, though a quota that's used up does show that others have some.
-- A simulated disk covers kills, power failures and full or failing disks: that what was answered or
-  delivered was saved, and that a catch-up repeats the live deliveries exactly. It also covers gaps,
-  `replaced`, publishing during a sign-in, and that a withdrawal survives a crash and reaches
-  backlogs and catch-ups.
-- test/load.py runs the built server at its largest article and costliest searches, and with too
-  little memory for a search, for an article, for matching one, and for what stalled readers hold.
-  test/catch_up.py runs long catch-ups, and crowds that stall in one. test/too_large.py checks the
-  `number` in a `full`, and test/withdraw.py withdraws articles while they're being matched.
-- test/crowd.py has crowds catch up while publishing goes on, and test/expiry.py starts catch-ups
-  among articles that are expiring. test/search_room.py fills 256 MB with searches in each way, and
-  then publishes. test/damage.py flips bits in each kind of saved row, and fails reads in passing.
-- slow/limits.py, which is run by hand, fills the archive with articles, withdrawals and searches,
-  publishes beside a full archive and all the searches that fit, and races a catch-up against four
-  publishers.
+### Proved
+- **Text is split into whole words.** No letter is left out, and no word is cut short or run into
+  the next. Which characters count as letters is only tested, apart from ASCII's.
+- **A phrase or a near term is found wherever it occurs, and nowhere else.** A match never crosses
+  from the headline to the body, or over a line break.
+- **A new article is queued once for each live reader whose search it satisfies,** with all such
+  searches of theirs and nobody else's. A queue is emptied in order. If it overflows or has to be
+  dropped, `fell_behind` takes the place of the lost articles, and nothing more is queued.
+- **A delivery names just the searches that matched, each once.** Each mark runs from the first
+  character of a match to its last, for every search that it names. If `has_every_mark` is true, no
+  match of those searches' required terms is left unmarked.
+- **An excerpt shows the article's own text.** It holds its marks, stays in one paragraph, cuts no
+  word, touches no other excerpt, and reaches at most 60 characters past its outermost marks. Its
+  `html` is that text, escaped, with just the marked characters in `<mark>`.
+- **An article whose turn has come isn't dropped in silence.** If it matches, one line with it is
+  handed to the reader's connection, unless it was withdrawn and a `gap` goes instead. If matching
+  or sending is cut short, no later article is sent.
+- **A catch-up skips no number that was noted for its reader.** While a reader catches up, the
+  number of each new article that satisfies one of their searches is noted. The catch-up goes
+  through the numbers in order, and either looks at each noted one or covers it with a `gap`. That
+  articles are noted in order, and that nothing is left when the reader goes live, is checked on
+  every call. That it goes through every article from before the sign-in too, and finds the right
+  article and past searches for each number, is only tested.
+- **An article is only given up as damaged after four tries** and a check of the disk. The waits
+  between the tries, what that check finds and which articles are lost are only tested.
+- **Changing a search changes no other.** Adding or removing one, or disconnecting, leaves everyone
+  else's alone, and a saved change leaves their past searches alone too. That a signed-in connection
+  is given its saved searches, and each change to them, is only tested.
+- **Nobody publishes or signs in without a valid token** from the right list. A reader is signed in
+  under that token's name, and `list`, `watch` and `unwatch` go by that name.
+- **`publish`, `withdraw`, `watch` and `unwatch` only get `ok` if the change was taken.** An article
+  whose id is remembered changes nothing, and any other takes the next number.
+- **A withdrawal stops only the article that's recorded for that publisher and id,** and no other
+  command undoes it while the article is kept. That an article is recorded under the right
+  publisher, id and number is only tested, and `duplicate` relies on that too.
+- **An article is only written to a reader if it still wasn't withdrawn once it was ready.** That
+  nothing waits between that check and the write isn't proved. A withdrawal is also remembered while
+  its article is found to be waiting for a reader, but finding those is only tested.
+- **The memory that's counted for searches is checked against its limit** whenever room is asked
+  for, by a `watch`, a sign-in or a catch-up's past searches. None of those checks lets the count go
+  past the limit, or further past it. That every search is counted, that the count covers what it
+  really takes, and that the rest is enough for publishers, is only tested.
+
+### Only tested
+- **Reading commands and writing answers.** This includes the query syntax, that the search you
+  typed is the one that's added, and the JSON around an article. Random searches and articles are
+  compared with a slow, plain version of the matching, from the query's text to the HTML.
+- **That each saved article goes on to be queued or noted,** once and in order.
+- **That a catch-up repeats the live deliveries,** gives a `gap` only for
+  what's withdrawn, damaged or no longer kept, joins up with the live articles, and ends.
+- **Crashes and bad disks.** The server is run on a simulated disk through kills, power failures and
+  full or failing disks, to check that whatever was answered or delivered was saved. Bits are also
+  flipped in its real files.
+- **Races, timeouts and slow readers,** on a simulated network. So is that what others are sent
+  doesn't depend on your searches, though a quota that's used up does show that others have some.
+- **The limits on sizes and counts, and behavior under load.** Scripts run the built server with the
+  largest articles, the costliest searches, crowds of readers and too little memory. The timings
+  under "Limits" are measurements, and aren't promises.
+
+To check it all, run `stet prove --thorough`, and then `stet test --thorough --scripts`. The largest
+runs are in slow/limits.py, which is run by hand. NOTES.md lists the rules that must always hold,
+and AGENTS.md says where things are in the code.
