@@ -250,8 +250,8 @@ crash.
   typed is the one that's added, and the JSON around an article. Random searches and articles are
   compared with a slow, plain version of the matching, from the query's text to the HTML.
 - **That each saved article goes on to be queued or noted,** once and in order.
-- **That a catch-up repeats the live deliveries,** gives a `gap` only for
-  what's withdrawn, damaged or no longer kept, joins up with the live articles, and ends.
+- **That a catch-up repeats the live deliveries,** gives a `gap` only for what's withdrawn, damaged
+  or no longer kept, joins up with the live articles, and ends.
 - **Crashes and bad disks.** The server is run on a simulated disk through kills, power failures and
   full or failing disks, to check that whatever was answered or delivered was saved. Bits are also
   flipped in its real files.
