@@ -1,96 +1,9 @@
 #!/usr/bin/env python3
 """Fills the built server's memory with searches, and checks that publishers still have room."""
 import json
-import tempfile
-from concurrent.futures import ThreadPoolExecutor
 
-from helpers import (
-    FULL, OK, TOKEN, Client, publish, random_text, readers, save_searches, server, sign_in,
-    sign_in_command, withdraw,
-)
-
-NIGHT = "night-0123456789abcdef"
-LONG_TEXT = random_text(174_000)
-
-
-def small_server(reader_count):
-    publishers = f"desk:{TOKEN},night:{NIGHT}"
-    return server(PUBLISHERS=publishers, READERS=readers(reader_count), STET_MEMORY="256M")
-
-
-def searches_of(reader, words):
-    return {f"s{j}": " ".join(f"w{reader}x{j}y{k}" for k in range(words)) for j in range(1000)}
-
-
-def watch_commands(searches):
-    return (f"watch {name} {query}" for name, query in searches.items())
-
-
-def listed(client):
-    client.send("list")
-    return {search["name"]: search["query"] for search in client.receive()["searches"]}
-
-
-def try_to_run(client, *commands):
-    """Returns whether each command was taken."""
-    client.send(*commands)
-    replies = [client.receive() for _ in commands]
-    assert all(reply in (OK, FULL) for reply in replies), replies
-    return [reply == OK for reply in replies]
-
-
-def try_to_sign_in(client, reader):
-    [is_taken] = try_to_run(client, sign_in_command(reader, after=1))
-    return is_taken
-
-
-def try_to_watch(client, searches):
-    """Returns the searches that were taken."""
-    taken = try_to_run(client, *watch_commands(searches))
-    return dict(search for search, is_taken in zip(searches.items(), taken) if is_taken)
-
-
-def expect_room_for_publishers(desk):
-    desk.run(publish("small", "Oil"), publish("large", "Oil", LONG_TEXT), withdraw(1))
-    Client(f"login {NIGHT}").close()
-
-
-def sign_ins_leave_room(count, words, at_once):
-    def save_what_fits(i):
-        reader = Client()
-        saved = try_to_watch(reader, searches_of(i, words)) if try_to_sign_in(reader, i) else {}
-        reader.leave()
-        return saved
-
-    with small_server(count) as desk, ThreadPoolExecutor(at_once) as pool:
-        desk.run(publish(1, "First"))
-        saved = list(pool.map(save_what_fits, range(count)))
-        crowd = [Client() for _ in range(count)]
-        taken = [try_to_sign_in(client, i) for i, client in enumerate(crowd)]
-        expect_room_for_publishers(desk)
-        for reader in crowd:
-            reader.leave()
-
-        refused = taken.index(False)
-        reader = sign_in(refused, after=1)
-        assert listed(reader) == saved[refused] and len(saved[refused]) == 1000
-
-
-def searches_saved_under_a_higher_limit_are_kept_until_there_is_room():
-    searches = {f"s{j}": "z" * 1000 for j in range(1000)}
-    with tempfile.TemporaryDirectory(dir=".") as folder:
-        settings = {"READERS": readers(21), "DATA": folder}
-        with server(**settings), ThreadPoolExecutor(20) as pool:
-            list(pool.map(lambda i: save_searches(i, *watch_commands(searches)), range(20)))
-
-        with server(STET_MEMORY="96M", **settings) as desk:
-            first = Client()
-            assert try_to_run(first, sign_in_command(0)) == [False] and listed(first) == {}
-            assert try_to_run(sign_in(20), "watch oil oil") == [False]
-            desk.run(publish(1, "Oil"))
-
-        with server(**settings):
-            assert listed(sign_in(0)) == searches
+from filling import LONG_TEXT, expect_room_for_publishers, searches_of, small_server, try_to_watch
+from helpers import FULL, Client, publish, sign_in
 
 
 def strangers_leave_room():
@@ -165,6 +78,3 @@ for shape in SHAPES:
         however_searches_take_the_room_publishers_have_theirs(fill, shape)
 however_searches_take_the_room_publishers_have_theirs(fill_by_catching_up, SHAPES[2])
 strangers_leave_room()
-sign_ins_leave_room(count=20, words=64, at_once=1)
-sign_ins_leave_room(count=200, words=3, at_once=10)
-searches_saved_under_a_higher_limit_are_kept_until_there_is_room()
